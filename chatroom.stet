@@ -1,0 +1,1 @@
+// A simulated livestream audience, for a trainee moderator to practice on.
