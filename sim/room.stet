@@ -1,5 +1,5 @@
-// The chat room's record and its rules: who may post, and when. It knows nothing of moods, so no
-// change to how viewers behave can get around a moderator.
+// The chat room's record and its rules: who may post, and who sees what. It knows nothing of moods,
+// so no change to how viewers behave can get around a moderator.
 
 import ./tone { Tone }
 
@@ -10,11 +10,34 @@ pub type Tick = Size
 pub type ViewerId = Size
 pub type MessageId = Size
 pub type ActionId = Size
+pub type EventId = Size
 
-pub data Message { id: MessageId, tick: Tick, author: ViewerId, tone: Tone, text: Text }
+// A viewer saw this message at this tick.
+pub data Sighting { message: MessageId, tick: Tick }
+
+// What provoked a message: nothing, the stream, the moderator, or a message that its author saw.
+pub type Cause = whim | event(EventId) | action(ActionId) | reply(Sighting)
+
+// What a viewer means to say. Its topic is a stream event, or none for the stream as a whole.
+pub data Intent { tone: Tone, cause: Cause, topic: EventId? }
+
+pub data Message {
+  id: MessageId,
+  tick: Tick,
+  author: ViewerId,
+  // The author of the message that this replies to.
+  addressee: ViewerId?,
+  tone: Tone,
+  cause: Cause,
+  topic: EventId?,
+  text: Text,
+}
+
+// What has become of a message since it was posted.
+pub data Fate { readers: Size = 0, deletion: ActionId? = none }
 
 pub data Timeout { viewer: ViewerId, ticks: Int }
-pub type Measure = slow_mode(Int) | timeout(Timeout)
+pub type Measure = slow_mode(Int) | timeout(Timeout) | deletion(MessageId)
 
 // Something that the moderator did, after the tick `tick` and before the next.
 pub data Action { tick: Tick, measure: Measure }
@@ -22,14 +45,26 @@ pub data Action { tick: Tick, measure: Measure }
 // The end of a timeout is wider than a Tick, since a ban is a timeout for the largest Int.
 data Mute { through: i128, action: ActionId }
 data SlowMode { gap: Int, action: ActionId }
-data Seat { last_post: Tick? = none, mute: Mute? = none, left_at: Tick? = none }
+
+data Seat {
+  first_unread: MessageId,
+  last_post: Tick? = none,
+  mute: Mute? = none,
+  left_at: Tick? = none,
+}
+
+// How many messages fit in a viewer's window. Older ones scroll past unseen.
+const window_size = 20
 
 pub type Room {
   pub readonly now: Tick = 0,
   pub readonly messages: List<Message> = [],
+  pub readonly fates: List<Fate> = [],
   pub readonly actions: List<Action> = [],
   seats: List<Seat> = [],
   slow_mode: SlowMode? = none,
+  // All that `glance` has ever shown, and to whom.
+  shown: ProofOnly<List<(ViewerId, Sighting)>> = proof_only([]),
 }
   // A viewer never posts during a timeout.
   claim every action in @actions {
@@ -41,12 +76,25 @@ pub type Room {
       }
     }
   }
+  // A deleted message provokes only viewers who had already seen it: a reply's author was shown
+  // what they reply to, and nobody is shown a message after it's deleted.
+  claim every message in @messages {
+    if message.cause is :reply(sighting) { @shown.has((message.author, sighting)) }
+  }
+  claim every action in @actions {
+    if action.measure is :deletion(deleted) {
+      every (_, sighting) in @shown {
+        if sighting.message == deleted { sighting.tick <= action.tick }
+      }
+    }
+  }
+  claim every (_, sighting) in @shown { sighting.tick <= @now }
   // A viewer who has left never posts again.
   claim every message in @messages {
     message.author < @seats.size
       and if @seats[message.author].left_at is some(left) { message.tick <= left }
   }
-  // The seats sum up the record, so that a post needn't search it.
+  // The seats and fates sum up the record, so that a post or a glance needn't search it.
   claim every id, message in @messages {
     message.id == id
       and message.author < @seats.size
@@ -61,6 +109,12 @@ pub type Room {
         and action.tick + timeout.ticks <= mute.through
     }
   }
+  claim @fates.size == @messages.size
+  claim every action in @actions {
+    if action.measure is :deletion(deleted) {
+      deleted < @fates.size and @fates[deleted].deletion is not none
+    }
+  }
 
 pub fn Room.new() -> Room { Room {} }
 
@@ -73,8 +127,9 @@ pub fn Room.is_present(self, viewer: ViewerId) -> Bool {
   viewer < @seats.size and @seats[viewer].left_at is none
 }
 
+// A newcomer doesn't see what was posted before they came.
 pub fn Room.admit(edit self) -> ViewerId {
-  @seats.push(Seat {})
+  @seats.push(Seat { first_unread: @messages.size })
   @seats.size - 1
 }
 
@@ -96,16 +151,67 @@ pub fn Room.obstacle(self, viewer: ViewerId) -> ActionId? {
   if @now - (try seat.last_post) < slow_mode.gap { slow_mode.action } else { none }
 }
 
-pub fn Room.post(edit self, author: ViewerId, tone: Tone, take text: Text) {
+// Says whether it's true that this could have provoked the viewer.
+pub spec fn Room.can_provoke(self, viewer: ViewerId, cause: Cause) -> Bool {
+  if cause is :reply(sighting) { @shown.has((viewer, sighting)) } else { true }
+}
+
+pub fn Room.addressee(self, cause: Cause) -> ViewerId? {
+  if cause is :reply(sighting) { @messages[sighting.message].author } else { none }
+}
+
+pub fn Room.post(edit self, author: ViewerId, intent: Intent, take text: Text) {
   proved require @is_present(author) and @obstacle(author) is none
+  proved require @can_provoke(author, intent.cause)
 
   // A viewer never posts sooner than slow mode allows.
   claim every earlier in old @messages {
     if earlier.author == author { @now - earlier.tick >= @gap() }
   }
 
-  @messages.push(Message { id: @messages.size, tick: @now, author, tone, text })
+  Intent { tone, cause, topic } = intent
+  addressee = @addressee(cause)
+  id = @messages.size
+  @messages.push(Message { id, tick: @now, author, addressee, tone, cause, topic, text })
+  @fates.push(Fate {})
   @seats[author].last_post = @now
+}
+
+// Shows a viewer what others have posted since their last glance: the latest windowful, and any
+// reply to them. It leaves this tick's messages for later, so the moderator always gets to a
+// message first.
+pub fn Room.glance(edit self, viewer: ViewerId) -> List<Sighting> {
+  claim every sighting in result { @can_provoke(viewer, :reply(sighting)) }
+  claim every sighting in result {
+    sighting.tick == @now and not (old self).is_deleted(sighting.message)
+  }
+
+  claim @shown == old @shown + result.map(sighting => (viewer, sighting))
+
+  end = @messages.partition_point(message => message.tick < @now)
+  start = @seats[viewer].first_unread
+  var sightings = List<Sighting>()
+  for id in start..end {
+    message = @messages[id]
+    is_noticed = id >= end - window_size or message.addressee == viewer
+    if is_noticed and message.author != viewer and not @is_deleted(id) {
+      sightings.push(Sighting { message: id, tick: @now })
+    }
+  }
+
+  for sighting in sightings { @fates[sighting.message].readers += 1 }
+  @seats[viewer].first_unread = max(start, end)
+  @shown = proof_only(@shown + sightings.map(sighting => (viewer, sighting)))
+  sightings
+}
+
+pub fn Room.is_deleted(self, message: MessageId) -> Bool { @fates[message].deletion is not none }
+
+pub fn Room.delete(edit self, message: MessageId) {
+  require message < @messages.size and not @is_deleted(message)
+
+  @fates[message].deletion = @actions.size
+  @actions.push(Action { tick: @now, measure: :deletion(message) })
 }
 
 pub fn Room.set_slow_mode(edit self, gap: Int) {

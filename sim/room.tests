@@ -5,13 +5,21 @@ fn room_of(viewers: Int) -> Room {
   room
 }
 
+fn Room.say(edit self, viewer: ViewerId, cause: Cause = :whim) {
+  @post(viewer, Intent { tone: :chatter, cause, topic: none }, "hi")
+}
+
+fn Room.seen_by(edit self, viewer: ViewerId) -> List<MessageId> {
+  @glance(viewer).map(sighting => sighting.message)
+}
+
 // Has a viewer post whenever they may for so many ticks, and returns the ticks at which they did.
 fn Room.spam(edit self, viewer: ViewerId, ticks: Int) -> List<Tick> {
   var posted = List<Tick>()
   for _ in 0..ticks {
     @advance()
     if @obstacle(viewer) is none {
-      @post(viewer, :chatter, "hi")
+      @say(viewer)
       posted.push(@now)
     }
   }
@@ -51,7 +59,7 @@ test "slow mode spaces out posts until it's turned off" {
 
 test "slow mode counts from a post that was made before it began" {
   var room = room_of(2)
-  room.post(0, :chatter, "hi")
+  room.say(0)
   room.set_slow_mode(4)
   expect room.obstacle(1) is none
   expect room.spam(0, 4) == [5]
@@ -61,4 +69,50 @@ test "a viewer who leaves is no longer present" {
   var room = room_of(2)
   room.leave(0)
   expect not room.is_present(0) and room.is_present(1) and not room.is_present(2)
+}
+
+test "a message is shown once, from the next tick on, and not to its author" {
+  var room = room_of(2)
+  room.say(0)
+  expect room.seen_by(1).is_empty()
+  room.advance()
+  expect room.seen_by(0).is_empty()
+  expect room.glance(1) == [Sighting { message: 0, tick: 2 }]
+  expect room.seen_by(1).is_empty()
+  expect room.fates[0].readers == 1
+}
+
+test "a deleted message is shown to nobody else, but who saw it may still reply" {
+  var room = room_of(3)
+  room.say(0)
+  room.advance()
+  sighting = room.glance(1)[0]
+  room.delete(0)
+  room.advance()
+  expect room.seen_by(2).is_empty()
+  room.say(1, :reply(sighting))
+  expect room.messages[1].addressee == 0
+  expect room.fates[0] == Fate { readers: 1, deletion: 0 }
+}
+
+test "a newcomer sees nothing from before they came" {
+  var room = room_of(1)
+  room.say(0)
+  newcomer = room.admit()
+  expect room.seen_by(newcomer).is_empty()
+  room.advance()
+  room.say(0)
+  room.advance()
+  expect room.seen_by(newcomer) == [1]
+}
+
+test "in a flood, a viewer sees the latest windowful and the replies to them" {
+  var room = room_of(2)
+  room.say(0)
+  room.advance()
+  sighting = room.glance(1)[0]
+  room.say(1, :reply(sighting))
+  _ = room.spam(1, 50)
+  room.advance()
+  expect room.seen_by(0) == [1] + List.filled_by(20, at => 32 + at)
 }
