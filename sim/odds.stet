@@ -1,0 +1,44 @@
+// How likely a viewer is to say each kind of thing. The numbers are tuned for a tick of a second.
+
+import ./temperament { Mood, Temperament }
+import ./tone { Tone }
+
+// The chance, at each tick, of an unprompted message from a viewer whose inclination is 1.
+pub table whim(tone: Tone) -> F64 {
+  :chatter  => 0.016
+  :cheer    => 0.004
+  :question => 0.003
+  :jab      => 0.001
+  else      => 0.0
+}
+
+// How much this viewer, in this mood, leans toward a tone. It multiplies each chance here.
+pub fn inclination(tone: Tone, who: Temperament, mood: Mood) -> F64 {
+  match tone {
+    :chatter => who.chattiness * (1.0 + mood.excitement)
+    :cheer => who.excitability * (0.3 + 2.0 * mood.excitement)
+    :catchphrase => who.mimicry * (0.5 + mood.excitement)
+    :question => who.curiosity * (1.0 + mood.excitement)
+    :answer | :calming => who.helpfulness * (1.0 - mood.anger)
+    :thanks => 1.0 - who.temper
+    :jab | :retort => who.temper * (0.5 * who.temper + 2.0 * mood.anger + 0.3 * mood.excitement)
+    :complaint => who.temper
+  }
+}
+
+// In a large audience most people lurk, and leave a reply to someone else. So the chat speeds up
+// with the square root of the audience, and a message draws about as many replies in any.
+pub data Crowd {
+  // Scales the chance of speaking up, and how far one message moves a bystander.
+  voice: F64,
+  // Scales the chance of a bystander's reply.
+  share: F64,
+}
+
+// Up to this many viewers, nobody holds back.
+const small_audience = 30
+
+pub fn Crowd.of(viewers: Size) -> Crowd {
+  share = F64(small_audience) / F64(max(viewers, small_audience))
+  Crowd { voice: share.sqrt(), share }
+}

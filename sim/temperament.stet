@@ -1,0 +1,35 @@
+// What a viewer is like, and how they feel just now.
+
+// Each trait is from 0 to 1.
+pub data Temperament {
+  // How often they post unprompted, and how closely they follow the chat.
+  chattiness: F64,
+  // How readily they cheer.
+  excitability: F64,
+  // How readily they ask questions.
+  curiosity: F64,
+  // How readily they answer questions and calm squabbles.
+  helpfulness: F64,
+  // How readily they start squabbles, join them, and complain.
+  temper: F64,
+  // How much boredom and frustration they'll sit through.
+  patience: F64,
+  // How readily they pick up a catchphrase.
+  mimicry: F64,
+}
+
+pub fn is_fraction(number: F64) -> Bool { 0.0 <= number <= 1.0 }
+
+pub fn Temperament.is_valid(self) -> Bool {
+  traits = [@chattiness, @excitability, @curiosity, @helpfulness, @temper, @patience, @mimicry]
+  traits.all(is_fraction)
+}
+
+// Each feeling is from 0 to 1, and stays so if only `raise` and `lower` change it.
+pub data Mood { excitement: F64 = 0.0, anger: F64 = 0.0 }
+
+// Moves a feeling this fraction of the way to 1.
+pub fn raise(edit feeling: F64, fraction: F64) { feeling += (1.0 - feeling) * fraction }
+
+// Moves a feeling this fraction of the way to 0.
+pub fn lower(edit feeling: F64, fraction: F64) { feeling -= feeling * fraction }

@@ -1,0 +1,100 @@
+// Tries the rules in NOTES.md on generated sessions, judging only by what an app would see.
+
+import /sim/fixtures { lurker }
+import /sim/room { Action, Message }
+import /sim/temperament { Temperament }
+import ./session { Session }
+
+type Few = Int where 0 <= it <= 40
+type Step = wait(Few) | slow_mode(Few) | time_out(Few, Few) | delete(Few) | join
+
+const loudmouth = Temperament {
+  chattiness: 1.0,
+  excitability: 1.0,
+  curiosity: 1.0,
+  helpfulness: 0.5,
+  temper: 1.0,
+  patience: 0.2,
+  mimicry: 1.0,
+}
+
+// A timeout or a deletion picks a recent message, since that's where the action is.
+fn take_step(edit session: Session, step: Step) {
+  match step {
+    :wait(ticks) => _ = session.run(ticks)
+    :slow_mode(gap) => session.chat.set_slow_mode(gap)
+    :time_out(back, ticks) => session.chat.time_out(recent(session, back).author, ticks + 1)
+    :delete(back) => session.chat.delete(recent(session, back).id) catch :already_deleted {}
+    :join => session.join(1, loudmouth)
+  }
+}
+
+fn recent(session: Session, back: Int) -> Message {
+  session.messages[session.messages.size - 1 - back % 5]
+}
+
+fn play(seed: u64, steps: [Step]) -> Session {
+  var session = Session.mixed(seed, 10)
+  session.join(15, loudmouth)
+  while session.messages.size < 5 { _ = session.run(1) }
+  for step in steps { take_step(edit session, step) }
+  _ = session.run(30)
+  session
+}
+
+fn slow_mode_at(actions: [Action], tick: Int) -> Int {
+  var gap = 0
+  for action in actions {
+    if action.tick < tick and action.measure is :slow_mode(set) { gap = set }
+  }
+
+  gap
+}
+
+test "nobody posts during a timeout, or sooner than slow mode allows" (
+  seed: u64,
+  steps: List<Step>,
+) {
+  session = play(seed, steps)
+  actions = session.chat.actions()
+  var last_posts = Map<Int, Int>()
+  for message in session.messages {
+    for action in actions {
+      if action.measure is :timeout(timeout) and timeout.viewer == message.author {
+        expect not action.tick < message.tick <= action.tick + timeout.ticks
+      }
+    }
+
+    if last_posts.get(message.author) is some(last) {
+      expect message.tick - last >= max(1, slow_mode_at(actions, message.tick))
+    }
+
+    last_posts[message.author] = message.tick
+  }
+}
+
+test "a replay gives the same chat, and another seed doesn't" (seed: u64, steps: List<Step>) {
+  messages = play(seed, steps).messages
+  expect play(seed, steps).messages == messages
+  expect play(seed +% 1, steps).messages != messages
+}
+
+test "a call that's refused changes nothing" {
+  var session = play(1, [])
+  session.chat.delete(0)
+  var untouched = copy session
+  edit chat = session.chat
+
+  temper = each(-0.1, 1.1, 0.0 / 0.0)
+  expect chat.join("odd", Temperament { ..lurker, temper }) fails :bad_temperament
+  expect chat.set_slow_mode(-1) fails :bad_duration
+  expect chat.time_out(0, 0) fails :bad_duration
+  expect chat.time_out(-1, 5) fails :unknown_viewer
+  expect chat.time_out(25, 5) fails :unknown_viewer
+  expect chat.delete(-1) fails :unknown_message
+  expect chat.delete(untouched.messages.size) fails :unknown_message
+  expect chat.delete(0) fails :already_deleted
+
+  expect chat.actions() == untouched.chat.actions()
+  expect session.run(50) == untouched.run(50)
+}
