@@ -4,22 +4,33 @@
 // replay exact.
 
 import random
+import ./sim/event { Event }
 import ./sim/odds { Crowd }
 import ./sim/phrasebook { Blanks, Phrasebook, Template, TemplateProblem }
-import ./sim/room { Action, Intent, Message, MessageId, Room, Tick, Timeout, ViewerId }
-import ./sim/temperament { Temperament }
+import ./sim/room { Action, EventId, Intent, Message, MessageId, Room, Tick, Timeout, ViewerId }
+import ./sim/temperament { Mood, Temperament, is_fraction }
 import ./sim/viewer { Viewer }
 
 // Why a call was refused.
 pub type Problem =
   | bad_temperament
+  | bad_strength
   | bad_duration
   | unknown_viewer
   | unknown_message
   | already_deleted
 
 // What happened in one tick.
-pub data Update { tick: Tick, messages: List<Message> }
+pub data Update {
+  tick: Tick,
+  messages: List<Message>,
+  // The audience's average feelings, from 0 to 1.
+  excitement: F64,
+  anger: F64,
+}
+
+// For this many ticks after an event, it's what unprompted messages are about.
+const topic_lifetime = 45
 
 pub type Chat {
   seed: u64,
@@ -28,6 +39,10 @@ pub type Chat {
   room: Room = Room.new(),
   // By id, including those who have left.
   viewers: List<Viewer> = [],
+  events: List<Event> = [],
+  // Viewers take in events at the next tick, so the order of the calls between two ticks is free.
+  first_new_event: EventId = 0,
+  last_event_at: Tick = 0,
 }
 
 // Opens an empty chat. Its title is what viewers talk about when nothing has happened.
@@ -44,6 +59,15 @@ export fn Chat.join(edit self, name: Str, temperament: Temperament) -> ViewerId 
   id = @room.admit()
   @viewers.push(Viewer.new(name, temperament, random.stream(@seed, id + 1)))
   id
+}
+
+// Has something happen on the stream, which viewers take in at the next tick. Ids count up from 0.
+export fn Chat.announce(edit self, event: Event) -> EventId fails Problem uses nothing {
+  if not is_fraction(event.strength) { fail :bad_strength }
+
+  @events.push(event)
+  @last_event_at = @room.now
+  @events.size - 1
 }
 
 // From the next tick on, each viewer's posts are at least `gap` ticks apart. 0 turns that off.
@@ -77,11 +101,34 @@ export fn Chat.tick(edit self) -> Update uses nothing {
   for id in 0..@viewers.size {
     if not @room.is_present(id) { continue }
 
-    @viewers[id].idle(@room.now, crowd)
+    @let_watch(id, crowd)
+    @let_read(id, crowd)
+    @viewers[id].idle(@current_topic(), @room.now, crowd)
     @let_speak(id)
   }
 
-  Update { tick: @room.now, messages: copy @room.messages[first..] }
+  @first_new_event = @events.size
+  Update {
+    tick: @room.now,
+    messages: copy @room.messages[first..],
+    excitement: @average(mood => mood.excitement),
+    anger: @average(mood => mood.anger),
+  }
+}
+
+fn Chat.let_watch(edit self, id: ViewerId, crowd: Crowd) {
+  for event in @first_new_event..@events.size {
+    @viewers[id].watch(event, @events[event], @room.now, crowd)
+  }
+}
+
+fn Chat.let_read(edit self, id: ViewerId, crowd: Crowd) {
+  if not @viewers[id].looks_at_chat(@room.now) { return }
+
+  for sighting in @room.glance(id) {
+    message = @room.messages[sighting.message]
+    @viewers[id].read(message, sighting, message.addressee == id, crowd)
+  }
 }
 
 fn Chat.let_speak(edit self, id: ViewerId) {
@@ -90,7 +137,34 @@ fn Chat.let_speak(edit self, id: ViewerId) {
   intent = @viewers[id].ready_intent(@room.now) else return
   if @room.obstacle(id) is not none { return @viewers[id].hold_back(@room.now) }
 
-  text = @phrasebook.word(intent.tone, Blanks { name: none, topic: @title, phrase: "" })
+  text = @word(intent)
   @room.post(id, intent, text)
   @viewers[id].have_posted()
+}
+
+fn Chat.word(edit self, intent: Intent) -> Text {
+  blanks = Blanks {
+    name: if @room.addressee(intent.cause) is some(id) { @viewers[id].name } else { none },
+    topic: if intent.topic is some(event) { @events[event].topic } else { @title },
+    phrase: "",
+  }
+
+  @phrasebook.word(intent.tone, blanks)
+}
+
+fn Chat.current_topic(self) -> EventId? {
+  if @events.is_empty() or @room.now - @last_event_at > topic_lifetime { return none }
+  @events.size - 1
+}
+
+// Averages a feeling over the viewers who are present. In an empty chat it's 0.
+fn Chat.average(self, feeling: fn(Mood) -> F64) -> F64 {
+  var total = 0.0, present = 0
+  for id, viewer in @viewers {
+    if not @room.is_present(id) { continue }
+    total += feeling(viewer.mood)
+    present += 1
+  }
+
+  if present == 0 { 0.0 } else { total / F64(present) }
 }

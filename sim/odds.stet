@@ -1,5 +1,6 @@
 // How likely a viewer is to say each kind of thing. The numbers are tuned for a tick of a second.
 
+import ./event { EventKind }
 import ./temperament { Mood, Temperament }
 import ./tone { Tone }
 
@@ -12,6 +13,46 @@ pub table whim(tone: Tone) -> F64 {
   else      => 0.0
 }
 
+// The chance of a reaction to a stream event at full strength.
+pub table after_event(kind: EventKind, tone: Tone) -> F64 {
+  :highlight   | :cheer    => 0.5
+  :highlight   | :question => 0.05
+  :blunder     | :chatter  => 0.15
+  :blunder     | :question => 0.1
+  :blunder     | :jab      => 0.25
+  :mystery     | :chatter  => 0.1
+  :mystery     | :question => 0.4
+  :controversy | :chatter  => 0.1
+  :controversy | :question => 0.1
+  :controversy | :jab      => 0.3
+  _            | _         => 0.0
+}
+
+// The chance that a bystander replies to a message. Summed over a calm audience, these come to less
+// than one reply for each message, so threads die out. In a stirred one, they grow.
+pub table as_bystander(seen: Tone, reply: Tone) -> F64 {
+  :chatter        | :jab      => 0.004
+  :cheer          | :cheer    => 0.035
+  :cheer          | :question => 0.005
+  :cheer          | :jab      => 0.004
+  :question       | :answer   => 0.07
+  :question       | :question => 0.008
+  :question       | :jab      => 0.015
+  :answer         | :jab      => 0.008
+  :jab or :retort | :retort   => 0.03
+  :jab or :retort | :calming  => 0.015
+  :jab or :retort | :question => 0.004
+  _               | _         => 0.0
+}
+
+// The chance that a viewer replies to a message that replies to them.
+pub table as_addressee(seen: Tone, reply: Tone) -> F64 {
+  :jab or :retort | :retort => 0.6
+  :answer         | :thanks => 0.6
+  :calming        | :retort => 0.1
+  _               | _       => 0.0
+}
+
 // How much this viewer, in this mood, leans toward a tone. It multiplies each chance here.
 pub fn inclination(tone: Tone, who: Temperament, mood: Mood) -> F64 {
   match tone {
@@ -21,7 +62,8 @@ pub fn inclination(tone: Tone, who: Temperament, mood: Mood) -> F64 {
     :question => who.curiosity * (1.0 + mood.excitement)
     :answer | :calming => who.helpfulness * (1.0 - mood.anger)
     :thanks => 1.0 - who.temper
-    :jab | :retort => who.temper * (0.5 * who.temper + 2.0 * mood.anger + 0.3 * mood.excitement)
+    :jab => who.temper * (0.5 * who.temper + 2.0 * mood.anger + 0.3 * mood.excitement)
+    :retort => who.temper * (0.4 + 1.2 * mood.anger)
     :complaint => who.temper
   }
 }

@@ -1,9 +1,10 @@
 // One viewer's mind. It has no access to the room, so it knows only what it's shown.
 
 import random
+import ./event { Event }
 import ./odds { Crowd }
-import ./room { Intent, Tick }
-import ./temperament { Mood, Temperament, lower }
+import ./room { EventId, Intent, Message, Sighting, Tick }
+import ./temperament { Mood, Temperament, lower, raise }
 import ./tone { Tone }
 
 // Something that a viewer is typing, or is waiting to be allowed to send.
@@ -17,6 +18,7 @@ pub type Viewer {
   rng: random.Rng,
   pub readonly mood: Mood = Mood {},
   pub readonly urge: Urge? = none,
+  next_glance: Tick = 0,
 }
 
 // How long a finished message is worth sending for.
@@ -27,14 +29,70 @@ pub fn Viewer.new(take name: Text, temperament: Temperament, take rng: random.Rn
 }
 
 // Lets a tick go by, in which feelings fade and something may come to mind.
-pub fn Viewer.idle(edit self, now: Tick, crowd: Crowd) {
+pub fn Viewer.idle(edit self, topic: EventId?, now: Tick, crowd: Crowd) {
   lower(edit @mood.excitement, 0.06)
   lower(edit @mood.anger, 0.03)
 
   if @pick(tone => odds.whim(tone) * crowd.voice) is some(tone) {
-    @consider(Intent { tone, cause: :whim, topic: none }, now)
+    @consider(Intent { tone, cause: :whim, topic }, now)
   }
 }
+
+pub fn Viewer.watch(edit self, id: EventId, event: Event, now: Tick, crowd: Crowd) {
+  raise(edit @mood.excitement, event.kind.thrill * event.strength * @temperament.excitability)
+  raise(edit @mood.anger, event.kind.friction * event.strength * @temperament.temper)
+
+  reach = event.strength * crowd.voice
+  if @pick(tone => odds.after_event(event.kind, tone) * reach) is some(tone) {
+    @consider(Intent { tone, cause: :event(id), topic: id }, now)
+  }
+}
+
+// Says whether the viewer looks at the chat in this tick. The chatty and the riled look more often.
+pub fn Viewer.looks_at_chat(edit self, now: Tick) -> Bool {
+  if now < @next_glance { return false }
+
+  attention = max(@temperament.chattiness, @mood.anger)
+  @next_glance = now + @rng.between(1, if attention > 0.6 { 3 } else { 7 })
+  true
+}
+
+// `is_for_me` says whether the message replies to this viewer.
+pub fn Viewer.read(edit self, message: Message, sighting: Sighting, is_for_me: Bool, crowd: Crowd) {
+  if is_for_me { @feel_as_addressee(message.tone) }
+  @feel_as_bystander(message.tone, crowd.voice)
+
+  reply = @pick(tone => {
+    if is_for_me { return odds.as_addressee(message.tone, tone) }
+    odds.as_bystander(message.tone, tone) * crowd.share
+  })
+
+  if reply is some(tone) {
+    @consider(Intent { tone, cause: :reply(sighting), topic: message.topic }, sighting.tick)
+  }
+}
+
+fn Viewer.feel_as_addressee(edit self, tone: Tone) {
+  if tone.is_hostile { raise(edit @mood.anger, 0.1 + 0.3 * @temperament.temper) }
+  if tone is :calming {
+    lower(edit @mood.anger, 0.4)
+    if @is_typing_in_anger() and @rng.chance(0.8 - 0.5 * @temperament.temper) { @urge = none }
+  }
+}
+
+fn Viewer.feel_as_bystander(edit self, tone: Tone, weight: F64) {
+  match tone {
+    :cheer | :catchphrase => raise(edit @mood.excitement, 0.07 * weight * @temperament.excitability)
+    :jab | :retort | :complaint => {
+      raise(edit @mood.anger, 0.06 * weight * @temperament.temper)
+      raise(edit @mood.excitement, 0.02 * weight * @temperament.excitability)
+    }
+    :calming | :thanks => lower(edit @mood.anger, 0.08 * weight)
+    :chatter | :question | :answer => {}
+  }
+}
+
+fn Viewer.is_typing_in_anger(self) -> Bool { @urge is some(urge) and urge.intent.tone.is_heated }
 
 // Returns what the viewer has finished typing.
 pub fn Viewer.ready_intent(self, now: Tick) -> Intent? {
@@ -60,9 +118,9 @@ fn Viewer.pick(edit self, chance: fn(Tone) -> F64) -> Tone? {
   none
 }
 
-// Starts typing, unless the viewer is already.
+// Starts typing. A viewer who's typing already only starts over to say something heated instead.
 fn Viewer.consider(edit self, intent: Intent, now: Tick) {
-  if @urge is not none { return }
+  if @urge is not none and (@is_typing_in_anger() or not intent.tone.is_heated) { return }
 
   ready_at = now + @rng.between(1, 4)
   @urge = Urge { intent, ready_at, stale_at: ready_at + freshness }

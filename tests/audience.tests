@@ -1,6 +1,9 @@
 // How an audience behaves when it's left alone.
 
+import /sim/event { EventKind }
 import /sim/fixtures { lurker, talker }
+import /sim/temperament { Temperament }
+import /sim/tone { Tone }
 import ./session { Session }
 
 test "an empty chat ticks along in silence" {
@@ -21,4 +24,71 @@ test "a hundred times the audience is about ten times the chat" {
   var small = Session.mixed(1, 30), large = Session.mixed(1, 3000)
   few = small.run(100).size
   expect 5 * few < large.run(100).size < 20 * few
+}
+
+// Counts the messages of a tone in the minute after an event, over several audiences.
+fn count_after(kind: EventKind?, tone: Tone) -> Int {
+  var total = 0
+  for seed in 0..20 {
+    var session = Session.mixed(u64(seed), 40)
+    if kind is some(happened) { session.announce(happened) }
+    _ = session.run(60)
+    total += session.count(tone)
+  }
+
+  total
+}
+
+test "each kind of event stirs up its own kind of talk" {
+  (kind, tone) = each(
+    (EventKind.highlight, Tone.cheer),
+    (EventKind.mystery, Tone.question),
+    (EventKind.mystery, Tone.answer),
+    (EventKind.blunder, Tone.jab),
+    (EventKind.controversy, Tone.retort),
+  )
+  expect count_after(kind, tone) > 2 * count_after(none, tone)
+}
+
+test "excitement, questions and squabbles each provoke the others" {
+  var session = Session.mixed(1, 100)
+  for _ in 0..40 {
+    for kind in EventKind.all {
+      session.announce(kind)
+      _ = session.run(20)
+    }
+  }
+
+  var links = Set<(Tone, Tone)>()
+  for message in session.messages {
+    :reply(sighting) = message.cause else continue
+    links.add((session.messages[sighting.message].tone, message.tone))
+  }
+
+  expect links.has((:cheer, :cheer))
+    and links.has((:cheer, :question))
+    and links.has((:cheer, :jab))
+  expect links.has((:question, :answer)) and links.has((:question, :jab))
+  expect links.has((:jab, :retort)) and links.has((:retort, :retort))
+  expect links.has((:retort, :question)) and links.has((:retort, :calming))
+}
+
+test "a reply names who it's for, and keeps to their topic" {
+  var session = Session.new(1)
+  session.join(20, Temperament { ..lurker, curiosity: 1.0, helpfulness: 1.0 })
+  session.announce(:mystery)
+  answer = session.run(30).first_where(message => message.tone is :answer) else panic("no answer")
+  :reply(sighting) = answer.cause else panic("an answer is a reply")
+  question = session.messages[sighting.message]
+  expect question.text == "question on the mystery"
+  expect answer.text == "answer to viewer{question.author}" and answer.topic == 0
+}
+
+test "excitement rises with a highlight, and then fades" {
+  var session = Session.mixed(1, 40)
+  expect session.chat.tick().excitement == 0.0
+  session.announce(:highlight)
+  expect session.chat.tick().excitement > 0.3
+  _ = session.run(150)
+  expect session.chat.tick().excitement < 0.1
 }

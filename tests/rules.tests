@@ -1,12 +1,13 @@
 // Tries the rules in NOTES.md on generated sessions, judging only by what an app would see.
 
+import /sim/event { Event, EventKind }
 import /sim/fixtures { lurker }
 import /sim/room { Action, Message }
 import /sim/temperament { Temperament }
 import ./session { Session }
 
 type Few = Int where 0 <= it <= 40
-type Step = wait(Few) | slow_mode(Few) | time_out(Few, Few) | delete(Few) | join
+type Step = wait(Few) | slow_mode(Few) | time_out(Few, Few) | delete(Few) | join | event(EventKind)
 
 const loudmouth = Temperament {
   chattiness: 1.0,
@@ -26,6 +27,7 @@ fn take_step(edit session: Session, step: Step) {
     :time_out(back, ticks) => session.chat.time_out(recent(session, back).author, ticks + 1)
     :delete(back) => session.chat.delete(recent(session, back).id) catch :already_deleted {}
     :join => session.join(1, loudmouth)
+    :event(kind) => session.announce(kind)
   }
 }
 
@@ -36,6 +38,7 @@ fn recent(session: Session, back: Int) -> Message {
 fn play(seed: u64, steps: [Step]) -> Session {
   var session = Session.mixed(seed, 10)
   session.join(15, loudmouth)
+  session.announce(:controversy)
   while session.messages.size < 5 { _ = session.run(1) }
   for step in steps { take_step(edit session, step) }
   _ = session.run(30)
@@ -73,6 +76,35 @@ test "nobody posts during a timeout, or sooner than slow mode allows" (
   }
 }
 
+test "a reply's author saw what it replies to before that was deleted" (
+  seed: u64,
+  steps: List<Step>,
+) {
+  session = play(seed, steps)
+  actions = session.chat.actions()
+  for message in session.messages {
+    :reply(sighting) = message.cause else continue
+    parent = session.messages[sighting.message]
+    expect parent.tick < sighting.tick < message.tick
+    expect message.addressee == parent.author and message.author != parent.author
+    for action in actions {
+      if action.measure == :deletion(parent.id) { expect sighting.tick <= action.tick }
+    }
+  }
+}
+
+test "if every message is deleted at once, nobody replies to any" (seed: u64) {
+  var session = Session.new(seed)
+  session.join(20, loudmouth)
+  session.announce(:controversy)
+  for _ in 0..40 {
+    for message in session.run(1) {
+      expect message.cause is not :reply(_)
+      session.chat.delete(message.id)
+    }
+  }
+}
+
 test "a replay gives the same chat, and another seed doesn't" (seed: u64, steps: List<Step>) {
   messages = play(seed, steps).messages
   expect play(seed, steps).messages == messages
@@ -85,8 +117,9 @@ test "a call that's refused changes nothing" {
   var untouched = copy session
   edit chat = session.chat
 
-  temper = each(-0.1, 1.1, 0.0 / 0.0)
-  expect chat.join("odd", Temperament { ..lurker, temper }) fails :bad_temperament
+  bad = each(-0.1, 1.1, 0.0 / 0.0)
+  expect chat.join("odd", Temperament { ..lurker, temper: bad }) fails :bad_temperament
+  expect chat.announce(Event { kind: :blunder, topic: "", strength: bad }) fails :bad_strength
   expect chat.set_slow_mode(-1) fails :bad_duration
   expect chat.time_out(0, 0) fails :bad_duration
   expect chat.time_out(-1, 5) fails :unknown_viewer

@@ -2,6 +2,7 @@
 
 import random
 import /chatroom { Chat }
+import /sim/event { Event, EventKind }
 import /sim/fixtures { anyone, plain_templates }
 import /sim/room { Message }
 import /sim/temperament { Temperament }
@@ -22,6 +23,10 @@ pub fn Session.mixed(seed: u64, viewers: Int) -> Session {
 
 pub fn Session.join(edit self, count: Int, temperament: Temperament) {
   for _ in 0..count { @viewers = @chat.join("viewer{@viewers}", temperament) + 1 }
+}
+
+pub fn Session.announce(edit self, kind: EventKind) {
+  _ = @chat.announce(Event { kind, topic: "the {kind.name}", strength: 1.0 })
 }
 
 // Returns the messages of these ticks.
