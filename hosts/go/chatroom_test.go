@@ -1,0 +1,160 @@
+package chatroom
+
+import (
+	"errors"
+	"fmt"
+	"math"
+	"slices"
+	"strings"
+	"sync"
+	"testing"
+)
+
+func must[T any](value T, err error) T {
+	check(err)
+	return value
+}
+
+func check(err error) {
+	if err != nil {
+		panic(err)
+	}
+}
+
+// Each template begins with its tone's name, apart from the catchphrase's.
+func plainTemplates() []Template {
+	templates := []Template{{Catchphrase, "{phrase}"}}
+	for tone := Chatter; tone <= Complaint; tone++ {
+		if tone != Catchphrase {
+			templates = append(templates, Template{tone, tone.String() + " on {topic} 🎉"})
+		}
+	}
+	return templates
+}
+
+func rowdyChat(t *testing.T, seed uint64) *Chat {
+	chat := must(New(seed, "the stream", plainTemplates()))
+	t.Cleanup(chat.Close)
+	for i := range 30 {
+		must(chat.Join(fmt.Sprint("viewer", i), Temperament{1, 1, 1, 0.5, 0.9, 0.5, 1}))
+	}
+	must(chat.Announce(Event{Kind: Controversy, Topic: "the café", Strength: 1}))
+	return chat
+}
+
+func run(chat *Chat, ticks int) (messages []Message) {
+	for range ticks {
+		messages = append(messages, must(chat.Tick()).Messages...)
+	}
+	return messages
+}
+
+func TestMessagesArriveWhole(t *testing.T) {
+	messages := run(rowdyChat(t, 1), 100)
+	causes := map[CauseKind]bool{}
+	for i, m := range messages {
+		causes[m.Cause.Kind] = true
+		topic := map[EventID]string{None: "the stream", 0: "the café"}[m.Topic]
+		if int(m.ID) != i || m.Text != fmt.Sprintf("%v on %s 🎉", m.Tone, topic) {
+			t.Fatalf("message %d is %+v", i, m)
+		}
+		if m.Cause.Kind == Reply {
+			parent := messages[m.Cause.Message]
+			if m.Addressee != parent.Author || m.Cause.SeenAt <= parent.Tick || m.Cause.SeenAt >= m.Tick {
+				t.Fatalf("%+v isn't a reply to %+v", m, parent)
+			}
+		} else if m.Addressee != None {
+			t.Fatalf("%+v has an addressee", m)
+		}
+	}
+	if !causes[Whim] || !causes[AfterEvent] || !causes[Reply] {
+		t.Fatalf("the only causes are %v", causes)
+	}
+}
+
+func TestActionsAreLogged(t *testing.T) {
+	chat := rowdyChat(t, 1)
+	check(chat.SetSlowMode(5))
+	run(chat, 20)
+	check(chat.TimeOut(7, math.MaxInt))
+	check(chat.Delete(2))
+	want := []Action{
+		{Tick: 0, Kind: SlowMode, Ticks: 5},
+		{Tick: 20, Kind: Timeout, Viewer: 7, Ticks: math.MaxInt},
+		{Tick: 20, Kind: Deletion, Message: 2},
+	}
+	if got := must(chat.Actions()); !slices.Equal(got, want) {
+		t.Fatalf("the log is %+v", got)
+	}
+}
+
+func errorOf[T any](_ T, err error) error { return err }
+
+func TestRefusedCallsChangeNothing(t *testing.T) {
+	chat, twin := rowdyChat(t, 1), rowdyChat(t, 1)
+	for _, c := range []*Chat{chat, twin} {
+		run(c, 20)
+		check(c.Delete(0))
+	}
+	for i, refusal := range []struct{ got, want error }{
+		{errorOf(chat.Join("\xff", Temperament{})), ErrBadText},
+		{errorOf(chat.Join("ann", Temperament{Mimicry: math.NaN()})), ErrBadTemperament},
+		{errorOf(chat.Announce(Event{Topic: "\xff"})), ErrBadText},
+		{errorOf(chat.Announce(Event{Kind: 99})), ErrBadEvent},
+		{errorOf(chat.Announce(Event{Strength: 2})), ErrBadEvent},
+		{chat.SetSlowMode(-1), ErrBadDuration},
+		{chat.TimeOut(0, 0), ErrBadDuration},
+		{chat.TimeOut(None, 5), ErrUnknownViewer},
+		{chat.Delete(math.MaxInt), ErrUnknownMessage},
+		{chat.Delete(0), ErrAlreadyDeleted},
+	} {
+		if !errors.Is(refusal.got, refusal.want) {
+			t.Errorf("call %d gave %v, not %v", i, refusal.got, refusal.want)
+		}
+	}
+	if !slices.Equal(run(chat, 50), run(twin, 50)) {
+		t.Fatal("the chats differ")
+	}
+}
+
+func TestBadTemplatesAreNamed(t *testing.T) {
+	for want, templates := range map[string][]Template{
+		"chatter has none":            nil,
+		"complaint has none":          plainTemplates()[:9],
+		`"{nmae}" has a placeholder`:  append(plainTemplates(), Template{Jab, "{nmae}"}),
+		`"hello" lacks {phrase}`:      append(plainTemplates(), Template{Catchphrase, "hello"}),
+		`"hello" has an unknown tone`: append(plainTemplates(), Template{99, "hello"}),
+	} {
+		_, err := New(1, "", templates)
+		if !errors.Is(err, ErrBadTemplates) || !strings.Contains(err.Error(), want) {
+			t.Errorf("got %v, not %s", err, want)
+		}
+	}
+}
+
+func TestGoroutinesShareAChat(t *testing.T) {
+	chat := rowdyChat(t, 1)
+	var group sync.WaitGroup
+	for viewer := range ViewerID(8) {
+		group.Add(1)
+		go func() {
+			defer group.Done()
+			for range 50 {
+				must(chat.Tick())
+				check(chat.TimeOut(viewer, 1))
+			}
+		}()
+	}
+	group.Wait()
+	if must(chat.Tick()).Tick != 401 || len(must(chat.Actions())) != 400 {
+		t.Fatal("a call was lost")
+	}
+}
+
+func TestAClosedChatRefusesCalls(t *testing.T) {
+	chat := rowdyChat(t, 1)
+	chat.Close()
+	if _, err := chat.Tick(); err != ErrClosed {
+		t.Fatal(err)
+	}
+}

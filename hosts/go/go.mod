@@ -1,0 +1,3 @@
+module chatroom
+
+go 1.23

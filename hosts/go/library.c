@@ -1,0 +1,2 @@
+#include "lib/chatroom_rt.c"
+#include "lib/chatroom_try.c"
