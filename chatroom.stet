@@ -146,7 +146,11 @@ fn Chat.word(edit self, intent: Intent) -> Text {
   blanks = Blanks {
     name: if @room.addressee(intent.cause) is some(id) { @viewers[id].name } else { none },
     topic: if intent.topic is some(event) { @events[event].topic } else { @title },
-    phrase: "",
+    phrase: if intent.topic is some(event) and @events[event].catchphrase is some(phrase) {
+      phrase
+    } else {
+      none
+    },
   }
 
   @phrasebook.word(intent.tone, blanks)

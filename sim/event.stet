@@ -14,4 +14,6 @@ pub data Event {
   topic: Text,
   // From 0, which nobody notices, to 1.
   strength: F64,
+  // Something that the streamer said, which viewers may take up.
+  catchphrase: Text? = none,
 }

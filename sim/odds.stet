@@ -6,43 +6,49 @@ import ./tone { Tone }
 
 // The chance, at each tick, of an unprompted message from a viewer whose inclination is 1.
 pub table whim(tone: Tone) -> F64 {
-  :chatter  => 0.016
-  :cheer    => 0.004
-  :question => 0.003
-  :jab      => 0.001
-  else      => 0.0
+  :chatter     => 0.016
+  :cheer       => 0.004
+  :catchphrase => 0.03
+  :question    => 0.003
+  :jab         => 0.001
+  else         => 0.0
 }
 
 // The chance of a reaction to a stream event at full strength.
 pub table after_event(kind: EventKind, tone: Tone) -> F64 {
-  :highlight   | :cheer    => 0.5
-  :highlight   | :question => 0.05
-  :blunder     | :chatter  => 0.15
-  :blunder     | :question => 0.1
-  :blunder     | :jab      => 0.25
-  :mystery     | :chatter  => 0.1
-  :mystery     | :question => 0.4
-  :controversy | :chatter  => 0.1
-  :controversy | :question => 0.1
-  :controversy | :jab      => 0.3
-  _            | _         => 0.0
+  _            | :catchphrase => 0.3
+  :highlight   | :cheer       => 0.5
+  :highlight   | :question    => 0.05
+  :blunder     | :chatter     => 0.15
+  :blunder     | :question    => 0.1
+  :blunder     | :jab         => 0.25
+  :mystery     | :chatter     => 0.1
+  :mystery     | :question    => 0.4
+  :controversy | :chatter     => 0.1
+  :controversy | :question    => 0.1
+  :controversy | :jab         => 0.3
+  _            | _            => 0.0
 }
 
 // The chance that a bystander replies to a message. Summed over a calm audience, these come to less
 // than one reply for each message, so threads die out. In a stirred one, they grow.
 pub table as_bystander(seen: Tone, reply: Tone) -> F64 {
-  :chatter        | :jab      => 0.004
-  :cheer          | :cheer    => 0.035
-  :cheer          | :question => 0.005
-  :cheer          | :jab      => 0.004
-  :question       | :answer   => 0.07
-  :question       | :question => 0.008
-  :question       | :jab      => 0.015
-  :answer         | :jab      => 0.008
-  :jab or :retort | :retort   => 0.03
-  :jab or :retort | :calming  => 0.015
-  :jab or :retort | :question => 0.004
-  _               | _         => 0.0
+  :chatter        | :jab         => 0.004
+  :cheer          | :cheer       => 0.035
+  :cheer          | :question    => 0.005
+  :cheer          | :jab         => 0.004
+  :cheer          | :catchphrase => 0.01
+  :catchphrase    | :catchphrase => 0.1
+  :catchphrase    | :question    => 0.004
+  :catchphrase    | :jab         => 0.006
+  :question       | :answer      => 0.07
+  :question       | :question    => 0.008
+  :question       | :jab         => 0.015
+  :answer         | :jab         => 0.008
+  :jab or :retort | :retort      => 0.03
+  :jab or :retort | :calming     => 0.015
+  :jab or :retort | :question    => 0.004
+  _               | _            => 0.0
 }
 
 // The chance that a viewer replies to a message that replies to them.

@@ -10,8 +10,9 @@ pub data Template { tone: Tone, text: Text }
 // Two of the cases hold the position of the template that's at fault.
 pub type TemplateProblem = no_template(Tone) | bad_placeholder(Size) | lacks_phrase(Size)
 
-// What the placeholders stand for in one message. Only a reply has a name.
-pub data Blanks { name: Str?, topic: Str, phrase: Str }
+// What the placeholders stand for in one message. Only a reply has a name, and only some
+// topics have a phrase.
+pub data Blanks { name: Str?, topic: Str, phrase: Str? }
 
 type Piece = words(Text) | name | topic | phrase
 
@@ -69,7 +70,8 @@ fn fill(pieces: [Piece], blanks: Blanks) -> Text {
       :words(words) => text.add(words)
       :name => text.add(blanks.name else panic("only a reply is dealt a template with a name"))
       :topic => text.add(blanks.topic)
-      :phrase => text.add(blanks.phrase)
+      :phrase =>
+        text.add(blanks.phrase else panic("a catchphrase comes from an event that has one"))
     }
   }
 

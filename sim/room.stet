@@ -18,7 +18,8 @@ pub data Sighting { message: MessageId, tick: Tick }
 // What provoked a message: nothing, the stream, the moderator, or a message that its author saw.
 pub type Cause = whim | event(EventId) | action(ActionId) | reply(Sighting)
 
-// What a viewer means to say. Its topic is a stream event, or none for the stream as a whole.
+// What a viewer means to say. Its topic is a stream event, or none for the stream as a whole. A
+// catchphrase's topic is the event that it came from.
 pub data Intent { tone: Tone, cause: Cause, topic: EventId? }
 
 pub data Message {

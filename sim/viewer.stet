@@ -3,12 +3,16 @@
 import random
 import ./event { Event }
 import ./odds { Crowd }
-import ./room { EventId, Intent, Message, Sighting, Tick }
+import ./room { Cause, EventId, Intent, Message, Sighting, Tick }
 import ./temperament { Mood, Temperament, lower, raise }
 import ./tone { Tone }
 
 // Something that a viewer is typing, or is waiting to be allowed to send.
 pub data Urge { intent: Intent, ready_at: Tick, stale_at: Tick }
+
+// The newest catchphrase that a viewer knows. Each time they meet it they take to it more, and tire
+// of it a little, so it spreads and then wears out.
+data Fad { event: EventId, zeal: F64 = 0.0, weariness: F64 = 0.0 }
 
 // Each viewer has their own random numbers, so a moderator's action doesn't reshuffle the luck of
 // those whom it never touches.
@@ -19,6 +23,7 @@ pub type Viewer {
   pub readonly mood: Mood = Mood {},
   pub readonly urge: Urge? = none,
   next_glance: Tick = 0,
+  fad: Fad? = none,
 }
 
 // How long a finished message is worth sending for.
@@ -32,9 +37,10 @@ pub fn Viewer.new(take name: Text, temperament: Temperament, take rng: random.Rn
 pub fn Viewer.idle(edit self, topic: EventId?, now: Tick, crowd: Crowd) {
   lower(edit @mood.excitement, 0.06)
   lower(edit @mood.anger, 0.03)
+  if edit @fad is some(fad) { raise(edit fad.weariness, 0.004) }
 
   if @pick(tone => odds.whim(tone) * crowd.voice) is some(tone) {
-    @consider(Intent { tone, cause: :whim, topic }, now)
+    @consider(tone, :whim, topic, now)
   }
 }
 
@@ -42,9 +48,14 @@ pub fn Viewer.watch(edit self, id: EventId, event: Event, now: Tick, crowd: Crow
   raise(edit @mood.excitement, event.kind.thrill * event.strength * @temperament.excitability)
   raise(edit @mood.anger, event.kind.friction * event.strength * @temperament.temper)
 
+  // Only some catch a phrase from the stream. The rest get it from them.
+  if event.catchphrase is not none and @rng.chance(0.4 * event.strength) {
+    @meet_phrase(id, 1.0, crowd)
+  }
+
   reach = event.strength * crowd.voice
   if @pick(tone => odds.after_event(event.kind, tone) * reach) is some(tone) {
-    @consider(Intent { tone, cause: :event(id), topic: id }, now)
+    @consider(tone, :event(id), id, now)
   }
 }
 
@@ -61,6 +72,9 @@ pub fn Viewer.looks_at_chat(edit self, now: Tick) -> Bool {
 pub fn Viewer.read(edit self, message: Message, sighting: Sighting, is_for_me: Bool, crowd: Crowd) {
   if is_for_me { @feel_as_addressee(message.tone) }
   @feel_as_bystander(message.tone, crowd.voice)
+  if message.tone is :catchphrase and message.topic is some(event) {
+    @meet_phrase(event, 0.5, crowd)
+  }
 
   reply = @pick(tone => {
     if is_for_me { return odds.as_addressee(message.tone, tone) }
@@ -68,7 +82,7 @@ pub fn Viewer.read(edit self, message: Message, sighting: Sighting, is_for_me: B
   })
 
   if reply is some(tone) {
-    @consider(Intent { tone, cause: :reply(sighting), topic: message.topic }, sighting.tick)
+    @consider(tone, :reply(sighting), message.topic, sighting.tick)
   }
 }
 
@@ -92,6 +106,22 @@ fn Viewer.feel_as_bystander(edit self, tone: Tone, weight: F64) {
   }
 }
 
+fn Viewer.meet_phrase(edit self, event: EventId, appeal: F64, crowd: Crowd) {
+  if not (@fad is some(known) and known.event >= event) { @fad = Fad { event } }
+  if edit @fad is some(fad) and fad.event == event {
+    raise(edit fad.zeal, appeal)
+    raise(edit fad.weariness, 0.04 * crowd.voice)
+  }
+}
+
+fn Viewer.inclination(self, tone: Tone) -> F64 {
+  usual = odds.inclination(tone, @temperament, @mood)
+  if tone is not :catchphrase { return usual }
+
+  fad = @fad else return 0.0
+  usual * fad.zeal * (1.0 - fad.weariness)
+}
+
 fn Viewer.is_typing_in_anger(self) -> Bool { @urge is some(urge) and urge.intent.tone.is_heated }
 
 // Returns what the viewer has finished typing.
@@ -111,7 +141,7 @@ pub fn Viewer.hold_back(edit self, now: Tick) {
 fn Viewer.pick(edit self, chance: fn(Tone) -> F64) -> Tone? {
   var luck = @rng.float()
   for tone in Tone.all {
-    luck -= chance(tone) * odds.inclination(tone, @temperament, @mood)
+    luck -= chance(tone) * @inclination(tone)
     if luck < 0.0 { return tone }
   }
 
@@ -119,9 +149,10 @@ fn Viewer.pick(edit self, chance: fn(Tone) -> F64) -> Tone? {
 }
 
 // Starts typing. A viewer who's typing already only starts over to say something heated instead.
-fn Viewer.consider(edit self, intent: Intent, now: Tick) {
-  if @urge is not none and (@is_typing_in_anger() or not intent.tone.is_heated) { return }
+fn Viewer.consider(edit self, tone: Tone, cause: Cause, topic: EventId?, now: Tick) {
+  if @urge is not none and (@is_typing_in_anger() or not tone.is_heated) { return }
 
+  intent = Intent { tone, cause, topic: if tone is :catchphrase { @fad?.event } else { topic } }
   ready_at = now + @rng.between(1, 4)
   @urge = Urge { intent, ready_at, stale_at: ready_at + freshness }
 }

@@ -7,7 +7,15 @@ import /sim/temperament { Temperament }
 import ./session { Session }
 
 type Few = Int where 0 <= it <= 40
-type Step = wait(Few) | slow_mode(Few) | time_out(Few, Few) | delete(Few) | join | event(EventKind)
+
+type Step =
+  | wait(Few)
+  | slow_mode(Few)
+  | time_out(Few, Few)
+  | delete(Few)
+  | join
+  | event(EventKind)
+  | catchphrase
 
 const loudmouth = Temperament {
   chattiness: 1.0,
@@ -28,6 +36,7 @@ fn take_step(edit session: Session, step: Step) {
     :delete(back) => session.chat.delete(recent(session, back).id) catch :already_deleted {}
     :join => session.join(1, loudmouth)
     :event(kind) => session.announce(kind)
+    :catchphrase => session.announce(:highlight, "soup time")
   }
 }
 

@@ -25,8 +25,8 @@ pub fn Session.join(edit self, count: Int, temperament: Temperament) {
   for _ in 0..count { @viewers = @chat.join("viewer{@viewers}", temperament) + 1 }
 }
 
-pub fn Session.announce(edit self, kind: EventKind) {
-  _ = @chat.announce(Event { kind, topic: "the {kind.name}", strength: 1.0 })
+pub fn Session.announce(edit self, kind: EventKind, catchphrase: Text? = none) {
+  _ = @chat.announce(Event { kind, topic: "the {kind.name}", strength: 1.0, catchphrase })
 }
 
 // Returns the messages of these ticks.

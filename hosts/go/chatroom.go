@@ -120,6 +120,8 @@ func (c *Chat) Announce(event Event) (EventID, error) {
 		topic:    t.text(event.Topic),
 		strength: C.double(event.Strength),
 	}
+	converted.catchphrase.is_some = event.Catchphrase != ""
+	converted.catchphrase.value = t.text(event.Catchphrase)
 	if t.err != nil {
 		return None, t.err
 	}

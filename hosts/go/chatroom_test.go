@@ -72,6 +72,14 @@ func TestMessagesArriveWhole(t *testing.T) {
 	}
 }
 
+func TestACatchphraseCatchesOn(t *testing.T) {
+	chat := rowdyChat(t, 1)
+	must(chat.Announce(Event{Kind: Highlight, Strength: 1, Catchphrase: "soup time"}))
+	if !slices.ContainsFunc(run(chat, 60), func(m Message) bool { return m.Text == "soup time" }) {
+		t.Fatal("nobody said it")
+	}
+}
+
 func TestActionsAreLogged(t *testing.T) {
 	chat := rowdyChat(t, 1)
 	check(chat.SetSlowMode(5))

@@ -73,6 +73,9 @@ type Event struct {
 	Kind     EventKind
 	Topic    string  // what viewers call it, in place of {topic}
 	Strength float64 // from 0 to 1
+
+	// Something that the streamer said, which viewers may take up. It can be empty.
+	Catchphrase string
 }
 
 type CauseKind uint8
@@ -100,7 +103,7 @@ type Message struct {
 	Addressee ViewerID // the author of what it replies to, or None
 	Tone      Tone
 	Cause     Cause
-	Topic     EventID // None for the stream as a whole
+	Topic     EventID // None for the stream as a whole. For a Catchphrase, where it came from
 	Text      string
 }
 
