@@ -9,7 +9,7 @@ import ./sim/odds { Crowd }
 import ./sim/phrasebook { Blanks, Phrasebook, Template, TemplateProblem }
 import ./sim/room { Action, EventId, Intent, Message, MessageId, Room, Tick, Timeout, ViewerId }
 import ./sim/temperament { Mood, Temperament, is_fraction }
-import ./sim/viewer { Viewer }
+import ./sim/viewer { LeavingReason, Viewer }
 
 // Why a call was refused.
 pub type Problem =
@@ -20,13 +20,19 @@ pub type Problem =
   | unknown_message
   | already_deleted
 
+pub data Departure { viewer: ViewerId, reason: LeavingReason }
+
 // What happened in one tick.
 pub data Update {
   tick: Tick,
   messages: List<Message>,
-  // The audience's average feelings, from 0 to 1.
+  departures: List<Departure>,
+  // How many viewers are left, and their average feelings, from 0 to 1.
+  present: Size,
   excitement: F64,
   anger: F64,
+  boredom: F64,
+  frustration: F64,
 }
 
 // For this many ticks after an event, it's what unprompted messages are about.
@@ -97,7 +103,8 @@ export fn Chat.actions(self) -> List<Action> uses nothing { @room.actions }
 export fn Chat.tick(edit self) -> Update uses nothing {
   first = @room.messages.size
   @room.advance()
-  crowd = Crowd.of(@viewers.size)
+  crowd = Crowd.of(@room.present_count())
+  var departures = List<Departure>()
   for id in 0..@viewers.size {
     if not @room.is_present(id) { continue }
 
@@ -105,14 +112,22 @@ export fn Chat.tick(edit self) -> Update uses nothing {
     @let_read(id, crowd)
     @viewers[id].idle(@current_topic(), @room.now, crowd)
     @let_speak(id)
+    if @viewers[id].decide_to_leave() is some(reason) {
+      @room.leave(id)
+      departures.push(Departure { viewer: id, reason })
+    }
   }
 
   @first_new_event = @events.size
   Update {
     tick: @room.now,
     messages: copy @room.messages[first..],
+    departures,
+    present: @room.present_count(),
     excitement: @average(mood => mood.excitement),
     anger: @average(mood => mood.anger),
+    boredom: @average(mood => mood.boredom),
+    frustration: @average(mood => mood.frustration),
   }
 }
 
@@ -139,7 +154,7 @@ fn Chat.let_speak(edit self, id: ViewerId) {
 
   text = @word(intent)
   @room.post(id, intent, text)
-  @viewers[id].have_posted()
+  @viewers[id].have_posted(intent.tone, @room.now)
 }
 
 fn Chat.word(edit self, intent: Intent) -> Text {
@@ -163,12 +178,10 @@ fn Chat.current_topic(self) -> EventId? {
 
 // Averages a feeling over the viewers who are present. In an empty chat it's 0.
 fn Chat.average(self, feeling: fn(Mood) -> F64) -> F64 {
-  var total = 0.0, present = 0
+  var total = 0.0
   for id, viewer in @viewers {
-    if not @room.is_present(id) { continue }
-    total += feeling(viewer.mood)
-    present += 1
+    if @room.is_present(id) { total += feeling(viewer.mood) }
   }
 
-  if present == 0 { 0.0 } else { total / F64(present) }
+  total / F64(max(@room.present_count(), 1))
 }

@@ -124,6 +124,8 @@ pub fn Room.advance(edit self) { @now += 1 }
 // Counts those who have left too.
 pub fn Room.viewer_count(self) -> Size { @seats.size }
 
+pub fn Room.present_count(self) -> Size { @seats.count(seat => seat.left_at is none) }
+
 pub fn Room.is_present(self, viewer: ViewerId) -> Bool {
   viewer < @seats.size and @seats[viewer].left_at is none
 }

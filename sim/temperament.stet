@@ -12,7 +12,7 @@ pub data Temperament {
   helpfulness: F64,
   // How readily they start squabbles, join them, and complain.
   temper: F64,
-  // How much boredom and frustration they'll sit through.
+  // How much boredom and frustration they'll sit through. At 1, they never leave.
   patience: F64,
   // How readily they pick up a catchphrase.
   mimicry: F64,
@@ -26,7 +26,12 @@ pub fn Temperament.is_valid(self) -> Bool {
 }
 
 // Each feeling is from 0 to 1, and stays so if only `raise` and `lower` change it.
-pub data Mood { excitement: F64 = 0.0, anger: F64 = 0.0 }
+pub data Mood {
+  excitement: F64 = 0.0,
+  anger: F64 = 0.0,
+  boredom: F64 = 0.0,
+  frustration: F64 = 0.0,
+}
 
 // Moves a feeling this fraction of the way to 1.
 pub fn raise(edit feeling: F64, fraction: F64) { feeling += (1.0 - feeling) * fraction }

@@ -10,6 +10,8 @@ import ./tone { Tone }
 // Something that a viewer is typing, or is waiting to be allowed to send.
 pub data Urge { intent: Intent, ready_at: Tick, stale_at: Tick }
 
+pub type LeavingReason = bored | frustrated
+
 // The newest catchphrase that a viewer knows. Each time they meet it they take to it more, and tire
 // of it a little, so it spreads and then wears out.
 data Fad { event: EventId, zeal: F64 = 0.0, weariness: F64 = 0.0 }
@@ -24,10 +26,15 @@ pub type Viewer {
   pub readonly urge: Urge? = none,
   next_glance: Tick = 0,
   fad: Fad? = none,
+  // When they asked a question that nobody has answered yet.
+  asked_at: Tick? = none,
 }
 
 // How long a finished message is worth sending for.
 const freshness = 8
+
+// How long a viewer waits for an answer before they feel ignored.
+const answer_wait = 20
 
 pub fn Viewer.new(take name: Text, temperament: Temperament, take rng: random.Rng) -> Viewer {
   Viewer { name, temperament, rng }
@@ -37,16 +44,33 @@ pub fn Viewer.new(take name: Text, temperament: Temperament, take rng: random.Rn
 pub fn Viewer.idle(edit self, topic: EventId?, now: Tick, crowd: Crowd) {
   lower(edit @mood.excitement, 0.06)
   lower(edit @mood.anger, 0.03)
+  lower(edit @mood.frustration, 0.01)
+  raise(edit @mood.boredom, 0.005)
   if edit @fad is some(fad) { raise(edit fad.weariness, 0.004) }
+
+  if @asked_at is some(asked_at) and now - asked_at >= answer_wait {
+    raise(edit @mood.frustration, 0.15)
+    @asked_at = none
+  }
 
   if @pick(tone => odds.whim(tone) * crowd.voice) is some(tone) {
     @consider(tone, :whim, topic, now)
   }
 }
 
+// Returns why the viewer leaves in this tick, if they do.
+pub fn Viewer.decide_to_leave(edit self) -> LeavingReason? {
+  tolerance = 0.3 + 0.7 * @temperament.patience
+  if not @rng.chance(0.03 * (max(@mood.boredom, @mood.frustration) - tolerance)) { return none }
+
+  @urge = none
+  if @mood.boredom > @mood.frustration { :bored } else { :frustrated }
+}
+
 pub fn Viewer.watch(edit self, id: EventId, event: Event, now: Tick, crowd: Crowd) {
   raise(edit @mood.excitement, event.kind.thrill * event.strength * @temperament.excitability)
   raise(edit @mood.anger, event.kind.friction * event.strength * @temperament.temper)
+  lower(edit @mood.boredom, 0.6 * event.strength)
 
   // Only some catch a phrase from the stream. The rest get it from them.
   if event.catchphrase is not none and @rng.chance(0.4 * event.strength) {
@@ -87,7 +111,13 @@ pub fn Viewer.read(edit self, message: Message, sighting: Sighting, is_for_me: B
 }
 
 fn Viewer.feel_as_addressee(edit self, tone: Tone) {
-  if tone.is_hostile { raise(edit @mood.anger, 0.1 + 0.3 * @temperament.temper) }
+  lower(edit @mood.boredom, 0.2)
+  if tone.is_hostile {
+    raise(edit @mood.anger, 0.1 + 0.3 * @temperament.temper)
+    raise(edit @mood.frustration, 0.15 * (1.0 - @temperament.temper))
+  }
+
+  if tone is :answer { @asked_at = none }
   if tone is :calming {
     lower(edit @mood.anger, 0.4)
     if @is_typing_in_anger() and @rng.chance(0.8 - 0.5 * @temperament.temper) { @urge = none }
@@ -95,10 +125,12 @@ fn Viewer.feel_as_addressee(edit self, tone: Tone) {
 }
 
 fn Viewer.feel_as_bystander(edit self, tone: Tone, weight: F64) {
+  lower(edit @mood.boredom, 0.02 * weight)
   match tone {
     :cheer | :catchphrase => raise(edit @mood.excitement, 0.07 * weight * @temperament.excitability)
     :jab | :retort | :complaint => {
       raise(edit @mood.anger, 0.06 * weight * @temperament.temper)
+      raise(edit @mood.frustration, 0.03 * weight * (1.0 - @temperament.temper))
       raise(edit @mood.excitement, 0.02 * weight * @temperament.excitability)
     }
     :calming | :thanks => lower(edit @mood.anger, 0.08 * weight)
@@ -130,10 +162,15 @@ pub fn Viewer.ready_intent(self, now: Tick) -> Intent? {
   if urge.ready_at <= now { urge.intent } else { none }
 }
 
-pub fn Viewer.have_posted(edit self) { @urge = none }
+pub fn Viewer.have_posted(edit self, tone: Tone, now: Tick) {
+  @urge = none
+  lower(edit @mood.boredom, 0.05)
+  if tone is :question { @asked_at = now }
+}
 
 // Tells the viewer that they may not send their message yet.
 pub fn Viewer.hold_back(edit self, now: Tick) {
+  raise(edit @mood.frustration, 0.02)
   if @urge is some(urge) and urge.stale_at <= now { @urge = none }
 }
 

@@ -114,10 +114,27 @@ test "if every message is deleted at once, nobody replies to any" (seed: u64) {
   }
 }
 
+test "a viewer who has left never posts or leaves again" (seed: u64, steps: List<Step>) {
+  var session = play(seed, steps)
+  session.chat.set_slow_mode(100)  // This drives many away.
+  _ = session.run(200)
+  session.chat.set_slow_mode(0)
+  session.announce(:highlight)
+  _ = session.run(20)
+
+  for (tick, departure) in session.departures {
+    expect session.departures.count(((_, other)) => other.viewer == departure.viewer) == 1
+    expect session.messages.all(
+      message => message.author != departure.viewer or message.tick <= tick
+    )
+  }
+}
+
 test "a replay gives the same chat, and another seed doesn't" (seed: u64, steps: List<Step>) {
-  messages = play(seed, steps).messages
-  expect play(seed, steps).messages == messages
-  expect play(seed +% 1, steps).messages != messages
+  first = play(seed, steps)
+  again = play(seed, steps)
+  expect again.messages == first.messages and again.departures == first.departures
+  expect play(seed +% 1, steps).messages != first.messages
 }
 
 test "a call that's refused changes nothing" {

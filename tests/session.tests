@@ -1,14 +1,20 @@
 // A chat together with all that it has returned, as an app would keep it.
 
 import random
-import /chatroom { Chat }
+import /chatroom { Chat, Departure }
 import /sim/event { Event, EventKind }
 import /sim/fixtures { anyone, plain_templates }
 import /sim/room { Message }
 import /sim/temperament { Temperament }
 import /sim/tone { Tone }
 
-pub data Session { chat: Chat, now: Size = 0, viewers: Size = 0, messages: List<Message> = [] }
+pub data Session {
+  chat: Chat,
+  now: Size = 0,
+  viewers: Size = 0,
+  messages: List<Message> = [],
+  departures: List<(Int, Departure)> = [],
+}
 
 pub fn Session.new(seed: u64) -> Session {
   Session { chat: Chat.new(seed, "the stream", plain_templates()) }
@@ -36,6 +42,7 @@ pub fn Session.run(edit self, ticks: Int) -> List<Message> {
     update = @chat.tick()
     @now = update.tick
     @messages.extend(update.messages)
+    for departure in update.departures { @departures.push((@now, departure)) }
   }
 
   copy @messages[first..]

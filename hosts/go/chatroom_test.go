@@ -80,6 +80,22 @@ func TestACatchphraseCatchesOn(t *testing.T) {
 	}
 }
 
+func TestABoredViewerLeaves(t *testing.T) {
+	chat := must(New(1, "paint drying", plainTemplates()))
+	defer chat.Close()
+	must(chat.Join("patient", Temperament{Patience: 1}))
+	restless := must(chat.Join("restless", Temperament{}))
+	for range 1000 {
+		if update := must(chat.Tick()); update.Departures != nil {
+			if update.Departures[0] != (Departure{restless, Bored}) || update.Present != 1 || update.Boredom < 0.3 {
+				t.Fatalf("the update is %+v", update)
+			}
+			return
+		}
+	}
+	t.Fatal("nobody left")
+}
+
 func TestActionsAreLogged(t *testing.T) {
 	chat := rowdyChat(t, 1)
 	check(chat.SetSlowMode(5))

@@ -82,12 +82,20 @@ func toMessage(m *C.chatroom_Message) Message {
 	}
 }
 
+func toDeparture(d *C.chatroom_Departure) Departure {
+	return Departure{ViewerID(d.viewer), LeavingReason(d.reason)}
+}
+
 func toUpdate(u *C.chatroom_Update) Update {
 	return Update{
-		Tick:       int(u.tick),
-		Messages:   each(u.messages.data, u.messages.size, toMessage),
-		Excitement: float64(u.excitement),
-		Anger:      float64(u.anger),
+		Tick:        int(u.tick),
+		Messages:    each(u.messages.data, u.messages.size, toMessage),
+		Departures:  each(u.departures.data, u.departures.size, toDeparture),
+		Present:     int(u.present),
+		Excitement:  float64(u.excitement),
+		Anger:       float64(u.anger),
+		Boredom:     float64(u.boredom),
+		Frustration: float64(u.frustration),
 	}
 }
 

@@ -107,13 +107,28 @@ type Message struct {
 	Text      string
 }
 
+type LeavingReason uint8
+
+const (
+	Bored      LeavingReason = C.chatroom_LeavingReason_bored
+	Frustrated LeavingReason = C.chatroom_LeavingReason_frustrated
+)
+
+// A Departure is a viewer's leaving, which is for good.
+type Departure struct {
+	Viewer ViewerID
+	Reason LeavingReason
+}
+
 // An Update is what happened in one tick. The first tick is 1.
 type Update struct {
-	Tick     int
-	Messages []Message
+	Tick       int
+	Messages   []Message
+	Departures []Departure
 
-	// The audience's average feelings, from 0 to 1.
-	Excitement, Anger float64
+	// How many viewers are left, and their average feelings, from 0 to 1.
+	Present                                 int
+	Excitement, Anger, Boredom, Frustration float64
 }
 
 type ActionKind uint8
