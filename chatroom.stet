@@ -7,7 +7,10 @@ import random
 import ./sim/event { Event }
 import ./sim/odds { Crowd }
 import ./sim/phrasebook { Blanks, Phrasebook, Template, TemplateProblem }
-import ./sim/room { Action, EventId, Intent, Message, MessageId, Room, Tick, Timeout, ViewerId }
+import ./sim/room {
+  Action, ActionId, EventId, Intent, Message, MessageId, Room, Tick, Timeout, ViewerId,
+}
+import ./sim/ruling { Ruling }
 import ./sim/temperament { Mood, Temperament, is_fraction }
 import ./sim/viewer { LeavingReason, Viewer }
 
@@ -46,9 +49,11 @@ pub type Chat {
   // By id, including those who have left.
   viewers: List<Viewer> = [],
   events: List<Event> = [],
-  // Viewers take in events at the next tick, so the order of the calls between two ticks is free.
-  first_new_event: EventId = 0,
   last_event_at: Tick = 0,
+  // Viewers take in events and then actions at the next tick, so a replay needn't know how the two
+  // were interleaved.
+  first_new_event: EventId = 0,
+  first_new_action: ActionId = 0,
 }
 
 // Opens an empty chat. Its title is what viewers talk about when nothing has happened.
@@ -63,7 +68,7 @@ export fn Chat.join(edit self, name: Str, temperament: Temperament) -> ViewerId 
   if not temperament.is_valid() { fail :bad_temperament }
 
   id = @room.admit()
-  @viewers.push(Viewer.new(name, temperament, random.stream(@seed, id + 1)))
+  @viewers.push(Viewer.new(id, name, temperament, random.stream(@seed, id + 1)))
   id
 }
 
@@ -104,11 +109,15 @@ export fn Chat.tick(edit self) -> Update uses nothing {
   first = @room.messages.size
   @room.advance()
   crowd = Crowd.of(@room.present_count())
+  rulings = List.filled_by(
+    @room.actions.size - @first_new_action,
+    at => ruling.of(@room, @first_new_action + at),
+  )
   var departures = List<Departure>()
   for id in 0..@viewers.size {
     if not @room.is_present(id) { continue }
 
-    @let_watch(id, crowd)
+    @let_watch(id, rulings, crowd)
     @let_read(id, crowd)
     @viewers[id].idle(@current_topic(), @room.now, crowd)
     @let_speak(id)
@@ -119,6 +128,7 @@ export fn Chat.tick(edit self) -> Update uses nothing {
   }
 
   @first_new_event = @events.size
+  @first_new_action = @room.actions.size
   Update {
     tick: @room.now,
     messages: copy @room.messages[first..],
@@ -131,9 +141,13 @@ export fn Chat.tick(edit self) -> Update uses nothing {
   }
 }
 
-fn Chat.let_watch(edit self, id: ViewerId, crowd: Crowd) {
+fn Chat.let_watch(edit self, id: ViewerId, rulings: [Ruling], crowd: Crowd) {
   for event in @first_new_event..@events.size {
     @viewers[id].watch(event, @events[event], @room.now, crowd)
+  }
+
+  for at, news in rulings {
+    @viewers[id].take_ruling(@first_new_action + at, news, @room.now, crowd)
   }
 }
 
@@ -141,8 +155,7 @@ fn Chat.let_read(edit self, id: ViewerId, crowd: Crowd) {
   if not @viewers[id].looks_at_chat(@room.now) { return }
 
   for sighting in @room.glance(id) {
-    message = @room.messages[sighting.message]
-    @viewers[id].read(message, sighting, message.addressee == id, crowd)
+    @viewers[id].read(@room.messages[sighting.message], sighting, crowd)
   }
 }
 

@@ -48,6 +48,9 @@ pub table as_bystander(seen: Tone, reply: Tone) -> F64 {
   :jab or :retort | :retort      => 0.03
   :jab or :retort | :calming     => 0.015
   :jab or :retort | :question    => 0.004
+  :complaint      | :complaint   => 0.025
+  :complaint      | :retort      => 0.01
+  :complaint      | :calming     => 0.015
   _               | _            => 0.0
 }
 
@@ -61,6 +64,7 @@ pub table as_addressee(seen: Tone, reply: Tone) -> F64 {
 
 // How much this viewer, in this mood, leans toward a tone. It multiplies each chance here.
 pub fn inclination(tone: Tone, who: Temperament, mood: Mood) -> F64 {
+  nerve = who.temper * (1.0 - mood.caution)
   match tone {
     :chatter => who.chattiness * (1.0 + mood.excitement)
     :cheer => who.excitability * (0.3 + 2.0 * mood.excitement)
@@ -68,9 +72,9 @@ pub fn inclination(tone: Tone, who: Temperament, mood: Mood) -> F64 {
     :question => who.curiosity * (1.0 + mood.excitement)
     :answer | :calming => who.helpfulness * (1.0 - mood.anger)
     :thanks => 1.0 - who.temper
-    :jab => who.temper * (0.5 * who.temper + 2.0 * mood.anger + 0.3 * mood.excitement)
-    :retort => who.temper * (0.4 + 1.2 * mood.anger)
-    :complaint => who.temper
+    :jab => nerve * (0.5 * who.temper + 2.0 * mood.anger + 0.3 * mood.excitement)
+    :retort => nerve * (0.4 + 1.2 * mood.anger)
+    :complaint => (0.3 + who.temper) * (0.5 + 1.5 * mood.frustration)
   }
 }
 

@@ -1,9 +1,12 @@
 // One viewer's mind. It has no access to the room, so it knows only what it's shown.
 
+part viewer_rulings
+
 import random
 import ./event { Event }
 import ./odds { Crowd }
-import ./room { Cause, EventId, Intent, Message, Sighting, Tick }
+import ./room { ActionId, Cause, EventId, Intent, Message, MessageId, Sighting, Tick, ViewerId }
+import ./ruling { Penalty, Ruling }
 import ./temperament { Mood, Temperament, lower, raise }
 import ./tone { Tone }
 
@@ -16,9 +19,12 @@ pub type LeavingReason = bored | frustrated
 // of it a little, so it spreads and then wears out.
 data Fad { event: EventId, zeal: F64 = 0.0, weariness: F64 = 0.0 }
 
+data Recollection { message: MessageId, tick: Tick, author: ViewerId, is_hostile: Bool }
+
 // Each viewer has their own random numbers, so a moderator's action doesn't reshuffle the luck of
 // those whom it never touches.
 pub type Viewer {
+  id: ViewerId,
   pub readonly name: Text,
   temperament: Temperament,
   rng: random.Rng,
@@ -26,9 +32,13 @@ pub type Viewer {
   pub readonly urge: Urge? = none,
   next_glance: Tick = 0,
   fad: Fad? = none,
+  // The latest messages that they saw, oldest first.
+  memory: Deque<Recollection> = Deque(),
   // When they asked a question that nobody has answered yet.
   asked_at: Tick? = none,
 }
+
+const memory_size = 48
 
 // How long a finished message is worth sending for.
 const freshness = 8
@@ -36,8 +46,13 @@ const freshness = 8
 // How long a viewer waits for an answer before they feel ignored.
 const answer_wait = 20
 
-pub fn Viewer.new(take name: Text, temperament: Temperament, take rng: random.Rng) -> Viewer {
-  Viewer { name, temperament, rng }
+pub fn Viewer.new(
+  id: ViewerId,
+  take name: Text,
+  temperament: Temperament,
+  take rng: random.Rng,
+) -> Viewer {
+  Viewer { id, name, temperament, rng }
 }
 
 // Lets a tick go by, in which feelings fade and something may come to mind.
@@ -45,6 +60,7 @@ pub fn Viewer.idle(edit self, topic: EventId?, now: Tick, crowd: Crowd) {
   lower(edit @mood.excitement, 0.06)
   lower(edit @mood.anger, 0.03)
   lower(edit @mood.frustration, 0.01)
+  lower(edit @mood.caution, 0.005)
   raise(edit @mood.boredom, 0.005)
   if edit @fad is some(fad) { raise(edit fad.weariness, 0.004) }
 
@@ -92,8 +108,16 @@ pub fn Viewer.looks_at_chat(edit self, now: Tick) -> Bool {
   true
 }
 
-// `is_for_me` says whether the message replies to this viewer.
-pub fn Viewer.read(edit self, message: Message, sighting: Sighting, is_for_me: Bool, crowd: Crowd) {
+pub fn Viewer.read(edit self, message: Message, sighting: Sighting, crowd: Crowd) {
+  if @memory.size == memory_size { _ = @memory.pop_front() }
+  @memory.push_back(Recollection {
+    message: message.id,
+    tick: sighting.tick,
+    author: message.author,
+    is_hostile: message.tone.is_hostile,
+  })
+
+  is_for_me = message.addressee == @id
   if is_for_me { @feel_as_addressee(message.tone) }
   @feel_as_bystander(message.tone, crowd.voice)
   if message.tone is :catchphrase and message.topic is some(event) {

@@ -114,6 +114,30 @@ test "if every message is deleted at once, nobody replies to any" (seed: u64) {
   }
 }
 
+// This trusts nothing that the library says about who saw what.
+test "a viewer whose messages are all deleted at once might as well be silent" (seed: u64) {
+  censored = heard_beside(seed, Temperament { ..loudmouth, patience: 1.0 })
+  expect censored == heard_beside(seed, lurker)
+}
+
+// Deletes each of one viewer's messages at once, and returns who else said what, and when.
+fn heard_beside(seed: u64, temperament: Temperament) -> List<(Int, Int, Text)> {
+  var session = Session.mixed(seed, 12), heard = List<(Int, Int, Text)>()
+  session.join(1, temperament)
+  session.announce(:controversy, "soup time")
+  for _ in 0..150 {
+    for message in session.run(1) {
+      if message.author == 12 {
+        session.chat.delete(message.id)
+      } else {
+        heard.push((message.tick, message.author, message.text))
+      }
+    }
+  }
+
+  heard
+}
+
 test "a viewer who has left never posts or leaves again" (seed: u64, steps: List<Step>) {
   var session = play(seed, steps)
   session.chat.set_slow_mode(100)  // This drives many away.
@@ -135,6 +159,15 @@ test "a replay gives the same chat, and another seed doesn't" (seed: u64, steps:
   again = play(seed, steps)
   expect again.messages == first.messages and again.departures == first.departures
   expect play(seed +% 1, steps).messages != first.messages
+}
+
+test "between two ticks, it doesn't matter whether an event or an action came first" (seed: u64) {
+  var one = play(seed, []), other = copy one
+  one.announce(:blunder)
+  one.chat.time_out(recent(one, 0).author, 5)
+  other.chat.time_out(recent(other, 0).author, 5)
+  other.announce(:blunder)
+  expect one.run(40) == other.run(40)
 }
 
 test "a call that's refused changes nothing" {

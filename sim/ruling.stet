@@ -1,0 +1,58 @@
+// A moderator's action, as the audience would understand it.
+
+import ./room { ActionId, MessageId, Room, ViewerId }
+
+// An action against one viewer. It's deserved if they were hostile.
+pub data Penalty {
+  target: ViewerId,
+  // The message that was deleted, or none for a timeout.
+  message: MessageId?,
+  // The length of the timeout, or 0 for a deletion.
+  ticks: Int,
+  is_deserved: Bool,
+}
+
+pub type Ruling = penalty(Penalty) | slowed(Int) | sped_up | no_change
+
+// A timeout is deserved for this many ticks after a hostile message.
+const offense_lifetime = 120
+
+pub fn of(room: Room, id: ActionId) -> Ruling {
+  action = room.actions[id]
+  match action.measure {
+    :deletion(deleted) => {
+      message = room.messages[deleted]
+      is_deserved = message.tone.is_hostile
+      :penalty(Penalty { target: message.author, message: deleted, ticks: 0, is_deserved })
+    }
+    :timeout(timeout) => {
+      is_deserved = was_hostile(room, timeout.viewer, action.tick - offense_lifetime)
+      :penalty(Penalty { target: timeout.viewer, message: none, ticks: timeout.ticks, is_deserved })
+    }
+    :slow_mode(gap) => pace_change(gap_before(room, id), gap)
+  }
+}
+
+fn was_hostile(room: Room, viewer: ViewerId, since: Int) -> Bool {
+  first = room.messages.partition_point(message => message.tick < since)
+  room.messages[first..].any(message => message.author == viewer and message.tone.is_hostile)
+}
+
+fn gap_before(room: Room, id: ActionId) -> Int {
+  for action in reverse room.actions[..id] {
+    if action.measure is :slow_mode(gap) { return gap }
+  }
+
+  0
+}
+
+// Nobody posts twice in a tick, so a gap of 1 is no slower than none.
+fn pace_change(before: Int, after: Int) -> Ruling {
+  if max(before, 1) == max(after, 1) {
+    :no_change
+  } else if after > before {
+    :slowed(after)
+  } else {
+    :sped_up
+  }
+}

@@ -1,0 +1,85 @@
+// How a viewer takes what the moderator does. A fair action calms those who saw the offense and
+// chastens the offender. An unfair one frustrates those who saw that there was none.
+
+part of viewer
+
+// A viewer with a timeout longer than this has let it go by the time they can complain.
+const grudge_lifetime = 300
+
+// Slow mode is welcome for this many ticks after trouble, if its gap is no longer than that.
+const trouble_lifetime = 30
+
+pub fn Viewer.take_ruling(edit self, action: ActionId, ruling: Ruling, now: Tick, crowd: Crowd) {
+  match ruling {
+    :penalty(penalty) if penalty.target == @id => @suffer(action, penalty, now)
+    :penalty(penalty) => if @is_witness(penalty) { @witness(action, penalty, now, crowd) }
+    :slowed(gap) => @slow_down(action, gap, now, crowd)
+    :sped_up => lower(edit @mood.frustration, 0.1)
+    :no_change => {}
+  }
+}
+
+fn Viewer.suffer(edit self, action: ActionId, penalty: Penalty, now: Tick) {
+  is_timeout = penalty.message is none
+  severity = if is_timeout { 0.6 + 0.4 * min(F64(penalty.ticks) / 600.0, 1.0) } else { 0.35 }
+  if is_timeout { @urge = none }
+
+  if penalty.is_deserved {
+    raise(edit @mood.caution, severity)
+    lower(edit @mood.anger, 0.6 * severity)
+    raise(edit @mood.frustration, 0.25 * severity)
+  } else {
+    raise(edit @mood.anger, 0.5 * severity * @temperament.temper)
+    raise(edit @mood.frustration, 0.7 * severity)
+  }
+
+  if penalty.ticks <= grudge_lifetime {
+    @maybe_complain(action, if penalty.is_deserved { 0.2 } else { 0.8 }, now + penalty.ticks)
+  }
+}
+
+// A viewer has no opinion of a penalty unless they remember seeing what it was for. So a deleted
+// message can't reach, by way of its deletion, anyone who never saw it.
+fn Viewer.is_witness(self, penalty: Penalty) -> Bool {
+  @memory.any(seen => {
+    if penalty.message is some(message) { return seen.message == message }
+    seen.author == penalty.target and seen.is_hostile == penalty.is_deserved
+  })
+}
+
+fn Viewer.witness(edit self, action: ActionId, penalty: Penalty, now: Tick, crowd: Crowd) {
+  if not penalty.is_deserved {
+    raise(edit @mood.frustration, 0.1)
+    raise(edit @mood.anger, 0.1 * @temperament.temper)
+    return @maybe_complain(action, 0.15 * crowd.share, now)
+  }
+
+  lower(edit @mood.anger, 0.25)
+  lower(edit @mood.frustration, 0.2)
+  raise(edit @mood.caution, 0.1)
+  if @is_hitting_back_at(penalty.target) and @rng.chance(0.9 - 0.4 * @temperament.temper) {
+    @urge = none
+  }
+}
+
+fn Viewer.is_hitting_back_at(self, other: ViewerId) -> Bool {
+  :reply(sighting) = (@urge else return false).intent.cause else return false
+  @is_typing_in_anger()
+    and @memory.any(seen => seen.message == sighting.message and seen.author == other)
+}
+
+fn Viewer.slow_down(edit self, action: ActionId, gap: Int, now: Tick, crowd: Crowd) {
+  lower(edit @mood.excitement, 0.3)
+
+  trouble = @memory.count(seen => seen.is_hostile and now - seen.tick <= trouble_lifetime)
+  if trouble >= 2 and gap <= trouble_lifetime { return lower(edit @mood.anger, 0.25) }
+
+  raise(edit @mood.frustration, 0.15 * @temperament.chattiness)
+  @maybe_complain(action, 0.1 * crowd.share, now)
+}
+
+fn Viewer.maybe_complain(edit self, action: ActionId, chance: F64, from: Tick) {
+  if @rng.chance(chance * @inclination(:complaint)) {
+    @consider(:complaint, :action(action), none, from)
+  }
+}
