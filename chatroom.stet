@@ -5,6 +5,7 @@
 
 import random
 import ./sim/event { Event }
+import ./sim/flare_ups { FlareUp }
 import ./sim/odds { Crowd }
 import ./sim/phrasebook { Blanks, Phrasebook, Template, TemplateProblem }
 import ./sim/room {
@@ -103,6 +104,9 @@ export fn Chat.delete(edit self, message: Int) fails Problem uses nothing {
 
 // Returns all that the moderator has done, by id.
 export fn Chat.actions(self) -> List<Action> uses nothing { @room.actions }
+
+// Returns the flare-ups so far, in the order that they began.
+export fn Chat.flare_ups(self) -> List<FlareUp> uses nothing { flare_ups.find(@room) }
 
 // Runs the chat for one tick, which is about a second.
 export fn Chat.tick(edit self) -> Update uses nothing {

@@ -154,10 +154,66 @@ test "a viewer who has left never posts or leaves again" (seed: u64, steps: List
   }
 }
 
+// Follows a message's replies back to the one that replies to nothing.
+fn origin(messages: [Message], message: Message) -> Message {
+  if message.cause is :reply(sighting) {
+    origin(messages, messages[sighting.message])
+  } else {
+    message
+  }
+}
+
+// Returns each flare-up's messages, as NOTES.md defines them.
+fn plain_flare_ups(messages: [Message]) -> List<List<Message>> {
+  origins = messages.map(message => origin(messages, message))
+  var found = List<List<Message>>()
+  for first in messages {
+    family = messages.filter(message => {
+      if first.cause is :whim {
+        origins[message.id].id == first.id
+      } else {
+        origins[message.id].cause == first.cause
+      }
+    })
+
+    is_big =
+      family.size >= 8 or family.count(message => message.tone is :jab | :retort | :complaint) >= 2
+    if is_big and family[0] == first { found.push(family) }
+  }
+
+  found
+}
+
+test "a flare-up has all that followed from its spark, under what provoked it" (
+  seed: u64,
+  steps: List<Step>,
+) {
+  session = play(seed, steps.first_items(12))
+  flare_ups = session.chat.flare_ups()
+  actions = session.chat.actions()
+  expect flare_ups.map(found => found.posts.map(post => post.message))
+    == plain_flare_ups(session.messages)
+
+  for found in flare_ups {
+    heated = found.posts.count(post => post.message.tone is :jab | :retort | :complaint)
+    expect (found.kind is :squabble) == (heated >= 2)
+    for post in found.posts {
+      expect post.fate.deletion
+        == actions.find_where(action => action.measure == :deletion(post.message.id))
+      if post.message.cause is :reply(sighting) {
+        expect post.parent is some(parent) and found.posts[parent].message.id == sighting.message
+      } else {
+        expect post.parent is none and post.message.cause == found.spark
+      }
+    }
+  }
+}
+
 test "a replay gives the same chat, and another seed doesn't" (seed: u64, steps: List<Step>) {
   first = play(seed, steps)
   again = play(seed, steps)
   expect again.messages == first.messages and again.departures == first.departures
+  expect again.chat.flare_ups() == first.chat.flare_ups()
   expect play(seed +% 1, steps).messages != first.messages
 }
 

@@ -1,0 +1,73 @@
+// Looks back over the chat for the times when it flared up.
+
+import ./room { Cause, Fate, Message, Room }
+
+// A squabble has heated messages in it. A buzz is a wave of cheers, questions or catchphrases.
+pub type FlareUpKind = squabble | buzz
+
+// A message in a flare-up's tree. `parent` is the position of the post that provoked it, which is
+// always an earlier one, or none if the spark did.
+pub data Post { message: Message, fate: Fate, parent: Size? }
+
+// All that followed from one spark, which is a stream event, a moderator's action or a whim.
+pub data FlareUp { kind: FlareUpKind, spark: Cause, posts: List<Post> }
+
+const min_heated_in_squabble = 2
+const min_posts_in_buzz = 8
+
+// Where a message is among the threads.
+data Place { thread: Size, post: Size }
+
+// Every message of a chat, grouped by the spark that it goes back to.
+type Threads {
+  posts: List<List<Post>> = [],
+  // By message.
+  places: List<Place> = [],
+  by_spark: Map<Cause, Size> = Map(),
+}
+
+// Returns the flare-ups in the order that they began.
+pub fn find(room: Room) -> List<FlareUp> {
+  var threads = Threads {}
+  for id, message in room.messages { threads.add(message, room.fates[id]) }
+
+  var flare_ups = List<FlareUp>()
+  for posts in threads.posts {
+    kind = kind_of(posts) else continue
+    flare_ups.push(FlareUp { kind, spark: posts[0].message.cause, posts })
+  }
+
+  flare_ups
+}
+
+fn kind_of(posts: [Post]) -> FlareUpKind? {
+  if posts.count(post => post.message.tone.is_heated) >= min_heated_in_squabble { return :squabble }
+  if posts.size >= min_posts_in_buzz { :buzz } else { none }
+}
+
+// Returns the thread that a message with this cause would join, or none if it would start one.
+fn Threads.thread_of(self, cause: Cause) -> Size? {
+  match cause {
+    :whim => none
+    :event(_) | :action(_) => try @by_spark.get(cause)
+    :reply(sighting) => @places[sighting.message].thread
+  }
+}
+
+fn Threads.add(edit self, message: Message, fate: Fate) {
+  thread = @thread_of(message.cause) else @start(message.cause)
+  parent: Size? = if message.cause is :reply(sighting) {
+    @places[sighting.message].post
+  } else {
+    none
+  }
+
+  @places.push(Place { thread, post: @posts[thread].size })
+  @posts[thread].push(Post { message, fate, parent })
+}
+
+fn Threads.start(edit self, spark: Cause) -> Size {
+  if spark is not :whim { @by_spark[spark] = @posts.size }
+  @posts.push([])
+  @posts.size - 1
+}
