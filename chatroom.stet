@@ -4,12 +4,13 @@
 // replay exact.
 
 import random
+import ./sim/ending { Setback }
 import ./sim/event { Event }
 import ./sim/flare_ups { FlareUp }
 import ./sim/odds { Crowd }
 import ./sim/phrasebook { Blanks, Phrasebook, Template, TemplateProblem }
 import ./sim/room {
-  Action, ActionId, EventId, Intent, Message, MessageId, Room, Tick, Timeout, ViewerId,
+  Action, ActionId, EventId, Intent, Message, MessageId, Room, Sighting, Tick, Timeout, ViewerId,
 }
 import ./sim/ruling { Ruling }
 import ./sim/temperament { Mood, Temperament, is_fraction }
@@ -55,6 +56,8 @@ pub type Chat {
   // were interleaved.
   first_new_event: EventId = 0,
   first_new_action: ActionId = 0,
+  // The deletions that came before everyone had read the message.
+  timely_deletions: List<Setback> = [],
 }
 
 // Opens an empty chat. Its title is what viewers talk about when nothing has happened.
@@ -99,6 +102,16 @@ export fn Chat.time_out(edit self, viewer: Int, ticks: Int) fails Problem uses n
 export fn Chat.delete(edit self, message: Int) fails Problem uses nothing {
   if not 0 <= message < @room.messages.size { fail :unknown_message }
   if @room.is_deleted(message) { fail :already_deleted }
+
+  if message >= @room.first_unread() {
+    @timely_deletions.push(Setback {
+      tick: @room.now,
+      cause: :reply(Sighting { message, tick: @room.now }),
+      is_heated: @room.messages[message].tone.is_heated,
+      ending: :moderated(@room.actions.size),
+    })
+  }
+
   @room.delete(message)
 }
 
@@ -106,7 +119,10 @@ export fn Chat.delete(edit self, message: Int) fails Problem uses nothing {
 export fn Chat.actions(self) -> List<Action> uses nothing { @room.actions }
 
 // Returns the flare-ups so far, in the order that they began.
-export fn Chat.flare_ups(self) -> List<FlareUp> uses nothing { flare_ups.find(@room) }
+export fn Chat.flare_ups(self) -> List<FlareUp> uses nothing {
+  setbacks = @timely_deletions + @viewers.flat_map(viewer => viewer.setbacks)
+  flare_ups.find(@room, setbacks, @viewers.filter_map(viewer => viewer.urge?.intent.cause))
+}
 
 // Runs the chat for one tick, which is about a second.
 export fn Chat.tick(edit self) -> Update uses nothing {
@@ -125,7 +141,7 @@ export fn Chat.tick(edit self) -> Update uses nothing {
     @let_read(id, crowd)
     @viewers[id].idle(@current_topic(), @room.now, crowd)
     @let_speak(id)
-    if @viewers[id].decide_to_leave() is some(reason) {
+    if @viewers[id].decide_to_leave(@room.now) is some(reason) {
       @room.leave(id)
       departures.push(Departure { viewer: id, reason })
     }
@@ -167,7 +183,7 @@ fn Chat.let_speak(edit self, id: ViewerId) {
   require @room.is_present(id)
 
   intent = @viewers[id].ready_intent(@room.now) else return
-  if @room.obstacle(id) is not none { return @viewers[id].hold_back(@room.now) }
+  if @room.obstacle(id) is some(action) { return @viewers[id].hold_back(action, @room.now) }
 
   text = @word(intent)
   @room.post(id, intent, text)

@@ -1,5 +1,6 @@
 // Looks back over the chat for the times when it flared up.
 
+import ./ending { Ending, Setback }
 import ./room { Cause, Fate, Message, Room }
 
 // A squabble has heated messages in it. A buzz is a wave of cheers, questions or catchphrases.
@@ -10,7 +11,7 @@ pub type FlareUpKind = squabble | buzz
 pub data Post { message: Message, fate: Fate, parent: Size? }
 
 // All that followed from one spark, which is a stream event, a moderator's action or a whim.
-pub data FlareUp { kind: FlareUpKind, spark: Cause, posts: List<Post> }
+pub data FlareUp { kind: FlareUpKind, spark: Cause, posts: List<Post>, ending: Ending }
 
 const min_heated_in_squabble = 2
 const min_posts_in_buzz = 8
@@ -26,15 +27,32 @@ type Threads {
   by_spark: Map<Cause, Size> = Map(),
 }
 
-// Returns the flare-ups in the order that they began.
-pub fn find(room: Room) -> List<FlareUp> {
+// Returns the flare-ups in the order that they began. `pending` has the cause of each message that
+// a viewer has yet to send.
+pub fn find(room: Room, setbacks: [Setback], pending: [Cause]) -> List<FlareUp> {
   var threads = Threads {}
   for id, message in room.messages { threads.add(message, room.fates[id]) }
 
+  var live = Set.of(pending.filter_map(cause => threads.thread_of(cause)))
+  for id in room.first_unread()..room.messages.size {
+    if not room.is_deleted(id) { live.add(threads.places[id].thread) }
+  }
+
+  var setbacks_by_thread = List.filled(threads.posts.size, List<Setback>())
+  for setback in setbacks {
+    if threads.thread_of(setback.cause) is some(thread) { setbacks_by_thread[thread].push(setback) }
+  }
+
   var flare_ups = List<FlareUp>()
-  for posts in threads.posts {
+  for thread, posts in threads.posts {
     kind = kind_of(posts) else continue
-    flare_ups.push(FlareUp { kind, spark: posts[0].message.cause, posts })
+    ending: Ending = if live.has(thread) {
+      :still_going
+    } else {
+      ending_of(kind, posts, setbacks_by_thread[thread])
+    }
+
+    flare_ups.push(FlareUp { kind, spark: posts[0].message.cause, posts, ending })
   }
 
   flare_ups
@@ -43,6 +61,17 @@ pub fn find(room: Room) -> List<FlareUp> {
 fn kind_of(posts: [Post]) -> FlareUpKind? {
   if posts.count(post => post.message.tone.is_heated) >= min_heated_in_squabble { return :squabble }
   if posts.size >= min_posts_in_buzz { :buzz } else { none }
+}
+
+// A setback before the last word didn't end anything. In a squabble, only heated words count.
+fn ending_of(kind: FlareUpKind, posts: [Post], setbacks: [Setback]) -> Ending {
+  last_word = posts.last_where(post => kind is :buzz or post.message.tone.is_heated)
+    else panic("a buzz has posts, and a squabble has heated ones")
+  decisive = setbacks.filter(setback => {
+    setback.tick >= last_word.message.tick and (kind is :buzz or setback.is_heated)
+  })
+
+  decisive.max_by(setback => setback.tick)?.ending else :fizzled
 }
 
 // Returns the thread that a message with this cause would join, or none if it would start one.

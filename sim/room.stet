@@ -208,6 +208,16 @@ pub fn Room.glance(edit self, viewer: ViewerId) -> List<Sighting> {
   sightings
 }
 
+// Every viewer who's present has read or scrolled past the messages before this one.
+pub fn Room.first_unread(self) -> MessageId {
+  var first = @messages.size
+  for seat in @seats {
+    if seat.left_at is none { first = min(first, seat.first_unread) }
+  }
+
+  first
+}
+
 pub fn Room.is_deleted(self, message: MessageId) -> Bool { @fates[message].deletion is not none }
 
 pub fn Room.delete(edit self, message: MessageId) {

@@ -3,6 +3,7 @@
 part viewer_rulings
 
 import random
+import ./ending { Ending, Setback }
 import ./event { Event }
 import ./odds { Crowd }
 import ./room { ActionId, Cause, EventId, Intent, Message, MessageId, Sighting, Tick, ViewerId }
@@ -30,6 +31,8 @@ pub type Viewer {
   rng: random.Rng,
   pub readonly mood: Mood = Mood {},
   pub readonly urge: Urge? = none,
+  // Each message that they meant to send and gave up on.
+  pub readonly setbacks: List<Setback> = [],
   next_glance: Tick = 0,
   fad: Fad? = none,
   // The latest messages that they saw, oldest first.
@@ -75,11 +78,11 @@ pub fn Viewer.idle(edit self, topic: EventId?, now: Tick, crowd: Crowd) {
 }
 
 // Returns why the viewer leaves in this tick, if they do.
-pub fn Viewer.decide_to_leave(edit self) -> LeavingReason? {
+pub fn Viewer.decide_to_leave(edit self, now: Tick) -> LeavingReason? {
   tolerance = 0.3 + 0.7 * @temperament.patience
   if not @rng.chance(0.03 * (max(@mood.boredom, @mood.frustration) - tolerance)) { return none }
 
-  @urge = none
+  @give_up(:walked_out(@id), now)
   if @mood.boredom > @mood.frustration { :bored } else { :frustrated }
 }
 
@@ -118,7 +121,7 @@ pub fn Viewer.read(edit self, message: Message, sighting: Sighting, crowd: Crowd
   })
 
   is_for_me = message.addressee == @id
-  if is_for_me { @feel_as_addressee(message.tone) }
+  if is_for_me { @feel_as_addressee(message, sighting.tick) }
   @feel_as_bystander(message.tone, crowd.voice)
   if message.tone is :catchphrase and message.topic is some(event) {
     @meet_phrase(event, 0.5, crowd)
@@ -134,7 +137,8 @@ pub fn Viewer.read(edit self, message: Message, sighting: Sighting, crowd: Crowd
   }
 }
 
-fn Viewer.feel_as_addressee(edit self, tone: Tone) {
+fn Viewer.feel_as_addressee(edit self, message: Message, now: Tick) {
+  tone = message.tone
   lower(edit @mood.boredom, 0.2)
   if tone.is_hostile {
     raise(edit @mood.anger, 0.1 + 0.3 * @temperament.temper)
@@ -144,7 +148,9 @@ fn Viewer.feel_as_addressee(edit self, tone: Tone) {
   if tone is :answer { @asked_at = none }
   if tone is :calming {
     lower(edit @mood.anger, 0.4)
-    if @is_typing_in_anger() and @rng.chance(0.8 - 0.5 * @temperament.temper) { @urge = none }
+    if @is_typing_in_anger() and @rng.chance(0.8 - 0.5 * @temperament.temper) {
+      @give_up(:calmed(message.id), now)
+    }
   }
 }
 
@@ -192,10 +198,22 @@ pub fn Viewer.have_posted(edit self, tone: Tone, now: Tick) {
   if tone is :question { @asked_at = now }
 }
 
-// Tells the viewer that they may not send their message yet.
-pub fn Viewer.hold_back(edit self, now: Tick) {
+// Tells the viewer that this action of the moderator's stops them from sending their message.
+pub fn Viewer.hold_back(edit self, action: ActionId, now: Tick) {
   raise(edit @mood.frustration, 0.02)
-  if @urge is some(urge) and urge.stale_at <= now { @urge = none }
+  if @urge is some(urge) and urge.stale_at <= now { @give_up(:moderated(action), now) }
+}
+
+fn Viewer.give_up(edit self, ending: Ending, now: Tick) {
+  intent = (@urge else return).intent
+  @setbacks.push(Setback {
+    tick: now,
+    cause: intent.cause,
+    is_heated: intent.tone.is_heated,
+    ending,
+  })
+
+  @urge = none
 }
 
 // Picks at most one tone, by its chance times the viewer's inclination.

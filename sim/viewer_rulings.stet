@@ -22,7 +22,7 @@ pub fn Viewer.take_ruling(edit self, action: ActionId, ruling: Ruling, now: Tick
 fn Viewer.suffer(edit self, action: ActionId, penalty: Penalty, now: Tick) {
   is_timeout = penalty.message is none
   severity = if is_timeout { 0.6 + 0.4 * min(F64(penalty.ticks) / 600.0, 1.0) } else { 0.35 }
-  if is_timeout { @urge = none }
+  if is_timeout { @give_up(:moderated(action), now) }
 
   if penalty.is_deserved {
     raise(edit @mood.caution, severity)
@@ -58,7 +58,7 @@ fn Viewer.witness(edit self, action: ActionId, penalty: Penalty, now: Tick, crow
   lower(edit @mood.frustration, 0.2)
   raise(edit @mood.caution, 0.1)
   if @is_hitting_back_at(penalty.target) and @rng.chance(0.9 - 0.4 * @temperament.temper) {
-    @urge = none
+    @give_up(:moderated(action), now)
   }
 }
 

@@ -1,7 +1,9 @@
 // Tries the rules in NOTES.md on generated sessions, judging only by what an app would see.
 
+import /sim/ending { Ending }
 import /sim/event { Event, EventKind }
 import /sim/fixtures { lurker }
+import /sim/flare_ups { FlareUp }
 import /sim/room { Action, Message }
 import /sim/temperament { Temperament }
 import ./session { Session }
@@ -207,6 +209,21 @@ test "a flare-up has all that followed from its spark, under what provoked it" (
       }
     }
   }
+}
+
+test "a flare-up that's over never grows, or ends another way" (seed: u64, steps: List<Step>) {
+  var session = play(seed, [])
+  for step in steps.first_items(12) {
+    over = session.chat.flare_ups().filter(found => found.ending is not :still_going)
+    take_step(edit session, step)
+    later = session.chat.flare_ups().map(found => outline(found))
+    expect over.all(found => later.has(outline(found)))
+  }
+}
+
+// Leaves out the posts' fates, since a message can be deleted at any time.
+fn outline(found: FlareUp) -> (List<Int>, Ending) {
+  (found.posts.map(post => Int(post.message.id)), found.ending)
 }
 
 test "a replay gives the same chat, and another seed doesn't" (seed: u64, steps: List<Step>) {

@@ -1,0 +1,19 @@
+// How a flare-up ended. That isn't guessed from the transcript: whatever stops a reply is noted at
+// the time, and the last such thing in a flare-up is what ended it.
+
+import ./room { ActionId, Cause, MessageId, Tick, ViewerId }
+
+pub type Ending =
+  // Someone is typing in it, or has yet to read it.
+  | still_going
+  // Nobody had anything to add.
+  | fizzled
+  // This message talked someone out of a reply.
+  | calmed(MessageId)
+  // This action blocked a reply, made someone drop one, or hid a message from someone.
+  | moderated(ActionId)
+  // This viewer left with a reply unsent.
+  | walked_out(ViewerId)
+
+// Something that kept a thread from going on. `cause` is what the reply would have had.
+pub data Setback { tick: Tick, cause: Cause, is_heated: Bool, ending: Ending }
