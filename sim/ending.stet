@@ -12,7 +12,7 @@ pub type Ending =
   | calmed(MessageId)
   // This action blocked a reply, made someone drop one, or hid a message from someone.
   | moderated(ActionId)
-  // This viewer left with a reply unsent.
+  // This viewer left instead of replying.
   | walked_out(ViewerId)
 
 // Something that kept a thread from going on. `cause` is what the reply would have had.

@@ -37,6 +37,8 @@ pub type Viewer {
   fad: Fad? = none,
   // The latest messages that they saw, oldest first.
   memory: Deque<Recollection> = Deque(),
+  // The latest hostile message that was aimed at them.
+  sting: Sighting? = none,
   // When they asked a question that nobody has answered yet.
   asked_at: Tick? = none,
 }
@@ -79,6 +81,21 @@ pub fn Viewer.idle(edit self, topic: EventId?, now: Tick, crowd: Crowd) {
 
 // Returns why the viewer leaves in this tick, if they do.
 pub fn Viewer.decide_to_leave(edit self, now: Tick) -> LeavingReason? {
+  // Being picked on can be the last straw, and then the squabble has lost its next reply.
+  if @sting is some(sting)
+      and sting.tick == now
+      and @rng.chance(0.6 * @mood.frustration * (1.0 - @temperament.patience)) {
+    @give_up(:walked_out(@id), now)
+    @setbacks.push(Setback {
+      tick: now,
+      cause: :reply(sting),
+      is_heated: true,
+      ending: :walked_out(@id),
+    })
+
+    return :frustrated
+  }
+
   tolerance = 0.3 + 0.7 * @temperament.patience
   if not @rng.chance(0.03 * (max(@mood.boredom, @mood.frustration) - tolerance)) { return none }
 
@@ -141,6 +158,7 @@ fn Viewer.feel_as_addressee(edit self, message: Message, now: Tick) {
   tone = message.tone
   lower(edit @mood.boredom, 0.2)
   if tone.is_hostile {
+    @sting = Sighting { message: message.id, tick: now }
     raise(edit @mood.anger, 0.1 + 0.3 * @temperament.temper)
     raise(edit @mood.frustration, 0.15 * (1.0 - @temperament.temper))
   }

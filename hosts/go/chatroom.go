@@ -29,6 +29,7 @@ var (
 	ErrUnknownViewer  = errors.New("there's no such viewer")
 	ErrUnknownMessage = errors.New("there's no such message")
 	ErrAlreadyDeleted = errors.New("the message is already deleted")
+	ErrBadAction      = errors.New("there's no such kind of action")
 	ErrClosed         = errors.New("the chat is closed")
 )
 
@@ -165,6 +166,20 @@ func (c *Chat) Delete(message MessageID) error {
 	return c.moderate(func(result *C.chatroom_NothingOrProblem) status {
 		return C.chatroom_try_Chat_delete(c.heap, c.state, C.int64_t(message), result)
 	})
+}
+
+// Apply takes an action now, whatever its Tick. To replay a session, give a new chat the same seed,
+// templates, viewers and events, and apply each of the old one's Actions after its Tick.
+func (c *Chat) Apply(action Action) error {
+	switch action.Kind {
+	case SlowMode:
+		return c.SetSlowMode(action.Ticks)
+	case Timeout:
+		return c.TimeOut(action.Viewer, action.Ticks)
+	case Deletion:
+		return c.Delete(action.Message)
+	}
+	return ErrBadAction
 }
 
 // Actions returns all that the moderator has done, by ActionID.

@@ -131,6 +131,7 @@ func TestRefusedCallsChangeNothing(t *testing.T) {
 		{chat.TimeOut(None, 5), ErrUnknownViewer},
 		{chat.Delete(math.MaxInt), ErrUnknownMessage},
 		{chat.Delete(0), ErrAlreadyDeleted},
+		{chat.Apply(Action{Kind: 99}), ErrBadAction},
 	} {
 		if !errors.Is(refusal.got, refusal.want) {
 			t.Errorf("call %d gave %v, not %v", i, refusal.got, refusal.want)

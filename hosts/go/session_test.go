@@ -1,0 +1,139 @@
+package chatroom
+
+import (
+	"math/rand/v2"
+	"reflect"
+	"testing"
+)
+
+const sessionTicks = 600
+
+// A session is all that an app learns from a chat.
+type session struct {
+	messages   []Message
+	departures []Departure
+	actions    []Action
+	flareUps   []FlareUp
+}
+
+// play runs a stormy stream, and calls moderate after each tick.
+func play(t *testing.T, seed uint64, moderate func(chat *Chat, tick int, messages []Message)) (s session) {
+	chat := rowdyChat(t, seed)
+	for tick := 1; tick <= sessionTicks; tick++ {
+		if tick%50 == 0 {
+			must(chat.Announce(Event{Kind: EventKind(tick / 50 % 4), Strength: 1, Catchphrase: "soup"}))
+		}
+		update := must(chat.Tick())
+		s.messages = append(s.messages, update.Messages...)
+		s.departures = append(s.departures, update.Departures...)
+		moderate(chat, tick, s.messages)
+	}
+	s.actions, s.flareUps = must(chat.Actions()), must(chat.FlareUps())
+	return s
+}
+
+// erratic has a moderator act at random on recent messages.
+func erratic(t *testing.T, seed uint64) session {
+	random := rand.New(rand.NewPCG(seed, 0))
+	return play(t, seed, func(chat *Chat, _ int, messages []Message) {
+		if len(messages) < 5 {
+			return
+		}
+		message := messages[len(messages)-1-random.IntN(5)]
+		switch roll := random.IntN(60); {
+		case roll == 0:
+			check(chat.SetSlowMode(random.IntN(15)))
+		case roll < 4:
+			check(chat.TimeOut(message.Author, 1+random.IntN(30)))
+		case roll < 10:
+			if err := chat.Delete(message.ID); err != ErrAlreadyDeleted {
+				check(err)
+			}
+		}
+	})
+}
+
+func TestTheModeratorIsObeyed(t *testing.T) {
+	for seed := range uint64(20) {
+		s := erratic(t, seed)
+		lastPosts := map[ViewerID]int{}
+		for _, m := range s.messages {
+			gap := 1
+			for _, a := range s.actions {
+				switch {
+				case a.Tick >= m.Tick:
+				case a.Kind == SlowMode:
+					gap = max(a.Ticks, 1)
+				case a.Kind == Timeout && a.Viewer == m.Author && m.Tick <= a.Tick+a.Ticks:
+					t.Fatalf("seed %d: %+v is during %+v", seed, m, a)
+				case a.Kind == Deletion && m.Cause.Kind == Reply && m.Cause.Message == a.Message && m.Cause.SeenAt > a.Tick:
+					t.Fatalf("seed %d: %+v saw past %+v", seed, m, a)
+				}
+			}
+			if last, hasPosted := lastPosts[m.Author]; hasPosted && m.Tick-last < gap {
+				t.Fatalf("seed %d: %+v is too soon after tick %d", seed, m, last)
+			}
+			lastPosts[m.Author] = m.Tick
+		}
+	}
+}
+
+func TestTheLogReplaysASession(t *testing.T) {
+	for seed := range uint64(5) {
+		original := erratic(t, seed)
+		replay := play(t, seed, func(chat *Chat, tick int, _ []Message) {
+			must(chat.FlareUps()) // Looking mustn't change anything.
+			for _, action := range original.actions {
+				if action.Tick == tick {
+					check(chat.Apply(action))
+				}
+			}
+		})
+		if !reflect.DeepEqual(replay, original) {
+			t.Fatalf("seed %d: the replay differs", seed)
+		}
+	}
+}
+
+func TestTreesMatchTheTranscript(t *testing.T) {
+	endings := map[EndingKind]bool{}
+	for seed := range uint64(20) {
+		s := erratic(t, seed)
+		replies := map[MessageID]int{}
+		for _, m := range s.messages {
+			if m.Cause.Kind == Reply {
+				replies[m.Cause.Message]++
+			}
+		}
+		var walk func(post *Post)
+		walk = func(post *Post) {
+			if post.Message != s.messages[post.ID] || len(post.Replies) != replies[post.ID] || post.Readers < len(post.Replies) {
+				t.Fatalf("seed %d: the tree has %+v", seed, post)
+			}
+			if post.DeletedBy != None && s.actions[post.DeletedBy].Message != post.ID {
+				t.Fatalf("seed %d: %+v wasn't deleted by that", seed, post)
+			}
+			for _, reply := range post.Replies {
+				if reply.Cause.Kind != Reply || reply.Cause.Message != post.ID {
+					t.Fatalf("seed %d: %+v is under %+v", seed, reply, post)
+				}
+				walk(reply)
+			}
+		}
+		for _, flareUp := range s.flareUps {
+			endings[flareUp.Ending.Kind] = true
+			if flareUp.Ending.Kind == Calmed && s.messages[flareUp.Ending.Message].Tone != Calming {
+				t.Fatalf("seed %d: %+v isn't calming", seed, flareUp.Ending)
+			}
+			for _, post := range flareUp.Posts {
+				if post.Cause != flareUp.Spark {
+					t.Fatalf("seed %d: %+v isn't from the spark %+v", seed, post, flareUp.Spark)
+				}
+				walk(post)
+			}
+		}
+	}
+	if len(endings) != 5 {
+		t.Fatalf("the only endings are %v", endings)
+	}
+}
