@@ -1,0 +1,84 @@
+package main
+
+import (
+	"fmt"
+
+	"chatroom"
+)
+
+// debrief prints each flare-up as a tree.
+func (p *practice) debrief() error {
+	flareUps, err := p.chat.FlareUps()
+	if err != nil {
+		return err
+	}
+	actions, err := p.chat.Actions()
+	if err != nil {
+		return err
+	}
+	for _, flareUp := range flareUps {
+		kind := "Buzz"
+		if flareUp.Kind == chatroom.Squabble {
+			kind = "Squabble"
+		}
+		fmt.Fprintf(p.out, "\n%s, %s\n", kind, p.spark(flareUp.Spark, actions))
+		p.printPosts(flareUp.Posts, "")
+		fmt.Fprintln(p.out, p.ending(flareUp.Ending, actions))
+	}
+	return nil
+}
+
+func (p *practice) printPosts(posts []*chatroom.Post, indent string) {
+	for i, post := range posts {
+		branch, below := "├─ ", "│  "
+		if i == len(posts)-1 {
+			branch, below = "└─ ", "   "
+		}
+		note := ""
+		if post.DeletedBy != chatroom.None {
+			note = fmt.Sprintf("  (deleted, seen by %d)", post.Readers)
+		}
+		fmt.Fprintln(p.out, indent+branch+p.line(post.Message)+note)
+		p.printPosts(post.Replies, indent+below)
+	}
+}
+
+func (p *practice) spark(cause chatroom.Cause, actions []chatroom.Action) string {
+	switch cause.Kind {
+	case chatroom.AfterEvent:
+		return "sparked by " + p.topics[cause.Event]
+	case chatroom.AfterAction:
+		return "sparked by " + p.describe(actions[cause.Action])
+	}
+	return "out of the blue"
+}
+
+func (p *practice) ending(ending chatroom.Ending, actions []chatroom.Action) string {
+	switch ending.Kind {
+	case chatroom.Fizzled:
+		return "It fizzled out."
+	case chatroom.Calmed:
+		return fmt.Sprintf("It was calmed by #%d.", ending.Message)
+	case chatroom.Moderated:
+		return "It was ended by " + p.describe(actions[ending.Action]) + "."
+	case chatroom.WalkedOut:
+		return "It ended when " + p.names[ending.Viewer] + " walked out."
+	}
+	return "It's still going."
+}
+
+func (p *practice) describe(action chatroom.Action) string {
+	switch {
+	case action.Kind == chatroom.Deletion:
+		return fmt.Sprintf("the deletion of #%d", action.Message)
+	case action.Kind == chatroom.Timeout:
+		return fmt.Sprintf("a %ds timeout for %s", action.Ticks, p.names[action.Viewer])
+	case action.Ticks == 0:
+		return "the end of slow mode"
+	}
+	return fmt.Sprintf("%ds slow mode", action.Ticks)
+}
+
+func (p *practice) line(m chatroom.Message) string {
+	return fmt.Sprintf("%d:%02d #%d %s: %s", m.Tick/60, m.Tick%60, m.ID, p.names[m.Author], m.Text)
+}

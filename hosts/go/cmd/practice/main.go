@@ -1,0 +1,134 @@
+// Practice is a small app on the chatroom library. It plays a stream for you to moderate, and then
+// shows each flare-up.
+package main
+
+import (
+	"bufio"
+	"errors"
+	"flag"
+	"fmt"
+	"io"
+	"os"
+	"slices"
+	"strconv"
+	"strings"
+
+	"chatroom"
+)
+
+const help = "commands: wait SECONDS (or just Enter), delete NUMBER, timeout NAME SECONDS, slow SECONDS"
+
+type practice struct {
+	chat   *chatroom.Chat
+	out    io.Writer
+	names  []string // by ViewerID
+	topics []string // by EventID
+	now    int
+	length int
+}
+
+func main() {
+	seed := flag.Uint64("seed", 1, "the same seed and commands give the same chat")
+	viewers := flag.Int("viewers", 48, "the size of the audience")
+	length := flag.Int("seconds", streamLength, "the length of the stream")
+	flag.Parse()
+	if err := run(*seed, *viewers, *length, os.Stdin, os.Stdout); err != nil {
+		fmt.Fprintln(os.Stderr, err)
+		os.Exit(1)
+	}
+}
+
+// run takes commands until the stream ends. If they end first, it plays the rest unmoderated.
+func run(seed uint64, viewers, length int, in io.Reader, out io.Writer) error {
+	chat, err := chatroom.New(seed, title, templates())
+	if err != nil {
+		return err
+	}
+	defer chat.Close()
+	p := &practice{chat: chat, out: out, length: length}
+	for n := range viewers {
+		name, temperament := viewer(n)
+		if _, err := chat.Join(name, temperament); err != nil {
+			return err
+		}
+		p.names = append(p.names, name)
+	}
+
+	fmt.Fprintln(out, help)
+	commands := bufio.NewScanner(in)
+	for p.now < length && commands.Scan() {
+		if err := p.obey(strings.Fields(commands.Text())); errors.Is(err, chatroom.ErrStopped) {
+			return err
+		} else if err != nil {
+			fmt.Fprintln(out, "!!", err)
+		}
+	}
+	if err := errors.Join(commands.Err(), p.wait(length)); err != nil {
+		return err
+	}
+	return p.debrief()
+}
+
+func (p *practice) obey(words []string) error {
+	if len(words) == 0 {
+		return p.wait(3)
+	}
+	number, err := strconv.Atoi(strings.TrimPrefix(words[len(words)-1], "#"))
+	var action chatroom.Action
+	switch {
+	case err != nil:
+		return errors.New(help)
+	case words[0] == "wait" && len(words) == 2:
+		return p.wait(number)
+	case words[0] == "delete" && len(words) == 2:
+		action = chatroom.Action{Kind: chatroom.Deletion, Message: chatroom.MessageID(number)}
+	case words[0] == "slow" && len(words) == 2:
+		action = chatroom.Action{Kind: chatroom.SlowMode, Ticks: number}
+	case words[0] == "timeout" && len(words) == 3:
+		target := chatroom.ViewerID(slices.Index(p.names, words[1]))
+		action = chatroom.Action{Kind: chatroom.Timeout, Viewer: target, Ticks: number}
+	default:
+		return errors.New(help)
+	}
+	if err := p.chat.Apply(action); err != nil {
+		return err
+	}
+	fmt.Fprintln(p.out, "**", p.describe(action))
+	return nil
+}
+
+func (p *practice) wait(ticks int) error {
+	for range min(ticks, p.length-p.now) {
+		if event, isDue := events[p.now%streamLength]; isDue {
+			if _, err := p.chat.Announce(event); err != nil {
+				return err
+			}
+			p.topics = append(p.topics, event.Topic)
+			fmt.Fprintln(p.out, "== on stream:", event.Topic)
+		}
+		update, err := p.chat.Tick()
+		if err != nil {
+			return err
+		}
+		p.now = update.Tick
+		p.show(update)
+	}
+	return nil
+}
+
+func (p *practice) show(update chatroom.Update) {
+	for _, message := range update.Messages {
+		fmt.Fprintln(p.out, p.line(message))
+	}
+	for _, departure := range update.Departures {
+		reason := "frustrated"
+		if departure.Reason == chatroom.Bored {
+			reason = "bored"
+		}
+		fmt.Fprintf(p.out, "-- %s left, %s\n", p.names[departure.Viewer], reason)
+	}
+	if update.Tick%60 == 0 {
+		fmt.Fprintf(p.out, "-- %d watching: excitement %.2f, anger %.2f, boredom %.2f, frustration %.2f\n",
+			update.Present, update.Excitement, update.Anger, update.Boredom, update.Frustration)
+	}
+}

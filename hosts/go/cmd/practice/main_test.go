@@ -1,0 +1,31 @@
+package main
+
+import (
+	"strings"
+	"testing"
+)
+
+func transcript(t *testing.T, seed uint64, commands string) string {
+	var out strings.Builder
+	if err := run(seed, 48, streamLength, strings.NewReader(commands), &out); err != nil {
+		t.Fatal(err)
+	}
+	return out.String()
+}
+
+func TestCommandsAreObeyed(t *testing.T) {
+	got := transcript(t, 1, "wait 20\ndelete #0\ntimeout badger3 999\nslow 5\n\nslow 0\n")
+	_, after, _ := strings.Cut(got, "** the deletion of #0\n** a 999s timeout for badger3\n** 5s slow mode\n")
+	live, _, hasDebrief := strings.Cut(after, "\n\n")
+	if !hasDebrief || !strings.Contains(live, "** the end of slow mode") || strings.Contains(live, " badger3: ") {
+		t.Fatal(got)
+	}
+}
+
+func TestMistakesAreExplainedAndHarmless(t *testing.T) {
+	complaints := "!! there's no such message\n!! there's no such viewer\n!! " + help + "\n"
+	got := transcript(t, 1, "delete 5\ntimeout nobody 5\ndance\n")
+	if want := strings.Replace(transcript(t, 1, ""), "\n", "\n"+complaints, 1); got != want {
+		t.Fatal(got)
+	}
+}
