@@ -45,8 +45,8 @@ pub table as_bystander(seen: Tone, reply: Tone) -> F64 {
   :question       | :question    => 0.008
   :question       | :jab         => 0.015
   :answer         | :jab         => 0.008
-  :jab or :retort | :retort      => 0.03
-  :jab or :retort | :calming     => 0.015
+  :jab or :retort | :retort      => 0.045
+  :jab or :retort | :calming     => 0.02
   :jab or :retort | :question    => 0.004
   :complaint      | :complaint   => 0.025
   :complaint      | :retort      => 0.01
@@ -56,7 +56,7 @@ pub table as_bystander(seen: Tone, reply: Tone) -> F64 {
 
 // The chance that a viewer replies to a message that replies to them.
 pub table as_addressee(seen: Tone, reply: Tone) -> F64 {
-  :jab or :retort | :retort => 0.6
+  :jab or :retort | :retort => 1.0
   :answer         | :thanks => 0.6
   :calming        | :retort => 0.1
   _               | _       => 0.0
@@ -64,7 +64,7 @@ pub table as_addressee(seen: Tone, reply: Tone) -> F64 {
 
 // How much this viewer, in this mood, leans toward a tone. It multiplies each chance here.
 pub fn inclination(tone: Tone, who: Temperament, mood: Mood) -> F64 {
-  nerve = who.temper * (1.0 - mood.caution)
+  nerve = who.temper * (1.0 - mood.restraint)
   match tone {
     :chatter => who.chattiness * (1.0 + mood.excitement)
     :cheer => who.excitability * (0.3 + 2.0 * mood.excitement)

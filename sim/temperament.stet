@@ -31,8 +31,8 @@ pub data Mood {
   anger: F64 = 0.0,
   boredom: F64 = 0.0,
   frustration: F64 = 0.0,
-  // Wariness of the moderator, which holds back hostile messages.
-  caution: F64 = 0.0,
+  // What holds back hostile messages: being wary of the moderator, or tired of fighting.
+  restraint: F64 = 0.0,
 }
 
 // Moves a feeling this fraction of the way to 1.

@@ -63,10 +63,10 @@ pub fn Viewer.new(
 // Lets a tick go by, in which feelings fade and something may come to mind.
 pub fn Viewer.idle(edit self, topic: EventId?, now: Tick, crowd: Crowd) {
   lower(edit @mood.excitement, 0.06)
-  lower(edit @mood.anger, 0.03)
+  lower(edit @mood.anger, 0.025)
   lower(edit @mood.frustration, 0.01)
-  lower(edit @mood.caution, 0.005)
-  raise(edit @mood.boredom, 0.005)
+  lower(edit @mood.restraint, 0.008)
+  raise(edit @mood.boredom, 0.007)
   if edit @fad is some(fad) { raise(edit fad.weariness, 0.004) }
 
   if @asked_at is some(asked_at) and now - asked_at >= answer_wait {
@@ -173,12 +173,15 @@ fn Viewer.feel_as_addressee(edit self, message: Message, now: Tick) {
 }
 
 fn Viewer.feel_as_bystander(edit self, tone: Tone, weight: F64) {
-  lower(edit @mood.boredom, 0.02 * weight)
+  lower(edit @mood.boredom, 0.027 * weight)
   match tone {
     :cheer | :catchphrase => raise(edit @mood.excitement, 0.07 * weight * @temperament.excitability)
     :jab | :retort | :complaint => {
       raise(edit @mood.anger, 0.06 * weight * @temperament.temper)
       raise(edit @mood.frustration, 0.03 * weight * (1.0 - @temperament.temper))
+
+      // This builds slowly and lasts, so even a brawl that nobody moderates burns out.
+      raise(edit @mood.restraint, 0.008 * weight)
       raise(edit @mood.excitement, 0.02 * weight * @temperament.excitability)
     }
     :calming | :thanks => lower(edit @mood.anger, 0.08 * weight)
@@ -214,6 +217,7 @@ pub fn Viewer.have_posted(edit self, tone: Tone, now: Tick) {
   @urge = none
   lower(edit @mood.boredom, 0.05)
   if tone is :question { @asked_at = now }
+  if tone.is_hostile { raise(edit @mood.restraint, 0.06) }
 }
 
 // Tells the viewer that this action of the moderator's stops them from sending their message.

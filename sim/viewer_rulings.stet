@@ -25,7 +25,7 @@ fn Viewer.suffer(edit self, action: ActionId, penalty: Penalty, now: Tick) {
   if is_timeout { @give_up(:moderated(action), now) }
 
   if penalty.is_deserved {
-    raise(edit @mood.caution, severity)
+    raise(edit @mood.restraint, severity)
     lower(edit @mood.anger, 0.6 * severity)
     raise(edit @mood.frustration, 0.25 * severity)
   } else {
@@ -56,7 +56,7 @@ fn Viewer.witness(edit self, action: ActionId, penalty: Penalty, now: Tick, crow
 
   lower(edit @mood.anger, 0.25)
   lower(edit @mood.frustration, 0.2)
-  raise(edit @mood.caution, 0.1)
+  raise(edit @mood.restraint, 0.1)
   if @is_hitting_back_at(penalty.target) and @rng.chance(0.9 - 0.4 * @temperament.temper) {
     @give_up(:moderated(action), now)
   }

@@ -92,3 +92,13 @@ test "excitement rises with a highlight, and then fades" {
   _ = session.run(150)
   expect session.chat.tick().excitement < 0.1
 }
+
+test "an unmoderated controversy is a real squabble, and it burns out in an audience of any size" {
+  var session = Session.mixed(1, each(50, 400))
+  session.announce(:controversy)
+  _ = session.run(400)
+  found = session.chat.flare_ups().first_where(found => found.spark == :event(0))
+    else panic("the event sparked nothing")
+  expect found.posts.count(post => post.message.tone.is_hostile) >= 20
+  expect found.ending is not :still_going
+}
