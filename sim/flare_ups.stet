@@ -3,7 +3,7 @@
 import ./ending { Ending, Setback }
 import ./room { Cause, Fate, Message, Room }
 
-// A squabble has heated messages in it. A buzz is a wave of cheers, questions or catchphrases.
+// At least a quarter of a squabble is heated. A buzz is mostly cheers, questions or catchphrases.
 pub type FlareUpKind = squabble | buzz
 
 // A message in a flare-up's tree. `parent` is the position of the post that provoked it, which is
@@ -59,7 +59,8 @@ pub fn find(room: Room, setbacks: [Setback], pending: [Cause]) -> List<FlareUp> 
 }
 
 fn kind_of(posts: [Post]) -> FlareUpKind? {
-  if posts.count(post => post.message.tone.is_heated) >= min_heated_in_squabble { return :squabble }
+  heated = posts.count(post => post.message.tone.is_heated)
+  if heated >= min_heated_in_squabble and 4 * heated >= posts.size { return :squabble }
   if posts.size >= min_posts_in_buzz { :buzz } else { none }
 }
 

@@ -198,7 +198,7 @@ test "a flare-up has all that followed from its spark, under what provoked it" (
 
   for found in flare_ups {
     heated = found.posts.count(post => post.message.tone is :jab | :retort | :complaint)
-    expect (found.kind is :squabble) == (heated >= 2)
+    expect (found.kind is :squabble) == (4 * heated >= found.posts.size)
     for post in found.posts {
       expect post.fate.deletion
         == actions.find_where(action => action.measure == :deletion(post.message.id))

@@ -8,8 +8,8 @@ import "unsafe"
 type FlareUpKind uint8
 
 const (
-	Squabble FlareUpKind = C.chatroom_FlareUpKind_squabble // two or more heated messages
-	Buzz     FlareUpKind = C.chatroom_FlareUpKind_buzz     // otherwise, eight or more of any tone
+	Squabble FlareUpKind = C.chatroom_FlareUpKind_squabble // at least a quarter of it is heated
+	Buzz     FlareUpKind = C.chatroom_FlareUpKind_buzz     // mostly cheers, questions or catchphrases
 )
 
 // A FlareUp is all that followed from one spark.
