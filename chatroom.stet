@@ -59,6 +59,11 @@ pub type Chat {
   // The deletions that came before everyone had read the message.
   timely_deletions: List<Setback> = [],
 }
+  claim @viewers.size == @room.viewer_count()
+  // Nobody so much as starts a reply to a message that they weren't shown.
+  claim every id, viewer in @viewers {
+    if viewer.replying_to() is some(sighting) { @room.can_provoke(id, :reply(sighting)) }
+  }
 
 // Opens an empty chat. Its title is what viewers talk about when nothing has happened.
 export fn Chat.new(seed: u64, title: Str, templates: [Template]) -> Chat fails TemplateProblem

@@ -42,6 +42,10 @@ pub type Viewer {
   // When they asked a question that nobody has answered yet.
   asked_at: Tick? = none,
 }
+  // Only reading a message can start a reply to it.
+  claim every pub method except [read] {
+    @replying_to() is none or @replying_to() == (old self).replying_to()
+  }
 
 const memory_size = 48
 
@@ -129,6 +133,8 @@ pub fn Viewer.looks_at_chat(edit self, now: Tick) -> Bool {
 }
 
 pub fn Viewer.read(edit self, message: Message, sighting: Sighting, crowd: Crowd) {
+  claim if @replying_to() is some(seen) { seen == sighting or (old self).replying_to() == seen }
+
   if @memory.size == memory_size { _ = @memory.pop_front() }
   @memory.push_back(Recollection {
     message: message.id,
@@ -203,6 +209,11 @@ fn Viewer.inclination(self, tone: Tone) -> F64 {
 
   fad = @fad else return 0.0
   usual * fad.zeal * (1.0 - fad.weariness)
+}
+
+pub fn Viewer.replying_to(self) -> Sighting? {
+  :reply(sighting) = (try @urge).intent.cause else return none
+  sighting
 }
 
 fn Viewer.is_typing_in_anger(self) -> Bool { @urge is some(urge) and urge.intent.tone.is_heated }

@@ -63,7 +63,7 @@ fn Viewer.witness(edit self, action: ActionId, penalty: Penalty, now: Tick, crow
 }
 
 fn Viewer.is_hitting_back_at(self, other: ViewerId) -> Bool {
-  :reply(sighting) = (@urge else return false).intent.cause else return false
+  sighting = @replying_to() else return false
   @is_typing_in_anger()
     and @memory.any(seen => seen.message == sighting.message and seen.author == other)
 }
