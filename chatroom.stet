@@ -10,7 +10,8 @@ import ./sim/flare_ups { FlareUp }
 import ./sim/odds { Crowd }
 import ./sim/phrasebook { Blanks, Phrasebook, Template, TemplateProblem }
 import ./sim/room {
-  Action, ActionId, EventId, Intent, Message, MessageId, Room, Sighting, Tick, Timeout, ViewerId,
+  Action, ActionId, EventId, Intent, Measure, Message, MessageId, Room, Sighting, Tick, Timeout,
+  ViewerId,
 }
 import ./sim/ruling { Ruling }
 import ./sim/temperament { Mood, Temperament, is_fraction }
@@ -64,6 +65,26 @@ pub type Chat {
   claim every id, viewer in @viewers {
     if viewer.replying_to() is some(sighting) { @room.can_provoke(id, :reply(sighting)) }
   }
+  // The room's claims are about its record, so nothing may be dropped from that or rewritten.
+  claim every pub method except [tick] {
+    @room.now == old @room.now and @room.messages == old @room.messages
+  }
+  claim every pub method {
+    @room.actions.size >= old @room.actions.size
+      and @room.actions[..old @room.actions.size] == old @room.actions
+  }
+  claim every pub method except [set_slow_mode] { @room.gap() == (old @room).gap() }
+  // Nobody comes back.
+  claim every pub method {
+    every id in 0..old @viewers.size {
+      if @room.is_present(id) { (old @room).is_present(id) }
+    }
+  }
+
+// Says that `measure` is all that was added to the log, and that it's dated now.
+spec fn has_logged(before: Room, after: Room, measure: Measure) -> Bool {
+  after.actions == before.actions + [Action { tick: before.now, measure }]
+}
 
 // Opens an empty chat. Its title is what viewers talk about when nothing has happened.
 export fn Chat.new(seed: u64, title: Str, templates: [Template]) -> Chat fails TemplateProblem
@@ -74,6 +95,8 @@ export fn Chat.new(seed: u64, title: Str, templates: [Template]) -> Chat fails T
 // Adds a viewer, at any time. Ids count up from 0.
 export fn Chat.join(edit self, name: Str, temperament: Temperament) -> ViewerId fails Problem
     uses nothing {
+  claim if fails { identical(self, old self) }
+
   if not temperament.is_valid() { fail :bad_temperament }
 
   id = @room.admit()
@@ -83,6 +106,8 @@ export fn Chat.join(edit self, name: Str, temperament: Temperament) -> ViewerId 
 
 // Has something happen on the stream, which viewers take in at the next tick. Ids count up from 0.
 export fn Chat.announce(edit self, event: Event) -> EventId fails Problem uses nothing {
+  claim if fails { identical(self, old self) }
+
   if not is_fraction(event.strength) { fail :bad_strength }
 
   @events.push(event)
@@ -92,12 +117,24 @@ export fn Chat.announce(edit self, event: Event) -> EventId fails Problem uses n
 
 // From the next tick on, each viewer's posts are at least `gap` ticks apart. 0 turns that off.
 export fn Chat.set_slow_mode(edit self, gap: Int) fails Problem uses nothing {
+  claim fails == (gap < 0)
+  claim if fails { identical(self, old self) }
+  claim if succeeds {
+    @room.gap() == gap and has_logged(old @room, @room, :slow_mode(gap))
+  }
+
   if gap < 0 { fail :bad_duration }
   @room.set_slow_mode(gap)
 }
 
 // Silences a viewer for the next `ticks` ticks.
 export fn Chat.time_out(edit self, viewer: Int, ticks: Int) fails Problem uses nothing {
+  claim succeeds == (0 <= viewer < @viewers.size and ticks >= 1)
+  claim if fails { identical(self, old self) }
+  claim if succeeds {
+    has_logged(old @room, @room, :timeout(Timeout { viewer, ticks }))
+  }
+
   if not 0 <= viewer < @viewers.size { fail :unknown_viewer }
   if ticks < 1 { fail :bad_duration }
   @room.time_out(viewer, ticks)
@@ -105,6 +142,10 @@ export fn Chat.time_out(edit self, viewer: Int, ticks: Int) fails Problem uses n
 
 // Hides a message from everyone who hasn't seen it yet.
 export fn Chat.delete(edit self, message: Int) fails Problem uses nothing {
+  claim succeeds == (0 <= message < @room.messages.size and not (old @room).is_deleted(message))
+  claim if fails { identical(self, old self) }
+  claim if succeeds { has_logged(old @room, @room, :deletion(message)) }
+
   if not 0 <= message < @room.messages.size { fail :unknown_message }
   if @room.is_deleted(message) { fail :already_deleted }
 
@@ -131,6 +172,18 @@ export fn Chat.flare_ups(self) -> List<FlareUp> uses nothing {
 
 // Runs the chat for one tick, which is about a second.
 export fn Chat.tick(edit self) -> Update uses nothing {
+  // The caller gets just what went into the record.
+  claim result.tick == @room.now == old @room.now + 1
+  claim @room.messages == old @room.messages + result.messages
+  claim every message in result.messages { message.tick == result.tick }
+
+  // A viewer never posts sooner than slow mode allows.
+  claim @room.keeps_gap_from(old @room.messages.size)
+
+  // A viewer who has left never posts again.
+  claim every departure in result.departures { not @room.is_present(departure.viewer) }
+  claim every message in result.messages { (old @room).is_present(message.author) }
+
   first = @room.messages.size
   @room.advance()
   crowd = Crowd.of(@room.present_count())
@@ -140,12 +193,21 @@ export fn Chat.tick(edit self) -> Update uses nothing {
   )
   var departures = List<Departure>()
   for id in 0..@viewers.size {
+    invariant @room.messages.size >= first and @room.messages[..first] == old @room.messages
+    invariant @room.keeps_gap_from(first)
+    invariant every at in first..@room.messages.size {
+      @room.messages[at].tick == @room.now and (old @room).is_present(@room.messages[at].author)
+    }
+
+    invariant every viewer: ViewerId {
+      if @room.is_present(viewer) { (old @room).is_present(viewer) }
+    }
+
+    invariant every departure in departures { not @room.is_present(departure.viewer) }
+
     if not @room.is_present(id) { continue }
 
-    @let_watch(id, rulings, crowd)
-    @let_read(id, crowd)
-    @viewers[id].idle(@current_topic(), @room.now, crowd)
-    @let_speak(id)
+    @take_turn(id, rulings, crowd)
     if @viewers[id].decide_to_leave(@room.now) is some(reason) {
       @room.leave(id)
       departures.push(Departure { viewer: id, reason })
@@ -164,6 +226,23 @@ export fn Chat.tick(edit self) -> Update uses nothing {
     boredom: @average(mood => mood.boredom),
     frustration: @average(mood => mood.frustration),
   }
+}
+
+fn Chat.take_turn(edit self, id: ViewerId, rulings: [Ruling], crowd: Crowd) {
+  require @room.is_present(id)
+
+  // It adds at most one message, which is this viewer's and which slow mode allows.
+  spec count = old @room.messages.size
+
+  claim count <= @room.messages.size <= count + 1 and @room.messages[..count] == old @room.messages
+  claim if @room.messages.get(count) is some(new) { new.author == id and new.tick == @room.now }
+  claim @room.keeps_gap_from(count)
+  claim every viewer: ViewerId { @room.is_present(viewer) == (old @room).is_present(viewer) }
+
+  @let_watch(id, rulings, crowd)
+  @let_read(id, crowd)
+  @viewers[id].idle(@current_topic(), @room.now, crowd)
+  @let_speak(id)
 }
 
 fn Chat.let_watch(edit self, id: ViewerId, rulings: [Ruling], crowd: Crowd) {

@@ -90,6 +90,7 @@ pub type Room {
     }
   }
   claim every (_, sighting) in @shown { sighting.tick <= @now }
+  claim every method except [glance] { @shown == old @shown }
   // A viewer who has left never posts again.
   claim every message in @messages {
     message.author < @seats.size
@@ -144,6 +145,18 @@ pub fn Room.leave(edit self, viewer: ViewerId) {
 
 // The fewest ticks from one of a viewer's posts to their next. It's 0 without slow mode.
 pub fn Room.gap(self) -> Int { @slow_mode?.gap else 0 }
+
+// Says that each message from `first` on came at least the present gap after all of its author's
+// earlier ones.
+pub spec fn Room.keeps_gap_from(self, first: Int) -> Bool {
+  every later, message in @messages {
+    every earlier, other in @messages {
+      if later >= first and earlier < later and other.author == message.author {
+        message.tick - other.tick >= @gap()
+      }
+    }
+  }
+}
 
 // Returns the moderator's action that stops this viewer from posting now, if one does.
 pub fn Room.obstacle(self, viewer: ViewerId) -> ActionId? {
