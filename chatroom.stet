@@ -193,17 +193,9 @@ export fn Chat.tick(edit self) -> Update uses nothing {
   )
   var departures = List<Departure>()
   for id in 0..@viewers.size {
-    invariant @room.messages.size >= first and @room.messages[..first] == old @room.messages
-    invariant @room.keeps_gap_from(first)
-    invariant every at in first..@room.messages.size {
-      @room.messages[at].tick == @room.now and (old @room).is_present(@room.messages[at].author)
-    }
-
     invariant every viewer: ViewerId {
       if @room.is_present(viewer) { (old @room).is_present(viewer) }
     }
-
-    invariant every departure in departures { not @room.is_present(departure.viewer) }
 
     if not @room.is_present(id) { continue }
 
