@@ -6,3 +6,14 @@ stet build chatroom.stet --lib c -o hosts/go/lib
 cd hosts/go
 go vet ./...
 go test -race -count=1 ./...
+
+# The built app plays five minutes for 10,000 viewers, and gives the same chat both times.
+mkdir -p ../../tmp
+go build -o ../../tmp/practice ./cmd/practice
+cd ../../tmp
+for run in first second; do
+  printf 'wait 130\nslow 10\ndelete 900\ntimeout badger3 60\n' | ./practice -viewers 10000 > "$run.txt"
+done
+cmp first.txt second.txt
+grep -q '^\*\* the deletion of #900' first.txt
+grep -q '^Squabble, sparked by the easy mode switch' first.txt
