@@ -19,3 +19,47 @@ SPEC.md is a short brief, so these were decided here. The owner may want them ot
 6. A flare-up's tree tells the truth: it has all that followed from its spark, each message is under
    the one that provoked it, and a flare-up that's reported as over never grows.
 7. A call that's refused changes nothing.
+
+## Other rules
+Time and moderating
+- A timeout of n ticks silences the next n. Slow mode of n allows a post n ticks after the last one.
+- A viewer posts at most once in a tick, so slow mode of 1 changes nothing.
+- A viewer in a timeout still reads the chat. Timing out one who has left is accepted and logged.
+- A message that's held back for 8 ticks is dropped, and the wait frustrates its author.
+- Deleting a message twice is refused.
+- The order of an event and an action between the same two ticks makes no difference.
+
+Reading
+- A message is first seen in the tick after it's posted, so one that's deleted at once is seen by nobody.
+- A viewer looks at the chat every 1 to 7 ticks. They see the latest 20 messages and any reply to
+  them, and nothing from before they joined.
+- Beyond 30 viewers, the chat speeds up with about the square root of the audience.
+
+Judging the moderator
+- A deletion is deserved if the message was a jab or a retort, and a timeout if its target posted one
+  in the last 120 ticks. A complaint deserves neither.
+- A deserved penalty restrains its target and calms those who saw the offense. An undeserved one
+  frustrates its target and those who saw them behave, and draws complaints. Nobody else minds.
+- Slower slow mode is welcome to a viewer who saw two jabs or retorts in the last 30 ticks, if its gap
+  is at most 30. Others resent it.
+
+Viewers
+- Fighting tires viewers, so a squabble that's left alone burns out, at a cost in viewers.
+- A viewer knows only the newest catchphrase that they've met, and tires of it.
+- A question that goes unanswered for 20 ticks frustrates its author.
+- A viewer whose patience is 1 never leaves.
+- For 45 ticks after an event, unprompted messages are about it. A reply keeps its parent's topic.
+
+Templates
+- An unknown word in braces is refused as a typo. Other braces are kept as they are.
+- A reply uses a template with {name} if its tone has one. Templates that can stand in for each other
+  are all used before any repeats.
+
+Flare-ups
+- Jabs, retorts and complaints are heated. A flare-up is a squabble if at least a quarter of it is
+  heated, and otherwise a buzz.
+- All that one event or action provoked is one flare-up. Complaints about a penalty are sparked by
+  that penalty, and aren't part of the squabble that it was for.
+- A flare-up is still going while anyone is typing in it or has yet to read it.
+- Its ending is the last thing that stopped a reply, or hid a message from someone, since its last
+  word. If nothing did, it fizzled. In a squabble only heated messages count for this.

@@ -1,3 +1,69 @@
 # A Chat Room for Practice
-A library, written in Stet and called from Go, that simulates a livestream's audience for a trainee
-moderator. SPEC.md is the brief, and NOTES.md has the rules.
+A library that simulates a livestream's audience, for a trainee moderator to practice on. It's
+written in Stet and called from Go. Your app supplies phrase templates, viewers and stream events.
+The viewers cheer, ask, answer, squabble, pick up catchphrases, respond to the moderator, and leave
+when they're bored or frustrated. You get each tick's messages, and afterward a tree for each
+flare-up, with how it began and how it ended.
+
+## Try it
+You need Stet, Go 1.23 or later, and a C compiler for cgo.
+
+    stet release chatroom.stet --lib c -o hosts/go/lib
+    cd hosts/go
+    go run ./cmd/practice
+
+Press Enter to let three seconds pass, or type `wait 10`, `delete 2`, `timeout badger11 60` or
+`slow 10`. When the stream ends, or you press Ctrl-D, it prints the flare-ups. `-seed`, `-viewers` and
+`-seconds` change the session.
+
+## Call it from Go
+After that build, hosts/go is the Go module `chatroom`. Add it to your own module with:
+
+    go mod edit -require chatroom@v0.0.0 -replace chatroom=PATH/TO/hosts/go
+
+[example_test.go](hosts/go/example_test.go) is a whole session to start from, and `go doc -all` in
+that folder describes each type.
+
+| Call | What it does |
+|-|-|
+| `New(seed, title, templates)` | Opens an empty chat. `Close` frees it |
+| `Join(name, temperament)` | Adds a viewer, at any time |
+| `Announce(event)` | Has something happen on the stream, perhaps with a catchphrase |
+| `Tick()` | Runs about a second, and returns its messages, its departures and the mood |
+| `SetSlowMode(gap)`, `TimeOut(viewer, ticks)`, `Delete(message)` | Moderate, from the next tick on |
+| `Actions()`, `Apply(action)` | Return the moderator's log, and take an action from it in a replay |
+| `FlareUps()` | Returns the trees, at any time |
+
+A tick took about 7 ms for 10,000 viewers, and 70 ms for 100,000. An hour with 10,000 took 85 MB.
+
+## What's proved
+These hold for every seed, audience and order of calls to the Stet library.
+- A viewer never posts during a timeout, or sooner than slow mode allows.
+- Every reply is to a message that its author was shown, and nobody is shown a message after it's
+  deleted.
+- A viewer who has left never posts again.
+- Every valid slow mode, timeout and deletion is accepted and logged. A call that the library refuses
+  changes nothing.
+
+The compiler also checks that the library uses no clock, files or outside randomness.
+
+## What's only tested
+- That a replay gives exactly the same chat.
+- That a deleted message doesn't anger, or teach a catchphrase to, anyone who hadn't seen it.
+- That viewers post at all, and do so again once a timeout or slow mode allows it.
+- How the audience behaves, such as that fair moderating quells squabbles and unfair moderating draws
+  complaints. Its odds were tuned by reading transcripts, and not fitted to real chats.
+- The templates, the flare-up trees and their endings, and all of the Go code.
+
+Indexes and arithmetic are checked at run time. If a check fails, the call returns `ErrStopped` and
+that chat is closed, but your process carries on.
+
+## Where things are
+| Path | What it has |
+|-|-|
+| chatroom.stet | The exports, and the steps of a tick |
+| sim/room.stet | The record, and the rules on who may post and who sees what |
+| sim/viewer.stet, sim/viewer_rulings.stet, sim/odds.stet | How viewers feel, and what they say |
+| sim/flare_ups.stet, sim/ending.stet | The trees |
+| tests/ | Tests of whole sessions |
+| hosts/go/ | The Go package, its tests and the practice app. test/hosts.sh builds and tests them |
