@@ -13,8 +13,8 @@ You need Stet, Go 1.23 or later, and a C compiler for cgo.
     go run ./cmd/practice
 
 Press Enter to let three seconds pass, or type `wait 10`, `delete 2`, `timeout badger11 60` or
-`slow 10`. When the stream ends, or you press Ctrl-D, it prints the flare-ups. `-seed`, `-viewers` and
-`-seconds` change the session.
+`slow 10`. Ctrl-D plays the rest unmoderated. When the stream ends, it prints the flare-ups.
+`-seed`, `-viewers` and `-seconds` change the session.
 
 ## Call it from Go
 After that build, hosts/go is the Go module `chatroom`. Add it to your own module with:
