@@ -166,7 +166,8 @@ export fn Chat.actions(self) -> List<Action> uses nothing { @room.actions }
 
 // Returns the flare-ups so far, in the order that they began.
 export fn Chat.flare_ups(self) -> List<FlareUp> uses nothing {
-  setbacks = @timely_deletions + @viewers.flat_map(viewer => viewer.setbacks)
+  // Viewers take their turns by id, and a deletion comes after the tick that it's dated with.
+  setbacks = @viewers.flat_map(viewer => viewer.setbacks) + @timely_deletions
   flare_ups.find(@room, setbacks, @viewers.filter_map(viewer => viewer.urge?.intent.cause))
 }
 

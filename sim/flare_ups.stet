@@ -27,8 +27,9 @@ type Threads {
   by_spark: Map<Cause, Size> = Map(),
 }
 
-// Returns the flare-ups in the order that they began. `pending` has the cause of each message that
-// a viewer has yet to send.
+// Returns the flare-ups in the order that they began. The setbacks of any one tick have to be in
+// the order that they happened. `pending` has the cause of each message that a viewer has yet to
+// send.
 pub fn find(room: Room, setbacks: [Setback], pending: [Cause]) -> List<FlareUp> {
   var threads = Threads {}
   for id, message in room.messages { threads.add(message, room.fates[id]) }
@@ -72,7 +73,8 @@ fn ending_of(kind: FlareUpKind, posts: [Post], setbacks: [Setback]) -> Ending {
     setback.tick >= last_word.message.tick and (kind is :buzz or setback.is_heated)
   })
 
-  decisive.max_by(setback => setback.tick)?.ending else :fizzled
+  // Of equals, max_by takes the first.
+  decisive.reversed().max_by(setback => setback.tick)?.ending else :fizzled
 }
 
 // Returns the thread that a message with this cause would join, or none if it would start one.

@@ -92,3 +92,28 @@ test "left alone, flare-ups fizzle, are calmed or lose a viewer, and no later ac
 
   expect session.chat.flare_ups().all(found => found.ending is not :moderated(_))
 }
+
+// Returns a session in which the event has drawn two jabs in the latest tick, and nothing else is
+// to come of it. Lurkers are there to read them. Not every seed gives that.
+fn two_jabs() -> Session {
+  for seed in 0..1000 {
+    var session = Session.new(u64(seed))
+    session.join(2, hothead)
+    session.join(3, lurker)
+    session.announce(:controversy)
+    while session.messages.is_empty() and session.now < 5 { _ = session.run(1) }
+    if session.messages.count(message => message.cause == :event(0)) == 2 { return session }
+  }
+
+  panic("no seed gives two jabs at once")
+}
+
+test "of two deletions between the same ticks, the later one gets the credit" {
+  var session = two_jabs()
+  session.chat.set_slow_mode(0)  // So that neither deletion is the first action.
+  first = each(0, 1)
+  session.chat.delete(first)
+  expect ending_of_brawl(session) is :still_going
+  session.chat.delete(1 - first)
+  expect ending_of_brawl(session) == :moderated(2)
+}

@@ -3,7 +3,7 @@
 import random
 import /chatroom { Chat, Departure }
 import /sim/event { Event, EventKind }
-import /sim/fixtures { anyone, plain_templates }
+import /sim/fixtures { anyone, plain_templates, talker }
 import /sim/room { Message }
 import /sim/temperament { Temperament }
 import /sim/tone { Tone }
@@ -46,6 +46,28 @@ pub fn Session.run(edit self, ticks: Int) -> List<Message> {
   }
 
   copy @messages[first..]
+}
+
+// Runs one tick of a stormy stream, in which hotheads with little patience keep arriving.
+pub fn Session.storm(edit self) {
+  if @now % 40 == 0 {
+    @join(6, Temperament { ..talker, temper: 0.8, helpfulness: 0.7, patience: 0.1 })
+    @announce(if @now % 80 == 0 { :controversy } else { :highlight })
+  }
+
+  _ = @run(1)
+}
+
+// Has the moderator take a few actions at random, or none, mostly about the latest messages.
+pub fn Session.meddle(edit self, edit rng: random.Rng) {
+  while not @messages.is_empty() and rng.chance(0.3) {
+    message = @messages[@messages.size - 1 - rng.below(min(@messages.size, 6))]
+    match rng.below(12) {
+      0 => @chat.set_slow_mode(12 * rng.below(3))
+      1..=3 => @chat.time_out(message.author, rng.between(1, 30))
+      else => @chat.delete(message.id) catch :already_deleted {}
+    }
+  }
 }
 
 pub fn Session.count(self, tone: Tone) -> Int { @messages.count(message => message.tone == tone) }

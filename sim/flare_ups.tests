@@ -1,0 +1,77 @@
+import ./room { Sighting }
+import ./tone { Tone }
+
+// Returns a thread whose messages have these tones, at ticks 10, 20, 30 and so on.
+fn thread_with(tones: [Tone]) -> List<Post> {
+  List.filled_by(tones.size, id => {
+    message = Message {
+      id,
+      tick: 10 * (id + 1),
+      author: 0,
+      addressee: none,
+      tone: tones[id],
+      cause: :event(0),
+      topic: 0,
+      text: "",
+    }
+
+    Post { message, fate: Fate {}, parent: none }
+  })
+}
+
+// Returns a setback to a heated reply.
+fn heated(tick: Size, ending: Ending) -> Setback {
+  Setback { tick, cause: :reply(Sighting { message: 0, tick: 11 }), is_heated: true, ending }
+}
+
+fn mild(tick: Size, ending: Ending) -> Setback {
+  Setback { ..heated(tick, ending), is_heated: false }
+}
+
+test "a squabble takes two heated messages and a quarter of all, and a buzz takes eight" {
+  (hot, others, kind) = each(
+    (1, 0, none),
+    (1, 6, none),
+    (0, 7, none),
+    (0, 8, some(FlareUpKind.buzz)),
+    (1, 7, some(FlareUpKind.buzz)),
+    (2, 0, some(FlareUpKind.squabble)),
+    (2, 6, some(FlareUpKind.squabble)),
+    (2, 7, some(FlareUpKind.buzz)),
+  )
+  tones = List.filled(hot, each(Tone.jab, :retort, :complaint)) + List.filled(others, Tone.calming)
+  expect kind_of(thread_with(tones)) == kind
+}
+
+test "the last setback is the ending, in whatever order they're listed" {
+  (kind, posts) = (each(FlareUpKind.all), thread_with([:jab, :retort]))
+  setbacks = [heated(22, :calmed(5)), heated(25, :moderated(3)), heated(21, :walked_out(7))]
+  expect ending_of(kind, posts, setbacks) == :moderated(3)
+  expect ending_of(kind, posts, setbacks.reversed()) == :moderated(3)
+}
+
+test "of two setbacks in one tick, the one that's listed later is the ending" {
+  setbacks = [heated(22, :calmed(5)), heated(22, :moderated(3))]
+  expect ending_of(each(FlareUpKind.all), thread_with([:jab, :retort]), setbacks) == :moderated(3)
+}
+
+test "a setback before the last word ends nothing, but one in the same tick does" {
+  (kind, posts) = (each(FlareUpKind.all), thread_with([:jab, :retort]))
+  expect ending_of(kind, posts, []) == :fizzled
+  expect ending_of(kind, posts, [heated(19, :moderated(3))]) == :fizzled
+  expect ending_of(kind, posts, [heated(20, :moderated(3))]) == :moderated(3)
+}
+
+test "stopping a mild reply can end a buzz, but not a squabble" {
+  posts = thread_with([:jab, :retort])
+  setbacks = [heated(21, :calmed(5)), mild(22, :moderated(3))]
+  expect ending_of(:buzz, posts, setbacks) == :moderated(3)
+  expect ending_of(:squabble, posts, setbacks) == :calmed(5)
+  expect ending_of(:squabble, posts, setbacks[1..]) == :fizzled
+}
+
+test "a mild message can be the last word of a buzz, but not of a squabble" {
+  posts = thread_with([:jab, :retort, :calming])
+  expect ending_of(:buzz, posts, [heated(25, :moderated(3))]) == :fizzled
+  expect ending_of(:squabble, posts, [heated(25, :moderated(3))]) == :moderated(3)
+}
