@@ -57,7 +57,7 @@ pub type Chat {
   // were interleaved.
   first_new_event: EventId = 0,
   first_new_action: ActionId = 0,
-  // The deletions that came before everyone had read the message.
+  // The deletions that hid a message from someone.
   timely_deletions: List<Setback> = [],
 }
   claim @viewers.size == @room.viewer_count()
@@ -149,7 +149,7 @@ export fn Chat.delete(edit self, message: Int) fails Problem uses nothing {
   if not 0 <= message < @room.messages.size { fail :unknown_message }
   if @room.is_deleted(message) { fail :already_deleted }
 
-  if message >= @room.first_unread() {
+  if @room.has_readers_to_come(message) {
     @timely_deletions.push(Setback {
       tick: @room.now,
       cause: :reply(Sighting { message, tick: @room.now }),

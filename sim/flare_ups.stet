@@ -35,8 +35,8 @@ pub fn find(room: Room, setbacks: [Setback], pending: [Cause]) -> List<FlareUp> 
   for id, message in room.messages { threads.add(message, room.fates[id]) }
 
   var live = Set.of(pending.filter_map(cause => threads.thread_of(cause)))
-  for id in room.first_unread()..room.messages.size {
-    if not room.is_deleted(id) { live.add(threads.places[id].thread) }
+  for id, place in threads.places {
+    if room.has_readers_to_come(id) { live.add(place.thread) }
   }
 
   var setbacks_by_thread = List.filled(threads.posts.size, List<Setback>())

@@ -221,14 +221,24 @@ pub fn Room.glance(edit self, viewer: ViewerId) -> List<Sighting> {
   sightings
 }
 
-// Every viewer who's present has read or scrolled past the messages before this one.
-pub fn Room.first_unread(self) -> MessageId {
-  var first = @messages.size
-  for seat in @seats {
-    if seat.left_at is none { first = min(first, seat.first_unread) }
+// Says whether anyone would be shown this message if they glanced at the next tick.
+pub fn Room.has_readers_to_come(self, id: MessageId) -> Bool {
+  if @is_deleted(id) { return false }
+
+  message = @messages[id]
+  if id < @messages.size - window_size {
+    return message.addressee is some(viewer) and @has_yet_to_read(viewer, message)
   }
 
-  first
+  for viewer in 0..@seats.size {
+    if @has_yet_to_read(viewer, message) { return true }
+  }
+
+  false
+}
+
+fn Room.has_yet_to_read(self, viewer: ViewerId, message: Message) -> Bool {
+  @is_present(viewer) and viewer != message.author and @seats[viewer].first_unread <= message.id
 }
 
 pub fn Room.is_deleted(self, message: MessageId) -> Bool { @fates[message].deletion is not none }

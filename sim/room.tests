@@ -116,3 +116,36 @@ test "in a flood, a viewer sees the latest windowful and the replies to them" {
   room.advance()
   expect room.seen_by(0) == [1] + List.filled_by(20, at => 32 + at)
 }
+
+type Someone = Int where 0 <= it <= 2
+type Burst = Int where 1 <= it <= 20
+type Move = say(Someone, Burst) | reply(Someone) | glance(Someone) | leave(Someone) | delete | admit
+type Moves = List<Move> where it.size <= 16
+
+fn Room.make(edit self, move: Move) {
+  @advance()
+  match move {
+    :say(viewer, count) => if @is_present(viewer) { _ = @spam(viewer, count) }
+    :reply(viewer) => if @is_present(viewer) and @glance(viewer).last() is some(sighting) {
+      @say(viewer, :reply(sighting))
+    }
+    :glance(viewer) => _ = @glance(viewer)
+    :leave(viewer) => if @is_present(viewer) { @leave(viewer) }
+    :delete => if @fates.find_last_where(fate => fate.deletion is none) is some(id) { @delete(id) }
+    :admit => _ = @admit()
+  }
+}
+
+test "a message has readers to come just if the next glances would show it" (moves: Moves) {
+  var room = room_of(3)
+  for move in moves {
+    room.make(move)
+    var next = copy room, shown = Set<MessageId>()
+    next.advance()
+    for viewer in 0..next.viewer_count() {
+      if next.is_present(viewer) { shown.extend(next.seen_by(viewer)) }
+    }
+
+    for id in 0..room.messages.size { expect room.has_readers_to_come(id) == shown.has(id) }
+  }
+}

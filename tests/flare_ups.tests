@@ -94,9 +94,9 @@ test "left alone, flare-ups fizzle, are calmed or lose a viewer, and no later ac
 }
 
 // Returns a session in which the event has drawn two jabs in the latest tick, and nothing else is
-// to come of it. Lurkers are there to read them. Not every seed gives that.
-fn two_jabs() -> Session {
-  for seed in 0..1000 {
+// to come of it. Lurkers are there to read them. Not every seed gives that, so it searches.
+fn two_jabs(round: Int) -> Session {
+  for seed in 1000 * round..1000 * (round + 1) {
     var session = Session.new(u64(seed))
     session.join(2, hothead)
     session.join(3, lurker)
@@ -109,11 +109,28 @@ fn two_jabs() -> Session {
 }
 
 test "of two deletions between the same ticks, the later one gets the credit" {
-  var session = two_jabs()
+  var session = two_jabs(each(0..20))
   session.chat.set_slow_mode(0)  // So that neither deletion is the first action.
   first = each(0, 1)
   session.chat.delete(first)
   expect ending_of_brawl(session) is :still_going
   session.chat.delete(1 - first)
   expect ending_of_brawl(session) == :moderated(2)
+}
+
+test "deleting a message that everyone else has read gets no credit" {
+  var session = two_jabs(each(0..20))
+  for viewer in 0..2 { session.chat.time_out(viewer, 1000) }
+  for _ in 0..8 {
+    for post in session.chat.flare_ups()[0].posts {
+      if post.fate.readers < 4 { continue }
+
+      var late = copy session
+      late.chat.delete(post.message.id)
+      _ = late.run(20)
+      expect ending_of_brawl(late) != :moderated(2)
+    }
+
+    _ = session.run(1)
+  }
 }
