@@ -14,7 +14,7 @@ pub data Penalty {
 
 pub type Ruling = penalty(Penalty) | slowed(Int) | sped_up | no_change
 
-// A timeout is deserved for this many ticks after a hostile message.
+// A timeout is deserved for a hostile message in this many of the latest ticks.
 const offense_lifetime = 120
 
 pub fn of(room: Room, id: ActionId) -> Ruling {
@@ -26,7 +26,8 @@ pub fn of(room: Room, id: ActionId) -> Ruling {
       :penalty(Penalty { target: message.author, message: deleted, ticks: 0, is_deserved })
     }
     :timeout(timeout) => {
-      is_deserved = was_hostile(room, timeout.viewer, action.tick - offense_lifetime)
+      since = action.tick + 1 - offense_lifetime
+      is_deserved = was_hostile(room, timeout.viewer, since)
       :penalty(Penalty { target: timeout.viewer, message: none, ticks: timeout.ticks, is_deserved })
     }
     :slow_mode(gap) => pace_change(gap_before(room, id), gap)

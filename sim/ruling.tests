@@ -1,0 +1,75 @@
+import ./room { Intent }
+import ./tone { Tone }
+
+// Returns a room in which viewer 0 has just chatted, and viewer 1 has just posted message 1.
+fn room_after(tone: Tone) -> Room {
+  var room = Room.new()
+  room.advance()
+  for said in [Tone.chatter, tone] {
+    room.post(room.admit(), Intent { tone: said, cause: :whim, topic: none }, "")
+  }
+
+  room
+}
+
+fn Room.wait(edit self, ticks: Int) {
+  for _ in 0..ticks { @advance() }
+}
+
+// Rules on the latest action as the chat does, in the next tick.
+fn Room.verdict(edit self) -> Ruling {
+  @advance()
+  of(self, @actions.size - 1)
+}
+
+fn Room.deserves_timeout(edit self, viewer: ViewerId) -> Bool {
+  @time_out(viewer, 30)
+  :penalty(penalty) = @verdict() else panic("a timeout is a penalty")
+  expect penalty.target == viewer and penalty.message is none and penalty.ticks == 30
+  penalty.is_deserved
+}
+
+test "only a jab or a retort deserves deletion, however old it is" {
+  tone = each(Tone.all)
+  var room = room_after(tone)
+  room.wait(each(0, 1000))
+  room.delete(1)
+  :penalty(penalty) = room.verdict() else panic("a deletion is a penalty")
+  expect penalty.target == 1 and penalty.message == 1 and penalty.ticks == 0
+  expect penalty.is_deserved == (tone is :jab | :retort)
+}
+
+test "only a jab or a retort deserves a timeout, and only for its author" {
+  tone = each(Tone.all)
+  var room = room_after(tone)
+  if each(false, true) { room.delete(1) }
+  expect room.deserves_timeout(1) == (tone is :jab | :retort)
+  expect not room.deserves_timeout(0)
+}
+
+test "a timeout is deserved for a jab in the last 120 ticks" {
+  var room = room_after(:jab)
+  (ticks_since, is_deserved) = each((0, true), (119, true), (120, false))
+  room.wait(ticks_since)
+  expect room.deserves_timeout(1) == is_deserved
+}
+
+test "slow mode is judged against the one before it" {
+  (gaps, expected) = each(
+    (List.filled(1, 1), Ruling.no_change),
+    ([2], :slowed(2)),
+    ([10, 10], :no_change),
+    ([10, 11], :slowed(11)),
+    ([10, 9], :sped_up),
+    ([10, 1], :sped_up),
+    ([1, 0], :no_change),
+    ([20, 5, 10], :slowed(10)),
+  )
+  var room = room_after(:jab)
+  for gap in gaps {
+    room.time_out(0, 50)
+    room.set_slow_mode(gap)
+  }
+
+  expect room.verdict() == expected
+}
