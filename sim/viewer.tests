@@ -1,0 +1,142 @@
+// One viewer, who's told things directly.
+
+import ./fixtures { lurker, talker }
+
+const me = 0
+const ann = 1
+const bo = 2
+const crowd = Crowd.of(10)
+
+// Returns a viewer whose feelings have room to move either way.
+fn stirred(temperament: Temperament = talker, seed: Int = 1) -> Viewer {
+  var viewer = Viewer.new(me, "me", temperament, random.new(u64(seed)))
+  viewer.mood = Mood { excitement: 0.5, anger: 0.5, boredom: 0.5, frustration: 0.5, restraint: 0.5 }
+  viewer
+}
+
+fn message(id: MessageId, author: ViewerId, tone: Tone, tick: Tick = 200) -> Message {
+  Message { id, tick, author, addressee: none, tone, cause: :whim, topic: none, text: "" }
+}
+
+// Shows the viewer a message in the tick after it's posted.
+fn Viewer.see(edit self, seen: Message) {
+  @read(seen, Sighting { message: seen.id, tick: seen.tick + 1 }, crowd)
+}
+
+fn deletion(id: MessageId, target: ViewerId, is_deserved: Bool) -> Ruling {
+  :penalty(Penalty { target, message: id, ticks: 0, is_deserved })
+}
+
+fn timeout(target: ViewerId, is_deserved: Bool, ticks: Int = 30) -> Ruling {
+  :penalty(Penalty { target, message: none, ticks, is_deserved })
+}
+
+// Returns the viewer after they hear of action 7, at tick 210.
+fn Viewer.after(self, ruling: Ruling) -> Viewer {
+  var viewer = copy self
+  viewer.take_ruling(7, ruling, 210, crowd)
+  viewer
+}
+
+type Reaction = unmoved | calmed | upset | mixed
+
+fn Viewer.reaction_to(self, ruling: Ruling) -> Reaction {
+  later = @after(ruling)
+  if later.mood == @mood and later.urge == @urge { return :unmoved }
+  if later.mood.anger < @mood.anger and later.mood.frustration <= @mood.frustration {
+    return :calmed
+  }
+
+  if later.mood.anger >= @mood.anger and later.mood.frustration > @mood.frustration {
+    return :upset
+  }
+
+  :mixed
+}
+
+test "a deletion moves a viewer who saw that very message, and no other" {
+  (tone, reaction) = each((Tone.jab, Reaction.calmed), (Tone.chatter, Reaction.upset))
+  var viewer = stirred()
+  for id in [4, 6] { viewer.see(message(id, ann, tone)) }
+  for id in 3..=7 {
+    expect viewer.reaction_to(deletion(id, ann, tone.is_hostile))
+      == if id is 4 | 6 { reaction } else { :unmoved }
+  }
+}
+
+test "a timeout moves a viewer who saw its target, and no other" {
+  (tone, reaction) = each((Tone.jab, Reaction.calmed), (Tone.chatter, Reaction.upset))
+  (seen, unseen) = each((ann, bo), (bo, ann))
+  var viewer = stirred()
+  viewer.see(message(4, seen, tone))
+  expect viewer.reaction_to(timeout(seen, tone.is_hostile)) == reaction
+  expect viewer.reaction_to(timeout(unseen, tone.is_hostile)) == :unmoved
+}
+
+test "a viewer who missed the offense, or never saw the target behave, doesn't mind a timeout" {
+  tone = each(Tone.jab, :chatter)
+  var viewer = stirred()
+  viewer.see(message(4, ann, tone))
+  expect viewer.reaction_to(timeout(ann, not tone.is_hostile)) == :unmoved
+}
+
+test "a viewer remembers the latest 48 messages that they saw" {
+  var viewer = stirred()
+  for id in 0..49 { viewer.see(message(id, ann, :chatter)) }
+  expect viewer.reaction_to(deletion(0, ann, false)) == :unmoved
+  expect viewer.reaction_to(deletion(1, ann, false)) == :upset
+}
+
+test "a deserved penalty restrains its target, and an undeserved one frustrates them more" {
+  viewer = stirred()
+  (fair, unfair) =
+    each((deletion(4, me, true), deletion(4, me, false)), (timeout(me, true), timeout(me, false)))
+  (chastened, wronged) = (viewer.after(fair).mood, viewer.after(unfair).mood)
+  expect chastened.restraint > viewer.mood.restraint and chastened.anger < viewer.mood.anger
+  expect wronged.restraint == viewer.mood.restraint and wronged.frustration > chastened.frustration
+}
+
+test "an undeserved penalty draws complaints from witnesses, and a deserved one doesn't" {
+  tone = each(Tone.jab, :chatter)
+  ruling = each(deletion(4, ann, tone.is_hostile), timeout(ann, tone.is_hostile))
+  var complaints = 0
+  for seed in 0..200 {
+    var viewer = stirred(lurker, seed)
+    viewer.see(message(4, ann, tone))
+    if viewer.after(ruling).urge is some(urge) {
+      expect urge.intent == Intent { tone: :complaint, cause: :action(7), topic: none }
+      complaints += 1
+    }
+  }
+
+  expect (complaints == 0) == tone.is_hostile
+}
+
+test "a timeout makes its target drop what they were typing, and a deletion doesn't" {
+  var viewer = stirred()
+  viewer.consider(:jab, :event(2), 2, 209)
+  expect viewer.after(deletion(4, me, true)).urge == viewer.urge
+
+  silenced = viewer.after(timeout(me, true, Int.max_value()))
+  expect silenced.urge is none
+  expect silenced.setbacks
+    == [Setback { tick: 210, cause: :event(2), is_heated: true, ending: :moderated(7) }]
+}
+
+test "a deserved penalty can make a witness drop a retort, but only one to its target" {
+  (tone, aimed_at) = (each(Tone.retort, :calming), each(4, 5))
+  cause = Cause.reply(Sighting { message: aimed_at, tick: 201 })
+  var dropped = 0
+  for seed in 0..20 {
+    var viewer = stirred(lurker, seed)
+    viewer.see(message(4, ann, :jab))
+    viewer.see(message(5, bo, :jab))
+    viewer.consider(tone, cause, none, 209)
+    for setback in viewer.after(timeout(ann, true)).setbacks {
+      expect setback == Setback { tick: 210, cause, is_heated: true, ending: :moderated(7) }
+      dropped += 1
+    }
+  }
+
+  expect (dropped > 0) == (tone is :retort and aimed_at == 4)
+}
