@@ -37,6 +37,9 @@ pub type Viewer {
   fad: Fad? = none,
   // The latest messages that they saw, oldest first.
   memory: Deque<Recollection> = Deque(),
+  // When they saw the last hostile message but one, and the last. A busy chat would push those out
+  // of their memory while slow mode is still welcome.
+  trouble: (Tick?, Tick?) = (none, none),
   // The latest hostile message that was aimed at them.
   sting: Sighting? = none,
   // When they asked a question that nobody has answered yet.
@@ -142,6 +145,8 @@ pub fn Viewer.read(edit self, message: Message, sighting: Sighting, crowd: Crowd
     author: message.author,
     is_hostile: message.tone.is_hostile,
   })
+
+  if message.tone.is_hostile { @trouble = (@trouble.1, sighting.tick) }
 
   is_for_me = message.addressee == @id
   if is_for_me { @feel_as_addressee(message, sighting.tick) }

@@ -140,3 +140,36 @@ test "a deserved penalty can make a witness drop a retort, but only one to its t
 
   expect (dropped > 0) == (tone is :retort and aimed_at == 4)
 }
+
+test "slow mode is welcome after two jabs or retorts seen in 30 ticks, if its gap is at most 30" {
+  // Each message is seen in the tick after the one given, and the action comes after tick 209.
+  (seen, gap, reaction) = each(
+    (List<(Tone, Tick)>(), 10, Reaction.upset),
+    ([(:jab, 200)], 10, :upset),
+    ([(:jab, 200), (:complaint, 200)], 10, :upset),
+    ([(:jab, 200), (:retort, 200)], 10, :calmed),
+    ([(:jab, 200), (:jab, 200)], 30, :calmed),
+    ([(:jab, 200), (:jab, 200)], 31, :upset),
+    ([(:jab, 179), (:jab, 200)], 10, :calmed),
+    ([(:jab, 178), (:jab, 200)], 10, :upset),
+    ([(:jab, 100), (:jab, 200), (:jab, 201)], 10, :calmed),
+  )
+  var viewer = stirred()
+  for id, (tone, tick) in seen { viewer.see(message(id, ann, tone, tick)) }
+  expect viewer.reaction_to(:slowed(gap)) == reaction
+}
+
+test "slow mode is welcome after trouble, even if a flood of cheers has buried that" {
+  var viewer = stirred()
+  for id in 0..100 {
+    viewer.see(message(id, ann, if id < 2 { :jab } else { :cheer }))
+  }
+
+  expect viewer.reaction_to(:slowed(10)) == :calmed
+}
+
+test "a faster chat is a relief" {
+  viewer = stirred()
+  expect viewer.after(:sped_up).mood.frustration < viewer.mood.frustration
+  expect viewer.reaction_to(:no_change) == :unmoved
+}

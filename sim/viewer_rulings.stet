@@ -71,8 +71,8 @@ fn Viewer.is_hitting_back_at(self, other: ViewerId) -> Bool {
 fn Viewer.slow_down(edit self, action: ActionId, gap: Int, now: Tick, crowd: Crowd) {
   lower(edit @mood.excitement, 0.3)
 
-  trouble = @memory.count(seen => seen.is_hostile and now - seen.tick <= trouble_lifetime)
-  if trouble >= 2 and gap <= trouble_lifetime { return lower(edit @mood.anger, 0.25) }
+  saw_trouble_twice = @trouble.0 is some(tick) and now - tick <= trouble_lifetime
+  if saw_trouble_twice and gap <= trouble_lifetime { return lower(edit @mood.anger, 0.25) }
 
   raise(edit @mood.frustration, 0.15 * @temperament.chattiness)
   @maybe_complain(action, 0.1 * crowd.share, now)
