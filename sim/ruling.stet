@@ -1,6 +1,6 @@
 // A moderator's action, as the audience would understand it.
 
-import ./room { ActionId, MessageId, Room, ViewerId }
+import ./room { ActionId, MessageId, Room, Timeout, ViewerId }
 
 // An action against one viewer. It's deserved if they were hostile.
 pub data Penalty {
@@ -10,6 +10,8 @@ pub data Penalty {
   // The length of the timeout, or 0 for a deletion.
   ticks: Int,
   is_deserved: Bool,
+  // The messages before this one are too old to deserve a timeout.
+  first_recent: MessageId = 0,
 }
 
 pub type Ruling = penalty(Penalty) | slowed(Int) | sped_up | no_change
@@ -26,17 +28,16 @@ pub fn of(room: Room, id: ActionId) -> Ruling {
       :penalty(Penalty { target: message.author, message: deleted, ticks: 0, is_deserved })
     }
     :timeout(timeout) => {
-      since = action.tick + 1 - offense_lifetime
-      is_deserved = was_hostile(room, timeout.viewer, since)
-      :penalty(Penalty { target: timeout.viewer, message: none, ticks: timeout.ticks, is_deserved })
+      Timeout { viewer: target, ticks } = timeout
+      first_recent =
+        room.messages.partition_point(message => message.tick <= action.tick - offense_lifetime)
+      is_deserved = room.messages[first_recent..].any(
+        message => message.author == target and message.tone.is_hostile
+      )
+      :penalty(Penalty { target, message: none, ticks, is_deserved, first_recent })
     }
     :slow_mode(gap) => pace_change(gap_before(room, id), gap)
   }
-}
-
-fn was_hostile(room: Room, viewer: ViewerId, since: Int) -> Bool {
-  first = room.messages.partition_point(message => message.tick < since)
-  room.messages[first..].any(message => message.author == viewer and message.tone.is_hostile)
 }
 
 fn gap_before(room: Room, id: ActionId) -> Int {

@@ -54,6 +54,16 @@ test "a timeout is deserved for a jab in the last 120 ticks" {
   expect room.deserves_timeout(1) == is_deserved
 }
 
+test "a timeout says which messages are too old to be what it's for" {
+  var room = room_after(:jab)
+  room.advance()
+  room.post(1, Intent { tone: :jab, cause: :whim, topic: none }, "")
+  (ticks_since, first_recent) = each((118, 0), (119, 2))
+  room.wait(ticks_since)
+  room.time_out(1, 30)
+  expect room.verdict() is :penalty(penalty) and penalty.first_recent == first_recent
+}
+
 test "slow mode is judged against the one before it" {
   (gaps, expected) = each(
     (List.filled(1, 1), Ruling.no_change),

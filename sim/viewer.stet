@@ -20,7 +20,7 @@ pub type LeavingReason = bored | frustrated
 // of it a little, so it spreads and then wears out.
 data Fad { event: EventId, zeal: F64 = 0.0, weariness: F64 = 0.0 }
 
-data Recollection { message: MessageId, tick: Tick, author: ViewerId, is_hostile: Bool }
+data Recollection { message: MessageId, author: ViewerId, is_hostile: Bool }
 
 // Each viewer has their own random numbers, so a moderator's action doesn't reshuffle the luck of
 // those whom it never touches.
@@ -141,7 +141,6 @@ pub fn Viewer.read(edit self, message: Message, sighting: Sighting, crowd: Crowd
   if @memory.size == memory_size { _ = @memory.pop_front() }
   @memory.push_back(Recollection {
     message: message.id,
-    tick: sighting.tick,
     author: message.author,
     is_hostile: message.tone.is_hostile,
   })

@@ -80,6 +80,15 @@ test "a viewer who missed the offense, or never saw the target behave, doesn't m
   expect viewer.reaction_to(timeout(ann, not tone.is_hostile)) == :unmoved
 }
 
+// Or else a jab that was deleted before they saw it would sway them.
+test "having seen a jab that's too old to count isn't having seen the offense" {
+  (id, reaction) = each((4, Reaction.unmoved), (5, Reaction.calmed))
+  var viewer = stirred()
+  viewer.see(message(id, ann, :jab))
+  penalty = Penalty { target: ann, message: none, ticks: 30, is_deserved: true, first_recent: 5 }
+  expect viewer.reaction_to(:penalty(penalty)) == reaction
+}
+
 test "a viewer remembers the latest 48 messages that they saw" {
   var viewer = stirred()
   for id in 0..49 { viewer.see(message(id, ann, :chatter)) }

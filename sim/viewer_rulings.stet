@@ -43,7 +43,9 @@ fn Viewer.suffer(edit self, action: ActionId, penalty: Penalty, now: Tick) {
 fn Viewer.is_witness(self, penalty: Penalty) -> Bool {
   @memory.any(seen => {
     if penalty.message is some(message) { return seen.message == message }
-    seen.author == penalty.target and seen.is_hostile == penalty.is_deserved
+    is_offense = seen.is_hostile and seen.message >= penalty.first_recent
+    seen.author == penalty.target
+      and if penalty.is_deserved { is_offense } else { not seen.is_hostile }
   })
 }
 
