@@ -61,6 +61,11 @@ pub type Chat {
   timely_deletions: List<Setback> = [],
 }
   claim @viewers.size == @room.viewer_count()
+  // Each action is ruled on at the very next tick.
+  claim @first_new_action <= @room.actions.size
+  claim every id, action in @room.actions {
+    if id >= @first_new_action { action.tick == @room.now }
+  }
   // Nobody so much as starts a reply to a message that they weren't shown.
   claim every id, viewer in @viewers {
     if viewer.replying_to() is some(sighting) { @room.can_provoke(id, :reply(sighting)) }
@@ -188,10 +193,13 @@ export fn Chat.tick(edit self) -> Update uses nothing {
   first = @room.messages.size
   @room.advance()
   crowd = Crowd.of(@room.present_count())
-  rulings = List.filled_by(
-    @room.actions.size - @first_new_action,
-    at => ruling.of(@room, @first_new_action + at),
-  )
+  var rulings = List<(ActionId, Ruling)>()
+  for action in @first_new_action..@room.actions.size {
+    rulings.push((action, ruling.of(@room, action)))
+  }
+
+  @first_new_action = @room.actions.size
+
   var departures = List<Departure>()
   for id in 0..@viewers.size {
     invariant every viewer: ViewerId {
@@ -208,7 +216,6 @@ export fn Chat.tick(edit self) -> Update uses nothing {
   }
 
   @first_new_event = @events.size
-  @first_new_action = @room.actions.size
   Update {
     tick: @room.now,
     messages: copy @room.messages[first..],
@@ -221,7 +228,7 @@ export fn Chat.tick(edit self) -> Update uses nothing {
   }
 }
 
-fn Chat.take_turn(edit self, id: ViewerId, rulings: [Ruling], crowd: Crowd) {
+fn Chat.take_turn(edit self, id: ViewerId, rulings: [(ActionId, Ruling)], crowd: Crowd) {
   require @room.is_present(id)
 
   // It adds at most one message, which is this viewer's and which slow mode allows.
@@ -238,14 +245,12 @@ fn Chat.take_turn(edit self, id: ViewerId, rulings: [Ruling], crowd: Crowd) {
   @let_speak(id)
 }
 
-fn Chat.let_watch(edit self, id: ViewerId, rulings: [Ruling], crowd: Crowd) {
+fn Chat.let_watch(edit self, id: ViewerId, rulings: [(ActionId, Ruling)], crowd: Crowd) {
   for event in @first_new_event..@events.size {
     @viewers[id].watch(event, @events[event], @room.now, crowd)
   }
 
-  for at, news in rulings {
-    @viewers[id].take_ruling(@first_new_action + at, news, @room.now, crowd)
-  }
+  for (action, news) in rulings { @viewers[id].take_ruling(action, news, @room.now, crowd) }
 }
 
 fn Chat.let_read(edit self, id: ViewerId, crowd: Crowd) {

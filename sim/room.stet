@@ -96,6 +96,12 @@ pub type Room {
     message.author < @seats.size
       and if @seats[message.author].left_at is some(left) { message.tick <= left }
   }
+  // The messages are in order of time, so they can be searched by tick.
+  claim every later, message in @messages {
+    every earlier, other in @messages {
+      if earlier < later { other.tick <= message.tick }
+    }
+  }
   // The seats and fates sum up the record, so that a post or a glance needn't search it.
   claim every id, message in @messages {
     message.id == id

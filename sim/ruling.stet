@@ -1,6 +1,6 @@
 // A moderator's action, as the audience would understand it.
 
-import ./room { ActionId, MessageId, Room, Timeout, ViewerId }
+import ./room { Action, ActionId, MessageId, Room, Timeout, ViewerId }
 
 // An action against one viewer. It's deserved if they were hostile.
 pub data Penalty {
@@ -19,7 +19,43 @@ pub type Ruling = penalty(Penalty) | slowed(Int) | sped_up | no_change
 // A timeout is deserved for a hostile message in this many of the latest ticks.
 const offense_lifetime = 120
 
+// Says that a penalty stands for just this deletion or timeout, and that slow mode is no penalty.
+pub spec fn is_about(ruling: Ruling, room: Room, id: Int) -> Bool {
+  0 <= id < room.actions.size and match room.actions[id].measure {
+    :deletion(deleted) => ruling is :penalty(penalty)
+      and penalty.message == deleted
+      and penalty.target == room.messages[deleted].author
+    :timeout(timeout) => ruling is :penalty(penalty)
+      and penalty.message is none
+      and penalty.target == timeout.viewer
+      and penalty.ticks == timeout.ticks
+    :slow_mode(_) => ruling is not :penalty(_)
+  }
+}
+
+// What NOTES.md says is deserved. It spells out the tones and the ticks, so that changing the
+// code's can't change both.
+spec fn deserves_penalty(room: Room, action: Action) -> Bool {
+  any message in room.messages {
+    message.tone is :jab | :retort and match action.measure {
+      :deletion(deleted) => message.id == deleted
+      :timeout(timeout) =>
+        message.author == timeout.viewer and action.tick - 120 < message.tick <= action.tick
+      :slow_mode(_) => false
+    }
+  }
+}
+
+// Rules on an action, which nobody has posted since.
 pub fn of(room: Room, id: ActionId) -> Ruling {
+  proved require id < room.actions.size
+  proved require every message in room.messages { message.tick <= room.actions[id].tick }
+
+  claim is_about(result, room, id)
+  claim if result is :penalty(penalty) {
+    penalty.is_deserved == deserves_penalty(room, room.actions[id])
+  }
+
   action = room.actions[id]
   match action.measure {
     :deletion(deleted) => {
