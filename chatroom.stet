@@ -70,6 +70,13 @@ pub type Chat {
   claim every id, viewer in @viewers {
     if viewer.replying_to() is some(sighting) { @room.can_provoke(id, :reply(sighting)) }
   }
+  // A message can change a viewer's mood, or teach them a catchphrase, only if they read it. They
+  // read only what they were shown.
+  claim every id, viewer in @viewers {
+    viewer.id == id and every seen in viewer.has_read {
+      @room.has_shown(id, seen.message) and @room.messages.get(seen.message)?.author == seen.author
+    }
+  }
   // The room's claims are about its record, so nothing may be dropped from that or rewritten.
   claim every pub method except [tick] {
     @room.now == old @room.now and @room.messages == old @room.messages

@@ -173,6 +173,10 @@ pub fn Room.obstacle(self, viewer: ViewerId) -> ActionId? {
   if @now - (try seat.last_post) < slow_mode.gap { slow_mode.action } else { none }
 }
 
+pub spec fn Room.has_shown(self, viewer: ViewerId, message: MessageId) -> Bool {
+  any (reader, sighting) in @shown { reader == viewer and sighting.message == message }
+}
+
 // Says whether it's true that this could have provoked the viewer.
 pub spec fn Room.can_provoke(self, viewer: ViewerId, cause: Cause) -> Bool {
   if cause is :reply(sighting) { @shown.has((viewer, sighting)) } else { true }

@@ -20,12 +20,16 @@ pub type LeavingReason = bored | frustrated
 // of it a little, so it spreads and then wears out.
 data Fad { event: EventId, zeal: F64 = 0.0, weariness: F64 = 0.0 }
 
-data Recollection { message: MessageId, author: ViewerId, is_hostile: Bool }
+pub data Recollection { message: MessageId, author: ViewerId, is_hostile: Bool }
+
+fn Recollection.of(message: Message) -> Recollection {
+  Recollection { message: message.id, author: message.author, is_hostile: message.tone.is_hostile }
+}
 
 // Each viewer has their own random numbers, so a moderator's action doesn't reshuffle the luck of
 // those whom it never touches.
 pub type Viewer {
-  id: ViewerId,
+  pub readonly id: ViewerId,
   pub readonly name: Text,
   temperament: Temperament,
   rng: random.Rng,
@@ -44,7 +48,13 @@ pub type Viewer {
   sting: Sighting? = none,
   // When they asked a question that nobody has answered yet.
   asked_at: Tick? = none,
+  // Every message that `read` was ever given.
+  pub readonly has_read: ProofOnly<List<Recollection>> = proof_only([]),
 }
+  claim every seen in @memory { @has_read.has(seen) }
+  claim every pub method except [read] { @has_read == old @has_read }
+  // A catchphrase is learned only from the stream, or from reading it.
+  claim every pub method except [watch, read] { @fad?.event == (old @fad)?.event }
   // Only reading a message can start a reply to it.
   claim every pub method except [read] {
     @replying_to() is none or @replying_to() == (old self).replying_to()
@@ -137,13 +147,11 @@ pub fn Viewer.looks_at_chat(edit self, now: Tick) -> Bool {
 
 pub fn Viewer.read(edit self, message: Message, sighting: Sighting, crowd: Crowd) {
   claim if @replying_to() is some(seen) { seen == sighting or (old self).replying_to() == seen }
+  claim @has_read == old @has_read + [Recollection.of(message)]
 
   if @memory.size == memory_size { _ = @memory.pop_front() }
-  @memory.push_back(Recollection {
-    message: message.id,
-    author: message.author,
-    is_hostile: message.tone.is_hostile,
-  })
+  @memory.push_back(Recollection.of(message))
+  @has_read = proof_only(@has_read + [Recollection.of(message)])
 
   if message.tone.is_hostile { @trouble = (@trouble.1, sighting.tick) }
 
