@@ -13,7 +13,7 @@ import ./sim/room {
   Action, ActionId, EventId, Intent, Measure, Message, MessageId, Room, Sighting, Tick, Timeout,
   ViewerId,
 }
-import ./sim/ruling { Ruling }
+import ./sim/ruling { Ruling, is_about }
 import ./sim/temperament { Mood, Temperament, is_fraction }
 import ./sim/viewer { LeavingReason, Viewer }
 
@@ -70,6 +70,10 @@ pub type Chat {
   claim every id, viewer in @viewers {
     if viewer.replying_to() is some(sighting) { @room.can_provoke(id, :reply(sighting)) }
   }
+  // Nor a complaint about a penalty for something that they weren't shown.
+  claim every id, viewer in @viewers {
+    if viewer.objecting_to() is some(action) { @room.concerns(id, action) }
+  }
   // A message can change a viewer's mood, or teach them a catchphrase, only if they read it. They
   // read only what they were shown.
   claim every id, viewer in @viewers {
@@ -92,6 +96,9 @@ pub type Chat {
       if @room.is_present(id) { (old @room).is_present(id) }
     }
   }
+
+// A ruling reaches a viewer by no other route, so let_judge's claim covers them all.
+claim never uses Viewer.take_ruling except [Chat.let_judge]
 
 // Says that `measure` is all that was added to the log, and that it's dated now.
 spec fn has_logged(before: Room, after: Room, measure: Measure) -> Bool {
@@ -237,6 +244,7 @@ export fn Chat.tick(edit self) -> Update uses nothing {
 
 fn Chat.take_turn(edit self, id: ViewerId, rulings: [(ActionId, Ruling)], crowd: Crowd) {
   require @room.is_present(id)
+  proved require every (action, news) in rulings { is_about(news, @room, action) }
 
   // It adds at most one message, which is this viewer's and which slow mode allows.
   spec count = old @room.messages.size
@@ -253,11 +261,23 @@ fn Chat.take_turn(edit self, id: ViewerId, rulings: [(ActionId, Ruling)], crowd:
 }
 
 fn Chat.let_watch(edit self, id: ViewerId, rulings: [(ActionId, Ruling)], crowd: Crowd) {
+  proved require every (action, news) in rulings { is_about(news, @room, action) }
+
   for event in @first_new_event..@events.size {
     @viewers[id].watch(event, @events[event], @room.now, crowd)
   }
 
-  for (action, news) in rulings { @viewers[id].take_ruling(action, news, @room.now, crowd) }
+  for (action, news) in rulings { @let_judge(id, action, news, crowd) }
+}
+
+fn Chat.let_judge(edit self, id: ViewerId, action: ActionId, news: Ruling, crowd: Crowd) {
+  proved require is_about(news, @room, action)
+
+  // A deletion or a timeout has no effect at all on a viewer who never saw the message or the
+  // target.
+  claim if not (old @room).concerns(id, action) { identical(self, old self) }
+
+  @viewers[id].take_ruling(action, news, @room.now, crowd)
 }
 
 fn Chat.let_read(edit self, id: ViewerId, crowd: Crowd) {

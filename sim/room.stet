@@ -89,6 +89,10 @@ pub type Room {
       }
     }
   }
+  // Nor does anyone complain of a deletion or a timeout who never saw the message or the target.
+  claim every message in @messages {
+    if message.cause is :action(action) { @concerns(message.author, action) }
+  }
   claim every (_, sighting) in @shown { sighting.tick <= @now }
   claim every method except [glance] { @shown == old @shown }
   // A viewer who has left never posts again.
@@ -177,9 +181,25 @@ pub spec fn Room.has_shown(self, viewer: ViewerId, message: MessageId) -> Bool {
   any (reader, sighting) in @shown { reader == viewer and sighting.message == message }
 }
 
+// Says that an action is any of the viewer's business. A deletion is if they wrote the message or
+// were shown it, and a timeout is if they're its target or were shown a message by its target.
+pub spec fn Room.concerns(self, viewer: ViewerId, action: ActionId) -> Bool {
+  action < @actions.size and match @actions[action].measure {
+    :slow_mode(_) => true
+    :deletion(deleted) => @messages.get(deleted)?.author == viewer or @has_shown(viewer, deleted)
+    :timeout(timeout) => timeout.viewer == viewer or any (reader, sighting) in @shown {
+      reader == viewer and @messages.get(sighting.message)?.author == timeout.viewer
+    }
+  }
+}
+
 // Says whether it's true that this could have provoked the viewer.
 pub spec fn Room.can_provoke(self, viewer: ViewerId, cause: Cause) -> Bool {
-  if cause is :reply(sighting) { @shown.has((viewer, sighting)) } else { true }
+  match cause {
+    :whim | :event(_) => true
+    :action(action) => @concerns(viewer, action)
+    :reply(sighting) => @shown.has((viewer, sighting))
+  }
 }
 
 pub fn Room.addressee(self, cause: Cause) -> ViewerId? {

@@ -59,6 +59,10 @@ pub type Viewer {
   claim every pub method except [read] {
     @replying_to() is none or @replying_to() == (old self).replying_to()
   }
+  // Only hearing of an action can start a complaint about it.
+  claim every pub method except [take_ruling] {
+    @objecting_to() is none or @objecting_to() == (old self).objecting_to()
+  }
 
 const memory_size = 48
 
@@ -226,6 +230,10 @@ fn Viewer.inclination(self, tone: Tone) -> F64 {
 pub fn Viewer.replying_to(self) -> Sighting? {
   :reply(sighting) = (try @urge).intent.cause else return none
   sighting
+}
+
+pub spec fn Viewer.objecting_to(self) -> ActionId? {
+  if @urge is some(urge) and urge.intent.cause is :action(action) { action } else { none }
 }
 
 fn Viewer.is_typing_in_anger(self) -> Bool { @urge is some(urge) and urge.intent.tone.is_heated }

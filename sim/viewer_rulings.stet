@@ -9,7 +9,25 @@ const grudge_lifetime = 300
 // Slow mode is welcome for this many ticks after trouble, if its gap is no longer than that.
 const trouble_lifetime = 30
 
+// Says that the viewer is the target, or has read the deleted message, or for a timeout, has read
+// something by its target.
+pub spec fn Viewer.is_party_to(self, penalty: Penalty) -> Bool {
+  penalty.target == @id or any seen in @has_read {
+    if penalty.message is some(deleted) {
+      seen.message == deleted
+    } else {
+      seen.author == penalty.target
+    }
+  }
+}
+
 pub fn Viewer.take_ruling(edit self, action: ActionId, ruling: Ruling, now: Tick, crowd: Crowd) {
+  claim if ruling is :penalty(penalty) and not (old self).is_party_to(penalty) {
+    identical(self, old self)
+  }
+
+  claim if @objecting_to() is some(about) { about == action or (old self).objecting_to() == about }
+
   match ruling {
     :penalty(penalty) if penalty.target == @id => @suffer(action, penalty, now)
     :penalty(penalty) => if @is_witness(penalty) { @witness(action, penalty, now, crowd) }
