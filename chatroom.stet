@@ -81,6 +81,15 @@ pub type Chat {
       @room.has_shown(id, seen.message) and @room.messages.get(seen.message)?.author == seen.author
     }
   }
+  // The credit for hiding a message goes to the deletion of that message.
+  claim every setback in @timely_deletions {
+    setback.ending is :moderated(action)
+      and setback.cause is :reply(hidden)
+      and @room.actions.get(action)
+        == Action { tick: setback.tick, measure: :deletion(hidden.message) }
+      and setback.is_heated
+        == (@room.messages.get(hidden.message)?.tone is some(:jab | :retort | :complaint))
+  }
   // The room's claims are about its record, so nothing may be dropped from that or rewritten.
   claim every pub method except [tick] {
     @room.now == old @room.now and @room.messages == old @room.messages

@@ -32,7 +32,14 @@ type Threads {
 // send.
 pub fn find(room: Room, setbacks: [Setback], pending: [Cause]) -> List<FlareUp> {
   var threads = Threads {}
-  for id, message in room.messages { threads.add(message, room.fates[id]) }
+  for id, message in room.messages {
+    invariant every posts in threads.posts { is_in_order(posts) }
+    invariant every posts in threads.posts {
+      every post in posts { id > 0 and post.message.tick <= room.messages[id - 1].tick }
+    }
+
+    threads.add(message, room.fates[id])
+  }
 
   var live = Set.of(pending.filter_map(cause => threads.thread_of(cause)))
   for id, place in threads.places {
@@ -65,8 +72,38 @@ fn kind_of(posts: [Post]) -> FlareUpKind? {
   if posts.size >= min_posts_in_buzz { :buzz } else { none }
 }
 
+// Says that a setback counts, and that no message that counts came in a later tick.
+spec fn could_end(kind: FlareUpKind, posts: [Post], setback: Setback) -> Bool {
+  (kind is :buzz or setback.is_heated) and every post in posts {
+    if kind is :buzz or post.message.tone is :jab | :retort | :complaint {
+      post.message.tick <= setback.tick
+    }
+  }
+}
+
+spec fn is_in_order(posts: [Post]) -> Bool {
+  every later, post in posts {
+    every earlier, other in posts {
+      if earlier < later { other.message.tick <= post.message.tick }
+    }
+  }
+}
+
 // A setback before the last word didn't end anything. In a squabble, only heated words count.
 fn ending_of(kind: FlareUpKind, posts: [Post], setbacks: [Setback]) -> Ending {
+  proved require is_in_order(posts)
+
+  claim if every setback in setbacks { not could_end(kind, posts, setback) } { result is :fizzled }
+  claim every at, last in setbacks {
+    if could_end(kind, posts, last) and every other_at, other in setbacks {
+      if could_end(kind, posts, other) {
+        other.tick < last.tick or other.tick == last.tick and other_at <= at
+      }
+    } {
+      result == last.ending
+    }
+  }
+
   last_word = posts.last_where(post => kind is :buzz or post.message.tone.is_heated)
     else panic("a buzz has posts, and a squabble has heated ones")
   decisive = setbacks.filter(setback => {

@@ -121,6 +121,25 @@ pub type Room {
         and action.tick + timeout.ticks <= mute.through
     }
   }
+  claim every viewer, seat in @seats {
+    if seat.mute is some(mute) {
+      @actions.get(mute.action) is some(action)
+        and action.measure is :timeout(timeout)
+        and timeout.viewer == viewer
+        and mute.through == action.tick + timeout.ticks
+    }
+  }
+  claim every viewer, seat in @seats {
+    if seat.last_post is some(last) {
+      any message in @messages { message.author == viewer and message.tick == last }
+    }
+  }
+  claim if @slow_mode is some(slow_mode) {
+    @actions.get(slow_mode.action) is some(action) and action.measure == :slow_mode(slow_mode.gap)
+  }
+  claim every id, action in @actions {
+    if action.measure is :slow_mode(_) { @slow_mode is some(slow_mode) and id <= slow_mode.action }
+  }
   claim @fates.size == @messages.size
   claim every action in @actions {
     if action.measure is :deletion(deleted) {
@@ -170,6 +189,16 @@ pub spec fn Room.keeps_gap_from(self, first: Int) -> Bool {
 
 // Returns the moderator's action that stops this viewer from posting now, if one does.
 pub fn Room.obstacle(self, viewer: ViewerId) -> ActionId? {
+  // Nobody is held back without cause, and the action that's named is the one that does it.
+  claim if result is some(id) {
+    @actions.get(id) is some(action) and match action.measure {
+      :timeout(timeout) => timeout.viewer == viewer and @now <= action.tick + timeout.ticks
+      :slow_mode(gap) => @actions[id + 1..].all(later => later.measure is not :slow_mode(_))
+        and any message in @messages { message.author == viewer and @now - message.tick < gap }
+      :deletion(_) => false
+    }
+  }
+
   seat = @seats[viewer]
   if seat.mute is some(mute) and @now <= mute.through { return mute.action }
 
