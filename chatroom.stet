@@ -6,7 +6,7 @@
 import random
 import ./sim/ending { Setback }
 import ./sim/event { Event }
-import ./sim/flare_ups { FlareUp }
+import ./sim/flare_ups { FlareUp, is_tree, is_whole }
 import ./sim/odds { Crowd }
 import ./sim/phrasebook { Blanks, Phrasebook, Template, TemplateProblem }
 import ./sim/room {
@@ -194,6 +194,13 @@ export fn Chat.actions(self) -> List<Action> uses nothing { @room.actions }
 
 // Returns the flare-ups so far, in the order that they began.
 export fn Chat.flare_ups(self) -> List<FlareUp> uses nothing {
+  // A flare-up has all that followed from its spark, each message under the one that provoked it.
+  claim every found in result {
+    is_tree(found.posts)
+      and is_whole(found.posts, @room)
+      and found.spark == found.posts[0].message.cause
+  }
+
   // Viewers take their turns by id, and a deletion comes after the tick that it's dated with.
   setbacks = @viewers.flat_map(viewer => viewer.setbacks) + @timely_deletions
   flare_ups.find(@room, setbacks, @viewers.filter_map(viewer => viewer.urge?.intent.cause))

@@ -26,13 +26,73 @@ type Threads {
   places: List<Place> = [],
   by_spark: Map<Cause, Size> = Map(),
 }
+  claim every posts in @posts { is_tree(posts) }
+  // `places` and `by_spark` are exact indexes of the posts.
+  claim every id, place in @places {
+    place.thread < @posts.size
+      and place.post < @posts[place.thread].size
+      and @posts[place.thread][place.post].message.id == id
+  }
+  claim every thread, posts in @posts {
+    every at, post in posts {
+      @places.get(post.message.id) is some(place) and place.thread == thread and place.post == at
+    }
+  }
+  claim every spark, thread in @by_spark {
+    thread < @posts.size and @posts[thread][0].message.cause == spark
+  }
+  claim every thread, posts in @posts {
+    if posts[0].message.cause is not :whim { @by_spark.get(posts[0].message.cause) == thread }
+  }
+
+// Says that each reply is under the message that it replies to, and that the other posts were
+// provoked by the same spark as the first.
+pub spec fn is_tree(posts: [Post]) -> Bool {
+  posts.size > 0 and every at, post in posts {
+    if post.message.cause is :reply(sighting) {
+      post.parent is some(parent) and parent < at and posts[parent].message.id == sighting.message
+    } else {
+      post.parent is none and post.message.cause == posts[0].message.cause
+    }
+  }
+}
+
+// Says that the posts are from the record, and include each reply to one of them and all else that
+// their spark provoked.
+pub spec fn is_whole(posts: [Post], room: Room) -> Bool {
+  (every post in posts { room.messages.get(post.message.id) == post.message })
+    and every message in room.messages {
+      if follows_from(posts, message) {
+        any post in posts { post.message.id == message.id }
+      }
+    }
+}
+
+spec fn follows_from(posts: [Post], message: Message) -> Bool {
+  match message.cause {
+    :whim => false
+    :event(_) | :action(_) => any post in posts { post.message.cause == message.cause }
+    :reply(sighting) => any post in posts { post.message.id == sighting.message }
+  }
+}
 
 // Returns the flare-ups in the order that they began. The setbacks of any one tick have to be in
 // the order that they happened. `pending` has the cause of each message that a viewer has yet to
 // send.
 pub fn find(room: Room, setbacks: [Setback], pending: [Cause]) -> List<FlareUp> {
+  claim every found in result {
+    is_tree(found.posts) and found.spark == found.posts[0].message.cause
+  }
+
+  claim every found in result { is_whole(found.posts, room) }
+
   var threads = Threads {}
   for id, message in room.messages {
+    invariant threads.places.size == id
+    invariant every at, place in threads.places {
+      threads.posts[place.thread][place.post].message == room.messages[at]
+    }
+
     invariant every posts in threads.posts { is_in_order(posts) }
     invariant every posts in threads.posts {
       every post in posts { id > 0 and post.message.tick <= room.messages[id - 1].tick }
@@ -40,6 +100,8 @@ pub fn find(room: Room, setbacks: [Setback], pending: [Cause]) -> List<FlareUp> 
 
     threads.add(message, room.fates[id])
   }
+
+  prove every posts in threads.posts { is_whole(posts, room) }
 
   var live = Set.of(pending.filter_map(cause => threads.thread_of(cause)))
   for id, place in threads.places {
@@ -124,19 +186,21 @@ fn Threads.thread_of(self, cause: Cause) -> Size? {
 }
 
 fn Threads.add(edit self, message: Message, fate: Fate) {
-  thread = @thread_of(message.cause) else @start(message.cause)
+  proved require message.id == @places.size
+
   parent: Size? = if message.cause is :reply(sighting) {
     @places[sighting.message].post
   } else {
     none
   }
 
-  @places.push(Place { thread, post: @posts[thread].size })
-  @posts[thread].push(Post { message, fate, parent })
-}
-
-fn Threads.start(edit self, spark: Cause) -> Size {
-  if spark is not :whim { @by_spark[spark] = @posts.size }
-  @posts.push([])
-  @posts.size - 1
+  post = Post { message, fate, parent }
+  if @thread_of(message.cause) is some(thread) {
+    @places.push(Place { thread, post: @posts[thread].size })
+    @posts[thread].push(post)
+  } else {
+    if message.cause is not :whim { @by_spark[message.cause] = @posts.size }
+    @places.push(Place { thread: @posts.size, post: 0 })
+    @posts.push([post])
+  }
 }
