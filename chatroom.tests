@@ -1,6 +1,7 @@
 // Checks flare-ups' endings against what went on inside the chat, which an app can't see.
 
 import ./sim/ending { Ending }
+import ./sim/room { Cause }
 import ./tests/session { Session }
 
 // Every setback, in the order that they were seen to appear.
@@ -16,22 +17,25 @@ fn Diary.catch_up(edit self, chat: Chat) {
   @deletions = chat.timely_deletions.size
 }
 
+// Says whether a message with this cause would be part of the flare-up.
+fn is_in(found: FlareUp, cause: Cause) -> Bool {
+  match cause {
+    :whim => false
+    :event(_) | :action(_) => cause == found.spark
+    :reply(sighting) => found.posts.any(post => post.message.id == sighting.message)
+  }
+}
+
 // Returns the ending that NOTES.md gives a flare-up that's over.
 fn plain_ending(found: FlareUp, diary: Diary) -> Ending {
   var ending = Ending.fizzled
   for setback in diary.setbacks {
-    is_in_it = match setback.cause {
-      :whim => false
-      :event(_) | :action(_) => setback.cause == found.spark
-      :reply(sighting) => found.posts.any(post => post.message.id == sighting.message)
-    }
-
     went_on = found.posts.any(post => {
       counts = found.kind is :buzz or post.message.tone is :jab | :retort | :complaint
       counts and post.message.tick > setback.tick
     })
 
-    if is_in_it and not went_on and (found.kind is :buzz or setback.is_heated) {
+    if is_in(found, setback.cause) and not went_on and (found.kind is :buzz or setback.is_heated) {
       ending = setback.ending
     }
   }
@@ -50,5 +54,66 @@ test "a flare-up's ending is the last thing that stopped it" (seed: u64) {
 
   for found in session.chat.flare_ups() {
     if found.ending is not :still_going { expect found.ending == plain_ending(found, diary) }
+  }
+}
+
+// Says that what's named as the ending is what stopped this viewer.
+fn names_the_culprit(session: Session, viewer: ViewerId, setback: Setback) -> Bool {
+  room = session.chat.room
+  match setback.ending {
+    :still_going | :fizzled => false
+    :calmed(id) => {
+      message = room.messages[id]
+      message.tone is :calming and message.addressee == viewer and setback.is_heated
+    }
+    :walked_out(id) => id == viewer
+      and session.departures.any(((tick, gone)) => gone.viewer == id and tick == setback.tick)
+    :moderated(id) => {
+      action = room.actions[id]
+      target = match action.measure {
+        :slow_mode(gap) => return gap > 1
+          and room.actions.find_last_where(other => other.measure is :slow_mode(_)) == id
+        :timeout(timeout) => {
+          if timeout.viewer == viewer { return setback.tick <= action.tick + timeout.ticks }
+          timeout.viewer
+        }
+        :deletion(deleted) => room.messages[deleted].author
+      }
+
+      // They saw their opponent penalized just now, and let it go.
+      setback.tick == action.tick + 1 and room.addressee(setback.cause) == target
+    }
+  }
+}
+
+test "a viewer who gives up on a message names what stopped them" (seed: u64) {
+  var session = Session.mixed(seed, 15), rng = random.new(seed)
+  for _ in 0..300 {
+    noted = session.chat.viewers.map(viewer => viewer.setbacks.size)
+    session.storm()
+    for id, viewer in session.chat.viewers {
+      for setback in viewer.setbacks[noted.get(id) else 0..] {
+        expect setback.tick == session.now and names_the_culprit(session, id, setback)
+      }
+    }
+
+    session.meddle(edit rng)
+  }
+}
+
+test "a flare-up is still going just while someone is typing in it or has yet to read it" (
+  seed: u64,
+) {
+  var session = Session.mixed(seed, 15), rng = random.new(seed)
+  for _ in 0..120 {
+    session.storm()
+    session.meddle(edit rng)
+    chat = session.chat
+    for found in chat.flare_ups() {
+      is_typed_in =
+        chat.viewers.any(viewer => viewer.urge is some(urge) and is_in(found, urge.intent.cause))
+      is_unread = found.posts.any(post => chat.room.has_readers_to_come(post.message.id))
+      expect (found.ending is :still_going) == (is_typed_in or is_unread)
+    }
   }
 }

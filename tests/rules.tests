@@ -1,5 +1,6 @@
 // Tries the rules in NOTES.md on generated sessions, judging only by what an app would see.
 
+import random
 import /sim/ending { Ending }
 import /sim/event { Event, EventKind }
 import /sim/fixtures { lurker }
@@ -218,6 +219,19 @@ test "a flare-up that's over never grows, or ends another way" (seed: u64, steps
     take_step(edit session, step)
     later = session.chat.flare_ups().map(found => outline(found))
     expect over.all(found => later.has(outline(found)))
+  }
+}
+
+test "a flare-up that's over stays so at every tick, whatever the moderator does" (seed: u64) {
+  var session = Session.mixed(seed, 15), rng = random.new(seed), over = List<(List<Int>, Ending)>()
+  for _ in 0..150 {
+    session.storm()
+    session.meddle(edit rng)
+    later = session.chat.flare_ups()
+      .filter(found => found.ending is not :still_going)
+      .map(found => outline(found))
+    expect over.all(found => later.has(found))
+    over = later
   }
 }
 
