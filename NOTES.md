@@ -34,7 +34,7 @@ Time and moderating
 Reading
 - A message is first seen in the tick after it's posted, so one that's deleted at once is seen by nobody.
 - A viewer looks at the chat every 1 to 7 ticks. They see the latest 20 messages and any reply to
-  them, and nothing from before they joined.
+  them, and nothing from before they joined. Deleted messages and their own count toward the 20.
 - Beyond 30 viewers, the chat speeds up with about the square root of the audience.
 
 Judging the moderator
@@ -48,9 +48,11 @@ Judging the moderator
 Viewers
 - Fighting tires viewers, so a squabble that's left alone burns out, at a cost in viewers.
 - A viewer knows only the newest catchphrase that they've met, and tires of it.
-- A question that goes unanswered for 20 ticks frustrates its author.
+- A question that goes unanswered for 20 ticks frustrates its author. Asking another starts that wait
+  over.
 - A viewer whose patience is 1 never leaves.
 - For 45 ticks after an event, unprompted messages are about it. A reply keeps its parent's topic.
+  But a catchphrase's topic is always the event that it came from.
 
 Templates
 - An unknown word in braces is refused as a typo. Other braces are kept as they are.

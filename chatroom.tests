@@ -117,3 +117,39 @@ test "a flare-up is still going just while someone is typing in it or has yet to
     }
   }
 }
+
+test "for 45 ticks after an event, it's what unprompted messages are about" {
+  var session = Session.new(1)
+  for event in 0..2 {
+    _ = session.run(10)
+    session.announce(:mystery)
+    for tick in 1..=50 {
+      _ = session.run(1)
+      expect session.chat.current_topic() == if tick <= 45 { some(event) } else { none }
+    }
+  }
+}
+
+test "an update has the average feelings of those who are left, each from 0 to 1" (seed: u64) {
+  var session = Session.mixed(seed, 15), rng = random.new(seed)
+  for _ in 0..200 {
+    session.storm()
+    session.meddle(edit rng)
+  }
+
+  update = session.chat.tick()
+  gone = session.departures.map(((_, departure)) => departure) + update.departures
+  moods = session.chat.viewers
+    .filter(viewer => not gone.any(departure => departure.viewer == viewer.id))
+    .map(viewer => viewer.mood)
+  expect update.present == moods.size
+  expect is_mean(update.excitement, moods.map(mood => mood.excitement))
+  expect is_mean(update.anger, moods.map(mood => mood.anger))
+  expect is_mean(update.boredom, moods.map(mood => mood.boredom))
+  expect is_mean(update.frustration, moods.map(mood => mood.frustration))
+}
+
+fn is_mean(mean: F64, feelings: [F64]) -> Bool {
+  feelings.all(feeling => 0.0 <= feeling <= 1.0)
+    and (mean * F64(feelings.size) - feelings.sum()).abs() < 1e-9
+}

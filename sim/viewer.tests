@@ -182,3 +182,80 @@ test "a faster chat is a relief" {
   expect viewer.after(:sped_up).mood.frustration < viewer.mood.frustration
   expect viewer.reaction_to(:no_change) == :unmoved
 }
+
+test "a message that's held back for 8 ticks is dropped, and the wait frustrates its author" {
+  var viewer = stirred()
+  viewer.consider(:chatter, :event(2), 2, 200)
+  ready_at = viewer.urge?.ready_at else panic("they have something to say")
+  expect viewer.ready_intent(ready_at - 1) is none
+  for tick in ready_at..ready_at + 8 {
+    frustration = viewer.mood.frustration
+    viewer.hold_back(7, tick)
+    expect viewer.mood.frustration > frustration and viewer.ready_intent(tick + 1) is not none
+  }
+
+  viewer.hold_back(7, ready_at + 8)
+  expect viewer.urge is none
+  expect viewer.setbacks
+    == [Setback { tick: ready_at + 8, cause: :event(2), is_heated: false, ending: :moderated(7) }]
+}
+
+test "a viewer looks at the chat every 1 to 7 ticks, and a chatty one more often" {
+  (temperament, longest) = each((lurker, 7), (talker, 3))
+  var viewer = stirred(temperament), gaps = Set<Int>(), last = 1
+  expect viewer.looks_at_chat(1)
+  for tick in 2..1000 {
+    if viewer.looks_at_chat(tick) { gaps.add(tick - replace(edit last, tick)) }
+  }
+
+  expect gaps == Set.of(List.filled_by(longest, at => at + 1))
+}
+
+test "a question frustrates its author once, after 20 ticks with no answer to them" {
+  answered = each(none, some(me), some(bo))
+  var viewer = stirred(lurker), frustrated_at = List<Tick>()
+  viewer.have_posted(:question, 200)
+  if answered is not none {
+    viewer.see(Message { ..message(4, ann, :answer), addressee: answered })
+  }
+
+  for tick in 201..300 {
+    frustration = viewer.mood.frustration
+    viewer.idle(none, tick, crowd)
+    if viewer.mood.frustration > frustration { frustrated_at.push(tick) }
+  }
+
+  expect frustrated_at == if answered == me { [] } else { [220] }
+}
+
+test "a viewer whose patience is 1 never leaves, however miserable and picked on" {
+  patience = each(1.0, 0.95)
+  var viewer = stirred(Temperament { ..lurker, patience }), has_left = false
+  viewer.mood = Mood { boredom: 1.0, frustration: 1.0 }
+  for tick in 0..10_000 {
+    viewer.see(Message { ..message(tick, ann, :jab, tick), addressee: me })
+    if viewer.decide_to_leave(tick + 1) is not none { has_left = true }
+  }
+
+  expect has_left == (patience < 1.0)
+}
+
+test "a viewer keeps the newest catchphrase, in whatever order they meet them" {
+  var viewer = stirred()
+  for event in each([2, 5], [5, 2]) {
+    viewer.see(Message { ..message(4, ann, :catchphrase), topic: event })
+  }
+
+  viewer.see(Message { ..message(5, ann, :cheer), topic: 9 })
+  viewer.consider(:catchphrase, :whim, 9, 209)
+  expect viewer.urge?.intent.topic == 5
+}
+
+test "a viewer who's typing starts over only to turn from mild to heated" {
+  (first, second) = (each(Tone.chatter, :jab), each(Tone.cheer, :retort))
+  var viewer = stirred()
+  viewer.consider(first, :whim, none, 200)
+  viewer.consider(second, :whim, none, 200)
+  expect viewer.urge?.intent.tone
+    == if first is :chatter and second is :retort { second } else { first }
+}

@@ -1,6 +1,6 @@
 // How an audience behaves when it's left alone.
 
-import /sim/event { EventKind }
+import /sim/event { Event, EventKind }
 import /sim/fixtures { lurker, talker }
 import /sim/temperament { Temperament }
 import /sim/tone { Tone }
@@ -101,4 +101,42 @@ test "an unmoderated controversy is a real squabble, and it burns out in an audi
     else panic("the event sparked nothing")
   expect found.posts.count(post => post.message.tone.is_hostile) >= 20
   expect found.ending is not :still_going
+}
+
+test "a reply keeps its parent's topic, unless it's a catchphrase" (seed: u64) {
+  var session = Session.mixed(seed, 30)
+  session.announce(:blunder, "oops all ladders")
+  for _ in 0..150 { session.storm() }
+  for message in session.messages {
+    if message.tone is :catchphrase {
+      expect message.topic == 0
+    } else if message.cause is :reply(sighting) {
+      expect message.topic == session.messages[sighting.message].topic
+    } else if message.cause is :event(event) {
+      expect message.topic == event
+    }
+  }
+}
+
+test "talkers turn to an event, and later go back to the stream" {
+  var session = Session.new(1)
+  session.join(30, talker)
+  session.announce(:highlight)
+  expect session.run(45).all(message => message.text == "chatter on the highlight")
+  _ = session.run(4)  // They may still be typing.
+  expect session.run(45).all(message => message.text == "chatter on the stream")
+}
+
+test "nobody notices an event of no strength" {
+  var session = Session.mixed(1, 50)
+  _ = session.chat.announce(Event {
+    kind: each(EventKind.all),
+    topic: "",
+    strength: 0.0,
+    catchphrase: "psst",
+  })
+
+  update = session.chat.tick()
+  expect update.excitement == 0.0 and update.anger == 0.0
+  expect session.run(60).all(message => message.cause is not :event(_) and message.text != "psst")
 }

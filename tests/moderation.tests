@@ -82,6 +82,16 @@ test "a wronged viewer complains when their timeout ends" {
   )
 }
 
+test "a viewer in a timeout still reads the chat" {
+  var session = Session.new(1)
+  session.join(10, Temperament { ..lurker, temper: 1.0 })
+  session.join(1, lurker)
+  session.chat.time_out(10, 1000)
+  session.announce(:controversy)
+  _ = session.run(60)
+  expect session.chat.flare_ups()[0].posts[0].fate.readers == 10
+}
+
 test "only its author and those who saw a harmless message mind its deletion" {
   var session = Session.new(1)
   session.join(30, talker)

@@ -257,6 +257,26 @@ test "between two ticks, it doesn't matter whether an event or an action came fi
   expect one.run(40) == other.run(40)
 }
 
+test "a viewer is accepted just if each of their traits is from 0 to 1" {
+  (level, is_valid) =
+    each((0.0, true), (1.0, true), (-0.1, false), (1.1, false), (0.0 / 0.0, false))
+  temperament = each(
+    Temperament { ..lurker, chattiness: level },
+    Temperament { ..lurker, excitability: level },
+    Temperament { ..lurker, curiosity: level },
+    Temperament { ..lurker, helpfulness: level },
+    Temperament { ..lurker, temper: level },
+    Temperament { ..lurker, patience: level },
+    Temperament { ..lurker, mimicry: level },
+  )
+  var session = Session.mixed(1, 2)
+  if is_valid {
+    expect session.chat.join("new", temperament) == 2
+  } else {
+    expect session.chat.join("new", temperament) fails :bad_temperament
+  }
+}
+
 test "a call that's refused changes nothing" {
   var session = play(1, [])
   session.chat.delete(0)
