@@ -72,6 +72,98 @@ func TestMessagesArriveWhole(t *testing.T) {
 	}
 }
 
+// alike opens a chat whose viewers all have this temperament, and never leave.
+func alike(t *testing.T, who Temperament) *Chat {
+	chat := must(New(1, "the stream", plainTemplates()))
+	t.Cleanup(chat.Close)
+	who.Patience = 1
+	for range 30 {
+		must(chat.Join("viewer", who))
+	}
+	return chat
+}
+
+func TestEachTraitHasItsOwnEffect(t *testing.T) {
+	for who, want := range map[Temperament][]Tone{
+		{Chattiness: 1}:                {Chatter},
+		{Excitability: 1}:              {Cheer},
+		{Mimicry: 1}:                   {Catchphrase},
+		{Curiosity: 1}:                 {Question},
+		{Helpfulness: 1}:               nil,
+		{Curiosity: 1, Helpfulness: 1}: {Question, Answer, Thanks},
+		{Temper: 1}:                    {Jab, Retort},
+	} {
+		chat := alike(t, who)
+		must(chat.Announce(Event{Kind: Highlight, Strength: 1, Catchphrase: "soup time"}))
+		var tones []Tone
+		for _, m := range run(chat, 300) {
+			tones = append(tones, m.Tone)
+		}
+		slices.Sort(tones)
+		if got := slices.Compact(tones); !slices.Equal(got, want) {
+			t.Errorf("%+v gave %v, not %v", who, got, want)
+		}
+	}
+}
+
+func TestEachFeelingArrivesInItsOwnField(t *testing.T) {
+	announce := func(kind EventKind) func(*Chat) {
+		return func(chat *Chat) { must(chat.Announce(Event{Kind: kind, Strength: 1})) }
+	}
+	for want, c := range map[string]struct {
+		who  Temperament
+		stir func(*Chat)
+	}{
+		"excitement":  {Temperament{Excitability: 1}, announce(Highlight)},
+		"anger":       {Temperament{Temper: 1}, announce(Controversy)},
+		"boredom":     {Temperament{}, func(chat *Chat) { run(chat, 50) }},
+		"frustration": {Temperament{Chattiness: 1}, func(chat *Chat) { check(chat.SetSlowMode(10)) }},
+	} {
+		chat := alike(t, c.who)
+		c.stir(chat)
+		u := must(chat.Tick())
+		for name, level := range map[string]float64{
+			"excitement": u.Excitement, "anger": u.Anger, "boredom": u.Boredom, "frustration": u.Frustration,
+		} {
+			if (level > 0.1) != (name == want) {
+				t.Errorf("stirring up %s gave %+v", want, u)
+			}
+		}
+	}
+}
+
+func TestSlowModeGetsTheCreditForEndingASquabble(t *testing.T) {
+	chat := alike(t, Temperament{Temper: 1})
+	must(chat.Announce(Event{Kind: Mystery}))
+	event := must(chat.Announce(Event{Kind: Controversy, Strength: 1}))
+	run(chat, 15)
+	for _, gap := range []int{0, 0, 1000} {
+		check(chat.SetSlowMode(gap))
+	}
+	run(chat, 120)
+	got := must(chat.FlareUps())[0]
+	if got.Kind != Squabble || got.Spark != (Cause{Kind: AfterEvent, Event: event}) ||
+		got.Ending != (Ending{Kind: Moderated, Action: 2}) {
+		t.Fatalf("the flare-up is %+v", got)
+	}
+}
+
+func TestAComplaintNamesItsAction(t *testing.T) {
+	chat := alike(t, Temperament{Temper: 1})
+	for viewer := range ViewerID(30) {
+		check(chat.TimeOut(viewer, 5))
+	}
+	complaints := slices.DeleteFunc(run(chat, 10), func(m Message) bool { return m.Cause.Kind != AfterAction })
+	if len(complaints) < 10 {
+		t.Fatalf("the only complaints are %+v", complaints)
+	}
+	for _, m := range complaints {
+		if m.Cause != (Cause{Kind: AfterAction, Action: ActionID(m.Author)}) {
+			t.Fatalf("%+v isn't about its author's timeout", m)
+		}
+	}
+}
+
 func TestACatchphraseCatchesOn(t *testing.T) {
 	chat := rowdyChat(t, 1)
 	must(chat.Announce(Event{Kind: Highlight, Strength: 1, Catchphrase: "soup time"}))

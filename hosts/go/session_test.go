@@ -3,6 +3,7 @@ package chatroom
 import (
 	"math/rand/v2"
 	"reflect"
+	"slices"
 	"testing"
 )
 
@@ -124,6 +125,11 @@ func TestTreesMatchTheTranscript(t *testing.T) {
 			endings[flareUp.Ending.Kind] = true
 			if flareUp.Ending.Kind == Calmed && s.messages[flareUp.Ending.Message].Tone != Calming {
 				t.Fatalf("seed %d: %+v isn't calming", seed, flareUp.Ending)
+			}
+			if flareUp.Ending.Kind == WalkedOut && !slices.ContainsFunc(s.departures, func(d Departure) bool {
+				return d.Viewer == flareUp.Ending.Viewer
+			}) {
+				t.Fatalf("seed %d: %+v never left", seed, flareUp.Ending)
 			}
 			for _, post := range flareUp.Posts {
 				if post.Cause != flareUp.Spark {
