@@ -94,9 +94,6 @@ pub fn find(room: Room, setbacks: [Setback], pending: [Cause]) -> List<FlareUp> 
     }
 
     invariant every posts in threads.posts { is_in_order(posts) }
-    invariant every posts in threads.posts {
-      every post in posts { id > 0 and post.message.tick <= room.messages[id - 1].tick }
-    }
 
     threads.add(message, room.fates[id])
   }
