@@ -42,6 +42,7 @@ Judging the moderator
   in the last 120 ticks. A complaint deserves neither.
 - A deserved penalty restrains its target and calms those who saw the offense. An undeserved one
   frustrates its target and those who saw them behave, and draws complaints. Nobody else minds.
+- A viewer may complain of their own timeout when it ends, unless it was for over 300 ticks.
 - Slower slow mode is welcome to a viewer who saw two jabs or retorts in the last 30 ticks, if its gap
   is at most 30. Others resent it.
 

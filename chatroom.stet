@@ -134,6 +134,8 @@ export fn Chat.join(edit self, name: Str, temperament: Temperament) -> ViewerId 
 
 // Has something happen on the stream, which viewers take in at the next tick. Ids count up from 0.
 export fn Chat.announce(edit self, event: Event) -> EventId fails Problem uses nothing {
+  claim succeeds == (0.0 <= event.strength <= 1.0)
+  claim if succeeds { result == old @events.size }
   claim if fails { identical(self, old self) }
 
   if not is_fraction(event.strength) { fail :bad_strength }

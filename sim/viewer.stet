@@ -102,6 +102,9 @@ pub fn Viewer.idle(edit self, topic: EventId?, now: Tick, crowd: Crowd) {
 
 // Returns why the viewer leaves in this tick, if they do.
 pub fn Viewer.decide_to_leave(edit self, now: Tick) -> LeavingReason? {
+  // Or else their flare-up would be still going for ever.
+  claim if result is not none { @urge is none }
+
   // Being picked on can be the last straw, and then the squabble has lost its next reply.
   if @sting is some(sting)
       and sting.tick == now

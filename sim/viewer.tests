@@ -259,3 +259,56 @@ test "a viewer who's typing starts over only to turn from mild to heated" {
   expect viewer.urge?.intent.tone
     == if first is :chatter and second is :retort { second } else { first }
 }
+
+// Has the viewer think of leaving at tick 201 until they do.
+fn Viewer.walk_out(edit self) -> LeavingReason {
+  loop {
+    if @decide_to_leave(201) is some(reason) { return reason }
+  }
+}
+
+test "a viewer who leaves while typing has walked out on that reply" {
+  var viewer = stirred(Temperament { ..lurker, patience: 0.0 })
+  viewer.mood.boredom = 1.0
+  viewer.consider(:cheer, :event(2), 2, 200)
+  expect viewer.walk_out() == :bored and viewer.urge is none
+  expect viewer.setbacks
+    == [Setback { tick: 201, cause: :event(2), is_heated: false, ending: :walked_out(me) }]
+}
+
+test "a viewer who's driven off by a jab has walked out on that squabble" {
+  var viewer = stirred(Temperament { ..lurker, patience: 0.0 })
+  viewer.mood = Mood {}  // Too content to leave for any other reason.
+  viewer.see(Message { ..message(4, ann, :jab), addressee: me })
+  cause = Cause.reply(Sighting { message: 4, tick: 201 })
+  expect viewer.walk_out() == :frustrated
+  expect viewer.setbacks == [Setback { tick: 201, cause, is_heated: true, ending: :walked_out(me) }]
+}
+
+test "a wronged viewer complains after a timeout of up to 300 ticks, and lets a longer one go" {
+  viewer = stirred(Temperament { ..lurker, temper: 1.0 })
+  expect viewer.after(timeout(me, false, 300)).urge is some(urge) and 510 < urge.ready_at <= 514
+  expect viewer.after(timeout(me, false, 301)).urge is none
+}
+
+test "slow mode draws complaints only if it's unwelcome" {
+  gap = each(30, 31)
+  var complaints = 0
+  for seed in 0..200 {
+    var viewer = stirred(lurker, seed)
+    for id in 0..2 { viewer.see(message(id, ann, :jab)) }
+    if viewer.after(:slowed(gap)).urge?.intent.cause == :action(7) { complaints += 1 }
+  }
+
+  expect (complaints > 0) == (gap > 30)
+}
+
+test "a viewer tires of a catchphrase that they keep meeting" {
+  var viewer = stirred(Temperament { ..lurker, mimicry: 1.0 }), appetites = List<F64>()
+  for id in 0..100 {
+    viewer.see(Message { ..message(id, ann, :catchphrase), topic: 2 })
+    appetites.push(viewer.inclination(:catchphrase))
+  }
+
+  expect appetites[3] > appetites[0] and appetites[99] < appetites[3] / 10.0
+}

@@ -1,7 +1,9 @@
 // How an audience behaves when it's left alone.
 
+import /chatroom { Chat }
 import /sim/event { Event, EventKind }
-import /sim/fixtures { lurker, talker }
+import /sim/fixtures { lurker, plain_templates, talker }
+import /sim/phrasebook { Template }
 import /sim/temperament { Temperament }
 import /sim/tone { Tone }
 import ./session { Session }
@@ -139,4 +141,16 @@ test "nobody notices an event of no strength" {
   update = session.chat.tick()
   expect update.excitement == 0.0 and update.anger == 0.0
   expect session.run(60).all(message => message.cause is not :event(_) and message.text != "psst")
+}
+
+test "the seed also picks the order in which templates are used" {
+  numbered = List.filled_by(20, n => Template { tone: :chatter, text: "{n}" })
+  var orders = Set<List<Text>>()
+  for seed in 0..3 {
+    var session = Session { chat: Chat.new(u64(seed), "", plain_templates() + numbered) }
+    session.join(30, talker)
+    orders.add(session.run(100)[..10].map(message => message.text))
+  }
+
+  expect orders.size == 3
 }
