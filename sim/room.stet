@@ -141,6 +141,9 @@ pub type Room {
     if action.measure is :slow_mode(_) { @slow_mode is some(slow_mode) and id <= slow_mode.action }
   }
   claim @fates.size == @messages.size
+  claim every id, fate in @fates {
+    if fate.deletion is some(action) { @actions.get(action)?.measure == :deletion(id) }
+  }
   claim every action in @actions {
     if action.measure is :deletion(deleted) {
       deleted < @fates.size and @fates[deleted].deletion is not none
@@ -300,7 +303,11 @@ fn Room.has_yet_to_read(self, viewer: ViewerId, message: Message) -> Bool {
   @is_present(viewer) and viewer != message.author and @seats[viewer].first_unread <= message.id
 }
 
-pub fn Room.is_deleted(self, message: MessageId) -> Bool { @fates[message].deletion is not none }
+pub fn Room.is_deleted(self, message: MessageId) -> Bool {
+  claim result == any action in @actions { action.measure == :deletion(message) }
+
+  @fates[message].deletion is not none
+}
 
 pub fn Room.delete(edit self, message: MessageId) {
   require message < @messages.size and not @is_deleted(message)
