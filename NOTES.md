@@ -40,6 +40,7 @@ Reading
 Judging the moderator
 - A deletion is deserved if the message was a jab or a retort, and a timeout if its target posted one
   in the last 120 ticks. A complaint deserves neither.
+- A viewer judges a penalty by the latest 48 messages that they saw.
 - A deserved penalty restrains its target and calms those who saw the offense. An undeserved one
   frustrates its target and those who saw them behave, and draws complaints. Nobody else minds.
 - A viewer may complain of their own timeout when it ends, unless it was for over 300 ticks.
@@ -68,3 +69,5 @@ Flare-ups
 - A flare-up is still going while anyone is typing in it or has yet to read it.
 - Its ending is the last thing that stopped a reply, or hid a message from someone, since its last
   word. If nothing did, it fizzled. In a squabble only heated messages count for this.
+- What stopped a reply in the same tick as the last word counts. Within a tick, viewers go in order
+  of id, and the moderator's deletions come after them all.

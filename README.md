@@ -38,22 +38,47 @@ A tick took about 7 ms for 10,000 viewers, and 70 ms for 100,000. An hour with 1
 
 ## What's proved
 These hold for every seed, audience and order of calls to the Stet library.
+
+Posting
 - A viewer never posts during a timeout, or sooner than slow mode allows.
-- Every reply is to a message that its author was shown, and nobody is shown a message after it's
-  deleted.
+- The room holds a viewer back only for a timeout or a slow mode that applies to them just then. That
+  they go on to post is only tested.
 - A viewer who has left never posts again.
-- Every valid slow mode, timeout and deletion is accepted and logged. A call that the library refuses
-  changes nothing.
+
+Deletions and timeouts
+- Nobody is shown a message after it's deleted, and a viewer reads only what they were shown. Reading
+  is the only way to start a reply or, apart from the stream itself, to learn a catchphrase.
+- News of a deletion changes nothing in a viewer who neither wrote the message nor was shown it. News
+  of a timeout changes nothing in anyone but its target and those who were shown a message of theirs.
+  Nobody else complains of either, though they may join in on a complaint that they read. Which of
+  those viewers mind, and how much, is only tested.
+- A deletion is judged to be deserved just if the message was a jab or a retort, and a timeout just if
+  its target posted one in the last 120 ticks.
+
+Flare-ups
+- A flare-up that's returned has every message that followed from its spark, each under the one that
+  provoked it. That the right ones are returned, and as the right kind, is only tested.
+- Given what stopped replies in a flare-up, its ending is the last of those since its last word, and
+  in a squabble only heated messages count. Noting what stopped each reply, and matching that to a
+  flare-up, is only tested.
+- When a deletion is noted as having hidden a message, the action that's named is that deletion.
+  Whether it hid the message from anyone is only tested.
+
+Calls
+- Every valid slow mode, timeout and deletion is accepted and logged, and every valid event is
+  accepted. A call that the library refuses changes nothing.
 
 The compiler also checks that the library uses no clock, files or outside randomness.
 
 ## What's only tested
 - That a replay gives exactly the same chat.
-- That a deleted message doesn't anger, or teach a catchphrase to, anyone who hadn't seen it.
-- That viewers post at all, and do so again once a timeout or slow mode allows it.
+- That a deleted message reaches nobody by some side route. The proofs cover reading it and hearing of
+  its deletion. It still takes up a line of the window and a template, and can make a timeout deserved.
+- That viewers post at all, and which messages the window shows them.
+- When slow mode is welcome, when a flare-up is still going, and that one that's over never changes.
 - How the audience behaves, such as that fair moderating quells squabbles and unfair moderating draws
   complaints. Its odds were tuned by reading transcripts, and not fitted to real chats.
-- The templates, the flare-up trees and their endings, and all of the Go code.
+- The other rules in NOTES.md, the templates, and all of the Go code.
 
 Indexes and arithmetic are checked at run time. If a check fails, the call returns `ErrStopped` and
 that chat is closed, but your process carries on.
@@ -63,7 +88,9 @@ that chat is closed, but your process carries on.
 |-|-|
 | chatroom.stet | The exports, and the steps of a tick |
 | sim/room.stet | The record, and the rules on who may post and who sees what |
+| sim/ruling.stet | What's deserved |
 | sim/viewer.stet, sim/viewer_rulings.stet, sim/odds.stet | How viewers feel, and what they say |
 | sim/flare_ups.stet, sim/ending.stet | The trees |
-| tests/ | Tests of whole sessions |
+| tests/ | Tests of whole sessions, as an app sees them. A .tests file beside a module looks inside it |
+| proofs/ | Proofs that took a long search, which `stet prove` saves |
 | hosts/go/ | The Go package, its tests and the practice app. test/hosts.sh builds and tests them |
