@@ -98,8 +98,6 @@ pub fn find(room: Room, setbacks: [Setback], pending: [Cause]) -> List<FlareUp> 
     threads.add(message, room.fates[id])
   }
 
-  prove every posts in threads.posts { is_whole(posts, room) }
-
   var live = Set.of(pending.filter_map(cause => threads.thread_of(cause)))
   for id, place in threads.places {
     if room.has_readers_to_come(id) { live.add(place.thread) }
