@@ -82,6 +82,27 @@ test "a wronged viewer complains when their timeout ends" {
   )
 }
 
+test "a short timeout within a longer one doesn't hush the complaint about that" {
+  var session = Session.new(1)
+  session.join(10, Temperament { ..lurker, temper: 1.0 })
+  for ticks in [50, 1] {
+    for viewer in 0..10 { session.chat.time_out(viewer, ticks) }
+    expect session.run(25).is_empty()
+  }
+
+  expect session.run(5).count(message => message.cause == :action(message.author)) >= 5
+}
+
+test "giving the same timeout twenty times calms the chat no more than giving it once" {
+  var once = Session.mixed(1, 40)
+  once.announce(:controversy)
+  jab = once.run(25).first_where(message => message.tone is :jab) else panic("no jab")
+  var repeated = copy once
+  once.chat.time_out(jab.author, 1)
+  for _ in 0..20 { repeated.chat.time_out(jab.author, 1) }
+  expect repeated.chat.tick().anger == once.chat.tick().anger
+}
+
 test "a viewer in a timeout still reads the chat" {
   var session = Session.new(1)
   session.join(10, Temperament { ..lurker, temper: 1.0 })
