@@ -295,6 +295,9 @@ fn Chat.let_judge(edit self, id: ViewerId, action: ActionId, news: Ruling, crowd
   // target.
   claim if not (old @room).concerns(id, action) { identical(self, old self) }
 
+  // A timeout that adds nothing to its target's silence has no effect on anyone.
+  claim if (old @room).is_outlasted(action) { identical(self, old self) }
+
   @viewers[id].take_ruling(action, news, @room.now, crowd)
 }
 

@@ -209,6 +209,22 @@ pub fn Room.obstacle(self, viewer: ViewerId) -> ActionId? {
   if @now - (try seat.last_post) < slow_mode.gap { slow_mode.action } else { none }
 }
 
+// Says that this is a timeout which adds nothing: its target has another that ends later, or an
+// earlier one that ends as late.
+pub spec fn Room.is_outlasted(self, id: Int) -> Bool {
+  @actions.get(id) is some(action)
+    and action.measure is :timeout(timeout)
+    and any other_id, other in @actions {
+      other.measure is :timeout(rival)
+        and rival.viewer == timeout.viewer
+        and if other_id < id {
+          other.tick + rival.ticks >= action.tick + timeout.ticks
+        } else {
+          other.tick + rival.ticks > action.tick + timeout.ticks
+        }
+    }
+}
+
 pub spec fn Room.has_shown(self, viewer: ViewerId, message: MessageId) -> Bool {
   any (reader, sighting) in @shown { reader == viewer and sighting.message == message }
 }

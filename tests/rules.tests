@@ -257,6 +257,30 @@ test "between two ticks, it doesn't matter whether an event or an action came fi
   expect one.run(40) == other.run(40)
 }
 
+test "an action that changes nobody's right to post changes nothing in the chat" (seed: u64) {
+  var plain = Session.mixed(seed, 15), fussy = copy plain, rng = random.new(seed)
+  for _ in 0..120 {
+    var same_rng = copy rng
+    plain.storm()
+    plain.meddle(edit same_rng)
+    fussy.storm()
+    fussy.meddle(edit rng)
+    restate(edit fussy, plain.chat.actions(), edit rng)
+  }
+
+  expect fussy.transcript() == plain.transcript() and fussy.departures == plain.departures
+}
+
+// Sets slow mode to what it is, and gives each viewer in a timeout another that ends no later.
+fn restate(edit session: Session, actions: [Action], edit rng: random.Rng) {
+  session.chat.set_slow_mode(slow_mode_at(actions, session.now + 1))
+  for action in actions {
+    :timeout(timeout) = action.measure else continue
+    left = action.tick + timeout.ticks - session.now
+    if left > 0 { session.chat.time_out(timeout.viewer, rng.between(1, left)) }
+  }
+}
+
 test "a viewer is accepted just if each of their traits is from 0 to 1" {
   (level, is_valid) =
     each((0.0, true), (1.0, true), (-0.1, false), (1.1, false), (0.0 / 0.0, false))

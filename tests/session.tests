@@ -71,3 +71,8 @@ pub fn Session.meddle(edit self, edit rng: random.Rng) {
 }
 
 pub fn Session.count(self, tone: Tone) -> Int { @messages.count(message => message.tone == tone) }
+
+// Returns who said what and when, which has no ids of actions or events.
+pub fn Session.transcript(self) -> List<(Size, Size, Text)> {
+  @messages.map(message => (message.tick, message.author, message.text))
+}
