@@ -6,7 +6,8 @@ SPEC.md is a short brief, so these were decided here. The owner may want them ot
   heated messages or comes to eight messages of any kind. So a wave of cheering counts too.
 - **Does slow mode count from a post made before it was turned on?** Yes, which is the stricter
   reading.
-- **Does a short timeout cut a longer one short?** No. Whichever ends later holds.
+- **Does a short timeout cut a longer one short?** No. Whichever ends later holds, or of equals the
+  first. The audience takes no notice of a timeout unless it's the one that holds.
 - **Does a viewer judge a penalty for something that they saw long ago?** Only if it's among the
   latest 48 messages that they saw. In a very busy chat, that's just a few seconds' worth.
 - **What else has to match in a replay?** The templates, the viewers and the stream events, which

@@ -52,8 +52,9 @@ Deletions and timeouts
   of a timeout changes nothing in anyone but its target and those who were shown a message of theirs.
   Nobody else complains of either, though they may join in on a complaint that they read. Which of
   those viewers mind, and how much, is only tested.
-- A deletion is judged to be deserved just if the message was a jab or a retort, and a timeout just if
-  its target posted one in the last 120 ticks.
+- News of a timeout that adds nothing to its target's silence changes nothing in anyone.
+- A deletion is judged to be deserved just if the message was a jab or a retort, and any other timeout
+  just if its target posted one in the last 120 ticks.
 
 Flare-ups
 - A flare-up that's returned has every message that followed from its spark, each under the one that

@@ -114,11 +114,12 @@ pub type Room {
       and message.tick <= last
       and message.tick <= @now
   }
-  claim every action in @actions {
+  claim every id, action in @actions {
     if action.measure is :timeout(timeout) {
       timeout.viewer < @seats.size
         and @seats[timeout.viewer].mute is some(mute)
         and action.tick + timeout.ticks <= mute.through
+        and if id < mute.action { action.tick + timeout.ticks < mute.through }
     }
   }
   claim every viewer, seat in @seats {
@@ -224,6 +225,9 @@ pub spec fn Room.is_outlasted(self, id: Int) -> Bool {
         }
     }
 }
+
+// Returns the one of a viewer's timeouts that decides when they may post again.
+pub fn Room.timeout_of(self, viewer: ViewerId) -> ActionId? { @seats[viewer].mute?.action }
 
 pub spec fn Room.has_shown(self, viewer: ViewerId, message: MessageId) -> Bool {
   any (reader, sighting) in @shown { reader == viewer and sighting.message == message }

@@ -19,12 +19,14 @@ pub type Ruling = penalty(Penalty) | slowed(Int) | sped_up | no_change
 // A timeout is deserved for a hostile message in this many of the latest ticks.
 const offense_lifetime = 120
 
-// Says that a penalty stands for just this deletion or timeout, and that slow mode is no penalty.
+// Says that a penalty stands for just this deletion or timeout. Slow mode is no penalty, and nor is
+// a timeout that another outlasts.
 pub spec fn is_about(ruling: Ruling, room: Room, id: Int) -> Bool {
   0 <= id < room.actions.size and match room.actions[id].measure {
     :deletion(deleted) => ruling is :penalty(penalty)
       and penalty.message == deleted
       and penalty.target == room.messages[deleted].author
+    :timeout(_) if room.is_outlasted(id) => ruling is :no_change
     :timeout(timeout) => ruling is :penalty(penalty)
       and penalty.message is none
       and penalty.target == timeout.viewer
@@ -63,6 +65,7 @@ pub fn of(room: Room, id: ActionId) -> Ruling {
       is_deserved = message.tone.is_hostile
       :penalty(Penalty { target: message.author, message: deleted, ticks: 0, is_deserved })
     }
+    :timeout(timeout) if room.timeout_of(timeout.viewer) != id => :no_change
     :timeout(timeout) => {
       Timeout { viewer: target, ticks } = timeout
       first_recent =
