@@ -143,6 +143,14 @@ test "nobody notices an event of no strength" {
   expect session.run(60).all(message => message.cause is not :event(_) and message.text != "psst")
 }
 
+test "an event of no strength doesn't change the subject" {
+  var session = Session.new(1)
+  session.join(30, talker)
+  session.announce(:highlight)
+  _ = session.chat.announce(Event { kind: :blunder, topic: "a typo", strength: 0.0 })
+  expect Set.of(session.run(45).map(message => message.text)).keys() == ["chatter on the highlight"]
+}
+
 test "the seed also picks the order in which templates are used" {
   numbered = List.filled_by(20, n => Template { tone: :chatter, text: "{n}" })
   var orders = Set<List<Text>>()
