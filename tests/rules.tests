@@ -281,6 +281,25 @@ fn restate(edit session: Session, actions: [Action], edit rng: random.Rng) {
   }
 }
 
+test "events of no strength change nothing in the chat" (seed: u64, kind: EventKind) {
+  var plain = Session.mixed(seed, 15), padded = copy plain, rng = random.new(seed)
+  for tick in 0..150 {
+    if tick % 70 == 10 {
+      plain.announce(kind, "soup time")
+      padded.announce(kind, "soup time")
+    }
+
+    if rng.chance(0.1) {
+      _ = padded.chat.announce(Event { kind, topic: "a typo", strength: 0.0, catchphrase: "psst" })
+    }
+
+    _ = plain.run(1)
+    _ = padded.run(1)
+  }
+
+  expect padded.transcript() == plain.transcript() and padded.departures == plain.departures
+}
+
 test "a viewer is accepted just if each of their traits is from 0 to 1" {
   (level, is_valid) =
     each((0.0, true), (1.0, true), (-0.1, false), (1.1, false), (0.0 / 0.0, false))
