@@ -56,6 +56,7 @@ Viewers
 - A viewer whose patience is 1 never leaves.
 - For 45 ticks after an event, unprompted messages are about it. A reply keeps its parent's topic.
   But a catchphrase's topic is always the event that it came from.
+- An event of strength 0 gets an id, and changes nothing in the chat, not even the topic.
 
 Templates
 - An unknown word in braces is refused as a typo. Other braces are kept as they are.

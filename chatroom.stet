@@ -44,6 +44,8 @@ pub data Update {
 // For this many ticks after an event, it's what unprompted messages are about.
 const topic_lifetime = 45
 
+data Topic { event: EventId, since: Tick }
+
 pub type Chat {
   seed: u64,
   title: Text,
@@ -52,7 +54,8 @@ pub type Chat {
   // By id, including those who have left.
   viewers: List<Viewer> = [],
   events: List<Event> = [],
-  last_event_at: Tick = 0,
+  // The latest event that was noticed.
+  topic: Topic? = none,
   // Viewers take in events and then actions at the next tick, so a replay needn't know how the two
   // were interleaved.
   first_new_event: EventId = 0,
@@ -140,9 +143,10 @@ export fn Chat.announce(edit self, event: Event) -> EventId fails Problem uses n
 
   if not is_fraction(event.strength) { fail :bad_strength }
 
+  id = @events.size
   @events.push(event)
-  @last_event_at = @room.now
-  @events.size - 1
+  if event.is_noticed() { @topic = Topic { event: id, since: @room.now } }
+  id
 }
 
 // From the next tick on, each viewer's posts are at least `gap` ticks apart. 0 turns that off.
@@ -335,8 +339,8 @@ fn Chat.word(edit self, intent: Intent) -> Text {
 }
 
 fn Chat.current_topic(self) -> EventId? {
-  if @events.is_empty() or @room.now - @last_event_at > topic_lifetime { return none }
-  @events.size - 1
+  topic = try @topic
+  if @room.now - topic.since <= topic_lifetime { topic.event } else { none }
 }
 
 // Averages a feeling over the viewers who are present. In an empty chat it's 0.

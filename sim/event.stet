@@ -17,3 +17,5 @@ pub data Event {
   // Something that the streamer said, which viewers may take up.
   catchphrase: Text? = none,
 }
+
+pub fn Event.is_noticed(self) -> Bool { @strength > 0.0 }

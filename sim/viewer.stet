@@ -128,6 +128,8 @@ pub fn Viewer.decide_to_leave(edit self, now: Tick) -> LeavingReason? {
 }
 
 pub fn Viewer.watch(edit self, id: EventId, event: Event, now: Tick, crowd: Crowd) {
+  if not event.is_noticed() { return }
+
   raise(edit @mood.excitement, event.kind.thrill * event.strength * @temperament.excitability)
   raise(edit @mood.anger, event.kind.friction * event.strength * @temperament.temper)
   lower(edit @mood.boredom, 0.6 * event.strength)
