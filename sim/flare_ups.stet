@@ -46,21 +46,24 @@ type Threads {
   }
 
 // Says that each reply is under the message that it replies to, and that the other posts were
-// provoked by the same spark as the first.
+// provoked by the same spark as the first. No two whims are the same spark.
 pub spec fn is_tree(posts: [Post]) -> Bool {
   posts.size > 0 and every at, post in posts {
     if post.message.cause is :reply(sighting) {
       post.parent is some(parent) and parent < at and posts[parent].message.id == sighting.message
     } else {
-      post.parent is none and post.message.cause == posts[0].message.cause
+      post.parent is none
+        and post.message.cause == posts[0].message.cause
+        and (at == 0 or post.message.cause is not :whim)
     }
   }
 }
 
-// Says that the posts are from the record, and include each reply to one of them and all else that
-// their spark provoked.
+// Says that the posts and their fates are from the record, and include each reply to one of them
+// and all else that their spark provoked.
 pub spec fn is_whole(posts: [Post], room: Room) -> Bool {
   (every post in posts { room.messages.get(post.message.id) == post.message })
+    and (every post in posts { room.fates.get(post.message.id) == post.fate })
     and every message in room.messages {
       if follows_from(posts, message) {
         any post in posts { post.message.id == message.id }
@@ -91,6 +94,7 @@ pub fn find(room: Room, setbacks: [Setback], pending: [Cause]) -> List<FlareUp> 
     invariant threads.places.size == id
     invariant every at, place in threads.places {
       threads.posts[place.thread][place.post].message == room.messages[at]
+        and threads.posts[place.thread][place.post].fate == room.fates[at]
     }
 
     invariant every posts in threads.posts { is_in_order(posts) }
