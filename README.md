@@ -60,6 +60,7 @@ Flare-ups
 - A flare-up that's returned has every message that followed from its spark and no other. Each is
   under the one that it replies to, with the readers and the deletion that the room recorded. That the
   right flare-ups are returned, and as the right kind, is only tested.
+- A reply is recorded as a reply to the very message that its author was reading when they began it.
 - Given what stopped replies in a flare-up, its ending is the last of those since its last word, and
   in a squabble only heated messages count. Noting what stopped each reply, and matching that to a
   flare-up, is only tested.

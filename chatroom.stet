@@ -316,6 +316,14 @@ fn Chat.let_read(edit self, id: ViewerId, crowd: Crowd) {
 fn Chat.let_speak(edit self, id: ViewerId) {
   require @room.is_present(id)
 
+  // A message that's been typed is posted, with its true cause, unless the moderator stops it.
+  claim if (old @viewers)[id].urge is some(urge)
+      and urge.ready_at <= @room.now
+      and (old @room).obstacle(id) is none {
+    @room.messages.get(old @room.messages.size) is some(new)
+      and Intent { tone: new.tone, cause: new.cause, topic: new.topic } == urge.intent
+  }
+
   intent = @viewers[id].ready_intent(@room.now) else return
   if @room.obstacle(id) is some(action) { return @viewers[id].hold_back(action, @room.now) }
 

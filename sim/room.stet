@@ -267,6 +267,11 @@ pub fn Room.post(edit self, author: ViewerId, intent: Intent, take text: Text) {
     if earlier.author == author { @now - earlier.tick >= @gap() }
   }
 
+  // The record gets just what its author meant, and what provoked them.
+  claim @messages.size == old @messages.size + 1
+    and @messages.last() is some(new)
+    and Intent { tone: new.tone, cause: new.cause, topic: new.topic } == intent
+
   Intent { tone, cause, topic } = intent
   addressee = @addressee(cause)
   id = @messages.size

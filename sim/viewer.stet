@@ -155,6 +155,9 @@ pub fn Viewer.looks_at_chat(edit self, now: Tick) -> Bool {
 }
 
 pub fn Viewer.read(edit self, message: Message, sighting: Sighting, crowd: Crowd) {
+  // Or else a reply would be put down to a message that didn't provoke it.
+  proved require sighting.message == message.id
+
   claim if @replying_to() is some(seen) { seen == sighting or (old self).replying_to() == seen }
   claim @has_read == old @has_read + [Recollection.of(message)]
 
