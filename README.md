@@ -43,7 +43,7 @@ Posting
 - A viewer never posts during a timeout, or sooner than slow mode allows.
 - The room holds a viewer back only for a timeout or a slow mode that applies to them just then. That
   they go on to post is only tested.
-- A viewer who has left never posts again.
+- A tick reports everyone who leaves in it, and a viewer who has left never posts again.
 
 Deletions and timeouts
 - Nobody is shown a message after it's deleted, and a viewer reads only what they were shown. Reading
@@ -69,7 +69,8 @@ Flare-ups
 
 Calls
 - Every valid slow mode, timeout and deletion is accepted and logged, and every valid event is
-  accepted. A call that the library refuses changes nothing.
+  accepted. A viewer or an event that's accepted gets the next id.
+- A call that the library refuses changes nothing.
 
 The compiler also checks that the library uses no clock, files or outside randomness.
 

@@ -126,6 +126,8 @@ export fn Chat.new(seed: u64, title: Str, templates: [Template]) -> Chat fails T
 // Adds a viewer, at any time. Ids count up from 0.
 export fn Chat.join(edit self, name: Str, temperament: Temperament) -> ViewerId fails Problem
     uses nothing {
+  claim succeeds == temperament.is_valid()
+  claim if succeeds { result == old @viewers.size and @room.is_present(result) }
   claim if fails { identical(self, old self) }
 
   if not temperament.is_valid() { fail :bad_temperament }
@@ -226,6 +228,13 @@ export fn Chat.tick(edit self) -> Update uses nothing {
   claim every departure in result.departures { not @room.is_present(departure.viewer) }
   claim every message in result.messages { (old @room).is_present(message.author) }
 
+  // Nobody leaves without the caller being told.
+  claim every id in 0..@viewers.size {
+    if (old @room).is_present(id) and not @room.is_present(id) {
+      any departure in result.departures { departure.viewer == id }
+    }
+  }
+
   first = @room.messages.size
   @room.advance()
   crowd = Crowd.of(@room.present_count())
@@ -240,6 +249,12 @@ export fn Chat.tick(edit self) -> Update uses nothing {
   for id in 0..@viewers.size {
     invariant every viewer: ViewerId {
       if @room.is_present(viewer) { (old @room).is_present(viewer) }
+    }
+
+    invariant every viewer: ViewerId {
+      if (old @room).is_present(viewer) and not @room.is_present(viewer) {
+        any departure in departures { departure.viewer == viewer }
+      }
     }
 
     if not @room.is_present(id) { continue }
