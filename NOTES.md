@@ -30,7 +30,9 @@ Time and moderating
 - A viewer in a timeout still reads the chat. Timing out one who has left is accepted and logged.
 - A message that's held back for 8 ticks is dropped, and the wait frustrates its author.
 - Deleting a message twice is refused.
-- The order of an event and an action between the same two ticks makes no difference.
+- The order of a join, an event and an action between the same two ticks makes no difference. So a
+  newcomer reacts to all that happened since the last tick. To open in slow mode without its being
+  resented, set it and run a tick before anyone joins.
 
 Reading
 - A message is first seen in the tick after it's posted, so one that's deleted at once is seen by nobody.

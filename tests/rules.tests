@@ -257,6 +257,18 @@ test "between two ticks, it doesn't matter whether an event or an action came fi
   expect one.run(40) == other.run(40)
 }
 
+// The log has only an action's tick, so a replay can't know which came first.
+test "between two ticks, it doesn't matter when a viewer joins" (seed: u64, step: Step) {
+  if step is :wait(_) { return }
+
+  var one = play(seed, []), other = copy one
+  one.join(5, loudmouth)
+  take_step(edit one, step)
+  take_step(edit other, step)
+  other.join(5, loudmouth)
+  expect one.run(40) == other.run(40) and one.chat.flare_ups() == other.chat.flare_ups()
+}
+
 test "an action that changes nobody's right to post changes nothing in the chat" (seed: u64) {
   var plain = Session.mixed(seed, 15), fussy = copy plain, rng = random.new(seed)
   for _ in 0..120 {
