@@ -9,7 +9,23 @@ SPEC.md is a short brief, so these were decided here. The owner may want them ot
 - **Does a short timeout cut a longer one short?** No. Whichever ends later holds, or of equals the
   first. The audience takes no notice of a timeout unless it's the one that holds.
 - **Does a viewer judge a penalty for something that they saw long ago?** Only if it's among the
-  latest 48 messages that they saw. In a very busy chat, that's just a few seconds' worth.
+  latest 48 messages that they saw. With 10,000 viewers, no witness complains when a harmless message
+  is deleted after 20 ticks. They could remember for a length of time instead, at a cost in memory.
+- **Should a message that's deleted unseen leave no trace?** It provokes nobody, but it keeps its line
+  of the window, as "message deleted" would. So it can push an older message out of sight, and change
+  what's said next. It also uses up a template, and makes a timeout deserved. If its line were freed,
+  older messages would scroll back in, and could revive a flare-up that was reported as over.
+- **Does a viewer judge a timeout for a jab that they only read afterward?** No. So an instant timeout
+  calms few: without deletions, it leaves about 50% more hostile messages than one that's
+  three ticks late. A timeout could hide its target's messages, or be judged when they're read.
+- **Can one jab deserve several timeouts?** Yes, and each calms its witnesses again if it lengthens
+  the silence. The later ones could be ignored, or resented.
+- **Can a timeout end a flare-up that began after it?** Yes, if it stops its target's reply. In an
+  audience of 30, banning one hothead at the start gets the credit for about one squabble in six.
+  Those could be said to have fizzled instead.
+- **How large an audience has to be believable?** It's liveliest up to a few hundred. With thousands,
+  more messages scroll past unseen, so they draw fewer replies and hold attention less. In 15 minutes
+  of the same stream, none of 300 viewers left bored, 9% of 10,000 and 21% of 50,000.
 - **What else has to match in a replay?** The templates, the viewers and the stream events, which
   the app supplies, and the version of this library.
 
@@ -28,7 +44,7 @@ Time and moderating
 - A timeout of n ticks silences the next n. Slow mode of n allows a post n ticks after the last one.
 - A viewer posts at most once in a tick, so slow mode of 1 changes nothing.
 - A viewer in a timeout still reads the chat. Timing out one who has left is accepted and logged.
-- A message that's held back for 8 ticks is dropped, and the wait frustrates its author.
+- A message that's still held back 8 ticks after it was ready is dropped. The wait frustrates its author.
 - Deleting a message twice is refused.
 - The order of a join, an event and an action between the same two ticks makes no difference. So a
   newcomer reacts to all that happened since the last tick. To open in slow mode without its being
@@ -51,19 +67,21 @@ Judging the moderator
   is at most 30. Others resent it.
 
 Viewers
-- Fighting tires viewers, so a squabble that's left alone burns out, at a cost in viewers.
+- Fighting tires viewers, so a squabble that's left alone burns out, at a cost in viewers. But they
+  recover, so an audience in which everyone has a hot temper keeps starting new ones.
 - A viewer knows only the newest catchphrase that they've met, and tires of it.
-- A question that goes unanswered for 20 ticks frustrates its author. Asking another starts that wait
-  over.
+- A question frustrates its author if they read no answer within 20 ticks. Asking another starts that
+  wait over.
 - A viewer whose patience is 1 never leaves.
 - For 45 ticks after an event, unprompted messages are about it. A reply keeps its parent's topic.
   But a catchphrase's topic is always the event that it came from.
 - An event of strength 0 gets an id, and changes nothing in the chat, not even the topic.
 
 Templates
-- An unknown word in braces is refused as a typo. Other braces are kept as they are.
+- An unknown word of ASCII letters in braces is refused as a typo. Other braces are kept as they are,
+  as in {o_o}, and so in {user_name} too.
 - A reply uses a template with {name} if its tone has one. Templates that can stand in for each other
-  are all used before any repeats.
+  are all used before any repeats. Chatter is never a reply, so its templates with {name} go unused.
 
 Flare-ups
 - Jabs, retorts and complaints are heated. A flare-up is a squabble if at least a quarter of it is

@@ -35,6 +35,7 @@ that folder describes each type.
 | `FlareUps()` | Returns the trees, at any time |
 
 A tick took about 7 ms for 10,000 viewers, and 70 ms for 100,000. An hour with 10,000 took 85 MB.
+Every viewer judges every action, so timing out all 10,000 at once makes the next tick take 4 s.
 
 ## What's proved
 These hold for every seed, audience and order of calls to the Stet library.
@@ -54,7 +55,8 @@ Deletions and timeouts
   those viewers mind, and how much, is only tested.
 - News of a timeout that adds nothing to its target's silence changes nothing in anyone.
 - A deletion is judged to be deserved just if the message was a jab or a retort, and any other timeout
-  just if its target posted one in the last 120 ticks.
+  just if its target posted one in the last 120 ticks. That each verdict reaches the viewers is only
+  tested.
 
 Flare-ups
 - A flare-up that's returned has every message that followed from its spark and no other. Each is

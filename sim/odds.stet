@@ -79,7 +79,8 @@ pub fn inclination(tone: Tone, who: Temperament, mood: Mood) -> F64 {
 }
 
 // In a large audience most people lurk, and leave a reply to someone else. So the chat speeds up
-// with the square root of the audience, and a message draws about as many replies in any.
+// with the square root of the audience, and a message draws about as many replies in any, until the
+// chat outruns the viewers' windows.
 pub data Crowd {
   // Scales the chance of speaking up, and how far one message moves a bystander.
   voice: F64,
