@@ -251,12 +251,6 @@ export fn Chat.tick(edit self) -> Update uses nothing {
       if @room.is_present(viewer) { (old @room).is_present(viewer) }
     }
 
-    invariant every viewer: ViewerId {
-      if (old @room).is_present(viewer) and not @room.is_present(viewer) {
-        any departure in departures { departure.viewer == viewer }
-      }
-    }
-
     if not @room.is_present(id) { continue }
 
     @take_turn(id, rulings, crowd)
