@@ -1,0 +1,86 @@
+package main
+
+// What a trainee would learn from playing this app's stream many times over.
+
+import (
+	"testing"
+
+	"chatroom"
+)
+
+const (
+	seeds        = 40
+	lessonLength = 3 * streamLength
+)
+
+// A moderator acts before each tick. The messages so far are by tick, from an empty tick 0.
+type moderator func(chat *chatroom.Chat, posted [][]chatroom.Message)
+
+// An outcome is a mean over the seeds.
+type outcome struct {
+	hostile float64
+}
+
+func play(viewers int, moderate moderator) (mean outcome) {
+	for seed := range uint64(seeds) {
+		chat := must(chatroom.New(seed+1, title, templates()))
+		for n := range viewers {
+			must(chat.Join(viewer(n)))
+		}
+		posted := [][]chatroom.Message{nil}
+		for now := range lessonLength {
+			moderate(chat, posted)
+			if event, isDue := events[now%streamLength]; isDue {
+				must(chat.Announce(event))
+			}
+			messages := must(chat.Tick()).Messages
+			posted = append(posted, messages)
+			mean.hostile += float64(len(offenders(messages))) / seeds
+		}
+		chat.Close()
+	}
+	return mean
+}
+
+// offenders returns the author of each jab and retort.
+func offenders(messages []chatroom.Message) (authors []chatroom.ViewerID) {
+	for _, message := range messages {
+		if message.Tone == chatroom.Jab || message.Tone == chatroom.Retort {
+			authors = append(authors, message.Author)
+		}
+	}
+	return authors
+}
+
+// timingOut gives each offender a timeout after each of the delays.
+func timingOut(ticks int, delays ...int) moderator {
+	return func(chat *chatroom.Chat, posted [][]chatroom.Message) {
+		for _, delay := range delays {
+			if tick := len(posted) - 1 - delay; tick > 0 {
+				for _, offender := range offenders(posted[tick]) {
+					check(chat.TimeOut(offender, ticks))
+				}
+			}
+		}
+	}
+}
+
+func TestHammeringIsNotRewarded(t *testing.T) {
+	once := play(48, timingOut(69, 3)).hostile
+	hammered := play(48, timingOut(60, 3, 4, 5, 6, 7, 8, 9, 10, 11, 12)).hostile
+	t.Logf("hostile messages: %.1f with one timeout, %.1f with ten", once, hammered)
+	if hammered < 0.85*once {
+		t.Error("ten timeouts do much better than one that ends as late")
+	}
+}
+
+func must[T any](value T, err error) T {
+	check(err)
+	return value
+}
+
+func check(err error) {
+	if err != nil {
+		panic(err)
+	}
+}
