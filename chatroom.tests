@@ -1,4 +1,4 @@
-// Checks flare-ups' endings against what went on inside the chat, which an app can't see.
+// Checks endings and timeouts against what went on inside the chat, which an app can't see.
 
 import ./sim/ending { Ending }
 import ./sim/room { Cause }
@@ -152,4 +152,64 @@ test "an update has the average feelings of those who are left, each from 0 to 1
 fn is_mean(mean: F64, feelings: [F64]) -> Bool {
   feelings.all(feeling => 0.0 <= feeling <= 1.0)
     and (mean * F64(feelings.size) - feelings.sum()).abs() < 1e-9
+}
+
+// Returns the timeout that NOTES.md says answers a message.
+fn plain_answer(actions: [Action], message: Message) -> ActionId? {
+  if message.tone is not :jab | :retort { return none }
+
+  for id, action in actions {
+    end = end_of_timeout(action, message.author) else continue
+    is_outlasted = actions[..id].any(earlier => outlasts(earlier, message.author, end - 1))
+      or actions[id..].any(
+        later => later.tick == action.tick and outlasts(later, message.author, end)
+      )
+    if 0 <= action.tick - message.tick < 120 and not is_outlasted { return id }
+  }
+
+  none
+}
+
+fn end_of_timeout(action: Action, target: ViewerId) -> Int? {
+  :timeout(timeout) = action.measure else return none
+  if timeout.viewer == target { action.tick + timeout.ticks } else { none }
+}
+
+fn outlasts(action: Action, target: ViewerId, tick: Int) -> Bool {
+  end_of_timeout(action, target) is some(end) and end > tick
+}
+
+test "a timeout for what's all been answered chastens nobody, and only its target notices" (
+  seed: u64,
+) {
+  var session = Session.mixed(seed, 15), rng = random.new(seed)
+  for _ in 0..200 {
+    session.storm()
+    session.meddle(edit rng)
+    offenses = session.messages.filter(
+      message => message.tone is :jab | :retort and session.now - message.tick < 120
+    )
+    target = rng.choice(offenses)?.author else continue
+    actions = session.chat.actions()
+    if offenses.any(
+      offense => offense.author == target and plain_answer(actions, offense) is none
+    ) {
+      continue
+    }
+
+    var plain = copy session.chat, hammered = copy session.chat
+    hammered.time_out(target, rng.between(1, 60))
+    _ = plain.tick()
+    _ = hammered.tick()
+    for id, viewer in hammered.viewers {
+      spared = plain.viewers[id]
+      if id == target {
+        // If they're spared, they may post another jab, which tires them.
+        expect viewer.mood.anger == spared.mood.anger
+          and viewer.mood.restraint <= spared.mood.restraint
+      } else {
+        expect viewer.mood == spared.mood and viewer.urge == spared.urge
+      }
+    }
+  }
 }
