@@ -18,8 +18,6 @@ SPEC.md is a short brief, so these were decided here. The owner may want them ot
 - **Does a viewer judge a timeout for a jab that they only read afterward?** No. So an instant timeout
   calms few: without deletions, it leaves about 50% more hostile messages than one that's
   three ticks late. A timeout could hide its target's messages, or be judged when they're read.
-- **Can one jab deserve several timeouts?** Yes, and each calms its witnesses again if it lengthens
-  the silence. The later ones could be ignored, or resented.
 - **Can a timeout end a flare-up that began after it?** Yes, if it stops its target's reply. In an
   audience of 30, banning one hothead at the start gets the credit for about one squabble in six.
   Those could be said to have fizzled instead.
@@ -38,6 +36,7 @@ SPEC.md is a short brief, so these were decided here. The owner may want them ot
 6. A flare-up's tree tells the truth: it has all that followed from its spark, each message is under
    the one that provoked it, and a flare-up that's reported as over never grows.
 7. A call that's refused changes nothing.
+8. One jab or retort calms a viewer through one timeout at most, and only once.
 
 ## Other rules
 Time and moderating
@@ -62,6 +61,11 @@ Judging the moderator
 - A viewer judges a penalty by the latest 48 messages that they saw.
 - A deserved penalty restrains its target and calms those who saw the offense. An undeserved one
   frustrates its target and those who saw them behave, and draws complaints. Nobody else minds.
+- A timeout *answers* each jab and retort that its target posted in the last 120 ticks, deleted or
+  not, unless an earlier timeout answered it. It calms a bystander only for a message that it answers.
+- A deserved timeout that lengthens the silence but answers nothing is logged, and silences. Its
+  target takes it as any other, except that it neither calms nor restrains them. Nobody else takes
+  any notice of it. That's so even if the earlier timeout has ended.
 - A viewer may complain of their own timeout when it ends, unless it was for over 300 ticks.
 - Slower slow mode is welcome to a viewer who saw two jabs or retorts in the last 30 ticks, if its gap
   is at most 30. Others resent it.

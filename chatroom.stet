@@ -62,6 +62,8 @@ pub type Chat {
   first_new_action: ActionId = 0,
   // The deletions that hid a message from someone.
   timely_deletions: List<Setback> = [],
+  // The timeout that answered each jab or retort, if one has.
+  answered_by: Map<MessageId, ActionId> = Map(),
 }
   claim @viewers.size == @room.viewer_count()
   // Each action is ruled on at the very next tick.
@@ -240,7 +242,12 @@ export fn Chat.tick(edit self) -> Update uses nothing {
   crowd = Crowd.of(@room.present_count())
   var rulings = List<(ActionId, Ruling)>()
   for action in @first_new_action..@room.actions.size {
-    rulings.push((action, ruling.of(@room, action)))
+    news = ruling.of(@room, action, @answered_by)
+    if news is :penalty(penalty) {
+      for message in penalty.answers { @answered_by[message] = action }
+    }
+
+    rulings.push((action, news))
   }
 
   @first_new_action = @room.actions.size

@@ -185,12 +185,14 @@ test "a timeout for what's all been answered chastens nobody, and only its targe
   var session = Session.mixed(seed, 15), rng = random.new(seed)
   for _ in 0..200 {
     session.storm()
+
+    // A timeout that's given from here on may yet be outlasted, so it has answered nothing so far.
+    actions = session.chat.actions()
     session.meddle(edit rng)
     offenses = session.messages.filter(
       message => message.tone is :jab | :retort and session.now - message.tick < 120
     )
     target = rng.choice(offenses)?.author else continue
-    actions = session.chat.actions()
     if offenses.any(
       offense => offense.author == target and plain_answer(actions, offense) is none
     ) {

@@ -1,6 +1,6 @@
 // A moderator's action, as the audience would understand it.
 
-import ./room { Action, ActionId, MessageId, Room, Timeout, ViewerId }
+import ./room { Action, ActionId, Message, MessageId, Room, Timeout, ViewerId }
 
 // An action against one viewer. It's deserved if they were hostile.
 pub data Penalty {
@@ -10,8 +10,8 @@ pub data Penalty {
   // The length of the timeout, or 0 for a deletion.
   ticks: Int,
   is_deserved: Bool,
-  // The messages before this one are too old to deserve a timeout.
-  first_recent: MessageId = 0,
+  // The jabs and retorts that a timeout answers. A deletion answers none.
+  answers: List<MessageId> = [],
 }
 
 pub type Ruling = penalty(Penalty) | slowed(Int) | sped_up | no_change
@@ -37,25 +37,35 @@ pub spec fn is_about(ruling: Ruling, room: Room, id: Int) -> Bool {
 
 // What NOTES.md says is deserved. It spells out the tones and the ticks, so that changing the
 // code's can't change both.
-spec fn deserves_penalty(room: Room, action: Action) -> Bool {
-  any message in room.messages {
-    message.tone is :jab | :retort and match action.measure {
-      :deletion(deleted) => message.id == deleted
-      :timeout(timeout) =>
-        message.author == timeout.viewer and action.tick - 120 < message.tick <= action.tick
-      :slow_mode(_) => false
-    }
+pub spec fn deserves(message: Message, action: Action) -> Bool {
+  message.tone is :jab | :retort and match action.measure {
+    :deletion(deleted) => message.id == deleted
+    :timeout(timeout) =>
+      message.author == timeout.viewer and action.tick - 120 < message.tick <= action.tick
+    :slow_mode(_) => false
   }
 }
 
-// Rules on an action, which nobody has posted since.
-pub fn of(room: Room, id: ActionId) -> Ruling {
+// Rules on an action, which nobody has posted since. `answered_by` has each message that an earlier
+// timeout answered.
+pub fn of(room: Room, id: ActionId, answered_by: Map<MessageId, ActionId>) -> Ruling {
   proved require id < room.actions.size
   proved require every message in room.messages { message.tick <= room.actions[id].tick }
 
   claim is_about(result, room, id)
   claim if result is :penalty(penalty) {
-    penalty.is_deserved == deserves_penalty(room, room.actions[id])
+    penalty.is_deserved == any message in room.messages { deserves(message, room.actions[id]) }
+  }
+
+  // A timeout answers each message that deserves it, unless an earlier one did.
+  claim if result is :penalty(penalty) {
+    every at: MessageId {
+      penalty.answers.has(at)
+        == (penalty.message is none
+          and room.messages.get(at) is some(message)
+          and deserves(message, room.actions[id])
+          and not answered_by.has(at))
+    }
   }
 
   action = room.actions[id]
@@ -70,10 +80,18 @@ pub fn of(room: Room, id: ActionId) -> Ruling {
       Timeout { viewer: target, ticks } = timeout
       first_recent =
         room.messages.partition_point(message => message.tick <= action.tick - offense_lifetime)
-      is_deserved = room.messages[first_recent..].any(
-        message => message.author == target and message.tone.is_hostile
-      )
-      :penalty(Penalty { target, message: none, ticks, is_deserved, first_recent })
+      offenses = room.messages[first_recent..].filter_map(message => {
+        if message.author == target and message.tone.is_hostile { some(message.id) } else { none }
+      })
+
+      answers = offenses.filter(offense => not answered_by.has(offense))
+      :penalty(Penalty {
+        target,
+        message: none,
+        ticks,
+        is_deserved: not offenses.is_empty(),
+        answers,
+      })
     }
     :slow_mode(gap) => pace_change(gap_before(room, id), gap)
   }

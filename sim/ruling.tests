@@ -17,9 +17,9 @@ fn Room.wait(edit self, ticks: Int) {
 }
 
 // Rules on the latest action as the chat does, in the next tick.
-fn Room.verdict(edit self) -> Ruling {
+fn Room.verdict(edit self, answered_by: Map<MessageId, ActionId> = Map()) -> Ruling {
   @advance()
-  of(self, @actions.size - 1)
+  of(self, @actions.size - 1, answered_by)
 }
 
 fn Room.deserves_timeout(edit self, viewer: ViewerId) -> Bool {
@@ -54,14 +54,25 @@ test "a timeout is deserved for a jab in the last 120 ticks" {
   expect room.deserves_timeout(1) == is_deserved
 }
 
-test "a timeout says which messages are too old to be what it's for" {
+test "a timeout answers each of its target's jabs in the last 120 ticks" {
   var room = room_after(:jab)
   room.advance()
   room.post(1, Intent { tone: :jab, cause: :whim, topic: none }, "")
-  (ticks_since, first_recent) = each((118, 0), (119, 2))
+  (ticks_since, answers) = each((118, [1, 2]), (119, [2]), (120, []))
   room.wait(ticks_since)
   room.time_out(1, 30)
-  expect room.verdict() is :penalty(penalty) and penalty.first_recent == first_recent
+  expect room.verdict() is :penalty(penalty) and penalty.answers == answers
+}
+
+test "a timeout for a jab that's been answered is deserved, but answers nothing" {
+  var room = room_after(:jab)
+  for ticks in [30, 60] {
+    room.time_out(1, ticks)
+    room.advance()
+  }
+
+  :penalty(penalty) = room.verdict(Map.of_pairs([(1, 0)])) else panic("a timeout is a penalty")
+  expect penalty.is_deserved and penalty.answers.is_empty()
 }
 
 test "slow mode is judged against the one before it" {

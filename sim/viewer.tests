@@ -27,8 +27,15 @@ fn deletion(id: MessageId, target: ViewerId, is_deserved: Bool) -> Ruling {
   :penalty(Penalty { target, message: id, ticks: 0, is_deserved })
 }
 
+// If it's deserved, it answers message 4.
 fn timeout(target: ViewerId, is_deserved: Bool, ticks: Int = 30) -> Ruling {
-  :penalty(Penalty { target, message: none, ticks, is_deserved })
+  answers: List<MessageId> = if is_deserved { [4] } else { [] }
+  :penalty(Penalty { target, message: none, ticks, is_deserved, answers })
+}
+
+// Returns a deserved timeout that answers nothing.
+fn repeated_timeout(target: ViewerId) -> Ruling {
+  :penalty(Penalty { target, message: none, ticks: 30, is_deserved: true })
 }
 
 // Returns the viewer after they hear of action 7, at tick 210.
@@ -76,16 +83,16 @@ test "a timeout moves a viewer who saw its target, and no other" {
 test "a viewer who missed the offense, or never saw the target behave, doesn't mind a timeout" {
   tone = each(Tone.jab, :chatter)
   var viewer = stirred()
-  viewer.see(message(4, ann, tone))
+  viewer.see(message(3, ann, tone))
   expect viewer.reaction_to(timeout(ann, not tone.is_hostile)) == :unmoved
 }
 
 // Or else a jab that was deleted before they saw it would sway them.
-test "having seen a jab that's too old to count isn't having seen the offense" {
+test "having seen a jab that a timeout doesn't answer isn't having seen the offense" {
   (id, reaction) = each((4, Reaction.unmoved), (5, Reaction.calmed))
   var viewer = stirred()
   viewer.see(message(id, ann, :jab))
-  penalty = Penalty { target: ann, message: none, ticks: 30, is_deserved: true, first_recent: 5 }
+  penalty = Penalty { target: ann, message: none, ticks: 30, is_deserved: true, answers: [5] }
   expect viewer.reaction_to(:penalty(penalty)) == reaction
 }
 
@@ -103,6 +110,14 @@ test "a deserved penalty restrains its target, and an undeserved one frustrates 
   (chastened, wronged) = (viewer.after(fair).mood, viewer.after(unfair).mood)
   expect chastened.restraint > viewer.mood.restraint and chastened.anger < viewer.mood.anger
   expect wronged.restraint == viewer.mood.restraint and wronged.frustration > chastened.frustration
+}
+
+test "its target takes a timeout that answers nothing as any other, but isn't chastened" {
+  var viewer = stirred(talker, each(0..20))
+  viewer.consider(:jab, :event(2), 2, 209)
+  (first, repeated) = (viewer.after(timeout(me, true)), viewer.after(repeated_timeout(me)))
+  expect repeated.mood == Mood { ..viewer.mood, frustration: first.mood.frustration }
+  expect repeated.urge == first.urge and repeated.setbacks == first.setbacks
 }
 
 test "an undeserved penalty draws complaints from witnesses, and a deserved one doesn't" {

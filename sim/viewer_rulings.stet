@@ -43,9 +43,12 @@ fn Viewer.suffer(edit self, action: ActionId, penalty: Penalty, now: Tick) {
   if is_timeout { @give_up(:moderated(action), now) }
 
   if penalty.is_deserved {
-    raise(edit @mood.restraint, severity)
-    lower(edit @mood.anger, 0.6 * severity)
     raise(edit @mood.frustration, 0.25 * severity)
+    is_repeat = is_timeout and penalty.answers.is_empty()
+    if not is_repeat {
+      raise(edit @mood.restraint, severity)
+      lower(edit @mood.anger, 0.6 * severity)
+    }
   } else {
     raise(edit @mood.anger, 0.5 * severity * @temperament.temper)
     raise(edit @mood.frustration, 0.7 * severity)
@@ -61,9 +64,8 @@ fn Viewer.suffer(edit self, action: ActionId, penalty: Penalty, now: Tick) {
 fn Viewer.is_witness(self, penalty: Penalty) -> Bool {
   @memory.any(seen => {
     if penalty.message is some(message) { return seen.message == message }
-    is_offense = seen.is_hostile and seen.message >= penalty.first_recent
     seen.author == penalty.target
-      and if penalty.is_deserved { is_offense } else { not seen.is_hostile }
+      and if penalty.is_deserved { penalty.answers.has(seen.message) } else { not seen.is_hostile }
   })
 }
 
