@@ -1,6 +1,7 @@
 // Checks endings and timeouts against what went on inside the chat, which an app can't see.
 
 import ./sim/ending { Ending }
+import ./sim/fixtures { lurker }
 import ./sim/room { Cause }
 import ./tests/session { Session }
 
@@ -214,4 +215,114 @@ test "a timeout for what's all been answered chastens nobody, and only its targe
       }
     }
   }
+}
+
+// Returns what a viewer will read in the next tick.
+fn next_reading(chat: Chat, id: ViewerId) -> List<Message> {
+  var room = copy chat.room, viewer = copy chat.viewers[id]
+  room.advance()
+  if not viewer.looks_at_chat(room.now) { return [] }
+  room.glance(id).map(sighting => room.messages[sighting.message])
+}
+
+// Counts the penalties that calmed a viewer with no temper in one tick, by how their restraint
+// grew. All else that moves it is the passing of the tick, and each heated message that they read.
+fn times_calmed(before: Chat, after: Chat, id: ViewerId) -> Int {
+  heated = next_reading(before, id).count(message => message.tone.is_heated)
+  tiring = (1.0 - 0.008 * Crowd.of(before.room.present_count()).voice).powi(heated)
+  uncalmed_nerve = (1.0 - before.viewers[id].mood.restraint) * tiring
+  nerve = 1.0 - after.viewers[id].mood.restraint / (1.0 - 0.008)
+  times = (nerve / uncalmed_nerve).ln() / 0.9.ln()
+  expect (times - times.round()).abs() < 1e-6
+  times.round().to_int() else panic("it's close to a whole number")
+}
+
+const ann = 0
+const bob = 1
+
+// Two lurkers, one of whom jabs when she's told to.
+type Scene {
+  chat: Chat,
+  // The tick in which Bob read each jab, and each time that he was calmed.
+  read_at: List<Tick> = [],
+  calmed_at: List<Tick> = [],
+}
+
+// Returns a scene just after tick 10, in which Ann jabbed.
+fn Scene.new(seed: Int) -> Scene {
+  var session = Session.new(u64(seed))
+  session.join(2, lurker)
+  var scene = Scene { chat: session.chat }
+  scene.jab_in(10)
+  scene
+}
+
+fn Scene.run_through(edit self, tick: Tick) {
+  while @chat.room.now < tick {
+    before = copy @chat
+    now = @chat.tick().tick
+    if next_reading(before, bob).any(message => message.tone is :jab) { @read_at.push(now) }
+    for _ in 0..times_calmed(before, @chat, bob) { @calmed_at.push(now) }
+  }
+}
+
+fn Scene.jab_in(edit self, tick: Tick) {
+  @run_through(tick)
+  @chat.room.post(ann, Intent { tone: :jab, cause: :whim, topic: none }, "turnips")
+}
+
+// Plays a script through tick 100. When Bob looks at the chat depends on the seed, so this searches
+// for one with which he reads the jabs in these ticks.
+fn scene_where(read_at: [Tick], script: fn(edit Scene) fails Problem) -> Scene {
+  for seed in 0..1000 {
+    var scene = Scene.new(seed)
+    script(edit scene)
+    scene.run_through(100)
+    if scene.read_at == read_at { return scene }
+  }
+
+  panic("no seed has Bob read the jabs just then")
+}
+
+test "a prompt timeout calms Bob when he reads the jab, even if it has ended or been lengthened" {
+  ticks = each(60, 1)
+  played = scene_where([14], scene => {
+    scene.chat.time_out(ann, ticks)
+    scene.run_through(11)
+    scene.chat.time_out(ann, ticks)
+  })
+
+  expect played.calmed_at == [14] and played.chat.answered_by.get(0) == 0
+}
+
+test "timeouts for a jab that's deleted unseen calm no bystander" {
+  var scene = Scene.new(each(0..20))
+  scene.chat.time_out(ann, 60)
+  scene.chat.delete(0)
+  scene.run_through(11)
+  scene.chat.time_out(ann, 60)
+  scene.run_through(100)
+  expect scene.calmed_at.is_empty()
+}
+
+test "of two timeouts between the same ticks, the one that holds answers the jab" {
+  (first, second, answer) = each((30, 60, 1), (60, 30, 0), (60, 60, 0))
+  played = scene_where([14], scene => {
+    scene.run_through(15)
+    scene.chat.time_out(ann, first)
+    scene.chat.time_out(ann, second)
+  })
+
+  expect played.calmed_at == [16] and played.chat.answered_by.get(0) == answer
+}
+
+test "a timeout for a second jab calms Bob when he reads that, though he remembers the first" {
+  played = scene_where([14, 43], scene => {
+    scene.run_through(15)
+    scene.chat.time_out(ann, 5)
+    scene.jab_in(40)
+    scene.chat.time_out(ann, 60)
+  })
+
+  expect played.calmed_at == [16, 43]
 }

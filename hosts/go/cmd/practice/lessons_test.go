@@ -65,6 +65,18 @@ func timingOut(ticks int, delays ...int) moderator {
 	}
 }
 
+func TestBeingPromptIsNotPunished(t *testing.T) {
+	for _, viewers := range []int{48, 300} {
+		atOnce := play(viewers, timingOut(60, 0)).hostile
+		soon := play(viewers, timingOut(60, 3)).hostile
+		late := play(viewers, timingOut(60, 30)).hostile
+		t.Logf("hostile messages: %.1f at once, %.1f after 3 ticks, %.1f after 30", atOnce, soon, late)
+		if atOnce > 1.1*soon || atOnce >= late {
+			t.Errorf("with %d viewers, it pays to dawdle", viewers)
+		}
+	}
+}
+
 func TestHammeringIsNotRewarded(t *testing.T) {
 	once := play(48, timingOut(69, 3)).hostile
 	hammered := play(48, timingOut(60, 3, 4, 5, 6, 7, 8, 9, 10, 11, 12)).hostile
