@@ -1,7 +1,7 @@
 // Checks endings and timeouts against what went on inside the chat, which an app can't see.
 
 import ./sim/ending { Ending }
-import ./sim/fixtures { lurker }
+import ./sim/fixtures { lurker, talker }
 import ./sim/room { Cause }
 import ./tests/session { Session }
 
@@ -229,12 +229,59 @@ fn next_reading(chat: Chat, id: ViewerId) -> List<Message> {
 // grew. All else that moves it is the passing of the tick, and each heated message that they read.
 fn times_calmed(before: Chat, after: Chat, id: ViewerId) -> Int {
   heated = next_reading(before, id).count(message => message.tone.is_heated)
-  tiring = (1.0 - 0.008 * Crowd.of(before.room.present_count()).voice).powi(heated)
+  newcomers = after.viewers.size - before.viewers.size
+  tiring = (1.0 - 0.008 * Crowd.of(before.room.present_count() + newcomers).voice).powi(heated)
   uncalmed_nerve = (1.0 - before.viewers[id].mood.restraint) * tiring
   nerve = 1.0 - after.viewers[id].mood.restraint / (1.0 - 0.008)
   times = (nerve / uncalmed_nerve).ln() / 0.9.ln()
   expect (times - times.round()).abs() < 1e-6
   times.round().to_int() else panic("it's close to a whole number")
+}
+
+// What NOTES.md says of a viewer who's never hostile.
+type Bystander { id: ViewerId, seen: List<Message> = [], calmed_by: Set<ActionId> = Set() }
+
+// Returns how many penalties should calm them in the next tick.
+fn Bystander.foresee(edit self, chat: Chat) -> Int {
+  actions = chat.actions()
+  so_far = @calmed_by.size
+  for message in @seen.last_items(48) {
+    if message.tone is not :jab | :retort { continue }
+
+    for penalty in [chat.room.fates[message.id].deletion, plain_answer(actions, message)] {
+      if penalty is some(id) and actions[id].tick == chat.room.now { @calmed_by.add(id) }
+    }
+  }
+
+  for message in next_reading(chat, @id) {
+    if plain_answer(actions, message) is some(timeout) { @calmed_by.add(timeout) }
+    @seen.push(message)
+  }
+
+  @calmed_by.size - so_far
+}
+
+test "a timeout calms a bystander once, as soon as they know of a message that it answers" (
+  seed: u64,
+) {
+  var session = Session.mixed(seed, 15), rng = random.new(seed)
+  session.join(2, lurker)
+  session.join(2, talker)
+  var bystanders = List.filled_by(4, at => Bystander { id: 15 + at })
+  for _ in 0..200 {
+    before = copy session.chat
+    session.storm()
+    for edit bystander in bystanders {
+      expect times_calmed(before, session.chat, bystander.id) == bystander.foresee(before)
+    }
+
+    session.meddle(edit rng)
+
+    // These may be for messages that have been forgotten, or are too old.
+    if rng.chance(0.2) {
+      session.chat.time_out(rng.below(session.viewers), rng.between(1, 5))
+    }
+  }
 }
 
 const ann = 0
