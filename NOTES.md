@@ -15,9 +15,6 @@ SPEC.md is a short brief, so these were decided here. The owner may want them ot
   of the window, as "message deleted" would. So it can push an older message out of sight, and change
   what's said next. It also uses up a template, and makes a timeout deserved. If its line were freed,
   older messages would scroll back in, and could revive a flare-up that was reported as over.
-- **Does a viewer judge a timeout for a jab that they only read afterward?** No. So an instant timeout
-  calms few: without deletions, it leaves about 50% more hostile messages than one that's
-  three ticks late. A timeout could hide its target's messages, or be judged when they're read.
 - **Can a timeout end a flare-up that began after it?** Yes, if it stops its target's reply. In an
   audience of 30, banning one hothead at the start gets the credit for about one squabble in six.
   Those could be said to have fizzled instead.
@@ -62,7 +59,12 @@ Judging the moderator
 - A deserved penalty restrains its target and calms those who saw the offense. An undeserved one
   frustrates its target and those who saw them behave, and draws complaints. Nobody else minds.
 - A timeout *answers* each jab and retort that its target posted in the last 120 ticks, deleted or
-  not, unless an earlier timeout answered it. It calms a bystander only for a message that it answers.
+  not, unless an earlier timeout answered it. It hides no message.
+- A deserved timeout calms each viewer at most once, and a bystander only for a message that it
+  answers. If they remember one, that's in the next tick. Otherwise it's when they first read one,
+  even if the timeout has since ended or been lengthened.
+- A witness of a deserved penalty may drop a heated reply to its target. Whoever reads a message that's
+  already answered is as likely to drop one to that message, and then that timeout is what stopped it.
 - A deserved timeout that lengthens the silence but answers nothing is logged, and silences. Its
   target takes it as any other, except that it neither calms nor restrains them. Nobody else takes
   any notice of it. That's so even if the earlier timeout has ended.

@@ -325,7 +325,8 @@ fn Chat.let_read(edit self, id: ViewerId, crowd: Crowd) {
   if not @viewers[id].looks_at_chat(@room.now) { return }
 
   for sighting in @room.glance(id) {
-    @viewers[id].read(@room.messages[sighting.message], sighting, crowd)
+    message = @room.messages[sighting.message]
+    @viewers[id].read(message, sighting, @answered_by.get(message.id), crowd)
   }
 }
 

@@ -81,6 +81,11 @@ fn names_the_culprit(session: Session, viewer: ViewerId, setback: Setback) -> Bo
         :deletion(deleted) => room.messages[deleted].author
       }
 
+      // They've just read a message that this timeout had answered, and let it go.
+      if setback.cause is :reply(sighting) and sighting.tick == setback.tick {
+        return plain_answer(room.actions, room.messages[sighting.message]) == id
+      }
+
       // They saw their opponent penalized just now, and let it go.
       setback.tick == action.tick + 1 and room.addressee(setback.cause) == target
     }

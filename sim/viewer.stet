@@ -2,6 +2,7 @@
 
 part viewer_rulings
 
+import bitset { BitSet }
 import random
 import ./ending { Ending, Setback }
 import ./event { Event }
@@ -48,6 +49,8 @@ pub type Viewer {
   sting: Sighting? = none,
   // When they asked a question that nobody has answered yet.
   asked_at: Tick? = none,
+  // The penalties against others that have calmed them, by action.
+  calmed_by: BitSet = BitSet.new(),
   // Every message that `read` was ever given.
   pub readonly has_read: ProofOnly<List<Recollection>> = proof_only([]),
 }
@@ -154,7 +157,14 @@ pub fn Viewer.looks_at_chat(edit self, now: Tick) -> Bool {
   true
 }
 
-pub fn Viewer.read(edit self, message: Message, sighting: Sighting, crowd: Crowd) {
+// `answered_by` is the timeout that has answered the message, if one has.
+pub fn Viewer.read(
+  edit self,
+  message: Message,
+  sighting: Sighting,
+  answered_by: ActionId?,
+  crowd: Crowd,
+) {
   // Or else a reply would be put down to a message that didn't provoke it.
   proved require sighting.message == message.id
 
@@ -182,6 +192,8 @@ pub fn Viewer.read(edit self, message: Message, sighting: Sighting, crowd: Crowd
   if reply is some(tone) {
     @consider(tone, :reply(sighting), message.topic, sighting.tick)
   }
+
+  if answered_by is some(timeout) { @witness_late(timeout, sighting) }
 }
 
 fn Viewer.feel_as_addressee(edit self, message: Message, now: Tick) {

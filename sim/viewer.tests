@@ -19,8 +19,8 @@ fn message(id: MessageId, author: ViewerId, tone: Tone, tick: Tick = 200) -> Mes
 }
 
 // Shows the viewer a message in the tick after it's posted.
-fn Viewer.see(edit self, seen: Message) {
-  @read(seen, Sighting { message: seen.id, tick: seen.tick + 1 }, crowd)
+fn Viewer.see(edit self, seen: Message, answered_by: ActionId? = none) {
+  @read(seen, Sighting { message: seen.id, tick: seen.tick + 1 }, answered_by, crowd)
 }
 
 fn deletion(id: MessageId, target: ViewerId, is_deserved: Bool) -> Ruling {
@@ -163,6 +163,60 @@ test "a deserved penalty can make a witness drop a retort, but only one to its t
   }
 
   expect (dropped > 0) == (tone is :retort and aimed_at == 4)
+}
+
+test "a timeout calms a viewer once, even if they forget the jab that it calmed them for" {
+  var viewer = stirred()
+  if each(false, true) {
+    viewer.see(message(4, ann, :jab), 7)
+  } else {
+    viewer.see(message(4, ann, :jab))
+    viewer = viewer.after(timeout(ann, true))
+  }
+
+  for id in 5..60 { viewer.see(message(id, bo, :chatter)) }
+  var unaware = copy viewer
+  viewer.see(message(60, ann, :jab), 7)
+  unaware.see(message(60, ann, :jab))
+  expect viewer.mood == unaware.mood
+}
+
+test "a viewer takes a timeout just before they read the jab as they would one just after" {
+  jab = Message { ..message(4, ann, :jab, 209), addressee: me }
+  var kept = 0, dropped = 0
+  for seed in 0..200 {
+    var reader = stirred(Temperament { ..lurker, temper: 0.8 }, seed), witness = copy reader
+    reader.see(jab, 7)
+    witness.see(jab)
+    witness = witness.after(timeout(ann, true))
+    expect reader.mood == witness.mood
+    expect reader.urge == witness.urge and reader.setbacks == witness.setbacks
+    if reader.urge is not none { kept += 1 }
+    dropped += reader.setbacks.count(setback => setback.ending == :moderated(7))
+  }
+
+  expect kept > 0 and dropped > 0
+}
+
+test "a timeout that has calmed a viewer can still stop their retort to another jab it answers" {
+  var dropped = 0
+  for seed in 0..20 {
+    var viewer = stirred(Temperament { ..lurker, temper: 1.0 }, seed)
+    viewer.calm_down(7)
+    viewer.see(Message { ..message(5, ann, :jab), addressee: me }, 7)
+    dropped += viewer.setbacks.count(setback => setback.ending == :moderated(7))
+  }
+
+  expect dropped > 0
+}
+
+test "reading an answered jab stops no mild reply, and no reply to another message" {
+  (tone, aimed_at) = each((Tone.calming, 4), (Tone.retort, 3))
+  var viewer = stirred(lurker, each(0..20))
+  viewer.see(message(3, ann, :jab))
+  viewer.consider(tone, :reply(Sighting { message: aimed_at, tick: 201 }), none, 201)
+  viewer.see(message(4, ann, :jab), 7)
+  expect viewer.urge?.intent.tone == tone and viewer.setbacks.is_empty()
 }
 
 test "slow mode is welcome after two jabs or retorts seen in 30 ticks, if its gap is at most 30" {

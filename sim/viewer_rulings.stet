@@ -76,12 +76,30 @@ fn Viewer.witness(edit self, action: ActionId, penalty: Penalty, now: Tick, crow
     return @maybe_complain(action, 0.15 * crowd.share, now)
   }
 
+  @calm_down(action)
+  if @is_hitting_back_at(penalty.target) { @maybe_back_down(action, now) }
+}
+
+// The viewer has just read a message that this timeout had already answered.
+fn Viewer.witness_late(edit self, timeout: ActionId, sighting: Sighting) {
+  @calm_down(timeout)
+  if @replying_to() == sighting and @is_typing_in_anger() {
+    @maybe_back_down(timeout, sighting.tick)
+  }
+}
+
+// A timeout may answer several messages, but calms a viewer only once.
+fn Viewer.calm_down(edit self, action: ActionId) {
+  if @calmed_by.has(action) { return }
+
+  @calmed_by.add(action)
   lower(edit @mood.anger, 0.25)
   lower(edit @mood.frustration, 0.2)
   raise(edit @mood.restraint, 0.1)
-  if @is_hitting_back_at(penalty.target) and @rng.chance(0.9 - 0.4 * @temperament.temper) {
-    @give_up(:moderated(action), now)
-  }
+}
+
+fn Viewer.maybe_back_down(edit self, action: ActionId, now: Tick) {
+  if @rng.chance(0.9 - 0.4 * @temperament.temper) { @give_up(:moderated(action), now) }
 }
 
 fn Viewer.is_hitting_back_at(self, other: ViewerId) -> Bool {
