@@ -3,6 +3,8 @@ package main
 // What a trainee would learn from playing this app's stream many times over.
 
 import (
+	"math"
+	"slices"
 	"testing"
 
 	"chatroom"
@@ -18,7 +20,9 @@ type moderator func(chat *chatroom.Chat, posted [][]chatroom.Message)
 
 // An outcome is a mean over the seeds.
 type outcome struct {
-	hostile float64
+	hostile            float64 // jabs and retorts
+	moderated          float64 // flare-ups that the moderator is said to have ended
+	moderatedSquabbles float64
 }
 
 func play(viewers int, moderate moderator) (mean outcome) {
@@ -36,6 +40,14 @@ func play(viewers int, moderate moderator) (mean outcome) {
 			messages := must(chat.Tick()).Messages
 			posted = append(posted, messages)
 			mean.hostile += float64(len(offenders(messages))) / seeds
+		}
+		for _, flareUp := range must(chat.FlareUps()) {
+			if flareUp.Ending.Kind == chatroom.Moderated {
+				mean.moderated += 1.0 / seeds
+				if flareUp.Kind == chatroom.Squabble {
+					mean.moderatedSquabbles += 1.0 / seeds
+				}
+			}
 		}
 		chat.Close()
 	}
@@ -65,6 +77,15 @@ func timingOut(ticks int, delays ...int) moderator {
 	}
 }
 
+// openingWith takes one action before the first tick, and no more.
+func openingWith(action chatroom.Action) moderator {
+	return func(chat *chatroom.Chat, posted [][]chatroom.Message) {
+		if len(posted) == 1 {
+			check(chat.Apply(action))
+		}
+	}
+}
+
 func TestBeingPromptIsNotPunished(t *testing.T) {
 	for _, viewers := range []int{48, 300} {
 		atOnce := play(viewers, timingOut(60, 0)).hostile
@@ -83,6 +104,21 @@ func TestHammeringIsNotRewarded(t *testing.T) {
 	t.Logf("hostile messages: %.1f with one timeout, %.1f with ten", once, hammered)
 	if hammered < 0.85*once {
 		t.Error("ten timeouts do much better than one that ends as late")
+	}
+}
+
+func TestAnOldBanTakesNoCredit(t *testing.T) {
+	hothead := chatroom.ViewerID(slices.Index(audience, grump))
+	ban := chatroom.Action{Kind: chatroom.Timeout, Viewer: hothead, Ticks: math.MaxInt}
+	if got := play(48, openingWith(ban)).moderated; got > 0 {
+		t.Errorf("a ban before the first tick ended %.1f flare-ups", got)
+	}
+}
+
+func TestSlowModeCanEndALaterSquabble(t *testing.T) {
+	slowMode := chatroom.Action{Kind: chatroom.SlowMode, Ticks: 30}
+	if play(48, openingWith(slowMode)).moderatedSquabbles == 0 {
+		t.Error("slow mode from before the first tick ended no squabble")
 	}
 }
 
