@@ -211,6 +211,15 @@ export fn Chat.flare_ups(self) -> List<FlareUp> uses nothing {
       and found.spark == found.posts[0].message.cause
   }
 
+  // No flare-up is said to be ended by a timeout that's older than its first message.
+  claim every found in result {
+    if found.ending is :moderated(id)
+        and @room.actions.get(id) is some(action)
+        and action.measure is :timeout(_) {
+      action.tick >= found.posts[0].message.tick
+    }
+  }
+
   // Viewers take their turns by id, and a deletion comes after the tick that it's dated with.
   setbacks = @viewers.flat_map(viewer => viewer.setbacks) + @timely_deletions
   flare_ups.find(@room, setbacks, @viewers.filter_map(viewer => viewer.urge?.intent.cause))
