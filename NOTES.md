@@ -15,9 +15,6 @@ SPEC.md is a short brief, so these were decided here. The owner may want them ot
   of the window, as "message deleted" would. So it can push an older message out of sight, and change
   what's said next. It also uses up a template, and makes a timeout deserved. If its line were freed,
   older messages would scroll back in, and could revive a flare-up that was reported as over.
-- **Can a timeout end a flare-up that began after it?** Yes, if it stops its target's reply. In an
-  audience of 30, banning one hothead at the start gets the credit for about one squabble in six.
-  Those could be said to have fizzled instead.
 - **How large an audience has to be believable?** It's liveliest up to a few hundred. With thousands,
   more messages scroll past unseen, so they draw fewer replies and hold attention less. In 15 minutes
   of the same stream, none of 300 viewers left bored, 9% of 10,000 and 21% of 50,000.
@@ -34,6 +31,7 @@ SPEC.md is a short brief, so these were decided here. The owner may want them ot
    the one that provoked it, and a flare-up that's reported as over never grows.
 7. A call that's refused changes nothing.
 8. One jab or retort calms a viewer through one timeout at most, and only once.
+9. No flare-up is said to be ended by a timeout that's older than its first message.
 
 ## Other rules
 Time and moderating
@@ -97,5 +95,7 @@ Flare-ups
 - A flare-up is still going while anyone is typing in it or has yet to read it.
 - Its ending is the last thing that stopped a reply, or hid a message from someone, since its last
   word. If nothing did, it fizzled. In a squabble only heated messages count for this.
+- A reply doesn't count if a timeout from before the flare-up's first message stopped it. Slow mode
+  can end a flare-up that began after it was set.
 - What stopped a reply in the same tick as the last word counts. Within a tick, viewers go in order
   of id, and the moderator's deletions come after them all.

@@ -28,9 +28,13 @@ fn is_in(found: FlareUp, cause: Cause) -> Bool {
 }
 
 // Returns the ending that NOTES.md gives a flare-up that's over.
-fn plain_ending(found: FlareUp, diary: Diary) -> Ending {
+fn plain_ending(found: FlareUp, diary: Diary, actions: [Action]) -> Ending {
   var ending = Ending.fizzled
   for setback in diary.setbacks {
+    if setback.ending is :moderated(id) and actions[id].measure is :timeout(_) {
+      if found.posts.all(post => post.message.tick > actions[id].tick) { continue }
+    }
+
     went_on = found.posts.any(post => {
       counts = found.kind is :buzz or post.message.tone is :jab | :retort | :complaint
       counts and post.message.tick > setback.tick
@@ -54,7 +58,9 @@ test "a flare-up's ending is the last thing that stopped it" (seed: u64) {
   }
 
   for found in session.chat.flare_ups() {
-    if found.ending is not :still_going { expect found.ending == plain_ending(found, diary) }
+    if found.ending is not :still_going {
+      expect found.ending == plain_ending(found, diary, session.chat.actions())
+    }
   }
 }
 

@@ -1,7 +1,7 @@
 // Looks back over the chat for the times when it flared up.
 
 import ./ending { Ending, Setback }
-import ./room { Cause, Fate, Message, Room }
+import ./room { Action, Cause, Fate, Message, Room }
 
 // At least a quarter of a squabble is heated. A buzz is mostly cheers, questions or catchphrases.
 pub type FlareUpKind = squabble | buzz
@@ -88,6 +88,9 @@ pub fn find(room: Room, setbacks: [Setback], pending: [Cause]) -> List<FlareUp> 
   }
 
   claim every found in result { is_whole(found.posts, room) }
+  claim every found in result {
+    not is_older_timeout(found.ending, found.posts, room.actions)
+  }
 
   var threads = Threads {}
   for id, message in room.messages {
@@ -118,7 +121,7 @@ pub fn find(room: Room, setbacks: [Setback], pending: [Cause]) -> List<FlareUp> 
     ending: Ending = if live.has(thread) {
       :still_going
     } else {
-      ending_of(kind, posts, setbacks_by_thread[thread])
+      ending_of(kind, posts, setbacks_by_thread[thread], room.actions)
     }
 
     flare_ups.push(FlareUp { kind, spark: posts[0].message.cause, posts, ending })
@@ -133,13 +136,24 @@ fn kind_of(posts: [Post]) -> FlareUpKind? {
   if posts.size >= min_posts_in_buzz { :buzz } else { none }
 }
 
+// Says that an ending is a timeout that was given before the first of the posts.
+spec fn is_older_timeout(ending: Ending, posts: [Post], actions: [Action]) -> Bool {
+  ending is :moderated(id)
+    and actions.get(id) is some(action)
+    and action.measure is :timeout(_)
+    and posts.first() is some(first)
+    and action.tick < first.message.tick
+}
+
 // Says that a setback counts, and that no message that counts came in a later tick.
-spec fn could_end(kind: FlareUpKind, posts: [Post], setback: Setback) -> Bool {
-  (kind is :buzz or setback.is_heated) and every post in posts {
-    if kind is :buzz or post.message.tone is :jab | :retort | :complaint {
-      post.message.tick <= setback.tick
+spec fn could_end(kind: FlareUpKind, posts: [Post], setback: Setback, actions: [Action]) -> Bool {
+  (kind is :buzz or setback.is_heated)
+    and not is_older_timeout(setback.ending, posts, actions)
+    and every post in posts {
+      if kind is :buzz or post.message.tone is :jab | :retort | :complaint {
+        post.message.tick <= setback.tick
+      }
     }
-  }
 }
 
 spec fn is_in_order(posts: [Post]) -> Bool {
@@ -150,14 +164,18 @@ spec fn is_in_order(posts: [Post]) -> Bool {
   }
 }
 
-// A setback before the last word didn't end anything. In a squabble, only heated words count.
-fn ending_of(kind: FlareUpKind, posts: [Post], setbacks: [Setback]) -> Ending {
+// A setback before the last word didn't end anything, and nor did a timeout from before the first.
+// In a squabble, only heated words count.
+fn ending_of(kind: FlareUpKind, posts: [Post], setbacks: [Setback], actions: [Action]) -> Ending {
   proved require is_in_order(posts)
 
-  claim if every setback in setbacks { not could_end(kind, posts, setback) } { result is :fizzled }
+  claim if every setback in setbacks { not could_end(kind, posts, setback, actions) } {
+    result is :fizzled
+  }
+
   claim every at, last in setbacks {
-    if could_end(kind, posts, last) and every other_at, other in setbacks {
-      if could_end(kind, posts, other) {
+    if could_end(kind, posts, last, actions) and every other_at, other in setbacks {
+      if could_end(kind, posts, other, actions) {
         other.tick < last.tick or other.tick == last.tick and other_at <= at
       }
     } {
@@ -168,7 +186,12 @@ fn ending_of(kind: FlareUpKind, posts: [Post], setbacks: [Setback]) -> Ending {
   last_word = posts.last_where(post => kind is :buzz or post.message.tone.is_heated)
     else panic("a buzz has posts, and a squabble has heated ones")
   decisive = setbacks.filter(setback => {
-    setback.tick >= last_word.message.tick and (kind is :buzz or setback.is_heated)
+    is_too_old = setback.ending is :moderated(id)
+      and actions[id].measure is :timeout(_)
+      and actions[id].tick < posts[0].message.tick
+    setback.tick >= last_word.message.tick
+      and (kind is :buzz or setback.is_heated)
+      and not is_too_old
   })
 
   // Of equals, max_by takes the first.

@@ -1,4 +1,4 @@
-import ./room { Sighting }
+import ./room { Measure, Sighting, Timeout }
 import ./tone { Tone }
 
 // Returns a thread whose messages have these tones, at ticks 10, 20, 30 and so on.
@@ -28,6 +28,9 @@ fn mild(tick: Size, ending: Ending) -> Setback {
   Setback { ..heated(tick, ending), is_heated: false }
 }
 
+// A log with an action 3, which is no timeout.
+const deletions = List.filled_by(4, id => Action { tick: 10, measure: :deletion(id) })
+
 test "a squabble takes two heated messages and a quarter of all, and a buzz takes eight" {
   (hot, others, kind) = each(
     (1, 0, none),
@@ -46,32 +49,46 @@ test "a squabble takes two heated messages and a quarter of all, and a buzz take
 test "the last setback is the ending, in whatever order they're listed" {
   (kind, posts) = (each(FlareUpKind.all), thread_with([:jab, :retort]))
   setbacks = [heated(22, :calmed(5)), heated(25, :moderated(3)), heated(21, :walked_out(7))]
-  expect ending_of(kind, posts, setbacks) == :moderated(3)
-  expect ending_of(kind, posts, setbacks.reversed()) == :moderated(3)
+  expect ending_of(kind, posts, setbacks, deletions) == :moderated(3)
+  expect ending_of(kind, posts, setbacks.reversed(), deletions) == :moderated(3)
 }
 
 test "of two setbacks in one tick, the one that's listed later is the ending" {
   setbacks = [heated(22, :calmed(5)), heated(22, :moderated(3))]
-  expect ending_of(each(FlareUpKind.all), thread_with([:jab, :retort]), setbacks) == :moderated(3)
+  expect ending_of(each(FlareUpKind.all), thread_with([:jab, :retort]), setbacks, deletions)
+    == :moderated(3)
 }
 
 test "a setback before the last word ends nothing, but one in the same tick does" {
   (kind, posts) = (each(FlareUpKind.all), thread_with([:jab, :retort]))
-  expect ending_of(kind, posts, []) == :fizzled
-  expect ending_of(kind, posts, [heated(19, :moderated(3))]) == :fizzled
-  expect ending_of(kind, posts, [heated(20, :moderated(3))]) == :moderated(3)
+  expect ending_of(kind, posts, [], deletions) == :fizzled
+  expect ending_of(kind, posts, [heated(19, :moderated(3))], deletions) == :fizzled
+  expect ending_of(kind, posts, [heated(20, :moderated(3))], deletions) == :moderated(3)
 }
 
 test "stopping a mild reply can end a buzz, but not a squabble" {
   posts = thread_with([:jab, :retort])
   setbacks = [heated(21, :calmed(5)), mild(22, :moderated(3))]
-  expect ending_of(:buzz, posts, setbacks) == :moderated(3)
-  expect ending_of(:squabble, posts, setbacks) == :calmed(5)
-  expect ending_of(:squabble, posts, setbacks[1..]) == :fizzled
+  expect ending_of(:buzz, posts, setbacks, deletions) == :moderated(3)
+  expect ending_of(:squabble, posts, setbacks, deletions) == :calmed(5)
+  expect ending_of(:squabble, posts, setbacks[1..], deletions) == :fizzled
 }
 
 test "a mild message can be the last word of a buzz, but not of a squabble" {
   posts = thread_with([:jab, :retort, :calming])
-  expect ending_of(:buzz, posts, [heated(25, :moderated(3))]) == :fizzled
-  expect ending_of(:squabble, posts, [heated(25, :moderated(3))]) == :moderated(3)
+  expect ending_of(:buzz, posts, [heated(25, :moderated(3))], deletions) == :fizzled
+  expect ending_of(:squabble, posts, [heated(25, :moderated(3))], deletions) == :moderated(3)
+}
+
+test "a timeout from before the first message ends nothing, but slow mode from then does" {
+  timeout = Measure.timeout(Timeout { viewer: 1, ticks: 60 })
+  (tick, measure, counts) =
+    each((9, timeout, false), (10, timeout, true), (9, Measure.slow_mode(30), true))
+  (kind, posts) = (each(FlareUpKind.all), thread_with([:jab, :retort]))
+  actions = [Action { tick, measure }]
+  setbacks = [heated(21, :calmed(5)), heated(22, :moderated(0))]
+  expect ending_of(kind, posts, setbacks, actions)
+    == if counts { :moderated(0) } else { :calmed(5) }
+  expect ending_of(kind, posts, setbacks[1..], actions)
+    == if counts { :moderated(0) } else { :fizzled }
 }
