@@ -13,7 +13,7 @@ import ./sim/room {
   Action, ActionId, EventId, Intent, Measure, Message, MessageId, Room, Sighting, Tick, Timeout,
   ViewerId,
 }
-import ./sim/ruling { Ruling, is_about }
+import ./sim/ruling { Ruling, deserves, is_about }
 import ./sim/temperament { Mood, Temperament, is_fraction }
 import ./sim/viewer { LeavingReason, Viewer }
 
@@ -95,6 +95,17 @@ pub type Chat {
       and setback.is_heated
         == (@room.messages.get(hidden.message)?.tone is some(:jab | :retort | :complaint))
   }
+  // A message is answered only by a timeout that it deserved, and never by a second one.
+  claim every message, action in @answered_by {
+    message < @room.messages.size
+      and action < @room.actions.size
+      and @room.actions[action].measure is :timeout(_)
+      and deserves(@room.messages[message], @room.actions[action])
+  }
+  claim every pub method {
+    every message, action in old @answered_by { @answered_by.get(message) == action }
+  }
+  claim every pub method except [tick] { @answered_by == old @answered_by }
   // The room's claims are about its record, so nothing may be dropped from that or rewritten.
   claim every pub method except [tick] {
     @room.now == old @room.now and @room.messages == old @room.messages
@@ -247,19 +258,12 @@ export fn Chat.tick(edit self) -> Update uses nothing {
   }
 
   first = @room.messages.size
-  @room.advance()
-  crowd = Crowd.of(@room.present_count())
   var rulings = List<(ActionId, Ruling)>()
-  for action in @first_new_action..@room.actions.size {
-    news = ruling.of(@room, action, @answered_by)
-    if news is :penalty(penalty) {
-      for message in penalty.answers { @answered_by[message] = action }
-    }
-
-    rulings.push((action, news))
-  }
+  for action in @first_new_action..@room.actions.size { rulings.push((action, @rule_on(action))) }
 
   @first_new_action = @room.actions.size
+  @room.advance()
+  crowd = Crowd.of(@room.present_count())
 
   var departures = List<Departure>()
   for id in 0..@viewers.size {
@@ -287,6 +291,28 @@ export fn Chat.tick(edit self) -> Update uses nothing {
     boredom: @average(mood => mood.boredom),
     frustration: @average(mood => mood.frustration),
   }
+}
+
+fn Chat.rule_on(edit self, action: ActionId) -> Ruling {
+  proved require @first_new_action <= action < @room.actions.size
+
+  claim is_about(result, @room, action)
+
+  // Those who hear the news and those who read a message later agree on what a timeout answers.
+  claim every message: MessageId {
+    if result is :penalty(penalty) and penalty.answers.has(message) {
+      @answered_by.get(message) == action and not (old @answered_by).has(message)
+    } else {
+      @answered_by.get(message) == (old @answered_by).get(message)
+    }
+  }
+
+  news = ruling.of(@room, action, @answered_by)
+  if news is :penalty(penalty) {
+    for message in penalty.answers { @answered_by[message] = action }
+  }
+
+  news
 }
 
 fn Chat.take_turn(edit self, id: ViewerId, rulings: [(ActionId, Ruling)], crowd: Crowd) {

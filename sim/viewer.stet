@@ -56,6 +56,12 @@ pub type Viewer {
 }
   claim every seen in @memory { @has_read.has(seen) }
   claim every pub method except [read] { @has_read == old @has_read }
+  // Or else a timeout could calm them again.
+  claim every pub method {
+    every action: ActionId {
+      if (old @calmed_by).has(action) { @calmed_by.has(action) }
+    }
+  }
   // A catchphrase is learned only from the stream, or from reading it.
   claim every pub method except [watch, read] { @fad?.event == (old @fad)?.event }
   // Only reading a message can start a reply to it.

@@ -21,12 +21,31 @@ pub spec fn Viewer.is_party_to(self, penalty: Penalty) -> Bool {
   }
 }
 
+// Says that the viewer's mood has changed only if this is the first time that the action calms
+// them.
+spec fn Viewer.is_calmed_once_at_most(self, before: Viewer, action: ActionId) -> Bool {
+  identical(@mood, before.mood) or @calmed_by.has(action) and not before.calmed_by.has(action)
+}
+
 pub fn Viewer.take_ruling(edit self, action: ActionId, ruling: Ruling, now: Tick, crowd: Crowd) {
   claim if ruling is :penalty(penalty) and not (old self).is_party_to(penalty) {
     identical(self, old self)
   }
 
   claim if @objecting_to() is some(about) { about == action or (old self).objecting_to() == about }
+
+  // A deserved timeout moves a bystander only for a message that it answers, and calms or restrains
+  // its target only if there is one.
+  claim if ruling is :penalty(penalty) and penalty.message is none and penalty.is_deserved {
+    if penalty.target == @id {
+      not penalty.answers.is_empty()
+        or identical(@mood, Mood { ..old @mood, frustration: @mood.frustration })
+    } else if any seen in old @memory { penalty.answers.has(seen.message) } {
+      @is_calmed_once_at_most(old self, action)
+    } else {
+      identical(self, old self)
+    }
+  }
 
   match ruling {
     :penalty(penalty) if penalty.target == @id => @suffer(action, penalty, now)
@@ -82,6 +101,8 @@ fn Viewer.witness(edit self, action: ActionId, penalty: Penalty, now: Tick, crow
 
 // The viewer has just read a message that this timeout had already answered.
 fn Viewer.witness_late(edit self, timeout: ActionId, sighting: Sighting) {
+  claim @is_calmed_once_at_most(old self, timeout)
+
   @calm_down(timeout)
   if @replying_to() == sighting and @is_typing_in_anger() {
     @maybe_back_down(timeout, sighting.tick)
