@@ -1,41 +1,28 @@
 # Notes
 
 ## Open questions
-SPEC.md is a short brief, so these were decided here. The owner may want them otherwise.
-- **What is a flare-up?** It's taken to be all that followed from one spark, if that includes two
-  heated messages or comes to eight messages of any kind. So a wave of cheering counts too.
-- **Does slow mode count from a post made before it was turned on?** Yes, which is the stricter
-  reading.
-- **Does a short timeout cut a longer one short?** No. Whichever ends later holds, or of equals the
-  first. The audience takes no notice of a timeout unless it's the one that holds.
-- **Does a viewer judge a penalty for something that they saw long ago?** Only if it's among the
-  latest 48 messages that they saw. With 10,000 viewers, no witness complains when a harmless message
-  is deleted after 20 ticks. They could remember for a length of time instead, at a cost in memory.
-- **Should a message that's deleted unseen leave no trace?** It provokes nobody, but it keeps its line
-  of the window, as "message deleted" would. So it can push an older message out of sight, and change
-  what's said next. It also uses up a template, and makes a timeout deserved. If its line were freed,
-  older messages would scroll back in, and could revive a flare-up that was reported as over.
-- **How large an audience has to be believable?** It's liveliest up to a few hundred. With thousands,
-  more messages scroll past unseen, so they draw fewer replies and hold attention less. In 15 minutes
-  of the same stream, none of 300 viewers left bored, 9% of 10,000 and 21% of 50,000.
-- **What else has to match in a replay?** The templates, the viewers and the stream events, which
-  the app supplies, and the version of this library.
+None.
 
 ## Rules that must always hold
 1. A viewer never posts during a timeout.
 2. A viewer never posts sooner than slow mode allows.
 3. A deleted message provokes only viewers who had already seen it.
-4. Replaying with the same seed and moderator actions produces exactly the same chat.
+4. Replaying with the same seed and moderator actions produces exactly the same chat. The templates,
+   the viewers, the stream events and the version of this library have to be the same too.
 5. A viewer who has left never posts again.
 6. A flare-up's tree tells the truth: it has all that followed from its spark, each message is under
    the one that provoked it, and a flare-up that's reported as over never grows.
 7. A call that's refused changes nothing.
 8. One jab or retort calms a viewer through one timeout at most, and only once.
-9. No flare-up is said to be ended by a timeout that's older than its first message.
+9. A timeout's news moves no bystander who has read nothing by its target.
+10. No flare-up is said to be ended by a timeout that's older than its first message.
 
 ## Other rules
 Time and moderating
 - A timeout of n ticks silences the next n. Slow mode of n allows a post n ticks after the last one.
+- Slow mode counts from a viewer's last post, even if that was before it was turned on.
+- Of a viewer's timeouts, whichever ends later holds, or of equals the first. One that's outlasted
+  when the next tick begins answers nothing, and moves nobody.
 - A viewer posts at most once in a tick, so slow mode of 1 changes nothing.
 - A viewer in a timeout still reads the chat. Timing out one who has left is accepted and logged.
 - A message that's still held back 8 ticks after it was ready is dropped. The wait frustrates its author.
@@ -48,12 +35,15 @@ Reading
 - A message is first seen in the tick after it's posted, so one that's deleted at once is seen by nobody.
 - A viewer looks at the chat every 1 to 7 ticks. They see the latest 20 messages and any reply to
   them, and nothing from before they joined. Deleted messages and their own count toward the 20.
-- Beyond 30 viewers, the chat speeds up with about the square root of the audience.
+- A message that's deleted unseen provokes nobody, but it keeps its line of the window, so it can push
+  an older one out of sight. It also uses up a template, and can make a timeout deserved.
+- Beyond 30 viewers, the chat speeds up with about the square root of the audience. It has to be
+  believable up to 300.
 
 Judging the moderator
 - A deletion is deserved if the message was a jab or a retort, and a timeout if its target posted one
   in the last 120 ticks. A complaint deserves neither.
-- A viewer judges a penalty by the latest 48 messages that they saw.
+- A viewer remembers the latest 48 messages that they saw, however old, and judges a penalty by those.
 - A deserved penalty restrains its target and calms those who saw the offense. An undeserved one
   frustrates its target and those who saw them behave, and draws complaints. Nobody else minds.
 - A timeout *answers* each jab and retort that its target posted in the last 120 ticks, deleted or
@@ -61,8 +51,9 @@ Judging the moderator
 - A deserved timeout calms each viewer at most once, and a bystander only for a message that it
   answers. If they remember one, that's in the next tick. Otherwise it's when they first read one,
   even if the timeout has since ended or been lengthened.
-- A witness of a deserved penalty may drop a heated reply to its target. Whoever reads a message that's
-  already answered is as likely to drop one to that message, and then that timeout is what stopped it.
+- A witness of a deserved penalty may drop a heated reply to its target. Whoever reads a message
+  that's already answered is as likely to drop one to that message, even if the timeout has calmed
+  them before, and then that timeout is what stopped the reply.
 - A deserved timeout that lengthens the silence but answers nothing is logged, and silences. Its
   target takes it as any other, except that it neither calms nor restrains them. Nobody else takes
   any notice of it. That's so even if the earlier timeout has ended.
@@ -97,5 +88,7 @@ Flare-ups
   word. If nothing did, it fizzled. In a squabble only heated messages count for this.
 - A reply doesn't count if a timeout from before the flare-up's first message stopped it. Slow mode
   can end a flare-up that began after it was set.
+- A timeout that lengthens an older one is what stops its target's replies from then on. So it can
+  be an ending, even if it answers nothing.
 - What stopped a reply in the same tick as the last word counts. Within a tick, viewers go in order
   of id, and the moderator's deletions come after them all.

@@ -5,6 +5,9 @@ The viewers cheer, ask, answer, squabble, pick up catchphrases, respond to the m
 when they're bored or frustrated. You get each tick's messages, and afterward a tree for each
 flare-up, with how it began and how it ended.
 
+The audience is meant to be believable up to 300 viewers. A larger one runs, and keeps the rules, but
+more of its messages scroll past unseen, so they draw fewer replies and more viewers leave bored.
+
 ## Try it
 You need Stet, Go 1.23 or later, and a C compiler for cgo.
 
@@ -57,6 +60,13 @@ Deletions and timeouts
 - A deletion is judged to be deserved just if the message was a jab or a retort, and any other timeout
   just if its target posted one in the last 120 ticks. That each verdict reaches the viewers is only
   tested.
+- A timeout that adds to the silence *answers* just those of its target's jabs and retorts in the last
+  120 ticks that no earlier timeout answered. No message is ever answered twice.
+- News of a deserved timeout changes nothing in a bystander who remembers no message that it answers.
+  If it answers none, the only feeling that it changes in its target is frustration.
+- Once a timeout has calmed a bystander, it never does again, whether they hear of it or read a message
+  that it answers. That it does calm them, and when, is only tested. So is that its target hears of it
+  just once.
 
 Flare-ups
 - A flare-up that's returned has every message that followed from its spark and no other. Each is
@@ -64,8 +74,9 @@ Flare-ups
   right flare-ups are returned, and as the right kind, is only tested.
 - A reply is recorded as a reply to the very message that its author was reading when they began it.
 - Given what stopped replies in a flare-up, its ending is the last of those since its last word, and
-  in a squabble only heated messages count. Noting what stopped each reply, and matching that to a
-  flare-up, is only tested.
+  in a squabble only heated messages count. A timeout from before its first message doesn't count.
+  Noting what stopped each reply, and matching that to a flare-up, is only tested.
+- No flare-up is said to be ended by a timeout that's older than its first message.
 - When a deletion is noted as having hidden a message, the action that's named is that deletion.
   Whether it hid the message from anyone is only tested.
 
@@ -84,6 +95,8 @@ The compiler also checks that the library uses no clock, files or outside random
 - When slow mode is welcome, when a flare-up is still going, and that one that's over never changes.
 - How the audience behaves, such as that fair moderating quells squabbles and unfair moderating draws
   complaints. Its odds were tuned by reading transcripts, and not fitted to real chats.
+- That timing out promptly isn't punished, and that repeating a timeout isn't rewarded. The Go tests
+  measure those on the practice app's cast and stream.
 - The other rules in NOTES.md, the templates, and all of the Go code.
 
 Indexes and arithmetic are checked at run time. If a check fails, the call returns `ErrStopped` and
@@ -94,7 +107,7 @@ that chat is closed, but your process carries on.
 |-|-|
 | chatroom.stet | The exports, and the steps of a tick |
 | sim/room.stet | The record, and the rules on who may post and who sees what |
-| sim/ruling.stet | What's deserved |
+| sim/ruling.stet | What's deserved, and what a timeout answers |
 | sim/viewer.stet, sim/viewer_rulings.stet, sim/odds.stet | How viewers feel, and what they say |
 | sim/flare_ups.stet, sim/ending.stet | The trees |
 | tests/ | Tests of whole sessions, as an app sees them. A .tests file beside a module looks inside it |

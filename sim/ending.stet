@@ -1,5 +1,5 @@
 // How a flare-up ended. That isn't guessed from the transcript: whatever stops a reply is noted at
-// the time, and the last such thing in a flare-up is what ended it.
+// the time, and the last such thing that counts in a flare-up is what ended it.
 
 import ./room { ActionId, Cause, MessageId, Tick, ViewerId }
 
