@@ -90,5 +90,7 @@ Flare-ups
   can end a flare-up that began after it was set.
 - A timeout that lengthens an older one is what stops its target's replies from then on. So it can
   be an ending, even if it answers nothing.
+- A viewer who leaves while a timeout is still holding back their reply has walked out on it, however
+  old the timeout is.
 - What stopped a reply in the same tick as the last word counts. Within a tick, viewers go in order
   of id, and the moderator's deletions come after them all.

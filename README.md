@@ -65,8 +65,8 @@ Deletions and timeouts
 - News of a deserved timeout changes nothing in a bystander who remembers no message that it answers.
   If it answers none, the only feeling that it changes in its target is frustration.
 - Once a timeout has calmed a bystander, it never does again, whether they hear of it or read a message
-  that it answers. That it does calm them, and when, is only tested. So is that its target hears of it
-  just once.
+  that it answers. That it does calm them, and when, is only tested. So is that a reader is told of the
+  right timeout, and that its target hears of it just once.
 
 Flare-ups
 - A flare-up that's returned has every message that followed from its spark and no other. Each is
