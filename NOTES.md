@@ -79,6 +79,8 @@ Templates
   are all used before any repeats. Chatter is never a reply, so its templates with {name} go unused.
 
 Flare-ups
+- A flare-up is all that followed from one spark, if that includes two heated messages or comes to
+  eight messages of any kind. So a wave of cheering counts too.
 - Jabs, retorts and complaints are heated. A flare-up is a squabble if at least a quarter of it is
   heated, and otherwise a buzz.
 - All that one event or action provoked is one flare-up. Complaints about a penalty are sparked by
