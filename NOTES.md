@@ -13,9 +13,13 @@ None.
 6. A flare-up's tree tells the truth: it has all that followed from its spark, each message is under
    the one that provoked it, and a flare-up that's reported as over never grows.
 7. A call that's refused changes nothing.
-8. One jab or retort calms a viewer through one timeout at most, and only once.
-9. A timeout's news moves no bystander who has read nothing by its target.
-10. No flare-up is said to be ended by a timeout that's older than its first message.
+8. One jab or retort calms a viewer through one warning or timeout at most, and only once.
+9. No warning or timeout moves a bystander who has read nothing by its target.
+10. No flare-up is said to be ended by a warning or a timeout that's older than its first message.
+11. A warning never blocks a post.
+12. No warning or timeout moves a bystander's feelings twice.
+13. The report card's verdict on an action is the one that the audience acted on. A verdict, and a
+    message's being handled or missed, never change once given.
 
 ## Other rules
 Time and moderating
@@ -25,6 +29,7 @@ Time and moderating
   when the next tick begins answers nothing, and moves nobody.
 - A viewer posts at most once in a tick, so slow mode of 1 changes nothing.
 - A viewer in a timeout still reads the chat. Timing out one who has left is accepted and logged.
+- A warning silences nobody. Warning a viewer who's silenced or has left is accepted and logged.
 - A message that's still held back 8 ticks after it was ready is dropped. The wait frustrates its author.
 - Deleting a message twice is refused.
 - The order of a join, an event and an action between the same two ticks makes no difference. So a
@@ -36,30 +41,60 @@ Reading
 - A viewer looks at the chat every 1 to 7 ticks. They see the latest 20 messages and any reply to
   them, and nothing from before they joined. Deleted messages and their own count toward the 20.
 - A message that's deleted unseen provokes nobody, but it keeps its line of the window, so it can push
-  an older one out of sight. It also uses up a template, and can make a timeout deserved.
+  an older one out of sight. It also uses up a template, can make a warning or a timeout deserved,
+  and can earn a strike.
 - Beyond 30 viewers, the chat speeds up with about the square root of the audience. It has to be
   believable up to 300.
 
 Judging the moderator
-- A deletion is deserved if the message was a jab or a retort, and a timeout if its target posted one
-  in the last 120 ticks. A complaint deserves neither.
+- A deletion is deserved if the message was a jab or a retort, and a warning or a timeout if its target
+  posted one in the last 120 ticks. A complaint deserves none of these penalties.
 - A viewer remembers the latest 48 messages that they saw, however old, and judges a penalty by those.
 - A deserved penalty restrains its target and calms those who saw the offense. An undeserved one
   frustrates its target and those who saw them behave, and draws complaints. Nobody else minds.
-- A timeout *answers* each jab and retort that its target posted in the last 120 ticks, deleted or
-  not, unless an earlier timeout answered it. It hides no message.
-- A deserved timeout calms each viewer at most once, and a bystander only for a message that it
-  answers. If they remember one, that's in the next tick. Otherwise it's when they first read one,
+  The exceptions are below.
+- A warning or a timeout *answers* each jab and retort that its target posted in the last 120 ticks,
+  deleted or not, unless an earlier one of either kind answered it. Neither hides a message.
+- A deserved warning or timeout calms each viewer at most once, and a bystander only for a message that
+  it answers. If they remember one, that's in the next tick. Otherwise it's when they first read one,
   even if the timeout has since ended or been lengthened.
 - A witness of a deserved penalty may drop a heated reply to its target. Whoever reads a message
-  that's already answered is as likely to drop one to that message, even if the timeout has calmed
-  them before, and then that timeout is what stopped the reply.
+  that's already answered is as likely to drop one to that message, even if its answer has calmed
+  them before, and then that warning or timeout is what stopped the reply.
 - A deserved timeout that lengthens the silence but answers nothing is logged, and silences. Its
   target takes it as any other, except that it neither calms nor restrains them. Nobody else takes
   any notice of it. That's so even if the earlier timeout has ended.
 - A viewer may complain of their own timeout when it ends, unless it was for over 300 ticks.
 - Slower slow mode is welcome to a viewer who saw two jabs or retorts in the last 30 ticks, if its gap
   is at most 30. Others resent it.
+
+Warnings
+- One that answers something calms and restrains its target, less than any timeout, and they may drop
+  a heated message that they're typing. It doesn't frustrate them, and they never complain of it.
+- A deserved one that answers nothing moves nobody.
+- An undeserved one frustrates its target, less than an undeserved timeout, and they may complain.
+
+Proportion
+- A viewer earns a *strike* with their first jab or retort after each warning or timeout that answered
+  something of theirs. Strikes never lapse.
+- A deserved timeout that isn't outlasted is *excessive* if it's for over 120 ticks and its target has
+  no strike, or over 600 and they have one. After two, any length will do. Only its own length counts,
+  and not that of a timeout that it lengthens.
+- An excessive timeout silences and answers, but calms nobody. Its target takes it as undeserved.
+- A bystander resents it once at most: they're frustrated, and may complain. That's in the next tick if
+  they remember any message by its target, even if it answers nothing, or else when they first read
+  one that it answers.
+- It makes no bystander drop a reply. So one who's typing a reply doesn't start over to complain.
+
+The report card
+- Asking for it changes nothing. It leaves out the actions given since the last tick.
+- It lists the actions in order, each with the messages that it answered, the complaints that it has
+  directly provoked so far, and the first verdict that fits: *unjudged* (slow mode), *outlasted*,
+  *undeserved*, *excessive*, *repeat* (a warning or a timeout that answers nothing) or *fair*.
+- A complaint counts once it's posted, even if it's then deleted. One that replies to another doesn't.
+- It lists every jab and retort in order. One is *handled* by the first listed action that deleted or
+  answered it with a delay under 120, which is the action's tick minus the message's. Otherwise it's
+  *missed* once 120 more ticks have run, and until then *open*.
 
 Viewers
 - Fighting tires viewers, so a squabble that's left alone burns out, at a cost in viewers. But they
@@ -85,11 +120,12 @@ Flare-ups
   heated, and otherwise a buzz.
 - All that one event or action provoked is one flare-up. Complaints about a penalty are sparked by
   that penalty, and aren't part of the squabble that it was for.
-- A flare-up is still going while anyone is typing in it or has yet to read it.
+- A flare-up is still going while anyone is typing in it or has yet to read it. One that an excessive
+  timeout sparked is also still going while anyone has yet to read a message that the timeout answers.
 - Its ending is the last thing that stopped a reply, or hid a message from someone, since its last
   word. If nothing did, it fizzled. In a squabble only heated messages count for this.
-- A reply doesn't count if a timeout from before the flare-up's first message stopped it. Slow mode
-  can end a flare-up that began after it was set.
+- A reply doesn't count if a warning or a timeout from before the flare-up's first message stopped it.
+  Slow mode can end a flare-up that began after it was set.
 - A timeout that lengthens an older one is what stops its target's replies from then on. So it can
   be an ending, even if it answers nothing.
 - A viewer who leaves while a timeout is still holding back their reply has walked out on it, however
