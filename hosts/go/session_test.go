@@ -1,6 +1,9 @@
 package chatroom
 
 import (
+	"encoding/json"
+	"hash/fnv"
+	"math"
 	"math/rand/v2"
 	"reflect"
 	"slices"
@@ -93,6 +96,31 @@ func TestTheLogReplaysASession(t *testing.T) {
 		if !reflect.DeepEqual(replay, original) {
 			t.Fatalf("seed %d: the replay differs", seed)
 		}
+	}
+}
+
+// The digest is from before the library had warnings or excessive timeouts.
+func TestSessionsWithoutEscalationStayTheSame(t *testing.T) {
+	digest := fnv.New64a()
+	for seed := range uint64(20) {
+		s := play(t, seed, func(chat *Chat, tick int, messages []Message) {
+			switch {
+			case tick == 1: // Nobody has posted yet, so this is undeserved, and not excessive.
+				check(chat.TimeOut(0, math.MaxInt))
+			case tick%100 == 0:
+				check(chat.SetSlowMode(tick % 200 / 10))
+			case tick%17 == 0:
+				check(chat.TimeOut(messages[len(messages)-1].Author, 1+tick%120))
+			case tick%11 == 0:
+				if err := chat.Delete(messages[len(messages)-1-tick%3].ID); err != ErrAlreadyDeleted {
+					check(err)
+				}
+			}
+		})
+		check(json.NewEncoder(digest).Encode([]any{s.messages, s.departures, s.actions, s.flareUps}))
+	}
+	if got := digest.Sum64(); got != 0xf83c881b75202e2e {
+		t.Fatalf("the digest is %#x", got)
 	}
 }
 
