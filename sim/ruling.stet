@@ -2,19 +2,39 @@
 
 import ./room { Action, ActionId, Message, MessageId, Room, Timeout, ViewerId }
 
-// An action against one viewer. It's deserved if they were hostile.
+// An action gets the first of these that fits.
+pub type Verdict =
+  // It's slow mode.
+  | unjudged
+  // It's a timeout that adds nothing to its target's silence.
+  | outlasted
+  // Its target wasn't hostile.
+  | undeserved
+  // It's a timeout that answers nothing.
+  | repeat
+  | fair
+
+// A timeout has its length.
+pub type Sanction = deletion(MessageId) | timeout(Int)
+
+// An action against one viewer.
 pub data Penalty {
   target: ViewerId,
-  // The message that was deleted, or none for a timeout.
-  message: MessageId?,
-  // The length of the timeout, or 0 for a deletion.
-  ticks: Int,
-  is_deserved: Bool,
-  // The jabs and retorts that a timeout answers. A deletion answers none.
+  sanction: Sanction,
+  verdict: Verdict,
+  // The jabs and retorts that it answers. A deletion answers none.
   answers: List<MessageId> = [],
 }
 
-pub type Ruling = penalty(Penalty) | slowed(Int) | sped_up | no_change
+pub type Ruling = penalty(Penalty) | outlasted | slowed(Int) | sped_up | no_change
+
+pub fn Ruling.verdict(self) -> Verdict {
+  match self {
+    :penalty(penalty) => penalty.verdict
+    :outlasted => :outlasted
+    :slowed(_) | :sped_up | :no_change => :unjudged
+  }
+}
 
 // A timeout is deserved for a hostile message in this many of the latest ticks.
 const offense_lifetime = 120
@@ -24,14 +44,13 @@ const offense_lifetime = 120
 pub spec fn is_about(ruling: Ruling, room: Room, id: Int) -> Bool {
   0 <= id < room.actions.size and match room.actions[id].measure {
     :deletion(deleted) => ruling is :penalty(penalty)
-      and penalty.message == deleted
+      and penalty.sanction == :deletion(deleted)
       and penalty.target == room.messages[deleted].author
-    :timeout(_) if room.is_outlasted(id) => ruling is :no_change
+    :timeout(_) if room.is_outlasted(id) => ruling is :outlasted
     :timeout(timeout) => ruling is :penalty(penalty)
-      and penalty.message is none
+      and penalty.sanction == :timeout(timeout.ticks)
       and penalty.target == timeout.viewer
-      and penalty.ticks == timeout.ticks
-    :slow_mode(_) => ruling is not :penalty(_)
+    :slow_mode(_) => ruling is :slowed(_) | :sped_up | :no_change
   }
 }
 
@@ -54,14 +73,15 @@ pub fn of(room: Room, id: ActionId, answered_by: Map<MessageId, ActionId>) -> Ru
 
   claim is_about(result, room, id)
   claim if result is :penalty(penalty) {
-    penalty.is_deserved == any message in room.messages { deserves(message, room.actions[id]) }
+    (penalty.verdict is not :undeserved)
+      == any message in room.messages { deserves(message, room.actions[id]) }
   }
 
   // A timeout answers each message that deserves it, unless an earlier one did.
   claim if result is :penalty(penalty) {
     every at: MessageId {
       penalty.answers.has(at)
-        == (penalty.message is none
+        == (penalty.sanction is not :deletion(_)
           and room.messages.get(at) is some(message)
           and deserves(message, room.actions[id])
           and not answered_by.has(at))
@@ -72,10 +92,10 @@ pub fn of(room: Room, id: ActionId, answered_by: Map<MessageId, ActionId>) -> Ru
   match action.measure {
     :deletion(deleted) => {
       message = room.messages[deleted]
-      is_deserved = message.tone.is_hostile
-      :penalty(Penalty { target: message.author, message: deleted, ticks: 0, is_deserved })
+      verdict: Verdict = if message.tone.is_hostile { :fair } else { :undeserved }
+      :penalty(Penalty { target: message.author, sanction: :deletion(deleted), verdict })
     }
-    :timeout(timeout) if room.timeout_of(timeout.viewer) != id => :no_change
+    :timeout(timeout) if room.timeout_of(timeout.viewer) != id => :outlasted
     :timeout(timeout) => {
       Timeout { viewer: target, ticks } = timeout
       first_recent =
@@ -85,13 +105,15 @@ pub fn of(room: Room, id: ActionId, answered_by: Map<MessageId, ActionId>) -> Ru
       })
 
       answers = offenses.filter(offense => not answered_by.has(offense))
-      :penalty(Penalty {
-        target,
-        message: none,
-        ticks,
-        is_deserved: not offenses.is_empty(),
-        answers,
-      })
+      verdict: Verdict = if offenses.is_empty() {
+        :undeserved
+      } else if answers.is_empty() {
+        :repeat
+      } else {
+        :fair
+      }
+
+      :penalty(Penalty { target, sanction: :timeout(ticks), verdict, answers })
     }
     :slow_mode(gap) => pace_change(gap_before(room, id), gap)
   }

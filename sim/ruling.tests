@@ -17,16 +17,16 @@ fn Room.wait(edit self, ticks: Int) {
 }
 
 // Rules on the latest action as the chat does, in the next tick.
-fn Room.verdict(edit self, answered_by: Map<MessageId, ActionId> = Map()) -> Ruling {
+fn Room.rule(edit self, answered_by: Map<MessageId, ActionId> = Map()) -> Ruling {
   @advance()
   of(self, @actions.size - 1, answered_by)
 }
 
 fn Room.deserves_timeout(edit self, viewer: ViewerId) -> Bool {
   @time_out(viewer, 30)
-  :penalty(penalty) = @verdict() else panic("a timeout is a penalty")
-  expect penalty.target == viewer and penalty.message is none and penalty.ticks == 30
-  penalty.is_deserved
+  :penalty(penalty) = @rule() else panic("a timeout is a penalty")
+  expect penalty.target == viewer and penalty.sanction == :timeout(30)
+  penalty.verdict is not :undeserved
 }
 
 test "only a jab or a retort deserves deletion, however old it is" {
@@ -34,9 +34,9 @@ test "only a jab or a retort deserves deletion, however old it is" {
   var room = room_after(tone)
   room.wait(each(0, 1000))
   room.delete(1)
-  :penalty(penalty) = room.verdict() else panic("a deletion is a penalty")
-  expect penalty.target == 1 and penalty.message == 1 and penalty.ticks == 0
-  expect penalty.is_deserved == (tone is :jab | :retort)
+  :penalty(penalty) = room.rule() else panic("a deletion is a penalty")
+  expect penalty.target == 1 and penalty.sanction == :deletion(1)
+  expect penalty.verdict == if tone is :jab | :retort { :fair } else { :undeserved }
 }
 
 test "only a jab or a retort deserves a timeout, and only for its author" {
@@ -61,7 +61,7 @@ test "a timeout answers each of its target's jabs in the last 120 ticks" {
   (ticks_since, answers) = each((118, [1, 2]), (119, [2]), (120, []))
   room.wait(ticks_since)
   room.time_out(1, 30)
-  expect room.verdict() is :penalty(penalty) and penalty.answers == answers
+  expect room.rule() is :penalty(penalty) and penalty.answers == answers
 }
 
 test "a timeout for a jab that's been answered is deserved, but answers nothing" {
@@ -71,8 +71,8 @@ test "a timeout for a jab that's been answered is deserved, but answers nothing"
     room.advance()
   }
 
-  :penalty(penalty) = room.verdict(Map.of_pairs([(1, 0)])) else panic("a timeout is a penalty")
-  expect penalty.is_deserved and penalty.answers.is_empty()
+  :penalty(penalty) = room.rule(Map.of_pairs([(1, 0)])) else panic("a timeout is a penalty")
+  expect penalty.verdict is :repeat and penalty.answers.is_empty()
 }
 
 test "slow mode is judged against the one before it" {
@@ -92,5 +92,13 @@ test "slow mode is judged against the one before it" {
     room.set_slow_mode(gap)
   }
 
-  expect room.verdict() == expected
+  expect room.rule() == expected
+}
+
+test "slow mode is unjudged, and a timeout that adds nothing is outlasted, deserved or not" {
+  var room = room_after(each(Tone.jab, :chatter))
+  room.set_slow_mode(each(0, 10))
+  expect room.rule().verdict() is :unjudged
+  for ticks in [60, 30] { room.time_out(1, ticks) }
+  expect room.rule().verdict() is :outlasted
 }

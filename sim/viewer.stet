@@ -8,7 +8,7 @@ import ./ending { Ending, Setback }
 import ./event { Event }
 import ./odds { Crowd }
 import ./room { ActionId, Cause, EventId, Intent, Message, MessageId, Sighting, Tick, ViewerId }
-import ./ruling { Penalty, Ruling }
+import ./ruling { Penalty, Ruling, Sanction }
 import ./temperament { Mood, Temperament, lower, raise }
 import ./tone { Tone }
 

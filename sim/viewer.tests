@@ -1,6 +1,7 @@
 // One viewer, who's told things directly.
 
 import ./fixtures { lurker, talker }
+import ./ruling { Verdict }
 
 const me = 0
 const ann = 1
@@ -23,19 +24,23 @@ fn Viewer.see(edit self, seen: Message, answered_by: ActionId? = none) {
   @read(seen, Sighting { message: seen.id, tick: seen.tick + 1 }, answered_by, crowd)
 }
 
+fn fair_if(is_deserved: Bool) -> Verdict {
+  if is_deserved { :fair } else { :undeserved }
+}
+
 fn deletion(id: MessageId, target: ViewerId, is_deserved: Bool) -> Ruling {
-  :penalty(Penalty { target, message: id, ticks: 0, is_deserved })
+  :penalty(Penalty { target, sanction: :deletion(id), verdict: fair_if(is_deserved) })
 }
 
 // If it's deserved, it answers message 4.
 fn timeout(target: ViewerId, is_deserved: Bool, ticks: Int = 30) -> Ruling {
   answers: List<MessageId> = if is_deserved { [4] } else { [] }
-  :penalty(Penalty { target, message: none, ticks, is_deserved, answers })
+  :penalty(Penalty { target, sanction: :timeout(ticks), verdict: fair_if(is_deserved), answers })
 }
 
 // Returns a deserved timeout that answers nothing.
 fn repeated_timeout(target: ViewerId) -> Ruling {
-  :penalty(Penalty { target, message: none, ticks: 30, is_deserved: true })
+  :penalty(Penalty { target, sanction: :timeout(30), verdict: :repeat })
 }
 
 // Returns the viewer after they hear of action 7, at tick 210.
@@ -92,7 +97,7 @@ test "having seen a jab that a timeout doesn't answer isn't having seen the offe
   (id, reaction) = each((4, Reaction.unmoved), (5, Reaction.calmed))
   var viewer = stirred()
   viewer.see(message(id, ann, :jab))
-  penalty = Penalty { target: ann, message: none, ticks: 30, is_deserved: true, answers: [5] }
+  penalty = Penalty { target: ann, sanction: :timeout(30), verdict: :fair, answers: [5] }
   expect viewer.reaction_to(:penalty(penalty)) == reaction
 }
 

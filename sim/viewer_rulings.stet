@@ -13,7 +13,7 @@ const trouble_lifetime = 30
 // something by its target.
 pub spec fn Viewer.is_party_to(self, penalty: Penalty) -> Bool {
   penalty.target == @id or any seen in @has_read {
-    if penalty.message is some(deleted) {
+    if penalty.sanction is :deletion(deleted) {
       seen.message == deleted
     } else {
       seen.author == penalty.target
@@ -36,9 +36,11 @@ pub fn Viewer.take_ruling(edit self, action: ActionId, ruling: Ruling, now: Tick
 
   // A deserved timeout moves a bystander only for a message that it answers, and calms or restrains
   // its target only if there is one.
-  claim if ruling is :penalty(penalty) and penalty.message is none and penalty.is_deserved {
+  claim if ruling is :penalty(penalty)
+      and penalty.sanction is :timeout(_)
+      and penalty.verdict is :fair | :repeat {
     if penalty.target == @id {
-      not penalty.answers.is_empty()
+      penalty.verdict is :fair
         or identical(@mood, Mood { ..old @mood, frustration: @mood.frustration })
     } else if any seen in old @memory { penalty.answers.has(seen.message) } {
       @is_calmed_once_at_most(old self, action)
@@ -52,29 +54,36 @@ pub fn Viewer.take_ruling(edit self, action: ActionId, ruling: Ruling, now: Tick
     :penalty(penalty) => if @is_witness(penalty) { @witness(action, penalty, now, crowd) }
     :slowed(gap) => @slow_down(action, gap, now, crowd)
     :sped_up => lower(edit @mood.frustration, 0.1)
-    :no_change => {}
+    :outlasted | :no_change => {}
+  }
+}
+
+fn severity_of(sanction: Sanction) -> F64 {
+  match sanction {
+    :deletion(_) => 0.35
+    :timeout(ticks) => 0.6 + 0.4 * min(F64(ticks) / 600.0, 1.0)
   }
 }
 
 fn Viewer.suffer(edit self, action: ActionId, penalty: Penalty, now: Tick) {
-  is_timeout = penalty.message is none
-  severity = if is_timeout { 0.6 + 0.4 * min(F64(penalty.ticks) / 600.0, 1.0) } else { 0.35 }
-  if is_timeout { @give_up(:moderated(action), now) }
+  severity = severity_of(penalty.sanction)
+  if penalty.sanction is :timeout(_) { @give_up(:moderated(action), now) }
 
-  if penalty.is_deserved {
-    raise(edit @mood.frustration, 0.25 * severity)
-    is_repeat = is_timeout and penalty.answers.is_empty()
-    if not is_repeat {
-      raise(edit @mood.restraint, severity)
-      lower(edit @mood.anger, 0.6 * severity)
-    }
-  } else {
-    raise(edit @mood.anger, 0.5 * severity * @temperament.temper)
-    raise(edit @mood.frustration, 0.7 * severity)
+  if penalty.verdict is :fair {
+    raise(edit @mood.restraint, severity)
+    lower(edit @mood.anger, 0.6 * severity)
   }
 
-  if penalty.ticks <= grudge_lifetime {
-    @maybe_complain(action, if penalty.is_deserved { 0.2 } else { 0.8 }, now + penalty.ticks)
+  feels_wronged = penalty.verdict is :undeserved
+  if feels_wronged {
+    raise(edit @mood.anger, 0.5 * severity * @temperament.temper)
+  }
+
+  raise(edit @mood.frustration, severity * if feels_wronged { 0.7 } else { 0.25 })
+
+  silence = if penalty.sanction is :timeout(ticks) { ticks } else { 0 }
+  if silence <= grudge_lifetime {
+    @maybe_complain(action, if feels_wronged { 0.8 } else { 0.2 }, now + silence)
   }
 }
 
@@ -82,14 +91,18 @@ fn Viewer.suffer(edit self, action: ActionId, penalty: Penalty, now: Tick) {
 // message can't reach, by way of its deletion, anyone who never saw it.
 fn Viewer.is_witness(self, penalty: Penalty) -> Bool {
   @memory.any(seen => {
-    if penalty.message is some(message) { return seen.message == message }
+    if penalty.sanction is :deletion(message) { return seen.message == message }
     seen.author == penalty.target
-      and if penalty.is_deserved { penalty.answers.has(seen.message) } else { not seen.is_hostile }
+      and if penalty.verdict is :undeserved {
+        not seen.is_hostile
+      } else {
+        penalty.answers.has(seen.message)
+      }
   })
 }
 
 fn Viewer.witness(edit self, action: ActionId, penalty: Penalty, now: Tick, crowd: Crowd) {
-  if not penalty.is_deserved {
+  if penalty.verdict is :undeserved {
     raise(edit @mood.frustration, 0.1)
     raise(edit @mood.anger, 0.1 * @temperament.temper)
     return @maybe_complain(action, 0.15 * crowd.share, now)
