@@ -59,7 +59,8 @@ pub type Chat {
   // Viewers take in events and then actions at the next tick, so a replay needn't know how the two
   // were interleaved.
   first_new_event: EventId = 0,
-  first_new_action: ActionId = 0,
+  // By action. Those since the last tick have none yet, as a timeout may still be outlasted.
+  rulings: List<Ruling> = [],
   // The deletions that hid a message from someone.
   timely_deletions: List<Setback> = [],
   // The timeout that answered each jab or retort, if one has.
@@ -67,9 +68,9 @@ pub type Chat {
 }
   claim @viewers.size == @room.viewer_count()
   // Each action is ruled on at the very next tick.
-  claim @first_new_action <= @room.actions.size
+  claim @rulings.size <= @room.actions.size
   claim every id, action in @room.actions {
-    if id >= @first_new_action { action.tick == @room.now }
+    if id >= @rulings.size { action.tick == @room.now }
   }
   // Nobody so much as starts a reply to a message that they weren't shown.
   claim every id, viewer in @viewers {
@@ -106,6 +107,10 @@ pub type Chat {
     every message, action in old @answered_by { @answered_by.get(message) == action }
   }
   claim every pub method except [tick] { @answered_by == old @answered_by }
+  // A ruling is final.
+  claim every pub method {
+    @rulings.size >= old @rulings.size and @rulings[..old @rulings.size] == old @rulings
+  }
   // The room's claims are about its record, so nothing may be dropped from that or rewritten.
   claim every pub method except [tick] {
     @room.now == old @room.now and @room.messages == old @room.messages
@@ -258,10 +263,9 @@ export fn Chat.tick(edit self) -> Update uses nothing {
   }
 
   first = @room.messages.size
-  var rulings = List<(ActionId, Ruling)>()
-  for action in @first_new_action..@room.actions.size { rulings.push((action, @rule_on(action))) }
+  first_new_action = @rulings.size
+  while @rulings.size < @room.actions.size { @rule_on_next() }
 
-  @first_new_action = @room.actions.size
   @room.advance()
   crowd = Crowd.of(@room.present_count())
 
@@ -273,7 +277,7 @@ export fn Chat.tick(edit self) -> Update uses nothing {
 
     if not @room.is_present(id) { continue }
 
-    @take_turn(id, rulings, crowd)
+    @take_turn(id, first_new_action, crowd)
     if @viewers[id].decide_to_leave(@room.now) is some(reason) {
       @room.leave(id)
       departures.push(Departure { viewer: id, reason })
@@ -293,31 +297,41 @@ export fn Chat.tick(edit self) -> Update uses nothing {
   }
 }
 
-fn Chat.rule_on(edit self, action: ActionId) -> Ruling {
-  proved require @first_new_action <= action < @room.actions.size
+// Says that the rulings from `first` on are about their actions as things now stand. An older one
+// may be for a timeout that has since been outlasted.
+spec fn Chat.has_news_from(self, first: ActionId) -> Bool {
+  every action in first..@rulings.size { is_about(@rulings[action], @room, action) }
+}
 
-  claim is_about(result, @room, action)
+fn Chat.rule_on_next(edit self) {
+  proved require @rulings.size < @room.actions.size
+
+  spec next = old @rulings.size
+
+  claim @rulings.size == next + 1 and @rulings[..next] == old @rulings
+  claim is_about(@rulings[next], @room, next)
 
   // Those who hear the news and those who read a message later agree on what a timeout answers.
   claim every message: MessageId {
-    if result is :penalty(penalty) and penalty.answers.has(message) {
-      @answered_by.get(message) == action and not (old @answered_by).has(message)
+    if @rulings[next] is :penalty(penalty) and penalty.answers.has(message) {
+      @answered_by.get(message) == next and not (old @answered_by).has(message)
     } else {
       @answered_by.get(message) == (old @answered_by).get(message)
     }
   }
 
+  action = @rulings.size
   news = ruling.of(@room, action, @answered_by)
   if news is :penalty(penalty) {
     for message in penalty.answers { @answered_by[message] = action }
   }
 
-  news
+  @rulings.push(news)
 }
 
-fn Chat.take_turn(edit self, id: ViewerId, rulings: [(ActionId, Ruling)], crowd: Crowd) {
+fn Chat.take_turn(edit self, id: ViewerId, first_new_action: ActionId, crowd: Crowd) {
   require @room.is_present(id)
-  proved require every (action, news) in rulings { is_about(news, @room, action) }
+  proved require @has_news_from(first_new_action)
 
   // It adds at most one message, which is this viewer's and which slow mode allows.
   spec count = old @room.messages.size
@@ -327,24 +341,24 @@ fn Chat.take_turn(edit self, id: ViewerId, rulings: [(ActionId, Ruling)], crowd:
   claim @room.keeps_gap_from(count)
   claim every viewer: ViewerId { @room.is_present(viewer) == (old @room).is_present(viewer) }
 
-  @let_watch(id, rulings, crowd)
+  @let_watch(id, first_new_action, crowd)
   @let_read(id, crowd)
   @viewers[id].idle(@current_topic(), @room.now, crowd)
   @let_speak(id)
 }
 
-fn Chat.let_watch(edit self, id: ViewerId, rulings: [(ActionId, Ruling)], crowd: Crowd) {
-  proved require every (action, news) in rulings { is_about(news, @room, action) }
+fn Chat.let_watch(edit self, id: ViewerId, first_new_action: ActionId, crowd: Crowd) {
+  proved require @has_news_from(first_new_action)
 
   for event in @first_new_event..@events.size {
     @viewers[id].watch(event, @events[event], @room.now, crowd)
   }
 
-  for (action, news) in rulings { @let_judge(id, action, news, crowd) }
+  for action in first_new_action..@rulings.size { @let_judge(id, action, crowd) }
 }
 
-fn Chat.let_judge(edit self, id: ViewerId, action: ActionId, news: Ruling, crowd: Crowd) {
-  proved require is_about(news, @room, action)
+fn Chat.let_judge(edit self, id: ViewerId, action: ActionId, crowd: Crowd) {
+  proved require action < @rulings.size and is_about(@rulings[action], @room, action)
 
   // A deletion or a timeout has no effect at all on a viewer who never saw the message or the
   // target.
@@ -353,7 +367,7 @@ fn Chat.let_judge(edit self, id: ViewerId, action: ActionId, news: Ruling, crowd
   // A timeout that adds nothing to its target's silence has no effect on anyone.
   claim if (old @room).is_outlasted(action) { identical(self, old self) }
 
-  @viewers[id].take_ruling(action, news, @room.now, crowd)
+  @viewers[id].take_ruling(action, @rulings[action], @room.now, crowd)
 }
 
 fn Chat.let_read(edit self, id: ViewerId, crowd: Crowd) {
