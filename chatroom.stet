@@ -63,7 +63,7 @@ pub type Chat {
   rulings: List<Ruling> = [],
   // The deletions that hid a message from someone.
   timely_deletions: List<Setback> = [],
-  // The timeout that answered each jab or retort, if one has.
+  // The warning or timeout that answered each jab or retort, if one has.
   answered_by: Map<MessageId, ActionId> = Map(),
 }
   claim @viewers.size == @room.viewer_count()
@@ -96,11 +96,12 @@ pub type Chat {
       and setback.is_heated
         == (@room.messages.get(hidden.message)?.tone is some(:jab | :retort | :complaint))
   }
-  // A message is answered only by a timeout that it deserved, and never by a second one.
+  // A message is answered only by a warning or a timeout that it deserved, and never by a second
+  // one.
   claim every message, action in @answered_by {
     message < @room.messages.size
       and action < @room.actions.size
-      and @room.actions[action].measure is :timeout(_)
+      and @room.actions[action].measure is :warning(_) | :timeout(_)
       and deserves(@room.messages[message], @room.actions[action])
   }
   claim every pub method {
@@ -181,6 +182,16 @@ export fn Chat.set_slow_mode(edit self, gap: Int) fails Problem uses nothing {
   @room.set_slow_mode(gap)
 }
 
+// Warns a viewer, which silences nobody and hides nothing.
+export fn Chat.warn(edit self, viewer: Int) fails Problem uses nothing {
+  claim succeeds == (0 <= viewer < @viewers.size)
+  claim if fails { identical(self, old self) }
+  claim if succeeds { has_logged(old @room, @room, :warning(viewer)) }
+
+  if not 0 <= viewer < @viewers.size { fail :unknown_viewer }
+  @room.warn(viewer)
+}
+
 // Silences a viewer for the next `ticks` ticks.
 export fn Chat.time_out(edit self, viewer: Int, ticks: Int) fails Problem uses nothing {
   claim succeeds == (0 <= viewer < @viewers.size and ticks >= 1)
@@ -227,11 +238,11 @@ export fn Chat.flare_ups(self) -> List<FlareUp> uses nothing {
       and found.spark == found.posts[0].message.cause
   }
 
-  // No flare-up is said to be ended by a timeout that's older than its first message.
+  // No flare-up is said to be ended by a warning or a timeout that's older than its first message.
   claim every found in result {
     if found.ending is :moderated(id)
         and @room.actions.get(id) is some(action)
-        and action.measure is :timeout(_) {
+        and action.measure is :warning(_) | :timeout(_) {
       action.tick >= found.posts[0].message.tick
     }
   }
@@ -311,7 +322,7 @@ fn Chat.rule_on_next(edit self) {
   claim @rulings.size == next + 1 and @rulings[..next] == old @rulings
   claim is_about(@rulings[next], @room, next)
 
-  // Those who hear the news and those who read a message later agree on what a timeout answers.
+  // Those who hear the news and those who read a message later agree on what an action answers.
   claim every message: MessageId {
     if @rulings[next] is :penalty(penalty) and penalty.answers.has(message) {
       @answered_by.get(message) == next and not (old @answered_by).has(message)
@@ -360,8 +371,7 @@ fn Chat.let_watch(edit self, id: ViewerId, first_new_action: ActionId, crowd: Cr
 fn Chat.let_judge(edit self, id: ViewerId, action: ActionId, crowd: Crowd) {
   proved require action < @rulings.size and is_about(@rulings[action], @room, action)
 
-  // A deletion or a timeout has no effect at all on a viewer who never saw the message or the
-  // target.
+  // A penalty has no effect at all on a viewer who never saw the message or the target.
   claim if not (old @room).concerns(id, action) { identical(self, old self) }
 
   // A timeout that adds nothing to its target's silence has no effect on anyone.

@@ -1,4 +1,4 @@
-// Checks endings and timeouts against what went on inside the chat, which an app can't see.
+// Checks endings and penalties against what went on inside the chat, which an app can't see.
 
 import ./sim/ending { Ending }
 import ./sim/fixtures { lurker, talker }
@@ -31,7 +31,7 @@ fn is_in(found: FlareUp, cause: Cause) -> Bool {
 fn plain_ending(found: FlareUp, diary: Diary, actions: [Action]) -> Ending {
   var ending = Ending.fizzled
   for setback in diary.setbacks {
-    if setback.ending is :moderated(id) and actions[id].measure is :timeout(_) {
+    if setback.ending is :moderated(id) and actions[id].measure is :warning(_) | :timeout(_) {
       if found.posts.all(post => post.message.tick > actions[id].tick) { continue }
     }
 
@@ -84,10 +84,19 @@ fn names_the_culprit(session: Session, viewer: ViewerId, setback: Setback) -> Bo
           if timeout.viewer == viewer { return setback.tick <= action.tick + timeout.ticks }
           timeout.viewer
         }
+        :warning(warned) => {
+          if warned == viewer {
+            return setback.is_heated
+              and setback.tick == action.tick + 1
+              and room.messages.any(message => plain_answer(room.actions, message) == id)
+          }
+
+          warned
+        }
         :deletion(deleted) => room.messages[deleted].author
       }
 
-      // They've just read a message that this timeout had answered, and let it go.
+      // They've just read a message that this action had answered, and let it go.
       if setback.cause is :reply(sighting) and sighting.tick == setback.tick {
         return plain_answer(room.actions, room.messages[sighting.message]) == id
       }
@@ -166,17 +175,20 @@ fn is_mean(mean: F64, feelings: [F64]) -> Bool {
     and (mean * F64(feelings.size) - feelings.sum()).abs() < 1e-9
 }
 
-// Returns the timeout that NOTES.md says answers a message.
+// Returns the warning or timeout that NOTES.md says answers a message.
 fn plain_answer(actions: [Action], message: Message) -> ActionId? {
   if message.tone is not :jab | :retort { return none }
 
   for id, action in actions {
+    if not 0 <= action.tick - message.tick < 120 { continue }
+    if action.measure == :warning(message.author) { return id }
+
     end = end_of_timeout(action, message.author) else continue
     is_outlasted = actions[..id].any(earlier => outlasts(earlier, message.author, end - 1))
       or actions[id..].any(
         later => later.tick == action.tick and outlasts(later, message.author, end)
       )
-    if 0 <= action.tick - message.tick < 120 and not is_outlasted { return id }
+    if not is_outlasted { return id }
   }
 
   none
@@ -265,14 +277,14 @@ fn Bystander.foresee(edit self, chat: Chat) -> Int {
   }
 
   for message in next_reading(chat, @id) {
-    if plain_answer(actions, message) is some(timeout) { @calmed_by.add(timeout) }
+    if plain_answer(actions, message) is some(id) { @calmed_by.add(id) }
     @seen.push(message)
   }
 
   @calmed_by.size - so_far
 }
 
-test "a timeout calms a bystander once, as soon as they know of a message that it answers" (
+test "a penalty calms a bystander once, as soon as they know of a message that it answers" (
   seed: u64,
 ) {
   var session = Session.mixed(seed, 15), rng = random.new(seed)
@@ -383,4 +395,14 @@ test "a timeout for a second jab calms Bob when he reads that, though he remembe
   })
 
   expect played.calmed_at == [16, 43]
+}
+
+test "a prompt warning calms Bob when he reads the jab, and a timeout for that jab adds nothing" {
+  played = scene_where([14], scene => {
+    scene.chat.warn(ann)
+    scene.run_through(20)
+    scene.chat.time_out(ann, 60)
+  })
+
+  expect played.calmed_at == [14] and played.chat.answered_by.get(0) == 0
 }

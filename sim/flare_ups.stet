@@ -89,7 +89,7 @@ pub fn find(room: Room, setbacks: [Setback], pending: [Cause]) -> List<FlareUp> 
 
   claim every found in result { is_whole(found.posts, room) }
   claim every found in result {
-    not is_older_timeout(found.ending, found.posts, room.actions)
+    not is_older_penalty(found.ending, found.posts, room.actions)
   }
 
   var threads = Threads {}
@@ -136,11 +136,11 @@ fn kind_of(posts: [Post]) -> FlareUpKind? {
   if posts.size >= min_posts_in_buzz { :buzz } else { none }
 }
 
-// Says that an ending is a timeout that was given before the first of the posts.
-spec fn is_older_timeout(ending: Ending, posts: [Post], actions: [Action]) -> Bool {
+// Says that an ending is a warning or a timeout that was given before the first of the posts.
+spec fn is_older_penalty(ending: Ending, posts: [Post], actions: [Action]) -> Bool {
   ending is :moderated(id)
     and actions.get(id) is some(action)
-    and action.measure is :timeout(_)
+    and action.measure is :warning(_) | :timeout(_)
     and posts.first() is some(first)
     and action.tick < first.message.tick
 }
@@ -148,7 +148,7 @@ spec fn is_older_timeout(ending: Ending, posts: [Post], actions: [Action]) -> Bo
 // Says that a setback counts, and that no message that counts came in a later tick.
 spec fn could_end(kind: FlareUpKind, posts: [Post], setback: Setback, actions: [Action]) -> Bool {
   (kind is :buzz or setback.is_heated)
-    and not is_older_timeout(setback.ending, posts, actions)
+    and not is_older_penalty(setback.ending, posts, actions)
     and every post in posts {
       if kind is :buzz or post.message.tone is :jab | :retort | :complaint {
         post.message.tick <= setback.tick
@@ -164,8 +164,8 @@ spec fn is_in_order(posts: [Post]) -> Bool {
   }
 }
 
-// A setback before the last word didn't end anything, and nor did a timeout from before the first.
-// In a squabble, only heated words count.
+// A setback before the last word didn't end anything, and nor did a warning or a timeout from
+// before the first. In a squabble, only heated words count.
 fn ending_of(kind: FlareUpKind, posts: [Post], setbacks: [Setback], actions: [Action]) -> Ending {
   proved require is_in_order(posts)
 
@@ -187,7 +187,7 @@ fn ending_of(kind: FlareUpKind, posts: [Post], setbacks: [Setback], actions: [Ac
     else panic("a buzz has posts, and a squabble has heated ones")
   decisive = setbacks.filter(setback => {
     is_too_old = setback.ending is :moderated(id)
-      and actions[id].measure is :timeout(_)
+      and actions[id].measure is :warning(_) | :timeout(_)
       and actions[id].tick < posts[0].message.tick
     setback.tick >= last_word.message.tick
       and (kind is :buzz or setback.is_heated)

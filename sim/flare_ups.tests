@@ -80,10 +80,10 @@ test "a mild message can be the last word of a buzz, but not of a squabble" {
   expect ending_of(:squabble, posts, [heated(25, :moderated(3))], deletions) == :moderated(3)
 }
 
-test "a timeout from before the first message ends nothing, but slow mode from then does" {
-  timeout = Measure.timeout(Timeout { viewer: 1, ticks: 60 })
+test "a warning or a timeout from before the first message ends nothing, but slow mode does" {
+  penalty = each(Measure.timeout(Timeout { viewer: 1, ticks: 60 }), :warning(1))
   (tick, measure, counts) =
-    each((9, timeout, false), (10, timeout, true), (9, Measure.slow_mode(30), true))
+    each((9, penalty, false), (10, penalty, true), (9, Measure.slow_mode(30), true))
   (kind, posts) = (each(FlareUpKind.all), thread_with([:jab, :retort]))
   actions = [Action { tick, measure }]
   setbacks = [heated(21, :calmed(5)), heated(22, :moderated(0))]

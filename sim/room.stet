@@ -38,7 +38,7 @@ pub data Message {
 pub data Fate { readers: Size = 0, deletion: ActionId? = none }
 
 pub data Timeout { viewer: ViewerId, ticks: Int }
-pub type Measure = slow_mode(Int) | timeout(Timeout) | deletion(MessageId)
+pub type Measure = slow_mode(Int) | timeout(Timeout) | deletion(MessageId) | warning(ViewerId)
 
 // Something that the moderator did, after the tick `tick` and before the next.
 pub data Action { tick: Tick, measure: Measure }
@@ -89,7 +89,7 @@ pub type Room {
       }
     }
   }
-  // Nor does anyone complain of a deletion or a timeout who never saw the message or the target.
+  // Nor does anyone complain of a penalty who never saw the message or the target.
   claim every message in @messages {
     if message.cause is :action(action) { @concerns(message.author, action) }
   }
@@ -199,7 +199,7 @@ pub fn Room.obstacle(self, viewer: ViewerId) -> ActionId? {
       :timeout(timeout) => timeout.viewer == viewer and @now <= action.tick + timeout.ticks
       :slow_mode(gap) => @actions[id + 1..].all(later => later.measure is not :slow_mode(_))
         and any message in @messages { message.author == viewer and @now - message.tick < gap }
-      :deletion(_) => false
+      :deletion(_) | :warning(_) => false
     }
   }
 
@@ -233,15 +233,21 @@ pub spec fn Room.has_shown(self, viewer: ViewerId, message: MessageId) -> Bool {
   any (reader, sighting) in @shown { reader == viewer and sighting.message == message }
 }
 
+spec fn Room.has_shown_any_by(self, viewer: ViewerId, author: ViewerId) -> Bool {
+  any (reader, sighting) in @shown {
+    reader == viewer and @messages.get(sighting.message)?.author == author
+  }
+}
+
 // Says that an action is any of the viewer's business. A deletion is if they wrote the message or
-// were shown it, and a timeout is if they're its target or were shown a message by its target.
+// were shown it, and a warning or a timeout is if they're its target or were shown a message by its
+// target.
 pub spec fn Room.concerns(self, viewer: ViewerId, action: ActionId) -> Bool {
   action < @actions.size and match @actions[action].measure {
     :slow_mode(_) => true
     :deletion(deleted) => @messages.get(deleted)?.author == viewer or @has_shown(viewer, deleted)
-    :timeout(timeout) => timeout.viewer == viewer or any (reader, sighting) in @shown {
-      reader == viewer and @messages.get(sighting.message)?.author == timeout.viewer
-    }
+    :timeout(Timeout { viewer: target, .. }) | :warning(target) =>
+      target == viewer or @has_shown_any_by(viewer, target)
   }
 }
 
@@ -344,6 +350,12 @@ pub fn Room.delete(edit self, message: MessageId) {
 pub fn Room.set_slow_mode(edit self, gap: Int) {
   @slow_mode = SlowMode { gap, action: @actions.size }
   @actions.push(Action { tick: @now, measure: :slow_mode(gap) })
+}
+
+pub fn Room.warn(edit self, viewer: ViewerId) {
+  require viewer < @viewer_count()
+
+  @actions.push(Action { tick: @now, measure: :warning(viewer) })
 }
 
 // Silences a viewer for the next `ticks` ticks, unless they're already silenced for longer.

@@ -1,6 +1,6 @@
 // A moderator's action, as the audience would understand it.
 
-import ./room { Action, ActionId, Message, MessageId, Room, Timeout, ViewerId }
+import ./room { Action, ActionId, Message, MessageId, Room, Tick, Timeout, ViewerId }
 
 // An action gets the first of these that fits.
 pub type Verdict =
@@ -10,12 +10,12 @@ pub type Verdict =
   | outlasted
   // Its target wasn't hostile.
   | undeserved
-  // It's a timeout that answers nothing.
+  // It's a warning or a timeout that answers nothing.
   | repeat
   | fair
 
 // A timeout has its length.
-pub type Sanction = deletion(MessageId) | timeout(Int)
+pub type Sanction = deletion(MessageId) | warning | timeout(Int)
 
 // An action against one viewer.
 pub data Penalty {
@@ -36,11 +36,11 @@ pub fn Ruling.verdict(self) -> Verdict {
   }
 }
 
-// A timeout is deserved for a hostile message in this many of the latest ticks.
+// A warning or a timeout is deserved for a hostile message in this many of the latest ticks.
 const offense_lifetime = 120
 
-// Says that a penalty stands for just this deletion or timeout. Slow mode is no penalty, and nor is
-// a timeout that another outlasts.
+// Says that a penalty stands for just this action. Slow mode is no penalty, and nor is a timeout
+// that another outlasts.
 pub spec fn is_about(ruling: Ruling, room: Room, id: Int) -> Bool {
   0 <= id < room.actions.size and match room.actions[id].measure {
     :deletion(deleted) => ruling is :penalty(penalty)
@@ -50,6 +50,8 @@ pub spec fn is_about(ruling: Ruling, room: Room, id: Int) -> Bool {
     :timeout(timeout) => ruling is :penalty(penalty)
       and penalty.sanction == :timeout(timeout.ticks)
       and penalty.target == timeout.viewer
+    :warning(target) =>
+      ruling is :penalty(penalty) and penalty.sanction is :warning and penalty.target == target
     :slow_mode(_) => ruling is :slowed(_) | :sped_up | :no_change
   }
 }
@@ -59,14 +61,14 @@ pub spec fn is_about(ruling: Ruling, room: Room, id: Int) -> Bool {
 pub spec fn deserves(message: Message, action: Action) -> Bool {
   message.tone is :jab | :retort and match action.measure {
     :deletion(deleted) => message.id == deleted
-    :timeout(timeout) =>
-      message.author == timeout.viewer and action.tick - 120 < message.tick <= action.tick
+    :timeout(Timeout { viewer: target, .. }) | :warning(target) =>
+      message.author == target and action.tick - 120 < message.tick <= action.tick
     :slow_mode(_) => false
   }
 }
 
 // Rules on an action, which nobody has posted since. `answered_by` has each message that an earlier
-// timeout answered.
+// action answered.
 pub fn of(room: Room, id: ActionId, answered_by: Map<MessageId, ActionId>) -> Ruling {
   proved require id < room.actions.size
   proved require every message in room.messages { message.tick <= room.actions[id].tick }
@@ -77,7 +79,7 @@ pub fn of(room: Room, id: ActionId, answered_by: Map<MessageId, ActionId>) -> Ru
       == any message in room.messages { deserves(message, room.actions[id]) }
   }
 
-  // A timeout answers each message that deserves it, unless an earlier one did.
+  // A warning or a timeout answers each message that deserves it, unless an earlier one did.
   claim if result is :penalty(penalty) {
     every at: MessageId {
       penalty.answers.has(at)
@@ -96,27 +98,36 @@ pub fn of(room: Room, id: ActionId, answered_by: Map<MessageId, ActionId>) -> Ru
       :penalty(Penalty { target: message.author, sanction: :deletion(deleted), verdict })
     }
     :timeout(timeout) if room.timeout_of(timeout.viewer) != id => :outlasted
-    :timeout(timeout) => {
-      Timeout { viewer: target, ticks } = timeout
-      first_recent =
-        room.messages.partition_point(message => message.tick <= action.tick - offense_lifetime)
-      offenses = room.messages[first_recent..].filter_map(message => {
-        if message.author == target and message.tone.is_hostile { some(message.id) } else { none }
-      })
-
-      answers = offenses.filter(offense => not answered_by.has(offense))
-      verdict: Verdict = if offenses.is_empty() {
-        :undeserved
-      } else if answers.is_empty() {
-        :repeat
-      } else {
-        :fair
-      }
-
-      :penalty(Penalty { target, sanction: :timeout(ticks), verdict, answers })
-    }
+    :timeout(Timeout { viewer, ticks }) =>
+      :penalty(penalize(room, viewer, :timeout(ticks), action.tick, answered_by))
+    :warning(viewer) => :penalty(penalize(room, viewer, :warning, action.tick, answered_by))
     :slow_mode(gap) => pace_change(gap_before(room, id), gap)
   }
+}
+
+// Judges a warning or a timeout that was given after this tick.
+fn penalize(
+  room: Room,
+  target: ViewerId,
+  sanction: Sanction,
+  tick: Tick,
+  answered_by: Map<MessageId, ActionId>,
+) -> Penalty {
+  first_recent = room.messages.partition_point(message => message.tick <= tick - offense_lifetime)
+  offenses = room.messages[first_recent..].filter_map(message => {
+    if message.author == target and message.tone.is_hostile { some(message.id) } else { none }
+  })
+
+  answers = offenses.filter(offense => not answered_by.has(offense))
+  verdict: Verdict = if offenses.is_empty() {
+    :undeserved
+  } else if answers.is_empty() {
+    :repeat
+  } else {
+    :fair
+  }
+
+  Penalty { target, sanction, verdict, answers }
 }
 
 fn gap_before(room: Room, id: ActionId) -> Int {

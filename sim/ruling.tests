@@ -75,6 +75,17 @@ test "a timeout for a jab that's been answered is deserved, but answers nothing"
   expect penalty.verdict is :repeat and penalty.answers.is_empty()
 }
 
+test "a warning is deserved just when a timeout would be, and answers the same messages" {
+  var warned = room_after(each(Tone.all))
+  warned.wait(each(0, 119, 120))
+  var silenced = copy warned
+  target = each(0, 1)
+  warned.warn(target)
+  silenced.time_out(target, 30)
+  :penalty(timeout) = silenced.rule() else panic("a timeout is a penalty")
+  expect warned.rule() == :penalty(Penalty { ..timeout, sanction: :warning })
+}
+
 test "slow mode is judged against the one before it" {
   (gaps, expected) = each(
     (List.filled(1, 1), Ruling.no_change),

@@ -163,7 +163,7 @@ pub fn Viewer.looks_at_chat(edit self, now: Tick) -> Bool {
   true
 }
 
-// `answered_by` is the timeout that has answered the message, if one has.
+// `answered_by` is the warning or timeout that has answered the message, if one has.
 pub fn Viewer.read(
   edit self,
   message: Message,
@@ -199,7 +199,7 @@ pub fn Viewer.read(
     @consider(tone, :reply(sighting), message.topic, sighting.tick)
   }
 
-  if answered_by is some(timeout) { @witness_late(timeout, sighting) }
+  if answered_by is some(action) { @witness_late(action, sighting) }
 }
 
 fn Viewer.feel_as_addressee(edit self, message: Message, now: Tick) {

@@ -43,6 +43,12 @@ fn repeated_timeout(target: ViewerId) -> Ruling {
   :penalty(Penalty { target, sanction: :timeout(30), verdict: :repeat })
 }
 
+// If it's fair, it answers message 4.
+fn warning(target: ViewerId, verdict: Verdict) -> Ruling {
+  answers: List<MessageId> = if verdict is :fair { [4] } else { [] }
+  :penalty(Penalty { target, sanction: :warning, verdict, answers })
+}
+
 // Returns the viewer after they hear of action 7, at tick 210.
 fn Viewer.after(self, ruling: Ruling) -> Viewer {
   var viewer = copy self
@@ -222,6 +228,48 @@ test "reading an answered jab stops no mild reply, and no reply to another messa
   viewer.consider(tone, :reply(Sighting { message: aimed_at, tick: 201 }), none, 201)
   viewer.see(message(4, ann, :jab), 7)
   expect viewer.urge?.intent.tone == tone and viewer.setbacks.is_empty()
+}
+
+test "a fair warning chastens its target less than any timeout, and they never complain" {
+  viewer = stirred(Temperament { ..lurker, temper: 1.0 }, each(0..20))
+  (warned, silenced) = (viewer.after(warning(me, :fair)), viewer.after(timeout(me, true, 1)))
+  expect viewer.mood.restraint < warned.mood.restraint < silenced.mood.restraint
+  expect viewer.mood.anger > warned.mood.anger > silenced.mood.anger
+  expect warned.mood.frustration == viewer.mood.frustration and warned.urge is none
+}
+
+test "only a fair warning can make its target drop a message, and only a heated one" {
+  (verdict, tone) = (each(Verdict.fair, :repeat, :undeserved), each(Tone.jab, :chatter))
+  var dropped = 0
+  for seed in 0..100 {
+    var viewer = stirred(lurker, seed)
+    viewer.consider(tone, :event(2), 2, 209)
+    for setback in viewer.after(warning(me, verdict)).setbacks {
+      expect setback
+        == Setback { tick: 210, cause: :event(2), is_heated: true, ending: :moderated(7) }
+      dropped += 1
+    }
+  }
+
+  expect (dropped > 0) == (verdict is :fair and tone is :jab) and dropped < 100
+}
+
+test "an undeserved warning frustrates its target less than any timeout, and they may complain" {
+  viewer = stirred(Temperament { ..lurker, temper: 1.0 })
+  (warned, silenced) = (viewer.after(warning(me, :undeserved)), viewer.after(timeout(me, false, 1)))
+  expect viewer.mood.frustration < warned.mood.frustration < silenced.mood.frustration
+  expect warned.mood.restraint == viewer.mood.restraint
+  expect warned.urge?.intent == Intent { tone: :complaint, cause: :action(7), topic: none }
+}
+
+test "a bystander takes a warning just as they would a timeout" {
+  var viewer = stirred(Temperament { ..lurker, temper: 0.8 }, each(0..20))
+  viewer.see(Message { ..message(4, each(ann, bo), each(Tone.jab, :chatter)), addressee: me })
+  is_deserved = each(false, true)
+  warned = viewer.after(warning(ann, fair_if(is_deserved)))
+  silenced = viewer.after(timeout(ann, is_deserved))
+  expect warned.mood == silenced.mood
+  expect warned.urge == silenced.urge and warned.setbacks == silenced.setbacks
 }
 
 test "slow mode is welcome after two jabs or retorts seen in 30 ticks, if its gap is at most 30" {

@@ -9,8 +9,8 @@ const grudge_lifetime = 300
 // Slow mode is welcome for this many ticks after trouble, if its gap is no longer than that.
 const trouble_lifetime = 30
 
-// Says that the viewer is the target, or has read the deleted message, or for a timeout, has read
-// something by its target.
+// Says that the viewer is the target, or has read the deleted message, or for a warning or a
+// timeout, has read something by its target.
 pub spec fn Viewer.is_party_to(self, penalty: Penalty) -> Bool {
   penalty.target == @id or any seen in @has_read {
     if penalty.sanction is :deletion(deleted) {
@@ -34,10 +34,10 @@ pub fn Viewer.take_ruling(edit self, action: ActionId, ruling: Ruling, now: Tick
 
   claim if @objecting_to() is some(about) { about == action or (old self).objecting_to() == about }
 
-  // A deserved timeout moves a bystander only for a message that it answers, and calms or restrains
-  // its target only if there is one.
+  // A deserved warning or timeout moves a bystander only for a message that it answers, and calms
+  // or restrains its target only if there is one.
   claim if ruling is :penalty(penalty)
-      and penalty.sanction is :timeout(_)
+      and penalty.sanction is not :deletion(_)
       and penalty.verdict is :fair | :repeat {
     if penalty.target == @id {
       penalty.verdict is :fair
@@ -61,6 +61,7 @@ pub fn Viewer.take_ruling(edit self, action: ActionId, ruling: Ruling, now: Tick
 fn severity_of(sanction: Sanction) -> F64 {
   match sanction {
     :deletion(_) => 0.35
+    :warning => 0.4
     :timeout(ticks) => 0.6 + 0.4 * min(F64(ticks) / 600.0, 1.0)
   }
 }
@@ -72,9 +73,12 @@ fn Viewer.suffer(edit self, action: ActionId, penalty: Penalty, now: Tick) {
   if penalty.verdict is :fair {
     raise(edit @mood.restraint, severity)
     lower(edit @mood.anger, 0.6 * severity)
+    if penalty.sanction is :warning and @is_typing_in_anger() { @maybe_back_down(action, now) }
   }
 
   feels_wronged = penalty.verdict is :undeserved
+  if penalty.sanction is :warning and not feels_wronged { return }
+
   if feels_wronged {
     raise(edit @mood.anger, 0.5 * severity * @temperament.temper)
   }
@@ -112,17 +116,17 @@ fn Viewer.witness(edit self, action: ActionId, penalty: Penalty, now: Tick, crow
   if @is_hitting_back_at(penalty.target) { @maybe_back_down(action, now) }
 }
 
-// The viewer has just read a message that this timeout had already answered.
-fn Viewer.witness_late(edit self, timeout: ActionId, sighting: Sighting) {
-  claim @is_calmed_once_at_most(old self, timeout)
+// The viewer has just read a message that this action had already answered.
+fn Viewer.witness_late(edit self, action: ActionId, sighting: Sighting) {
+  claim @is_calmed_once_at_most(old self, action)
 
-  @calm_down(timeout)
+  @calm_down(action)
   if @replying_to() == sighting and @is_typing_in_anger() {
-    @maybe_back_down(timeout, sighting.tick)
+    @maybe_back_down(action, sighting.tick)
   }
 }
 
-// A timeout may answer several messages, but calms a viewer only once.
+// A penalty may answer several messages, but calms a viewer only once.
 fn Viewer.calm_down(edit self, action: ActionId) {
   if @calmed_by.has(action) { return }
 

@@ -125,3 +125,41 @@ test "only its author and those who saw a harmless message mind its deletion" {
   complaints = session.run(10).filter(message => message.cause is :action(_))
   expect not complaints.is_empty() and complaints.all(message => message.author < 30)
 }
+
+test "a viewer who's warned after every tick still posts" {
+  var session = Session.new(1)
+  session.join(1, talker)
+  for _ in 0..20 {
+    session.chat.warn(0)
+    _ = session.run(1)
+  }
+
+  expect not session.messages.is_empty()
+}
+
+test "a viewer who's silenced or has left can be warned" {
+  var session = Session.new(1)
+  session.join(1, lurker)
+  session.join(1, Temperament { ..lurker, patience: 0.0 })
+  session.chat.time_out(0, Int.max_value())
+  while session.departures.is_empty() { _ = session.run(1) }
+  viewer = each(0, 1)
+  session.chat.warn(viewer)
+  expect session.chat.actions()[1].measure == :warning(viewer) and session.run(30).is_empty()
+}
+
+test "warning an offender twice changes no more than warning them once" (seed: u64) {
+  var once = Session.mixed(seed, 15), twice = copy once
+  for _ in 0..120 {
+    once.storm()
+    twice.storm()
+    for message in once.messages.filter(message => message.tick == once.now) {
+      if message.tone is not :jab | :retort { continue }
+
+      once.chat.warn(message.author)
+      for _ in 0..2 { twice.chat.warn(message.author) }
+    }
+  }
+
+  expect twice.transcript() == once.transcript() and twice.departures == once.departures
+}

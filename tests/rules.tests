@@ -14,6 +14,7 @@ type Few = Int where 0 <= it <= 40
 type Step =
   | wait(Few)
   | slow_mode(Few)
+  | warn(Few)
   | time_out(Few, Few)
   | delete(Few)
   | join
@@ -35,6 +36,7 @@ fn take_step(edit session: Session, step: Step) {
   match step {
     :wait(ticks) => _ = session.run(ticks)
     :slow_mode(gap) => session.chat.set_slow_mode(gap)
+    :warn(back) => session.chat.warn(recent(session, back).author)
     :time_out(back, ticks) => session.chat.time_out(recent(session, back).author, ticks + 1)
     :delete(back) => session.chat.delete(recent(session, back).id) catch :already_deleted {}
     :join => session.join(1, loudmouth)
@@ -345,6 +347,8 @@ test "a call that's refused changes nothing" {
   expect chat.time_out(0, 0) fails :bad_duration
   expect chat.time_out(-1, 5) fails :unknown_viewer
   expect chat.time_out(25, 5) fails :unknown_viewer
+  expect chat.warn(-1) fails :unknown_viewer
+  expect chat.warn(25) fails :unknown_viewer
   expect chat.delete(-1) fails :unknown_message
   expect chat.delete(untouched.messages.size) fails :unknown_message
   expect chat.delete(0) fails :already_deleted
