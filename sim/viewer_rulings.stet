@@ -61,7 +61,7 @@ pub fn Viewer.take_ruling(edit self, action: ActionId, ruling: Ruling, now: Tick
 fn severity_of(sanction: Sanction) -> F64 {
   match sanction {
     :deletion(_) => 0.35
-    :warning => 0.4
+    :warning => 0.25
     :timeout(ticks) => 0.6 + 0.4 * min(F64(ticks) / 600.0, 1.0)
   }
 }

@@ -154,6 +154,13 @@ func (c *Chat) SetSlowMode(gap int) error {
 	})
 }
 
+// Warn warns a viewer, which silences nobody and hides nothing.
+func (c *Chat) Warn(viewer ViewerID) error {
+	return c.moderate(func(result *C.chatroom_NothingOrProblem) status {
+		return C.chatroom_try_Chat_warn(c.heap, c.state, C.int64_t(viewer), result)
+	})
+}
+
 // TimeOut silences a viewer for the next so many ticks.
 func (c *Chat) TimeOut(viewer ViewerID, ticks int) error {
 	return c.moderate(func(result *C.chatroom_NothingOrProblem) status {
@@ -178,6 +185,8 @@ func (c *Chat) Apply(action Action) error {
 		return c.TimeOut(action.Viewer, action.Ticks)
 	case Deletion:
 		return c.Delete(action.Message)
+	case Warning:
+		return c.Warn(action.Viewer)
 	}
 	return ErrBadAction
 }

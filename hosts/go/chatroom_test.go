@@ -194,10 +194,12 @@ func TestActionsAreLogged(t *testing.T) {
 	run(chat, 20)
 	check(chat.TimeOut(7, math.MaxInt))
 	check(chat.Delete(2))
+	check(chat.Warn(7))
 	want := []Action{
 		{Tick: 0, Kind: SlowMode, Ticks: 5},
 		{Tick: 20, Kind: Timeout, Viewer: 7, Ticks: math.MaxInt},
 		{Tick: 20, Kind: Deletion, Message: 2},
+		{Tick: 20, Kind: Warning, Viewer: 7},
 	}
 	if got := must(chat.Actions()); !slices.Equal(got, want) {
 		t.Fatalf("the log is %+v", got)
@@ -221,6 +223,7 @@ func TestRefusedCallsChangeNothing(t *testing.T) {
 		{chat.SetSlowMode(-1), ErrBadDuration},
 		{chat.TimeOut(0, 0), ErrBadDuration},
 		{chat.TimeOut(None, 5), ErrUnknownViewer},
+		{chat.Warn(30), ErrUnknownViewer},
 		{chat.Delete(math.MaxInt), ErrUnknownMessage},
 		{chat.Delete(0), ErrAlreadyDeleted},
 		{chat.Apply(Action{Kind: 99}), ErrBadAction},

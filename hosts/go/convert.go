@@ -109,6 +109,8 @@ func toAction(a *C.chatroom_Action) Action {
 		action.Viewer, action.Ticks = ViewerID(timeout.viewer), int(timeout.ticks)
 	case Deletion:
 		action.Message = MessageID(*as[C.int64_t](&a.measure.anon0))
+	case Warning:
+		action.Viewer = ViewerID(*as[C.int64_t](&a.measure.anon0))
 	}
 	return action
 }

@@ -53,6 +53,8 @@ func erratic(t *testing.T, seed uint64) session {
 			if err := chat.Delete(message.ID); err != ErrAlreadyDeleted {
 				check(err)
 			}
+		case roll < 13:
+			check(chat.Warn(message.Author))
 		}
 	})
 }

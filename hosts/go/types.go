@@ -137,6 +137,7 @@ const (
 	SlowMode ActionKind = C.chatroom_Measure_slow_mode
 	Timeout  ActionKind = C.chatroom_Measure_timeout
 	Deletion ActionKind = C.chatroom_Measure_deletion
+	Warning  ActionKind = C.chatroom_Measure_warning
 )
 
 // An Action is something that the moderator did. Only its kind's fields are set.
@@ -144,6 +145,6 @@ type Action struct {
 	Tick    int // it came after this tick, and before the next
 	Kind    ActionKind
 	Ticks   int       // SlowMode: the gap. Timeout: its length
-	Viewer  ViewerID  // Timeout
+	Viewer  ViewerID  // Timeout, Warning
 	Message MessageID // Deletion
 }

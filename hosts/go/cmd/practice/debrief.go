@@ -71,6 +71,8 @@ func (p *practice) describe(action chatroom.Action) string {
 	switch {
 	case action.Kind == chatroom.Deletion:
 		return fmt.Sprintf("the deletion of #%d", action.Message)
+	case action.Kind == chatroom.Warning:
+		return "a warning for " + p.names[action.Viewer]
 	case action.Kind == chatroom.Timeout:
 		return fmt.Sprintf("a %ds timeout for %s", action.Ticks, p.names[action.Viewer])
 	case action.Ticks == 0:

@@ -21,6 +21,7 @@ type moderator func(chat *chatroom.Chat, posted [][]chatroom.Message)
 // An outcome is a mean over the seeds.
 type outcome struct {
 	hostile            float64 // jabs and retorts
+	complaints         float64
 	moderated          float64 // flare-ups that the moderator is said to have ended
 	moderatedSquabbles float64
 }
@@ -40,6 +41,11 @@ func play(viewers int, moderate moderator) (mean outcome) {
 			messages := must(chat.Tick()).Messages
 			posted = append(posted, messages)
 			mean.hostile += float64(len(offenders(messages))) / seeds
+			for _, message := range messages {
+				if message.Tone == chatroom.Complaint {
+					mean.complaints += 1.0 / seeds
+				}
+			}
 		}
 		for _, flareUp := range must(chat.FlareUps()) {
 			if flareUp.Ending.Kind == chatroom.Moderated {
@@ -77,6 +83,38 @@ func timingOut(ticks int, delays ...int) moderator {
 	}
 }
 
+// warning stands for a warning among the lengths of timeouts.
+const warning = 0
+
+// escalating acts on each jab or retort three ticks late, unless it's been answered. The ladder has
+// what an offender gets for each number of strikes, and its last step is also for more than that.
+func escalating(ladder ...int) moderator {
+	// When each viewer was penalized. Every such penalty answers all that they've posted so far, so
+	// at their next offense they have a strike for each.
+	penalized := map[chatroom.ViewerID][]int{}
+	return func(chat *chatroom.Chat, posted [][]chatroom.Message) {
+		now := len(posted) - 1
+		if now == 0 {
+			clear(penalized)
+		}
+		tick := max(now-3, 0)
+		for _, offender := range offenders(posted[tick]) {
+			strikes := len(penalized[offender])
+			if strikes > 0 && penalized[offender][strikes-1] >= tick {
+				continue
+			}
+			if step := ladder[min(strikes, len(ladder)-1)]; step == warning {
+				check(chat.Warn(offender))
+			} else {
+				check(chat.TimeOut(offender, step))
+			}
+			penalized[offender] = append(penalized[offender], now)
+		}
+	}
+}
+
+func absent(*chatroom.Chat, [][]chatroom.Message) {}
+
 // openingWith takes one action before the first tick, and no more.
 func openingWith(action chatroom.Action) moderator {
 	return func(chat *chatroom.Chat, posted [][]chatroom.Message) {
@@ -104,6 +142,22 @@ func TestHammeringIsNotRewarded(t *testing.T) {
 	t.Logf("hostile messages: %.1f with one timeout, %.1f with ten", once, hammered)
 	if hammered < 0.85*once {
 		t.Error("ten timeouts do much better than one that ends as late")
+	}
+}
+
+func TestWarningsHelpButLessThanTimeouts(t *testing.T) {
+	for _, viewers := range []int{48, 300} {
+		warned := play(viewers, escalating(warning))
+		silenced := play(viewers, escalating(60))
+		ignored := play(viewers, absent)
+		t.Logf("hostile messages: %.1f with warnings, %.1f with timeouts, %.1f with neither",
+			warned.hostile, silenced.hostile, ignored.hostile)
+		if warned.hostile <= silenced.hostile || 3*warned.hostile > 2*ignored.hostile {
+			t.Errorf("with %d viewers, warnings do too much or too little", viewers)
+		}
+		if warned.complaints > 0 {
+			t.Errorf("with %d viewers, warnings drew %.2f complaints", viewers, warned.complaints)
+		}
 	}
 }
 

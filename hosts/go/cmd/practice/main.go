@@ -16,7 +16,7 @@ import (
 	"chatroom"
 )
 
-const help = "commands: wait SECONDS (or just Enter), delete NUMBER, timeout NAME SECONDS, slow SECONDS"
+const help = "commands: wait SECONDS (or just Enter), delete NUMBER, warn NAME, timeout NAME SECONDS, slow SECONDS"
 
 type practice struct {
 	chat   *chatroom.Chat
@@ -76,7 +76,9 @@ func (p *practice) obey(words []string) error {
 	number, err := strconv.Atoi(strings.TrimPrefix(words[len(words)-1], "#"))
 	var action chatroom.Action
 	switch {
-	case err != nil:
+	case words[0] == "warn" && len(words) == 2:
+		action = chatroom.Action{Kind: chatroom.Warning, Viewer: p.viewerNamed(words[1])}
+	case err != nil: // Every other command ends with a number.
 		return errors.New(help)
 	case words[0] == "wait" && len(words) == 2:
 		return p.wait(number)
@@ -85,8 +87,7 @@ func (p *practice) obey(words []string) error {
 	case words[0] == "slow" && len(words) == 2:
 		action = chatroom.Action{Kind: chatroom.SlowMode, Ticks: number}
 	case words[0] == "timeout" && len(words) == 3:
-		target := chatroom.ViewerID(slices.Index(p.names, words[1]))
-		action = chatroom.Action{Kind: chatroom.Timeout, Viewer: target, Ticks: number}
+		action = chatroom.Action{Kind: chatroom.Timeout, Viewer: p.viewerNamed(words[1]), Ticks: number}
 	default:
 		return errors.New(help)
 	}
@@ -95,6 +96,11 @@ func (p *practice) obey(words []string) error {
 	}
 	fmt.Fprintln(p.out, "**", p.describe(action))
 	return nil
+}
+
+// viewerNamed returns None for an unknown name, which the library refuses.
+func (p *practice) viewerNamed(name string) chatroom.ViewerID {
+	return chatroom.ViewerID(slices.Index(p.names, name))
 }
 
 func (p *practice) wait(ticks int) error {

@@ -29,3 +29,11 @@ func TestMistakesAreExplainedAndHarmless(t *testing.T) {
 		t.Fatal(got)
 	}
 }
+
+func TestWarnTakesAName(t *testing.T) {
+	got := transcript(t, 1, "warn badger3\nwarn nobody\nwarn\nwarn badger3 5\n")
+	want := "** a warning for badger3\n!! there's no such viewer\n!! " + help + "\n!! " + help + "\n"
+	if !strings.HasPrefix(got, help+"\n"+want) {
+		t.Fatal(got)
+	}
+}
