@@ -13,7 +13,7 @@ import ./sim/room {
   Action, ActionId, EventId, Intent, Measure, Message, MessageId, Room, Sighting, Tick, Timeout,
   ViewerId,
 }
-import ./sim/ruling { Ruling, deserves, is_about }
+import ./sim/ruling { Answer, Ruling, deserves, is_about }
 import ./sim/temperament { Mood, Temperament, is_fraction }
 import ./sim/viewer { LeavingReason, Viewer }
 
@@ -332,7 +332,7 @@ fn Chat.rule_on_next(edit self) {
   }
 
   action = @rulings.size
-  news = ruling.of(@room, action, @answered_by)
+  news = ruling.of(@room, action, @rulings, @answered_by)
   if news is :penalty(penalty) {
     for message in penalty.answers { @answered_by[message] = action }
   }
@@ -385,8 +385,13 @@ fn Chat.let_read(edit self, id: ViewerId, crowd: Crowd) {
 
   for sighting in @room.glance(id) {
     message = @room.messages[sighting.message]
-    @viewers[id].read(message, sighting, @answered_by.get(message.id), crowd)
+    @viewers[id].read(message, sighting, @answer_to(message.id), crowd)
   }
+}
+
+fn Chat.answer_to(self, message: MessageId) -> Answer? {
+  action = try @answered_by.get(message)
+  Answer { action, verdict: @rulings[action].verdict() }
 }
 
 fn Chat.let_speak(edit self, id: ViewerId) {

@@ -3,6 +3,7 @@
 import ./sim/ending { Ending }
 import ./sim/fixtures { lurker, talker }
 import ./sim/room { Cause }
+import ./sim/ruling { Verdict }
 import ./tests/session { Session }
 
 // Every setback, in the order that they were seen to appear.
@@ -405,4 +406,64 @@ test "a prompt warning calms Bob when he reads the jab, and a timeout for that j
   })
 
   expect played.calmed_at == [14] and played.chat.answered_by.get(0) == 0
+}
+
+const ban = Int.max_value()
+
+// Runs a tick, so that every action has been ruled on.
+fn Scene.verdicts(edit self) -> List<Verdict> {
+  @run_through(@chat.room.now + 1)
+  @chat.rulings.map(news => news.verdict())
+}
+
+test "one strike allows a timeout of 600 ticks, and two allow a ban" {
+  (ticks, verdict) = each((600, Verdict.fair), (601, Verdict.excessive))
+  var scene = Scene.new(1)
+  scene.run_through(12)
+  scene.chat.warn(ann)
+  scene.jab_in(40)
+  scene.run_through(41)
+  scene.chat.time_out(ann, ticks)
+  scene.jab_in(700)
+  scene.chat.time_out(ann, ban)
+  expect scene.verdicts() == [:fair, verdict, :fair]
+}
+
+test "with no strike, a timeout of over 120 ticks is excessive" {
+  (ticks, verdict) = each((120, Verdict.fair), (121, Verdict.excessive))
+  var scene = Scene.new(1)
+  scene.run_through(11)
+  scene.chat.time_out(ann, ticks)
+  expect scene.verdicts() == [verdict] and scene.chat.answered_by.get(0) == 0
+}
+
+test "a warning is no strike until its target offends again" {
+  (ticks, verdict) = each((120, Verdict.repeat), (121, Verdict.excessive))
+  var scene = Scene.new(1)
+  scene.chat.warn(ann)
+  scene.run_through(11)
+  scene.chat.time_out(ann, ticks)
+  expect scene.verdicts() == [:fair, verdict]
+}
+
+test "a strike takes a penalty that answered something, and each of those earns just one" {
+  var scene = Scene.new(1)
+  scene.chat.delete(0)
+  scene.run_through(200)
+  scene.chat.warn(ann)
+  scene.jab_in(210)
+  for _ in 0..2 { scene.chat.warn(ann) }
+  for tick in 220..223 { scene.jab_in(tick) }
+  scene.chat.time_out(ann, 601)
+  expect scene.verdicts() == [:fair, :undeserved, :fair, :repeat, :excessive]
+}
+
+test "an excessive timeout doesn't calm Bob, whether he reads the jab before it or after" {
+  tick = each(10, 15)
+  played = scene_where([14], scene => {
+    scene.run_through(tick)
+    scene.chat.time_out(ann, ban)
+  })
+
+  expect played.calmed_at.is_empty()
 }

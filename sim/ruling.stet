@@ -10,6 +10,8 @@ pub type Verdict =
   | outlasted
   // Its target wasn't hostile.
   | undeserved
+  // It's a timeout that's too long for its target's strikes.
+  | excessive
   // It's a warning or a timeout that answers nothing.
   | repeat
   | fair
@@ -25,6 +27,9 @@ pub data Penalty {
   // The jabs and retorts that it answers. A deletion answers none.
   answers: List<MessageId> = [],
 }
+
+// The warning or timeout that answered a message.
+pub data Answer { action: ActionId, verdict: Verdict }
 
 pub type Ruling = penalty(Penalty) | outlasted | slowed(Int) | sped_up | no_change
 
@@ -67,10 +72,15 @@ pub spec fn deserves(message: Message, action: Action) -> Bool {
   }
 }
 
-// Rules on an action, which nobody has posted since. `answered_by` has each message that an earlier
-// action answered.
-pub fn of(room: Room, id: ActionId, answered_by: Map<MessageId, ActionId>) -> Ruling {
-  proved require id < room.actions.size
+// Rules on an action, which nobody has posted since. `earlier` has the rulings so far, by action,
+// and `answered_by` has each message that one of them answered.
+pub fn of(
+  room: Room,
+  id: ActionId,
+  earlier: [Ruling],
+  answered_by: Map<MessageId, ActionId>,
+) -> Ruling {
+  proved require earlier.size <= id < room.actions.size
   proved require every message in room.messages { message.tick <= room.actions[id].tick }
 
   claim is_about(result, room, id)
@@ -99,8 +109,9 @@ pub fn of(room: Room, id: ActionId, answered_by: Map<MessageId, ActionId>) -> Ru
     }
     :timeout(timeout) if room.timeout_of(timeout.viewer) != id => :outlasted
     :timeout(Timeout { viewer, ticks }) =>
-      :penalty(penalize(room, viewer, :timeout(ticks), action.tick, answered_by))
-    :warning(viewer) => :penalty(penalize(room, viewer, :warning, action.tick, answered_by))
+      :penalty(penalize(room, viewer, :timeout(ticks), action.tick, earlier, answered_by))
+    :warning(viewer) =>
+      :penalty(penalize(room, viewer, :warning, action.tick, earlier, answered_by))
     :slow_mode(gap) => pace_change(gap_before(room, id), gap)
   }
 }
@@ -111,6 +122,7 @@ fn penalize(
   target: ViewerId,
   sanction: Sanction,
   tick: Tick,
+  earlier: [Ruling],
   answered_by: Map<MessageId, ActionId>,
 ) -> Penalty {
   first_recent = room.messages.partition_point(message => message.tick <= tick - offense_lifetime)
@@ -118,9 +130,12 @@ fn penalize(
     if message.author == target and message.tone.is_hostile { some(message.id) } else { none }
   })
 
+  latest = offenses.last() else return Penalty { target, sanction, verdict: :undeserved }
   answers = offenses.filter(offense => not answered_by.has(offense))
-  verdict: Verdict = if offenses.is_empty() {
-    :undeserved
+  is_excessive = sanction is :timeout(ticks)
+    and is_too_long(ticks, strikes_as_of(room.messages[latest], room.actions, earlier))
+  verdict: Verdict = if is_excessive {
+    :excessive
   } else if answers.is_empty() {
     :repeat
   } else {
@@ -128,6 +143,29 @@ fn penalize(
   }
 
   Penalty { target, sanction, verdict, answers }
+}
+
+fn is_too_long(ticks: Int, strikes: Int) -> Bool {
+  match strikes {
+    0 => ticks > 120
+    1 => ticks > 600
+    else => false
+  }
+}
+
+// Counts the strikes that an offense's author had once they'd posted it.
+fn strikes_as_of(offense: Message, actions: [Action], rulings: [Ruling]) -> Int {
+  var strikes = 0
+  for id, ruling in rulings {
+    if ruling is :penalty(penalty)
+        and penalty.target == offense.author
+        and not penalty.answers.is_empty()
+        and actions[id].tick < offense.tick {
+      strikes += 1
+    }
+  }
+
+  strikes
 }
 
 fn gap_before(room: Room, id: ActionId) -> Int {

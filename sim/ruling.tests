@@ -16,10 +16,10 @@ fn Room.wait(edit self, ticks: Int) {
   for _ in 0..ticks { @advance() }
 }
 
-// Rules on the latest action as the chat does, in the next tick.
+// Rules on the latest action as the chat does, in the next tick, but as if nobody had a strike.
 fn Room.rule(edit self, answered_by: Map<MessageId, ActionId> = Map()) -> Ruling {
   @advance()
-  of(self, @actions.size - 1, answered_by)
+  of(self, @actions.size - 1, [], answered_by)
 }
 
 fn Room.deserves_timeout(edit self, viewer: ViewerId) -> Bool {

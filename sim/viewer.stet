@@ -8,7 +8,7 @@ import ./ending { Ending, Setback }
 import ./event { Event }
 import ./odds { Crowd }
 import ./room { ActionId, Cause, EventId, Intent, Message, MessageId, Sighting, Tick, ViewerId }
-import ./ruling { Penalty, Ruling, Sanction }
+import ./ruling { Answer, Penalty, Ruling, Sanction }
 import ./temperament { Mood, Temperament, lower, raise }
 import ./tone { Tone }
 
@@ -163,14 +163,7 @@ pub fn Viewer.looks_at_chat(edit self, now: Tick) -> Bool {
   true
 }
 
-// `answered_by` is the warning or timeout that has answered the message, if one has.
-pub fn Viewer.read(
-  edit self,
-  message: Message,
-  sighting: Sighting,
-  answered_by: ActionId?,
-  crowd: Crowd,
-) {
+pub fn Viewer.read(edit self, message: Message, sighting: Sighting, answer: Answer?, crowd: Crowd) {
   // Or else a reply would be put down to a message that didn't provoke it.
   proved require sighting.message == message.id
 
@@ -199,7 +192,7 @@ pub fn Viewer.read(
     @consider(tone, :reply(sighting), message.topic, sighting.tick)
   }
 
-  if answered_by is some(action) { @witness_late(action, sighting) }
+  if answer is some(given) { @witness_late(given, sighting) }
 }
 
 fn Viewer.feel_as_addressee(edit self, message: Message, now: Tick) {

@@ -20,8 +20,9 @@ fn message(id: MessageId, author: ViewerId, tone: Tone, tick: Tick = 200) -> Mes
 }
 
 // Shows the viewer a message in the tick after it's posted.
-fn Viewer.see(edit self, seen: Message, answered_by: ActionId? = none) {
-  @read(seen, Sighting { message: seen.id, tick: seen.tick + 1 }, answered_by, crowd)
+fn Viewer.see(edit self, seen: Message, answered_by: ActionId? = none, verdict: Verdict = :fair) {
+  answer = answered_by.map(action => Answer { action, verdict })
+  @read(seen, Sighting { message: seen.id, tick: seen.tick + 1 }, answer, crowd)
 }
 
 fn fair_if(is_deserved: Bool) -> Verdict {
@@ -41,6 +42,10 @@ fn timeout(target: ViewerId, is_deserved: Bool, ticks: Int = 30) -> Ruling {
 // Returns a deserved timeout that answers nothing.
 fn repeated_timeout(target: ViewerId) -> Ruling {
   :penalty(Penalty { target, sanction: :timeout(30), verdict: :repeat })
+}
+
+fn excessive_timeout(target: ViewerId, answers: [MessageId], ticks: Int = 200) -> Ruling {
+  :penalty(Penalty { target, sanction: :timeout(ticks), verdict: :excessive, answers })
 }
 
 // If it's fair, it answers message 4.
@@ -270,6 +275,34 @@ test "a bystander takes a warning just as they would a timeout" {
   silenced = viewer.after(timeout(ann, is_deserved))
   expect warned.mood == silenced.mood
   expect warned.urge == silenced.urge and warned.setbacks == silenced.setbacks
+}
+
+test "its target takes an excessive timeout just as an undeserved one" {
+  var viewer = stirred(Temperament { ..lurker, temper: 0.5 }, each(0..20))
+  viewer.consider(:jab, :event(2), 2, 209)
+  ticks = each(121, 301)
+  punished = viewer.after(excessive_timeout(me, each(List<MessageId>(), [4]), ticks))
+  wronged = viewer.after(timeout(me, false, ticks))
+  expect punished.mood == wronged.mood
+  expect punished.urge == wronged.urge and punished.setbacks == wronged.setbacks
+}
+
+test "an excessive timeout makes no bystander drop a reply, whenever they learn of it" {
+  var viewer = stirred(Temperament { ..lurker, temper: 1.0 }, each(0..50))
+  viewer.see(message(3, ann, :jab))
+  viewer.urge = none
+  viewer.consider(
+    each(Tone.retort, :calming),
+    :reply(Sighting { message: 3, tick: 201 }),
+    none,
+    209,
+  )
+  expect viewer.after(excessive_timeout(ann, [3, 4])).urge == viewer.urge
+
+  var unaware = copy viewer
+  viewer.see(message(4, ann, :jab), 7, :excessive)
+  unaware.see(message(4, ann, :jab))
+  expect viewer.urge == unaware.urge
 }
 
 test "slow mode is welcome after two jabs or retorts seen in 30 ticks, if its gap is at most 30" {

@@ -34,8 +34,8 @@ pub fn Viewer.take_ruling(edit self, action: ActionId, ruling: Ruling, now: Tick
 
   claim if @objecting_to() is some(about) { about == action or (old self).objecting_to() == about }
 
-  // A deserved warning or timeout moves a bystander only for a message that it answers, and calms
-  // or restrains its target only if there is one.
+  // A warning or a timeout that's deserved and in proportion moves a bystander only for a message
+  // that it answers, and calms or restrains its target only if there is one.
   claim if ruling is :penalty(penalty)
       and penalty.sanction is not :deletion(_)
       and penalty.verdict is :fair | :repeat {
@@ -76,7 +76,7 @@ fn Viewer.suffer(edit self, action: ActionId, penalty: Penalty, now: Tick) {
     if penalty.sanction is :warning and @is_typing_in_anger() { @maybe_back_down(action, now) }
   }
 
-  feels_wronged = penalty.verdict is :undeserved
+  feels_wronged = penalty.verdict is :undeserved | :excessive
   if penalty.sanction is :warning and not feels_wronged { return }
 
   if feels_wronged {
@@ -112,17 +112,21 @@ fn Viewer.witness(edit self, action: ActionId, penalty: Penalty, now: Tick, crow
     return @maybe_complain(action, 0.15 * crowd.share, now)
   }
 
+  if penalty.verdict is :excessive { return }
+
   @calm_down(action)
   if @is_hitting_back_at(penalty.target) { @maybe_back_down(action, now) }
 }
 
-// The viewer has just read a message that this action had already answered.
-fn Viewer.witness_late(edit self, action: ActionId, sighting: Sighting) {
-  claim @is_calmed_once_at_most(old self, action)
+// The viewer has just read a message that had already been answered.
+fn Viewer.witness_late(edit self, answer: Answer, sighting: Sighting) {
+  claim @is_calmed_once_at_most(old self, answer.action)
 
-  @calm_down(action)
+  if answer.verdict is :excessive { return }
+
+  @calm_down(answer.action)
   if @replying_to() == sighting and @is_typing_in_anger() {
-    @maybe_back_down(action, sighting.tick)
+    @maybe_back_down(answer.action, sighting.tick)
   }
 }
 
