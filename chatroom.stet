@@ -249,7 +249,16 @@ export fn Chat.flare_ups(self) -> List<FlareUp> uses nothing {
 
   // Viewers take their turns by id, and a deletion comes after the tick that it's dated with.
   setbacks = @viewers.flat_map(viewer => viewer.setbacks) + @timely_deletions
-  flare_ups.find(@room, setbacks, @viewers.filter_map(viewer => viewer.urge?.intent.cause))
+  var pending = @viewers.filter_map(viewer => viewer.urge?.intent.cause)
+
+  // Whoever reads a message that an excessive timeout answered may yet complain of that.
+  for message, action in @answered_by {
+    if @rulings[action].verdict() is :excessive and @room.has_readers_to_come(message) {
+      pending.push(:action(action))
+    }
+  }
+
+  flare_ups.find(@room, setbacks, pending)
 }
 
 // Runs the chat for one tick, which is about a second.

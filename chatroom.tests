@@ -204,6 +204,26 @@ fn outlasts(action: Action, target: ViewerId, tick: Int) -> Bool {
   end_of_timeout(action, target) is some(end) and end > tick
 }
 
+// Says whether NOTES.md finds an action too long, given that it's deserved and not outlasted.
+fn is_excessive(room: Room, id: ActionId) -> Bool {
+  action = room.actions[id]
+  :timeout(timeout) = action.measure else return false
+  offenses = room.messages.filter(message => {
+    message.author == timeout.viewer
+      and message.tone is :jab | :retort
+      and message.tick <= action.tick
+  })
+
+  var strikes = Set<MessageId>()
+  for answer in offenses.filter_map(offense => plain_answer(room.actions, offense)) {
+    if offenses.first_where(offense => offense.tick > room.actions[answer].tick) is some(next) {
+      strikes.add(next.id)
+    }
+  }
+
+  timeout.ticks > 120 and strikes.size == 0 or timeout.ticks > 600 and strikes.size == 1
+}
+
 test "a timeout for what's all been answered chastens nobody, and only its target notices" (
   seed: u64,
 ) {
@@ -273,12 +293,19 @@ fn Bystander.foresee(edit self, chat: Chat) -> Int {
     if message.tone is not :jab | :retort { continue }
 
     for penalty in [chat.room.fates[message.id].deletion, plain_answer(actions, message)] {
-      if penalty is some(id) and actions[id].tick == chat.room.now { @calmed_by.add(id) }
+      if penalty is some(id)
+          and actions[id].tick == chat.room.now
+          and not is_excessive(chat.room, id) {
+        @calmed_by.add(id)
+      }
     }
   }
 
   for message in next_reading(chat, @id) {
-    if plain_answer(actions, message) is some(id) { @calmed_by.add(id) }
+    if plain_answer(actions, message) is some(id) and not is_excessive(chat.room, id) {
+      @calmed_by.add(id)
+    }
+
     @seen.push(message)
   }
 
@@ -314,9 +341,10 @@ const bob = 1
 // Two lurkers, one of whom jabs when she's told to.
 type Scene {
   chat: Chat,
-  // The tick in which Bob read each jab, and each time that he was calmed.
+  // The tick in which Bob read each jab, and each time that he was calmed or resentful.
   read_at: List<Tick> = [],
   calmed_at: List<Tick> = [],
+  resented_at: List<Tick> = [],
 }
 
 // Returns a scene just after tick 10, in which Ann jabbed.
@@ -334,6 +362,11 @@ fn Scene.run_through(edit self, tick: Tick) {
     now = @chat.tick().tick
     if next_reading(before, bob).any(message => message.tone is :jab) { @read_at.push(now) }
     for _ in 0..times_calmed(before, @chat, bob) { @calmed_at.push(now) }
+
+    // All else that frustrates him is each heated message that he reads.
+    heated = next_reading(before, bob).count(message => message.tone.is_heated)
+    otherwise = 1.0 - (1.0 - before.viewers[bob].mood.frustration) * (1.0 - 0.03).powi(heated)
+    if @chat.viewers[bob].mood.frustration > otherwise { @resented_at.push(now) }
   }
 }
 
@@ -458,12 +491,52 @@ test "a strike takes a penalty that answered something, and each of those earns 
   expect scene.verdicts() == [:fair, :undeserved, :fair, :repeat, :excessive]
 }
 
-test "an excessive timeout doesn't calm Bob, whether he reads the jab before it or after" {
-  tick = each(10, 15)
+test "Bob resents a ban for a first jab, as soon as he knows of both and only then" {
+  (banned_at, resented_at) = each((10, 14), (15, 16))
   played = scene_where([14], scene => {
-    scene.run_through(tick)
+    scene.run_through(banned_at)
     scene.chat.time_out(ann, ban)
   })
 
-  expect played.calmed_at.is_empty()
+  expect played.resented_at == [resented_at] and played.calmed_at.is_empty()
+}
+
+test "no bystander resents a ban for a first message that's deleted unseen" {
+  var scene = Scene.new(each(0..20))
+  scene.chat.time_out(ann, ban)
+  scene.chat.delete(0)
+  scene.run_through(100)
+  expect scene.resented_at.is_empty() and scene.chat.room.messages.size == 1
+}
+
+test "the complaints about a ban never grow once they're over, though each is deleted at once" {
+  var late_complaints = 0
+  for seed in 0..200 {
+    var session = Session.new(u64(seed))
+    session.join(2, lurker)
+    _ = session.run(9)
+    session.join(28, Temperament { ..lurker, temper: 1.0 })
+    var scene = Scene { chat: session.chat }
+    scene.jab_in(10)
+    edit chat = scene.chat
+    chat.time_out(ann, ban)
+    var size = 0, is_over = false, has_lulled = false
+    for _ in 0..20 {
+      for message in chat.tick().messages { chat.delete(message.id) }
+
+      found = chat.flare_ups().first_where(other => other.spark == :action(0)) else continue
+      if found.posts.size > replace(edit size, found.posts.size) {
+        expect not is_over
+        if has_lulled { late_complaints += 1 }
+      }
+
+      if found.ending is not :still_going { is_over = true }
+      if chat.viewers.all(viewer => viewer.urge?.intent.cause != found.spark) { has_lulled = true }
+    }
+
+    expect is_over or size == 0
+  }
+
+  // These came after a time when nobody was typing, and there was no complaint to read.
+  expect late_complaints > 0
 }

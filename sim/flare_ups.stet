@@ -81,7 +81,7 @@ spec fn follows_from(posts: [Post], message: Message) -> Bool {
 
 // Returns the flare-ups in the order that they began. The setbacks of any one tick have to be in
 // the order that they happened. `pending` has the cause of each message that a viewer has yet to
-// send.
+// send, and each action that may still draw a complaint.
 pub fn find(room: Room, setbacks: [Setback], pending: [Cause]) -> List<FlareUp> {
   claim every found in result {
     is_tree(found.posts) and found.spark == found.posts[0].message.cause

@@ -82,7 +82,8 @@ pub fn inclination(tone: Tone, who: Temperament, mood: Mood) -> F64 {
 // with the square root of the audience, and a message draws about as many replies in any, until the
 // chat outruns the viewers' windows.
 pub data Crowd {
-  // Scales the chance of speaking up, and how far one message moves a bystander.
+  // Scales the chance of speaking up, and how far a message or an excessive timeout moves a
+  // bystander.
   voice: F64,
   // Scales the chance of a bystander's reply.
   share: F64,

@@ -8,7 +8,7 @@ import ./ending { Ending, Setback }
 import ./event { Event }
 import ./odds { Crowd }
 import ./room { ActionId, Cause, EventId, Intent, Message, MessageId, Sighting, Tick, ViewerId }
-import ./ruling { Answer, Penalty, Ruling, Sanction }
+import ./ruling { Answer, Penalty, Ruling, Sanction, Verdict }
 import ./temperament { Mood, Temperament, lower, raise }
 import ./tone { Tone }
 
@@ -49,17 +49,17 @@ pub type Viewer {
   sting: Sighting? = none,
   // When they asked a question that nobody has answered yet.
   asked_at: Tick? = none,
-  // The penalties against others that have calmed them, by action.
-  calmed_by: BitSet = BitSet.new(),
+  // The penalties against others that have moved them, by action.
+  moved_by: BitSet = BitSet.new(),
   // Every message that `read` was ever given.
   pub readonly has_read: ProofOnly<List<Recollection>> = proof_only([]),
 }
   claim every seen in @memory { @has_read.has(seen) }
   claim every pub method except [read] { @has_read == old @has_read }
-  // Or else a timeout could calm them again.
+  // Or else a penalty could move them again.
   claim every pub method {
     every action: ActionId {
-      if (old @calmed_by).has(action) { @calmed_by.has(action) }
+      if (old @moved_by).has(action) { @moved_by.has(action) }
     }
   }
   // A catchphrase is learned only from the stream, or from reading it.
@@ -68,8 +68,8 @@ pub type Viewer {
   claim every pub method except [read] {
     @replying_to() is none or @replying_to() == (old self).replying_to()
   }
-  // Only hearing of an action can start a complaint about it.
-  claim every pub method except [take_ruling] {
+  // Only hearing of an action, or reading what it answered, can start a complaint about it.
+  claim every pub method except [take_ruling, read] {
     @objecting_to() is none or @objecting_to() == (old self).objecting_to()
   }
 
@@ -168,6 +168,10 @@ pub fn Viewer.read(edit self, message: Message, sighting: Sighting, answer: Answ
   proved require sighting.message == message.id
 
   claim if @replying_to() is some(seen) { seen == sighting or (old self).replying_to() == seen }
+  claim if @objecting_to() is some(about) {
+    answer?.action == about or (old self).objecting_to() == about
+  }
+
   claim @has_read == old @has_read + [Recollection.of(message)]
 
   if @memory.size == memory_size { _ = @memory.pop_front() }
@@ -192,7 +196,7 @@ pub fn Viewer.read(edit self, message: Message, sighting: Sighting, answer: Answ
     @consider(tone, :reply(sighting), message.topic, sighting.tick)
   }
 
-  if answer is some(given) { @witness_late(given, sighting) }
+  if answer is some(given) { @witness_late(given, sighting, crowd) }
 }
 
 fn Viewer.feel_as_addressee(edit self, message: Message, now: Tick) {

@@ -218,7 +218,7 @@ test "a timeout that has calmed a viewer can still stop their retort to another 
   var dropped = 0
   for seed in 0..20 {
     var viewer = stirred(Temperament { ..lurker, temper: 1.0 }, seed)
-    viewer.calm_down(7)
+    viewer.react_once(7, :fair, 200, crowd)
     viewer.see(Message { ..message(5, ann, :jab), addressee: me }, 7)
     dropped += viewer.setbacks.count(setback => setback.ending == :moderated(7))
   }
@@ -303,6 +303,37 @@ test "an excessive timeout makes no bystander drop a reply, whenever they learn 
   viewer.see(message(4, ann, :jab), 7, :excessive)
   unaware.see(message(4, ann, :jab))
   expect viewer.urge == unaware.urge
+}
+
+test "an excessive timeout upsets whoever remembers its target, even if it answers nothing" {
+  var viewer = stirred()
+  viewer.see(message(each(3, 4), ann, each(Tone.jab, :chatter)))
+  answers = each(List<MessageId>(), [4])
+  expect viewer.reaction_to(excessive_timeout(ann, answers)) == :upset
+  expect viewer.reaction_to(excessive_timeout(bo, answers)) == :unmoved
+}
+
+test "a bystander resents an excessive timeout once, and may complain just then" {
+  is_late = each(false, true)
+  var complaints = 0
+  for seed in 0..200 {
+    var viewer = stirred(lurker, seed)
+    if is_late {
+      viewer.see(message(4, ann, :jab), 7, :excessive)
+    } else {
+      viewer.see(message(3, ann, :chatter))
+      viewer = viewer.after(excessive_timeout(ann, [4, 5]))
+    }
+
+    if viewer.urge?.intent.cause == :action(7) { complaints += 1 }
+
+    var unaware = copy viewer
+    viewer.see(message(5, ann, :jab), 7, :excessive)
+    unaware.see(message(5, ann, :jab))
+    expect viewer.mood == unaware.mood and viewer.urge == unaware.urge
+  }
+
+  expect complaints > 0
 }
 
 test "slow mode is welcome after two jabs or retorts seen in 30 ticks, if its gap is at most 30" {

@@ -1,5 +1,6 @@
 // How a viewer takes what the moderator does. A fair action calms those who saw the offense and
-// chastens the offender. An unfair one frustrates those who saw that there was none.
+// chastens the offender. An unfair one frustrates those who saw that there was none, and an
+// excessive one frustrates all who know its target.
 
 part of viewer
 
@@ -21,10 +22,10 @@ pub spec fn Viewer.is_party_to(self, penalty: Penalty) -> Bool {
   }
 }
 
-// Says that the viewer's mood has changed only if this is the first time that the action calms
+// Says that the viewer's mood has changed only if this is the first time that the action moves
 // them.
-spec fn Viewer.is_calmed_once_at_most(self, before: Viewer, action: ActionId) -> Bool {
-  identical(@mood, before.mood) or @calmed_by.has(action) and not before.calmed_by.has(action)
+spec fn Viewer.is_moved_once_at_most(self, before: Viewer, action: ActionId) -> Bool {
+  identical(@mood, before.mood) or @moved_by.has(action) and not before.moved_by.has(action)
 }
 
 pub fn Viewer.take_ruling(edit self, action: ActionId, ruling: Ruling, now: Tick, crowd: Crowd) {
@@ -43,7 +44,7 @@ pub fn Viewer.take_ruling(edit self, action: ActionId, ruling: Ruling, now: Tick
       penalty.verdict is :fair
         or identical(@mood, Mood { ..old @mood, frustration: @mood.frustration })
     } else if any seen in old @memory { penalty.answers.has(seen.message) } {
-      @is_calmed_once_at_most(old self, action)
+      @is_moved_once_at_most(old self, action)
     } else {
       identical(self, old self)
     }
@@ -96,48 +97,60 @@ fn Viewer.suffer(edit self, action: ActionId, penalty: Penalty, now: Tick) {
 fn Viewer.is_witness(self, penalty: Penalty) -> Bool {
   @memory.any(seen => {
     if penalty.sanction is :deletion(message) { return seen.message == message }
-    seen.author == penalty.target
-      and if penalty.verdict is :undeserved {
-        not seen.is_hostile
-      } else {
-        penalty.answers.has(seen.message)
-      }
+    seen.author == penalty.target and match penalty.verdict {
+      :undeserved => not seen.is_hostile
+      :excessive => true
+      else => penalty.answers.has(seen.message)
+    }
   })
 }
 
 fn Viewer.witness(edit self, action: ActionId, penalty: Penalty, now: Tick, crowd: Crowd) {
-  if penalty.verdict is :undeserved {
-    raise(edit @mood.frustration, 0.1)
-    raise(edit @mood.anger, 0.1 * @temperament.temper)
-    return @maybe_complain(action, 0.15 * crowd.share, now)
+  @react_once(action, penalty.verdict, now, crowd)
+  if penalty.verdict is :fair and @is_hitting_back_at(penalty.target) {
+    @maybe_back_down(action, now)
   }
-
-  if penalty.verdict is :excessive { return }
-
-  @calm_down(action)
-  if @is_hitting_back_at(penalty.target) { @maybe_back_down(action, now) }
 }
 
 // The viewer has just read a message that had already been answered.
-fn Viewer.witness_late(edit self, answer: Answer, sighting: Sighting) {
-  claim @is_calmed_once_at_most(old self, answer.action)
+fn Viewer.witness_late(edit self, answer: Answer, sighting: Sighting, crowd: Crowd) {
+  claim @is_moved_once_at_most(old self, answer.action)
 
-  if answer.verdict is :excessive { return }
-
-  @calm_down(answer.action)
-  if @replying_to() == sighting and @is_typing_in_anger() {
+  @react_once(answer.action, answer.verdict, sighting.tick, crowd)
+  if answer.verdict is :fair and @replying_to() == sighting and @is_typing_in_anger() {
     @maybe_back_down(answer.action, sighting.tick)
   }
 }
 
-// A penalty may answer several messages, but calms a viewer only once.
-fn Viewer.calm_down(edit self, action: ActionId) {
-  if @calmed_by.has(action) { return }
+// A penalty may answer several messages, but moves a bystander only once.
+fn Viewer.react_once(edit self, action: ActionId, verdict: Verdict, now: Tick, crowd: Crowd) {
+  if @moved_by.has(action) { return }
 
-  @calmed_by.add(action)
-  lower(edit @mood.anger, 0.25)
-  lower(edit @mood.frustration, 0.2)
-  raise(edit @mood.restraint, 0.1)
+  @moved_by.add(action)
+  match verdict {
+    :fair => {
+      lower(edit @mood.anger, 0.25)
+      lower(edit @mood.frustration, 0.2)
+      raise(edit @mood.restraint, 0.1)
+    }
+    :undeserved => {
+      @resent(0.1)
+      @maybe_complain(action, 0.15 * crowd.share, now)
+    }
+    :excessive => {
+      // A larger audience has more offenders, so if each ban counted in full, they'd empty it.
+      @resent(0.06 * crowd.voice)
+
+      // A complaint would take the place of a mild reply, which an excessive timeout mustn't stop.
+      if @replying_to() is none { @maybe_complain(action, 0.06 * crowd.share, now) }
+    }
+    :unjudged | :outlasted | :repeat => {}
+  }
+}
+
+fn Viewer.resent(edit self, strength: F64) {
+  raise(edit @mood.frustration, strength)
+  raise(edit @mood.anger, strength * @temperament.temper)
 }
 
 fn Viewer.maybe_back_down(edit self, action: ActionId, now: Tick) {

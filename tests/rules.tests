@@ -16,6 +16,7 @@ type Step =
   | slow_mode(Few)
   | warn(Few)
   | time_out(Few, Few)
+  | ban(Few)
   | delete(Few)
   | join
   | event(EventKind)
@@ -31,13 +32,14 @@ const loudmouth = Temperament {
   mimicry: 1.0,
 }
 
-// A timeout or a deletion picks a recent message, since that's where the action is.
+// A penalty picks a recent message, since that's where the action is.
 fn take_step(edit session: Session, step: Step) {
   match step {
     :wait(ticks) => _ = session.run(ticks)
     :slow_mode(gap) => session.chat.set_slow_mode(gap)
     :warn(back) => session.chat.warn(recent(session, back).author)
     :time_out(back, ticks) => session.chat.time_out(recent(session, back).author, ticks + 1)
+    :ban(back) => session.chat.time_out(recent(session, back).author, 1_000_000)
     :delete(back) => session.chat.delete(recent(session, back).id) catch :already_deleted {}
     :join => session.join(1, loudmouth)
     :event(kind) => session.announce(kind)

@@ -62,10 +62,11 @@ pub fn Session.storm(edit self) {
 pub fn Session.meddle(edit self, edit rng: random.Rng) {
   while not @messages.is_empty() and rng.chance(0.3) {
     message = @messages[@messages.size - 1 - rng.below(min(@messages.size, 6))]
-    match rng.below(14) {
+    match rng.below(15) {
       0 => @chat.set_slow_mode(12 * rng.below(3))
       1..=3 => @chat.time_out(message.author, rng.between(1, 30))
       4..=5 => @chat.warn(message.author)
+      6 => @chat.time_out(message.author, rng.between(100, 800))
       else => @chat.delete(message.id) catch :already_deleted {}
     }
   }

@@ -21,6 +21,7 @@ type moderator func(chat *chatroom.Chat, posted [][]chatroom.Message)
 // An outcome is a mean over the seeds.
 type outcome struct {
 	hostile            float64 // jabs and retorts
+	kept               float64 // viewers who stayed to the end
 	complaints         float64
 	moderated          float64 // flare-ups that the moderator is said to have ended
 	moderatedSquabbles float64
@@ -32,13 +33,15 @@ func play(viewers int, moderate moderator) (mean outcome) {
 		for n := range viewers {
 			must(chat.Join(viewer(n)))
 		}
-		posted := [][]chatroom.Message{nil}
+		posted, present := [][]chatroom.Message{nil}, viewers
 		for now := range lessonLength {
 			moderate(chat, posted)
 			if event, isDue := events[now%streamLength]; isDue {
 				must(chat.Announce(event))
 			}
-			messages := must(chat.Tick()).Messages
+			update := must(chat.Tick())
+			messages := update.Messages
+			present = update.Present
 			posted = append(posted, messages)
 			mean.hostile += float64(len(offenders(messages))) / seeds
 			for _, message := range messages {
@@ -47,6 +50,7 @@ func play(viewers int, moderate moderator) (mean outcome) {
 				}
 			}
 		}
+		mean.kept += float64(present) / seeds
 		for _, flareUp := range must(chat.FlareUps()) {
 			if flareUp.Ending.Kind == chatroom.Moderated {
 				mean.moderated += 1.0 / seeds
@@ -157,6 +161,21 @@ func TestWarningsHelpButLessThanTimeouts(t *testing.T) {
 		}
 		if warned.complaints > 0 {
 			t.Errorf("with %d viewers, warnings drew %.2f complaints", viewers, warned.complaints)
+		}
+	}
+}
+
+func TestEscalatingBeatsBanningOnSight(t *testing.T) {
+	for _, viewers := range []int{48, 300} {
+		patient := play(viewers, escalating(warning, 60, 600))
+		harsh := play(viewers, escalating(math.MaxInt))
+		t.Logf("escalating draws %.1f complaints and keeps %.1f viewers, and banning %.1f and %.1f",
+			patient.complaints, patient.kept, harsh.complaints, harsh.kept)
+		if harsh.complaints < 2*patient.complaints || harsh.kept >= patient.kept {
+			t.Errorf("with %d viewers, it pays to ban on sight", viewers)
+		}
+		if 3*harsh.kept < 2*float64(viewers) {
+			t.Errorf("with %d viewers, banning on sight empties the room", viewers)
 		}
 	}
 }
