@@ -9,6 +9,7 @@ import ./sim/event { Event }
 import ./sim/flare_ups { FlareUp, is_tree, is_whole }
 import ./sim/odds { Crowd }
 import ./sim/phrasebook { Blanks, Phrasebook, Template, TemplateProblem }
+import ./sim/report_card { ReportCard }
 import ./sim/room {
   Action, ActionId, EventId, Intent, Measure, Message, MessageId, Room, Sighting, Tick, Timeout,
   ViewerId,
@@ -229,6 +230,9 @@ export fn Chat.delete(edit self, message: Int) fails Problem uses nothing {
 // Returns all that the moderator has done, by id.
 export fn Chat.actions(self) -> List<Action> uses nothing { @room.actions }
 
+// Returns how the moderator has done, apart from the actions since the last tick.
+export fn Chat.report_card(self) -> ReportCard uses nothing { report_card.of(@room, @rulings) }
+
 // Returns the flare-ups so far, in the order that they began.
 export fn Chat.flare_ups(self) -> List<FlareUp> uses nothing {
   // A flare-up has all that followed from its spark, each message under the one that provoked it.
@@ -333,7 +337,7 @@ fn Chat.rule_on_next(edit self) {
 
   // Those who hear the news and those who read a message later agree on what an action answers.
   claim every message: MessageId {
-    if @rulings[next] is :penalty(penalty) and penalty.answers.has(message) {
+    if @rulings[next].answers().has(message) {
       @answered_by.get(message) == next and not (old @answered_by).has(message)
     } else {
       @answered_by.get(message) == (old @answered_by).get(message)
@@ -342,10 +346,7 @@ fn Chat.rule_on_next(edit self) {
 
   action = @rulings.size
   news = ruling.of(@room, action, @rulings, @answered_by)
-  if news is :penalty(penalty) {
-    for message in penalty.answers { @answered_by[message] = action }
-  }
-
+  for message in news.answers() { @answered_by[message] = action }
   @rulings.push(news)
 }
 

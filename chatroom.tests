@@ -2,6 +2,7 @@
 
 import ./sim/ending { Ending }
 import ./sim/fixtures { lurker, talker }
+import ./sim/report_card { Handling, Mark, Offense, Outcome }
 import ./sim/room { Cause }
 import ./sim/ruling { Verdict }
 import ./tests/session { Session }
@@ -181,18 +182,28 @@ fn plain_answer(actions: [Action], message: Message) -> ActionId? {
   if message.tone is not :jab | :retort { return none }
 
   for id, action in actions {
-    if not 0 <= action.tick - message.tick < 120 { continue }
-    if action.measure == :warning(message.author) { return id }
-
-    end = end_of_timeout(action, message.author) else continue
-    is_outlasted = actions[..id].any(earlier => outlasts(earlier, message.author, end - 1))
-      or actions[id..].any(
-        later => later.tick == action.tick and outlasts(later, message.author, end)
-      )
-    if not is_outlasted { return id }
+    if is_for(action, message) and not was_outlasted(actions, id) { return id }
   }
 
   none
+}
+
+// Says whether an action is a warning or a timeout for a message's author, within 120 ticks of it.
+fn is_for(action: Action, message: Message) -> Bool {
+  0 <= action.tick - message.tick < 120
+    and (action.measure == :warning(message.author)
+      or end_of_timeout(action, message.author) is not none)
+}
+
+// Says whether an action is a timeout that was outlasted when the next tick began.
+fn was_outlasted(actions: [Action], id: ActionId) -> Bool {
+  action = actions[id]
+  :timeout(timeout) = action.measure else return false
+  end = action.tick + timeout.ticks
+  actions[..id].any(earlier => outlasts(earlier, timeout.viewer, end - 1))
+    or actions[id..].any(
+      later => later.tick == action.tick and outlasts(later, timeout.viewer, end)
+    )
 }
 
 fn end_of_timeout(action: Action, target: ViewerId) -> Int? {
@@ -446,8 +457,14 @@ const ban = Int.max_value()
 // Runs a tick, so that every action has been ruled on.
 fn Scene.verdicts(edit self) -> List<Verdict> {
   @run_through(@chat.room.now + 1)
-  @chat.rulings.map(news => news.verdict())
+  @chat.report_card().marks.map(mark => mark.verdict)
 }
+
+fn Scene.outcomes(self) -> List<Outcome> {
+  @chat.report_card().offenses.map(offense => offense.outcome)
+}
+
+fn handled(action: ActionId, delay: Int) -> Outcome { :handled(Handling { action, delay }) }
 
 test "one strike allows a timeout of 600 ticks, and two allow a ban" {
   (ticks, verdict) = each((600, Verdict.fair), (601, Verdict.excessive))
@@ -460,6 +477,7 @@ test "one strike allows a timeout of 600 ticks, and two allow a ban" {
   scene.jab_in(700)
   scene.chat.time_out(ann, ban)
   expect scene.verdicts() == [:fair, verdict, :fair]
+  expect scene.outcomes() == [handled(0, 2), handled(1, 1), handled(2, 0)]
 }
 
 test "with no strike, a timeout of over 120 ticks is excessive" {
@@ -468,6 +486,7 @@ test "with no strike, a timeout of over 120 ticks is excessive" {
   scene.run_through(11)
   scene.chat.time_out(ann, ticks)
   expect scene.verdicts() == [verdict] and scene.chat.answered_by.get(0) == 0
+  expect scene.outcomes() == [handled(0, 1)]
 }
 
 test "a warning is no strike until its target offends again" {
@@ -539,4 +558,106 @@ test "the complaints about a ban never grow once they're over, though each is de
 
   // These came after a time when nobody was typing, and there was no complaint to read.
   expect late_complaints > 0
+}
+
+test "the card lists actions after the next tick, and the first to deal with a jab has handled it" {
+  var scene = Scene.new(1)
+  scene.chat.time_out(ann, 30)
+  scene.chat.warn(ann)
+  scene.chat.time_out(ann, 60)
+  scene.chat.delete(0)
+  expect scene.chat.report_card().marks.is_empty() and scene.outcomes() == [:open]
+  expect scene.verdicts() == [:outlasted, :fair, :repeat, :fair]
+  expect scene.outcomes() == [handled(1, 0)]
+}
+
+test "a jab is open for 119 ticks, in which a warning can handle it" {
+  var scene = Scene.new(1)
+  scene.run_through(129)
+  expect scene.outcomes() == [:open]
+  scene.chat.warn(ann)
+  expect scene.verdicts() == [:fair] and scene.outcomes() == [handled(0, 119)]
+}
+
+test "a jab is missed after 120 ticks, and stays so" {
+  var scene = Scene.new(1)
+  scene.run_through(130)
+  expect scene.outcomes() == [:missed]
+  scene.chat.warn(ann)
+  scene.chat.delete(0)
+  expect scene.verdicts() == [:undeserved, :fair] and scene.outcomes() == [:missed]
+}
+
+// Returns the card that NOTES.md describes, from just the log and the messages.
+fn plain_card(room: Room) -> ReportCard {
+  hostile = room.messages.filter(message => message.tone is :jab | :retort)
+  answered = hostile.map(message => (message.id, plain_answer(room.actions, message)))
+  marks = List.filled_by(room.actions.count(action => action.tick < room.now), id => {
+    answers = answered.filter(((_, answer)) => answer == id).map(((message, _)) => message)
+    Mark {
+      action: room.actions[id],
+      verdict: plain_verdict(room, id, hostile, answers),
+      answers,
+      complaints: room.messages.count(
+        message => message.tone is :complaint and message.cause == :action(id)
+      ),
+    }
+  })
+
+  offenses =
+    hostile.map(message => Offense { message, outcome: plain_outcome(message, marks, room.now) })
+  ReportCard { marks, offenses }
+}
+
+fn plain_verdict(room: Room, id: ActionId, hostile: [Message], answers: [MessageId]) -> Verdict {
+  action = room.actions[id]
+  if action.measure is :slow_mode(_) { return :unjudged }
+  if action.measure is :deletion(deleted) {
+    return if hostile.any(message => message.id == deleted) { :fair } else { :undeserved }
+  }
+
+  if was_outlasted(room.actions, id) { return :outlasted }
+  if not hostile.any(message => is_for(action, message)) { return :undeserved }
+  if is_excessive(room, id) { return :excessive }
+  if answers.is_empty() { :repeat } else { :fair }
+}
+
+fn plain_outcome(message: Message, marks: [Mark], now: Tick) -> Outcome {
+  for id, mark in marks {
+    delay = mark.action.tick - message.tick
+    if delay < 120
+        and (mark.action.measure == :deletion(message.id) or mark.answers.has(message.id)) {
+      return handled(id, delay)
+    }
+  }
+
+  if now >= message.tick + 120 { :missed } else { :open }
+}
+
+test "the card follows from the log and the messages, and what it has settled stays so" (
+  seed: u64,
+) {
+  var session = Session.mixed(seed, 15), rng = random.new(seed), last = session.chat.report_card()
+  for _ in 0..300 {
+    session.storm()
+    session.meddle(edit rng)
+
+    // These may be late, or for a viewer who has strikes.
+    if rng.chance(0.1) and rng.choice(session.messages) is some(message) {
+      if rng.chance(0.5) {
+        session.chat.time_out(message.author, [120, 121, 600, 601][rng.below(4)])
+      } else {
+        session.chat.delete(message.id) catch :already_deleted {}
+      }
+    }
+
+    card = session.chat.report_card()
+    for id, mark in last.marks { expect card.marks[id].verdict == mark.verdict }
+    for at, offense in last.offenses {
+      expect offense.outcome is :open or card.offenses[at] == offense
+    }
+
+    if session.now % 100 == 0 { expect card == plain_card(session.chat.room) }
+    last = card
+  }
 }

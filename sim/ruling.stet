@@ -41,8 +41,12 @@ pub fn Ruling.verdict(self) -> Verdict {
   }
 }
 
+pub fn Ruling.answers(self) -> [MessageId] {
+  if self is :penalty(penalty) { penalty.answers } else { [] }
+}
+
 // A warning or a timeout is deserved for a hostile message in this many of the latest ticks.
-const offense_lifetime = 120
+pub const offense_lifetime = 120
 
 // Says that a penalty stands for just this action. Slow mode is no penalty, and nor is a timeout
 // that another outlasts.
