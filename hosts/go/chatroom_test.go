@@ -32,13 +32,25 @@ func plainTemplates() []Template {
 	return templates
 }
 
-func rowdyChat(t *testing.T, seed uint64) *Chat {
+// A peek is a call that shouldn't change the chat.
+type peek func(*Chat)
+
+func look(chat *Chat, peeks ...peek) {
+	for _, peekAt := range peeks {
+		peekAt(chat)
+	}
+}
+
+func rowdyChat(t *testing.T, seed uint64, peeks ...peek) *Chat {
 	chat := must(New(seed, "the stream", plainTemplates()))
 	t.Cleanup(chat.Close)
+	look(chat, peeks...)
 	for i := range 30 {
 		must(chat.Join(fmt.Sprint("viewer", i), Temperament{1, 1, 1, 0.5, 0.9, 0.5, 1}))
+		look(chat, peeks...)
 	}
 	must(chat.Announce(Event{Kind: Controversy, Topic: "the café", Strength: 1}))
+	look(chat, peeks...)
 	return chat
 }
 
@@ -262,11 +274,13 @@ func TestGoroutinesShareAChat(t *testing.T) {
 			for range 50 {
 				must(chat.Tick())
 				check(chat.TimeOut(viewer, 1))
+				check(chat.Warn(viewer))
+				must(chat.ReportCard())
 			}
 		}()
 	}
 	group.Wait()
-	if must(chat.Tick()).Tick != 401 || len(must(chat.Actions())) != 400 {
+	if must(chat.Tick()).Tick != 401 || len(must(chat.Actions())) != 800 {
 		t.Fatal("a call was lost")
 	}
 }

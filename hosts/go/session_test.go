@@ -18,21 +18,24 @@ type session struct {
 	departures []Departure
 	actions    []Action
 	flareUps   []FlareUp
+	card       ReportCard
 }
 
-// play runs a stormy stream, and calls moderate after each tick.
-func play(t *testing.T, seed uint64, moderate func(chat *Chat, tick int, messages []Message)) (s session) {
-	chat := rowdyChat(t, seed)
+// play runs a stormy stream, and calls moderate after each tick. The peeks follow each of its own calls.
+func play(t *testing.T, seed uint64, moderate func(chat *Chat, tick int, messages []Message), peeks ...peek) (s session) {
+	chat := rowdyChat(t, seed, peeks...)
 	for tick := 1; tick <= sessionTicks; tick++ {
 		if tick%50 == 0 {
 			must(chat.Announce(Event{Kind: EventKind(tick / 50 % 4), Strength: 1, Catchphrase: "soup"}))
+			look(chat, peeks...)
 		}
 		update := must(chat.Tick())
+		look(chat, peeks...)
 		s.messages = append(s.messages, update.Messages...)
 		s.departures = append(s.departures, update.Departures...)
 		moderate(chat, tick, s.messages)
 	}
-	s.actions, s.flareUps = must(chat.Actions()), must(chat.FlareUps())
+	s.actions, s.flareUps, s.card = must(chat.Actions()), must(chat.FlareUps()), must(chat.ReportCard())
 	return s
 }
 
@@ -55,6 +58,8 @@ func erratic(t *testing.T, seed uint64) session {
 			}
 		case roll < 13:
 			check(chat.Warn(message.Author))
+		case roll == 13:
+			check(chat.TimeOut(message.Author, 200))
 		}
 	})
 }
@@ -85,16 +90,22 @@ func TestTheModeratorIsObeyed(t *testing.T) {
 }
 
 func TestTheLogReplaysASession(t *testing.T) {
+	askForCard := func(chat *Chat) { must(chat.ReportCard()) }
 	for seed := range uint64(5) {
-		original := erratic(t, seed)
+		original, kinds := erratic(t, seed), map[ActionKind]bool{}
 		replay := play(t, seed, func(chat *Chat, tick int, _ []Message) {
 			must(chat.FlareUps()) // Looking mustn't change anything.
 			for _, action := range original.actions {
 				if action.Tick == tick {
 					check(chat.Apply(action))
+					askForCard(chat)
+					kinds[action.Kind] = true
 				}
 			}
-		})
+		}, askForCard)
+		if len(kinds) != 4 {
+			t.Fatalf("seed %d: the only kinds of action are %v", seed, kinds)
+		}
 		if !reflect.DeepEqual(replay, original) {
 			t.Fatalf("seed %d: the replay differs", seed)
 		}
@@ -128,7 +139,7 @@ func TestSessionsWithoutEscalationStayTheSame(t *testing.T) {
 
 func TestTreesMatchTheTranscript(t *testing.T) {
 	endings := map[EndingKind]bool{}
-	for seed := range uint64(20) {
+	for seed := range uint64(60) { // Only about one session in eight has a flare-up that's calmed.
 		s := erratic(t, seed)
 		replies := map[MessageID]int{}
 		for _, m := range s.messages {
@@ -171,5 +182,48 @@ func TestTreesMatchTheTranscript(t *testing.T) {
 	}
 	if len(endings) != 5 {
 		t.Fatalf("the only endings are %v", endings)
+	}
+}
+
+func TestTheCardMatchesTheTranscript(t *testing.T) {
+	verdicts, outcomes := map[string]bool{}, map[Outcome]bool{}
+	for seed := range uint64(20) {
+		s := erratic(t, seed)
+		var hostile []Message
+		complaints := map[ActionID]int{}
+		for _, m := range s.messages {
+			if m.Tone == Jab || m.Tone == Retort {
+				hostile = append(hostile, m)
+			} else if m.Cause.Kind == AfterAction {
+				complaints[m.Cause.Action]++
+			}
+		}
+		ruled := slices.DeleteFunc(s.actions, func(a Action) bool { return a.Tick == sessionTicks })
+		if len(s.card.Marks) != len(ruled) || len(s.card.Offenses) != len(hostile) {
+			t.Fatalf("seed %d: the card has %d marks and %d offenses", seed, len(s.card.Marks), len(s.card.Offenses))
+		}
+		for id, mark := range s.card.Marks {
+			verdicts[mark.Verdict.String()] = true
+			if mark.Action != ruled[id] || mark.Complaints != complaints[ActionID(id)] {
+				t.Fatalf("seed %d: mark %d is %+v", seed, id, mark)
+			}
+		}
+		for i, offense := range s.card.Offenses {
+			outcomes[offense.Outcome] = true
+			if offense.Message != hostile[i] {
+				t.Fatalf("seed %d: offense %d is %+v", seed, i, offense)
+			}
+			if offense.Outcome != Handled {
+				continue
+			}
+			mark, id := s.card.Marks[offense.Action], offense.Message.ID
+			isDealtWith := slices.Contains(mark.Answers, id) || mark.Action.Kind == Deletion && mark.Action.Message == id
+			if !isDealtWith || offense.Delay != mark.Action.Tick-offense.Message.Tick {
+				t.Fatalf("seed %d: %+v wasn't handled by %+v", seed, offense, mark)
+			}
+		}
+	}
+	if len(verdicts) != 6 || len(outcomes) != 3 {
+		t.Fatalf("the only verdicts are %v, and the only outcomes %v", verdicts, outcomes)
 	}
 }

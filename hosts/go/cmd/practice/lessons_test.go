@@ -21,6 +21,7 @@ type moderator func(chat *chatroom.Chat, posted [][]chatroom.Message)
 // An outcome is a mean over the seeds.
 type outcome struct {
 	hostile            float64 // jabs and retorts
+	excessive          float64 // actions with that verdict
 	kept               float64 // viewers who stayed to the end
 	complaints         float64
 	moderated          float64 // flare-ups that the moderator is said to have ended
@@ -57,6 +58,11 @@ func play(viewers int, moderate moderator) (mean outcome) {
 				if flareUp.Kind == chatroom.Squabble {
 					mean.moderatedSquabbles += 1.0 / seeds
 				}
+			}
+		}
+		for _, mark := range must(chat.ReportCard()).Marks {
+			if mark.Verdict == chatroom.Excessive {
+				mean.excessive += 1.0 / seeds
 			}
 		}
 		chat.Close()
@@ -171,6 +177,9 @@ func TestEscalatingBeatsBanningOnSight(t *testing.T) {
 		harsh := play(viewers, escalating(math.MaxInt))
 		t.Logf("escalating draws %.1f complaints and keeps %.1f viewers, and banning %.1f and %.1f",
 			patient.complaints, patient.kept, harsh.complaints, harsh.kept)
+		if patient.excessive > 0 || harsh.excessive == 0 {
+			t.Errorf("with %d viewers, they get %.2f and %.2f excessive verdicts", viewers, patient.excessive, harsh.excessive)
+		}
 		if harsh.complaints < 2*patient.complaints || harsh.kept >= patient.kept {
 			t.Errorf("with %d viewers, it pays to ban on sight", viewers)
 		}
