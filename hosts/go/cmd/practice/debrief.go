@@ -6,13 +6,17 @@ import (
 	"chatroom"
 )
 
-// debrief prints each flare-up as a tree.
+// debrief prints each flare-up as a tree, and then the report card.
 func (p *practice) debrief() error {
 	flareUps, err := p.chat.FlareUps()
 	if err != nil {
 		return err
 	}
 	actions, err := p.chat.Actions()
+	if err != nil {
+		return err
+	}
+	card, err := p.chat.ReportCard()
 	if err != nil {
 		return err
 	}
@@ -25,6 +29,7 @@ func (p *practice) debrief() error {
 		p.printPosts(flareUp.Posts, "")
 		fmt.Fprintln(p.out, p.ending(flareUp.Ending, actions))
 	}
+	p.printCard(card)
 	return nil
 }
 
@@ -82,5 +87,7 @@ func (p *practice) describe(action chatroom.Action) string {
 }
 
 func (p *practice) line(m chatroom.Message) string {
-	return fmt.Sprintf("%d:%02d #%d %s: %s", m.Tick/60, m.Tick%60, m.ID, p.names[m.Author], m.Text)
+	return fmt.Sprintf("%s #%d %s: %s", clock(m.Tick), m.ID, p.names[m.Author], m.Text)
 }
+
+func clock(tick int) string { return fmt.Sprintf("%d:%02d", tick/60, tick%60) }

@@ -1,5 +1,5 @@
 // Practice is a small app on the chatroom library. It plays a stream for you to moderate, and then
-// shows each flare-up.
+// shows each flare-up and your report card.
 package main
 
 import (
