@@ -76,6 +76,22 @@ pub spec fn deserves(message: Message, action: Action) -> Bool {
   }
 }
 
+// Says that an action answered something of a viewer's, and that they've offended since.
+spec fn led_to_strike(room: Room, rulings: [Ruling], id: Int, viewer: ViewerId) -> Bool {
+  rulings.get(id) is some(:penalty(penalty))
+    and penalty.target == viewer
+    and penalty.answers.size > 0
+    and room.actions.get(id) is some(action)
+    and any message in room.messages {
+      message.author == viewer and message.tone is :jab | :retort and message.tick > action.tick
+    }
+}
+
+// Counts the strikes that the actions before `end` have led to.
+spec fn strike_count(room: Room, rulings: [Ruling], end: Int, viewer: ViewerId) -> Int {
+  range_list(0, end).count(id => led_to_strike(room, rulings, id, viewer))
+}
+
 // Rules on an action, which nobody has posted since. `earlier` has the rulings so far, by action,
 // and `answered_by` has each message that one of them answered.
 pub fn of(
@@ -91,6 +107,16 @@ pub fn of(
   claim if result is :penalty(penalty) {
     (penalty.verdict is not :undeserved)
       == any message in room.messages { deserves(message, room.actions[id]) }
+  }
+
+  // A deserved penalty gets the first verdict that fits.
+  claim if result is :penalty(penalty) and penalty.verdict is not :undeserved {
+    strikes = strike_count(room, earlier, earlier.size, penalty.target)
+    penalty.verdict == match penalty.sanction {
+      :timeout(ticks) if ticks > 120 and strikes == 0 or ticks > 600 and strikes == 1 => :excessive
+      :timeout(_) | :warning if penalty.answers.is_empty() => :repeat
+      else => :fair
+    }
   }
 
   // A warning or a timeout answers each message that deserves it, unless an earlier one did.
@@ -137,7 +163,7 @@ fn penalize(
   latest = offenses.last() else return Penalty { target, sanction, verdict: :undeserved }
   answers = offenses.filter(offense => not answered_by.has(offense))
   is_excessive = sanction is :timeout(ticks)
-    and is_too_long(ticks, strikes_as_of(room.messages[latest], room.actions, earlier))
+    and is_too_long(ticks, strikes_as_of(room.messages[latest], room, earlier))
   verdict: Verdict = if is_excessive {
     :excessive
   } else if answers.is_empty() {
@@ -157,14 +183,23 @@ fn is_too_long(ticks: Int, strikes: Int) -> Bool {
   }
 }
 
-// Counts the strikes that an offense's author had once they'd posted it.
-fn strikes_as_of(offense: Message, actions: [Action], rulings: [Ruling]) -> Int {
+// Counts a viewer's strikes, given their latest jab or retort.
+fn strikes_as_of(offense: Message, room: Room, rulings: [Ruling]) -> Int {
+  proved require room.messages.has(offense) and offense.tone.is_hostile
+  proved require every other in room.messages {
+    if other.author == offense.author and other.tone.is_hostile { other.tick <= offense.tick }
+  }
+
+  claim result == strike_count(room, rulings, rulings.size, offense.author)
+
   var strikes = 0
   for id, ruling in rulings {
+    invariant strikes == strike_count(room, rulings, id, offense.author)
+
     if ruling is :penalty(penalty)
         and penalty.target == offense.author
         and not penalty.answers.is_empty()
-        and actions[id].tick < offense.tick {
+        and room.actions[id].tick < offense.tick {
       strikes += 1
     }
   }

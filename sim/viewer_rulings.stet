@@ -28,6 +28,11 @@ spec fn Viewer.is_moved_once_at_most(self, before: Viewer, action: ActionId) -> 
   identical(@mood, before.mood) or @moved_by.has(action) and not before.moved_by.has(action)
 }
 
+// Says that the viewer has given up on nothing, and is still typing any reply that they were.
+spec fn Viewer.has_kept_reply(self, before: Viewer) -> Bool {
+  @setbacks == before.setbacks and (before.replying_to() is none or @urge == before.urge)
+}
+
 pub fn Viewer.take_ruling(edit self, action: ActionId, ruling: Ruling, now: Tick, crowd: Crowd) {
   claim if ruling is :penalty(penalty) and not (old self).is_party_to(penalty) {
     identical(self, old self)
@@ -48,6 +53,24 @@ pub fn Viewer.take_ruling(edit self, action: ActionId, ruling: Ruling, now: Tick
     } else {
       identical(self, old self)
     }
+  }
+
+  // No penalty moves a bystander's feelings twice.
+  claim if ruling is :penalty(penalty) and penalty.target != @id {
+    @is_moved_once_at_most(old self, action)
+  }
+
+  claim if ruling is :penalty(penalty) and penalty.target != @id and penalty.verdict is :excessive {
+    @has_kept_reply(old self)
+  }
+
+  // Nobody complains of a deserved warning, and one that answers nothing moves nobody.
+  claim if ruling is :penalty(Penalty { sanction: :warning, verdict: :fair, .. }) {
+    @objecting_to() is none or @objecting_to() == (old self).objecting_to()
+  }
+
+  claim if ruling is :penalty(Penalty { sanction: :warning, verdict: :repeat, answers: [], .. }) {
+    identical(self, old self)
   }
 
   match ruling {
@@ -92,8 +115,8 @@ fn Viewer.suffer(edit self, action: ActionId, penalty: Penalty, now: Tick) {
   }
 }
 
-// A viewer has no opinion of a penalty unless they remember seeing what it was for. So a deleted
-// message can't reach, by way of its deletion, anyone who never saw it.
+// A viewer has no opinion of a penalty unless they remember a message that bears on it. So a
+// deleted message can't reach, by way of its deletion, anyone who never saw it.
 fn Viewer.is_witness(self, penalty: Penalty) -> Bool {
   @memory.any(seen => {
     if penalty.sanction is :deletion(message) { return seen.message == message }
@@ -115,6 +138,7 @@ fn Viewer.witness(edit self, action: ActionId, penalty: Penalty, now: Tick, crow
 // The viewer has just read a message that had already been answered.
 fn Viewer.witness_late(edit self, answer: Answer, sighting: Sighting, crowd: Crowd) {
   claim @is_moved_once_at_most(old self, answer.action)
+  claim if answer.verdict is :excessive { @has_kept_reply(old self) }
 
   @react_once(answer.action, answer.verdict, sighting.tick, crowd)
   if answer.verdict is :fair and @replying_to() == sighting and @is_typing_in_anger() {
