@@ -9,7 +9,7 @@ import ./sim/event { Event }
 import ./sim/flare_ups { FlareUp, is_tree, is_whole }
 import ./sim/odds { Crowd }
 import ./sim/phrasebook { Blanks, Phrasebook, Template, TemplateProblem }
-import ./sim/report_card { ReportCard }
+import ./sim/report_card { Outcome, ReportCard, has_outcome }
 import ./sim/room {
   Action, ActionId, EventId, Intent, Measure, Message, MessageId, Room, Sighting, Tick, Timeout,
   ViewerId,
@@ -109,9 +109,20 @@ pub type Chat {
     every message, action in old @answered_by { @answered_by.get(message) == action }
   }
   claim every pub method except [tick] { @answered_by == old @answered_by }
+  claim every pub method except [tick] { @rulings == old @rulings }
   // A ruling is final.
   claim every pub method {
     @rulings.size >= old @rulings.size and @rulings[..old @rulings.size] == old @rulings
+  }
+  // So is a message's being handled or missed.
+  claim every pub method {
+    every message in old @room.messages {
+      every outcome: Outcome {
+        if outcome is not :open and has_outcome(old @room, old @rulings, message, outcome) {
+          has_outcome(@room, @rulings, message, outcome)
+        }
+      }
+    }
   }
   // The room's claims are about its record, so nothing may be dropped from that or rewritten.
   claim every pub method except [tick] {
@@ -272,6 +283,9 @@ export fn Chat.tick(edit self) -> Update uses nothing {
   claim @room.messages == old @room.messages + result.messages
   claim every message in result.messages { message.tick == result.tick }
 
+  // Each action so far gets its verdict.
+  claim @rulings.size == @room.actions.size
+
   // A viewer never posts sooner than slow mode allows.
   claim @room.keeps_gap_from(old @room.messages.size)
 
@@ -387,10 +401,19 @@ fn Chat.let_judge(edit self, id: ViewerId, action: ActionId, crowd: Crowd) {
   // A timeout that adds nothing to its target's silence has no effect on anyone.
   claim if (old @room).is_outlasted(action) { identical(self, old self) }
 
+  // What the viewer hears is the ruling that the report card shows.
+  claim before Viewer.take_ruling(action: about, ruling: news) { (old @rulings).get(about) == news }
+
   @viewers[id].take_ruling(action, @rulings[action], @room.now, crowd)
 }
 
 fn Chat.let_read(edit self, id: ViewerId, crowd: Crowd) {
+  // A reader is told of the very action that answered a message, with the report card's verdict.
+  claim before Viewer.read(message: seen, answer: told) {
+    told?.action == (old @answered_by).get(seen.id)
+      and if told is some(given) { (old @rulings).get(given.action)?.verdict() == given.verdict }
+  }
+
   if not @viewers[id].looks_at_chat(@room.now) { return }
 
   for sighting in @room.glance(id) {
