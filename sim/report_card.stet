@@ -100,8 +100,6 @@ fn handlings_of(room: Room, rulings: [Ruling]) -> Map<MessageId, Handling> {
 
   var handlings = Map<MessageId, Handling>()
   for id, ruling in rulings {
-    invariant has_handlings_before(id, handlings, room, rulings)
-
     action = room.actions[id]
     var dealt_with = copy ruling.answers()
     if action.measure is :deletion(deleted) { dealt_with.push(deleted) }

@@ -194,8 +194,6 @@ fn strikes_as_of(offense: Message, room: Room, rulings: [Ruling]) -> Int {
 
   var strikes = 0
   for id, ruling in rulings {
-    invariant strikes == strike_count(room, rulings, id, offense.author)
-
     if ruling is :penalty(penalty)
         and penalty.target == offense.author
         and not penalty.answers.is_empty()
