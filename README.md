@@ -48,7 +48,8 @@ These hold for every seed, audience and order of calls to the Stet library.
 Posting
 - A viewer never posts during a timeout, or sooner than slow mode allows.
 - The room holds a viewer back only for a timeout or a slow mode that applies to them just then, so a
-  warning never blocks a post. That they go on to post is only tested.
+  warning never blocks a post, though it may talk someone out of a heated one. That they go on to post
+  is only tested.
 - A tick reports everyone who leaves in it, and a viewer who has left never posts again.
 
 Deletions, warnings and timeouts
