@@ -1,14 +1,20 @@
 # Notes
 
 ## Open questions
-None.
+- May a flare-up be reported as over later than it used to be? A viewer who catches up may reply to
+  an old message, and rule 6 says that a flare-up that's over never grows. To keep both, it's now still
+  going while anyone could catch up on it, which is up to 30 ticks, even if nobody ever does. The other
+  way is to forbid a latecomer's reply to a flare-up that's over.
+- Does a latecomer who reads a jab learn of the warning or timeout that answered it before they came?
+  It's taken that they don't, since an ordinary newcomer would never hear of that action.
 
 ## Rules that must always hold
 1. A viewer never posts during a timeout.
 2. A viewer never posts sooner than slow mode allows.
 3. A deleted message provokes only viewers who had already seen it.
 4. Replaying with the same seed and moderator actions produces exactly the same chat. The templates,
-   the viewers, the stream events and the version of this library have to be the same too.
+   the viewers and how each joined, the stream events and the version of this library have to be the
+   same too.
 5. A viewer who has left never posts again.
 6. A flare-up's tree tells the truth: it has all that followed from its spark, each message is under
    the one that provoked it, and a flare-up that's reported as over never grows.
@@ -20,6 +26,10 @@ None.
 12. No warning or timeout moves a bystander's feelings twice.
 13. The report card's verdict on an action is the one that the audience acted on. A verdict, and a
     message's being handled or missed, never change once given.
+14. A viewer who catches up reads no message twice, and none from before the last 30 ticks before
+    they joined.
+15. A session in which nobody catches up gives exactly the messages, departures and report card that
+    it gave before anyone could.
 
 ## Other rules
 Time and moderating
@@ -39,12 +49,20 @@ Time and moderating
 Reading
 - A message is first seen in the tick after it's posted, so one that's deleted at once is seen by nobody.
 - A viewer looks at the chat every 1 to 7 ticks. They see the latest 20 messages and any reply to
-  them, and nothing from before they joined. Deleted messages and their own count toward the 20.
+  them, and nothing from before they joined unless they catch up. Deleted messages and their own count
+  toward the 20.
 - A message that's deleted unseen provokes nobody, but it keeps its line of the window, so it can push
   an older one out of sight. It also uses up a template, can make a warning or a timeout deserved,
   and can earn a strike.
 - Beyond 30 viewers, the chat speeds up with about the square root of the audience. It has to be
   believable up to 300.
+
+Catching up
+- The *backlog* is those of the latest 20 messages that were posted in the last 30 ticks, and aren't
+  deleted. A viewer who catches up reads it in the next tick, after they take in that tick's news.
+- They're numbered and refused as in an ordinary join. It's in neither the log nor the report card.
+- An action from before the last tick that ran before they joined never moves them. They read a
+  message that it answered as if nothing had.
 
 Judging the moderator
 - A deletion is deserved if the message was a jab or a retort, and a warning or a timeout if its target
@@ -120,10 +138,13 @@ Flare-ups
   heated, and otherwise a buzz.
 - All that one event or action provoked is one flare-up. Complaints about a penalty are sparked by
   that penalty, and aren't part of the squabble that it was for.
-- A flare-up is still going while anyone is typing in it or has yet to read it. One that an excessive
-  timeout sparked is also still going while anyone has yet to read a message that the timeout answers.
+- A flare-up is still going while anyone is typing in it or has yet to read it, or any of it is in the
+  backlog. One that an excessive timeout sparked is also still going while anyone has yet to read a
+  message that the timeout answers.
 - Its ending is the last thing that stopped a reply, or hid a message from someone, since its last
   word. If nothing did, it fizzled. In a squabble only heated messages count for this.
+- Hiding a message counts only if it's from someone who was there when it was posted. So it makes no
+  difference whether a deletion comes just before a viewer catches up or just after.
 - A reply doesn't count if a warning or a timeout from before the flare-up's first message stopped it.
   Slow mode can end a flare-up that began after it was set.
 - A timeout that lengthens an older one is what stops its target's replies from then on. So it can
