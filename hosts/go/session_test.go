@@ -137,6 +137,18 @@ func TestSessionsWithoutEscalationStayTheSame(t *testing.T) {
 	}
 }
 
+// The digest is from before a viewer could catch up.
+func TestSessionsWithoutCatchingUpStayTheSame(t *testing.T) {
+	digest := fnv.New64a()
+	for seed := range uint64(20) {
+		s := erratic(t, seed)
+		check(json.NewEncoder(digest).Encode([]any{s.messages, s.departures, s.card}))
+	}
+	if got := digest.Sum64(); got != 0x27e9e41a79e5cc22 {
+		t.Fatalf("the digest is %#x", got)
+	}
+}
+
 func TestTreesMatchTheTranscript(t *testing.T) {
 	endings := map[EndingKind]bool{}
 	for seed := range uint64(60) { // Only about one session in eight has a flare-up that's calmed.
