@@ -124,19 +124,27 @@ test "a viewer who gives up on a message names what stopped them" (seed: u64) {
   }
 }
 
-test "a flare-up is still going just while someone is typing in it or has yet to read it" (
-  seed: u64,
-) {
+// Returns the backlog as NOTES.md defines it, from just the log and the messages.
+fn plain_backlog(room: Room) -> List<Message> {
+  room.messages.last_items(20).filter(message => {
+    room.now - message.tick < 30
+      and not room.actions.any(action => action.measure == :deletion(message.id))
+  })
+}
+
+test "a flare-up is still going just while someone is typing in it or may yet read it" (seed: u64) {
   var session = Session.mixed(seed, 15), rng = random.new(seed)
   for _ in 0..120 {
     session.storm()
     session.meddle(edit rng)
     chat = session.chat
+    backlog = plain_backlog(chat.room)
     for found in chat.flare_ups() {
       is_typed_in =
         chat.viewers.any(viewer => viewer.urge is some(urge) and is_in(found, urge.intent.cause))
       is_unread = found.posts.any(post => chat.room.has_readers_to_come(post.message.id))
-      expect (found.ending is :still_going) == (is_typed_in or is_unread)
+      is_in_backlog = found.posts.any(post => backlog.has(post.message))
+      expect (found.ending is :still_going) == (is_typed_in or is_unread or is_in_backlog)
     }
   }
 }

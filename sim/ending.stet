@@ -4,7 +4,8 @@
 import ./room { ActionId, Cause, MessageId, Tick, ViewerId }
 
 pub type Ending =
-  // Someone is typing in it, or has yet to read it or what its excessive timeout answered.
+  // Someone is typing in it, could still catch up on it, or has yet to read it or what its
+  // excessive timeout answered.
   | still_going
   // Nobody had anything to add.
   | fizzled

@@ -107,7 +107,8 @@ pub fn find(room: Room, setbacks: [Setback], pending: [Cause]) -> List<FlareUp> 
 
   var live = Set.of(pending.filter_map(cause => threads.thread_of(cause)))
   for id, place in threads.places {
-    if room.has_readers_to_come(id) { live.add(place.thread) }
+    // Someone may yet catch up on the backlog, and reply.
+    if room.is_in_backlog(id) or room.has_readers_to_come(id) { live.add(place.thread) }
   }
 
   var setbacks_by_thread = List.filled(threads.posts.size, List<Setback>())

@@ -57,6 +57,9 @@ data Seat {
 // How many messages fit in a viewer's window. Older ones scroll past unseen.
 const window_size = 20
 
+// A viewer who catches up sees messages from this many of the latest ticks.
+const backlog_lifetime = 30
+
 pub type Room {
   pub readonly now: Tick = 0,
   pub readonly messages: List<Message> = [],
@@ -332,6 +335,13 @@ pub fn Room.has_readers_to_come(self, id: MessageId) -> Bool {
 
 fn Room.has_yet_to_read(self, viewer: ViewerId, message: Message) -> Bool {
   @is_present(viewer) and viewer != message.author and @seats[viewer].first_unread <= message.id
+}
+
+// Says whether a viewer who caught up now would be shown this message.
+pub fn Room.is_in_backlog(self, id: MessageId) -> Bool {
+  id >= @messages.size - window_size
+    and @messages[id].tick > @now - backlog_lifetime
+    and not @is_deleted(id)
 }
 
 pub fn Room.is_deleted(self, message: MessageId) -> Bool {

@@ -112,7 +112,8 @@ func TestTheLogReplaysASession(t *testing.T) {
 	}
 }
 
-// The digest is from before the library had warnings or excessive timeouts.
+// The digest is from before the library had warnings or excessive timeouts, except that a flare-up
+// with a message in the backlog is now still going.
 func TestSessionsWithoutEscalationStayTheSame(t *testing.T) {
 	digest := fnv.New64a()
 	for seed := range uint64(20) {
@@ -132,7 +133,7 @@ func TestSessionsWithoutEscalationStayTheSame(t *testing.T) {
 		})
 		check(json.NewEncoder(digest).Encode([]any{s.messages, s.departures, s.actions, s.flareUps}))
 	}
-	if got := digest.Sum64(); got != 0xf83c881b75202e2e {
+	if got := digest.Sum64(); got != 0xbdcfbe617d97607f {
 		t.Fatalf("the digest is %#x", got)
 	}
 }
