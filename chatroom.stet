@@ -11,8 +11,8 @@ import ./sim/odds { Crowd }
 import ./sim/phrasebook { Blanks, Phrasebook, Template, TemplateProblem }
 import ./sim/report_card { Outcome, ReportCard, has_outcome }
 import ./sim/room {
-  Action, ActionId, EventId, Intent, Measure, Message, MessageId, Room, Sighting, Tick, Timeout,
-  ViewerId,
+  Action, ActionId, Arrival, EventId, Intent, Measure, Message, MessageId, Room, Sighting, Tick,
+  Timeout, ViewerId,
 }
 import ./sim/ruling { Answer, Ruling, deserves, is_about }
 import ./sim/temperament { Mood, Temperament, is_fraction }
@@ -161,9 +161,24 @@ export fn Chat.join(edit self, name: Str, temperament: Temperament) -> ViewerId 
   claim if succeeds { result == old @viewers.size and @room.is_present(result) }
   claim if fails { identical(self, old self) }
 
-  if not temperament.is_valid() { fail :bad_temperament }
+  @admit(name, temperament, :ordinary)
+}
 
-  id = @room.admit()
+// Adds a viewer as `join` does. In the next tick, they read those of the latest 20 messages that
+// were posted in the 30 ticks before they joined.
+export fn Chat.catch_up(edit self, name: Str, temperament: Temperament) -> ViewerId fails Problem
+    uses nothing {
+  claim succeeds == temperament.is_valid()
+  claim if succeeds { result == old @viewers.size and @room.is_present(result) }
+  claim if fails { identical(self, old self) }
+
+  @admit(name, temperament, :catching_up)
+}
+
+fn Chat.admit(edit self, name: Str, temperament: Temperament, arrival: Arrival) -> ViewerId {
+  if not temperament.is_valid() { fail Problem.bad_temperament }
+
+  id = @room.admit(arrival)
   @viewers.push(Viewer.new(id, name, temperament, random.stream(@seed, id + 1)))
   id
 }

@@ -5,6 +5,7 @@ import ./sim/fixtures { lurker, talker }
 import ./sim/report_card { Handling, Mark, Offense, Outcome }
 import ./sim/room { Cause }
 import ./sim/ruling { Verdict }
+import ./sim/tone { Tone }
 import ./tests/session { Session }
 
 // Every setback, in the order that they were seen to appear.
@@ -668,4 +669,109 @@ test "the card follows from the log and the messages, and what it has settled st
     if session.now % 100 == 0 { expect card == plain_card(session.chat.room) }
     last = card
   }
+}
+
+// Returns a chat with nobody in it but Ann, who posts only when she's told to.
+fn ann_alone(seed: Int) -> Chat {
+  var session = Session.new(u64(seed))
+  session.join(1, lurker)
+  session.chat
+}
+
+// Returns each time that anyone was shown a message.
+fn Chat.run_through(edit self, last: Tick) -> List<Sighting> {
+  var sightings = List<Sighting>()
+  while @room.now < last {
+    before = copy @room.fates
+    tick = @tick().tick
+    for message, fate in before {
+      for _ in fate.readers..@room.fates[message].readers {
+        sightings.push(Sighting { message, tick })
+      }
+    }
+  }
+
+  sightings
+}
+
+fn Chat.have_ann_post(edit self, tone: Tone, tick: Tick, topic: EventId? = none) {
+  _ = @run_through(tick)
+  @room.post(ann, Intent { tone, cause: :whim, topic }, "turnips")
+}
+
+test "Bob catches up on the last 30 ticks, in the very next tick" {
+  var chat = ann_alone(each(0..10))
+  chat.have_ann_post(:chatter, 10)
+  _ = chat.run_through(39)
+  _ = chat.catch_up("Bob", lurker)
+  expect chat.run_through(100) == [Sighting { message: 0, tick: 40 }]
+}
+
+test "Bob never reads what's older, or with an ordinary join, anything from before he came" {
+  var late = ann_alone(each(0..10))
+  late.have_ann_post(:chatter, 10)
+  var ordinary = copy late
+  _ = ordinary.join("Bob", lurker)
+  _ = late.run_through(40)
+  _ = late.catch_up("Bob", lurker)
+  expect late.run_through(100).is_empty() and ordinary.run_through(100).is_empty()
+}
+
+test "Bob catches up on the latest 20 messages, in order and only once" {
+  var chat = ann_alone(each(0..10))
+  for tick in 11..=35 { chat.have_ann_post(:chatter, tick) }
+  _ = chat.catch_up("Bob", lurker)
+  expect next_reading(chat, bob).map(message => message.tick) == List.filled_by(20, at => 16 + at)
+  expect chat.run_through(100) == List.filled_by(20, at => Sighting { message: 5 + at, tick: 36 })
+}
+
+test "Bob may answer a question that he catches up on, but never after an ordinary join" {
+  helper = Temperament { ..lurker, helpfulness: 1.0 }
+  var answers = 0
+  for seed in 0..200 {
+    var chat = ann_alone(seed)
+    chat.have_ann_post(:question, 10)
+    _ = chat.run_through(12)
+    var ordinary = copy chat
+    _ = ordinary.join("Bob", helper)
+    _ = ordinary.run_through(40)
+    expect ordinary.room.messages.size == 1
+
+    _ = chat.catch_up("Bob", helper)
+    _ = chat.run_through(40)
+    answer = chat.room.messages.get(1) else continue
+    expect answer.author == bob and answer.tone is :answer
+    expect answer.cause == :reply(Sighting { message: 0, tick: 13 })
+    answers += 1
+  }
+
+  expect 0 < answers < 200
+}
+
+test "deleting chatter frustrates Bob, who caught up on it, and doesn't move Cy, who didn't" {
+  var chat = ann_alone(each(0..10))
+  chat.have_ann_post(:chatter, 10)
+  _ = chat.run_through(12)
+  _ = chat.catch_up("Bob", lurker)
+  cy = chat.join("Cy", lurker)
+  _ = chat.run_through(13)
+  var spared = copy chat
+  chat.delete(0)
+  _ = chat.tick()
+  _ = spared.tick()
+  expect chat.viewers[bob].mood.frustration > spared.viewers[bob].mood.frustration
+  expect chat.viewers[cy].mood == spared.viewers[cy].mood and chat.viewers[cy].urge is none
+}
+
+test "latecomers pick up a catchphrase from the backlog, but not from an event that they missed" {
+  tone = each(Tone.catchphrase, :chatter)
+  var chat = ann_alone(1)
+  event = chat.announce(Event { kind: :highlight, topic: "", strength: 1.0, catchphrase: "soup" })
+  chat.have_ann_post(tone, 1, event)
+  for _ in 0..20 {
+    _ = chat.catch_up("parrot", Temperament { ..lurker, mimicry: 1.0 })
+  }
+
+  _ = chat.run_through(100)
+  expect chat.room.messages.any(message => message.text == "soup") == (tone is :catchphrase)
 }

@@ -47,6 +47,8 @@ pub data Action { tick: Tick, measure: Measure }
 data Mute { through: i128, action: ActionId }
 data SlowMode { gap: Int, action: ActionId }
 
+pub type Arrival = ordinary | catching_up
+
 data Seat {
   first_unread: MessageId,
   last_post: Tick? = none,
@@ -167,9 +169,14 @@ pub fn Room.is_present(self, viewer: ViewerId) -> Bool {
   viewer < @seats.size and @seats[viewer].left_at is none
 }
 
-// A newcomer doesn't see what was posted before they came.
-pub fn Room.admit(edit self) -> ViewerId {
-  @seats.push(Seat { first_unread: @messages.size })
+// A newcomer doesn't see what was posted before they came, unless they catch up on it.
+pub fn Room.admit(edit self, arrival: Arrival = :ordinary) -> ViewerId {
+  first_unread = match arrival {
+    :ordinary => @messages.size
+    :catching_up => @messages.partition_point(message => message.tick <= @now - backlog_lifetime)
+  }
+
+  @seats.push(Seat { first_unread })
   @seats.size - 1
 }
 

@@ -331,8 +331,10 @@ test "a viewer is accepted just if each of their traits is from 0 to 1" {
   var session = Session.mixed(1, 2)
   if is_valid {
     expect session.chat.join("new", temperament) == 2
+    expect session.chat.catch_up("late", temperament) == 3
   } else {
     expect session.chat.join("new", temperament) fails :bad_temperament
+    expect session.chat.catch_up("late", temperament) fails :bad_temperament
   }
 }
 

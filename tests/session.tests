@@ -31,6 +31,12 @@ pub fn Session.join(edit self, count: Int, temperament: Temperament) {
   for _ in 0..count { @viewers = @chat.join("viewer{@viewers}", temperament) + 1 }
 }
 
+pub fn Session.catch_up(edit self, count: Int, temperament: Temperament) {
+  for _ in 0..count {
+    @viewers = @chat.catch_up("viewer{@viewers}", temperament) + 1
+  }
+}
+
 pub fn Session.announce(edit self, kind: EventKind, catchphrase: Text? = none) {
   _ = @chat.announce(Event { kind, topic: "the {kind.name}", strength: 1.0, catchphrase })
 }
