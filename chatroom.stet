@@ -423,9 +423,13 @@ fn Chat.let_judge(edit self, id: ViewerId, action: ActionId, crowd: Crowd) {
 }
 
 fn Chat.let_read(edit self, id: ViewerId, crowd: Crowd) {
-  // A reader is told of the very action that answered a message, with the report card's verdict.
+  // A reader is told of the very action that answered a message, with the report card's verdict,
+  // unless it was old news when they joined.
   claim before Viewer.read(message: seen, answer: told) {
-    told?.action == (old @answered_by).get(seen.id)
+    answer = (old @answered_by).get(seen.id)
+    is_old_news =
+      answer is some(action) and (old @room).actions[action].tick < (old @room).joined_at(id)
+    told?.action == (if is_old_news { none } else { answer })
       and if told is some(given) { (old @rulings).get(given.action)?.verdict() == given.verdict }
   }
 
@@ -433,12 +437,16 @@ fn Chat.let_read(edit self, id: ViewerId, crowd: Crowd) {
 
   for sighting in @room.glance(id) {
     message = @room.messages[sighting.message]
-    @viewers[id].read(message, sighting, @answer_to(message.id), crowd)
+    @viewers[id].read(message, sighting, @answer_to(message.id, id), crowd)
   }
 }
 
-fn Chat.answer_to(self, message: MessageId) -> Answer? {
+fn Chat.answer_to(self, message: MessageId, reader: ViewerId) -> Answer? {
   action = try @answered_by.get(message)
+
+  // Catching up tells a viewer of no action that an ordinary newcomer would have missed.
+  if @room.actions[action].tick < @room.joined_at(reader) { return none }
+
   Answer { action, verdict: @rulings[action].verdict() }
 }
 

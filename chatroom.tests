@@ -775,3 +775,38 @@ test "latecomers pick up a catchphrase from the backlog, but not from an event t
   _ = chat.run_through(100)
   expect chat.room.messages.any(message => message.text == "soup") == (tone is :catchphrase)
 }
+
+// Has Bob catch up after a tick, and returns his mood once he has read the backlog.
+fn Chat.mood_of_latecomer(self, after: Tick) -> Mood {
+  var chat = copy self
+  _ = chat.run_through(after)
+  _ = chat.catch_up("Bob", lurker)
+  _ = chat.tick()
+  chat.viewers[bob].mood
+}
+
+test "what answered a jab moves Bob as he catches up, only if it came since the last tick" {
+  var unanswered = ann_alone(1)
+  unanswered.have_ann_post(:jab, 10)
+  _ = unanswered.run_through(12)
+  var answered = copy unanswered
+  match each(none, some(60), some(ban)) {
+    none => answered.warn(ann)
+    some(ticks) => answered.time_out(ann, ticks)
+  }
+
+  expect answered.mood_of_latecomer(12) != unanswered.mood_of_latecomer(12)
+  expect answered.mood_of_latecomer(13) == unanswered.mood_of_latecomer(13)
+  expect answered.mood_of_latecomer(13).frustration > 0.0  // The jab itself still moves him.
+}
+
+test "a timeout for a jab that Bob has caught up on calms him" {
+  var chat = ann_alone(1)
+  chat.have_ann_post(:jab, 10)
+  _ = chat.catch_up("Bob", lurker)
+  _ = chat.tick()
+  chat.time_out(ann, 60)
+  before = copy chat
+  _ = chat.tick()
+  expect times_calmed(before, chat, bob) == 1
+}

@@ -50,6 +50,7 @@ data SlowMode { gap: Int, action: ActionId }
 pub type Arrival = ordinary | catching_up
 
 data Seat {
+  joined_at: Tick,
   first_unread: MessageId,
   last_post: Tick? = none,
   mute: Mute? = none,
@@ -169,6 +170,8 @@ pub fn Room.is_present(self, viewer: ViewerId) -> Bool {
   viewer < @seats.size and @seats[viewer].left_at is none
 }
 
+pub fn Room.joined_at(self, viewer: ViewerId) -> Tick { @seats[viewer].joined_at }
+
 // A newcomer doesn't see what was posted before they came, unless they catch up on it.
 pub fn Room.admit(edit self, arrival: Arrival = :ordinary) -> ViewerId {
   first_unread = match arrival {
@@ -176,7 +179,7 @@ pub fn Room.admit(edit self, arrival: Arrival = :ordinary) -> ViewerId {
     :catching_up => @messages.partition_point(message => message.tick <= @now - backlog_lifetime)
   }
 
-  @seats.push(Seat { first_unread })
+  @seats.push(Seat { joined_at: @now, first_unread })
   @seats.size - 1
 }
 
