@@ -327,7 +327,9 @@ pub fn Room.glance(edit self, viewer: ViewerId) -> List<Sighting> {
   sightings
 }
 
-// Says whether anyone would be shown this message if they glanced at the next tick.
+// Says whether anyone who was here when this message was posted would be shown it if they glanced
+// at the next tick. Counting those who are catching up would make a deletion's credit depend on
+// whether it came just before they joined or just after.
 pub fn Room.has_readers_to_come(self, id: MessageId) -> Bool {
   if @is_deleted(id) { return false }
 
@@ -344,7 +346,10 @@ pub fn Room.has_readers_to_come(self, id: MessageId) -> Bool {
 }
 
 fn Room.has_yet_to_read(self, viewer: ViewerId, message: Message) -> Bool {
-  @is_present(viewer) and viewer != message.author and @seats[viewer].first_unread <= message.id
+  @is_present(viewer)
+    and viewer != message.author
+    and @seats[viewer].first_unread <= message.id
+    and @joined_at(viewer) < message.tick
 }
 
 // Says whether a viewer who caught up now would be shown this message.

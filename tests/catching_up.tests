@@ -1,7 +1,10 @@
 import random
 import /sim/fixtures { anyone, lurker, talker }
+import /sim/flare_ups { FlareUp }
 import /sim/temperament { Temperament }
 import ./session { Session }
+
+const hothead = Temperament { ..lurker, temper: 1.0 }
 
 test "catching up before the first tick gives the same chat as an ordinary join" (seed: u64) {
   var ordinary = Session.new(seed), caught_up = Session.new(seed), rng = random.new(seed)
@@ -35,4 +38,57 @@ test "catching up is in neither the log nor the report card" {
   session.catch_up(1, lurker)
   _ = session.run(1)
   expect session.chat.actions().is_empty() and session.chat.report_card().marks.is_empty()
+}
+
+// Returns a small audience just as an event may start a squabble.
+fn tiff(seed: Int) -> Session {
+  var session = Session.new(u64(seed))
+  session.join(4, hothead)
+  session.announce(:controversy)
+  session
+}
+
+fn squabble_in(session: Session) -> FlareUp? {
+  session.chat.flare_ups().first_where(found => found.spark == :event(0))
+}
+
+test "latecomers can revive a squabble that has died down, but not one that's reported as over" {
+  var revived = 0, over = 0
+  for seed in 0..10 {
+    var session = tiff(seed), undisturbed = copy session
+    _ = undisturbed.run(200)
+    whole = squabble_in(undisturbed) else continue
+    for _ in 0..100 {
+      _ = session.run(1)
+      found = squabble_in(session) else continue
+      var crowded = copy session
+      crowded.catch_up(10, hothead)
+      _ = crowded.run(6)
+      later = squabble_in(crowded) else panic("the squabble is gone")
+      if found.ending is not :still_going {
+        expect later == found
+        over += 1
+      } else if found.posts.size == whole.posts.size and later.posts.size > whole.posts.size {
+        revived += 1
+      }
+    }
+  }
+
+  expect revived > 0 and over > 0
+}
+
+test "it doesn't matter whether a deletion comes just before a viewer catches up or just after" {
+  var session = tiff(each(0..10))
+  for _ in 0..100 {
+    _ = session.run(1)
+    var one = copy session, other = copy session
+    one.catch_up(1, hothead)
+    for message in session.messages {
+      one.chat.delete(message.id)
+      other.chat.delete(message.id)
+    }
+
+    other.catch_up(1, hothead)
+    expect one.run(6) == other.run(6) and one.chat.flare_ups() == other.chat.flare_ups()
+  }
 }

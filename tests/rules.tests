@@ -19,6 +19,7 @@ type Step =
   | ban(Few)
   | delete(Few)
   | join
+  | catch_up
   | event(EventKind)
   | catchphrase
 
@@ -42,6 +43,7 @@ fn take_step(edit session: Session, step: Step) {
     :ban(back) => session.chat.time_out(recent(session, back).author, 1_000_000)
     :delete(back) => session.chat.delete(recent(session, back).id) catch :already_deleted {}
     :join => session.join(1, loudmouth)
+    :catch_up => session.catch_up(3, loudmouth)
     :event(kind) => session.announce(kind)
     :catchphrase => session.announce(:highlight, "soup time")
   }
@@ -265,11 +267,15 @@ test "between two ticks, it doesn't matter whether an event or an action came fi
 test "between two ticks, it doesn't matter when a viewer joins" (seed: u64, step: Step) {
   if step is :wait(_) { return }
 
+  // The order of two kinds of join does matter, as it decides who gets which id.
+  arrival = each(Step.join, :catch_up)
+  if step is :join | :catch_up and step != arrival { return }
+
   var one = play(seed, []), other = copy one
-  one.join(5, loudmouth)
+  for _ in 0..5 { take_step(edit one, arrival) }
   take_step(edit one, step)
   take_step(edit other, step)
-  other.join(5, loudmouth)
+  for _ in 0..5 { take_step(edit other, arrival) }
   expect one.run(40) == other.run(40) and one.chat.flare_ups() == other.chat.flare_ups()
 }
 
