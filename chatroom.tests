@@ -810,3 +810,25 @@ test "a timeout for a jab that Bob has caught up on calms him" {
   _ = chat.tick()
   expect times_calmed(before, chat, bob) == 1
 }
+
+test "a latecomer reads just the backlog at first, and after that only what's new" (seed: u64) {
+  var session = Session.mixed(seed, 15), rng = random.new(seed)
+  for _ in 0..rng.below(150) {
+    session.storm()
+    session.meddle(edit rng)
+  }
+
+  latecomer = session.viewers
+  session.catch_up(1, talker)
+  expect next_reading(session.chat, latecomer) == plain_backlog(session.chat.room)
+
+  var first_new = session.messages.size
+  for _ in 0..20 {
+    session.storm()
+    session.meddle(edit rng)
+    for message in next_reading(session.chat, latecomer) {
+      expect message.id >= first_new
+      first_new = message.id + 1
+    }
+  }
+}

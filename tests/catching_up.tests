@@ -92,3 +92,26 @@ test "it doesn't matter whether a deletion comes just before a viewer catches up
     expect one.run(6) == other.run(6) and one.chat.flare_ups() == other.chat.flare_ups()
   }
 }
+
+test "no latecomer reacts to an event or an action that an ordinary newcomer would miss" (
+  seed: u64,
+) {
+  var session = Session.mixed(seed, 15), rng = random.new(seed), joined_at = Map<Int, Int>()
+  for _ in 0..150 {
+    session.storm()
+    session.meddle(edit rng)
+    if rng.chance(0.2) {
+      joined_at[session.viewers] = session.now
+      session.catch_up(1, hothead)
+    }
+  }
+
+  actions = session.chat.actions()
+  for message in session.messages {
+    joined = joined_at.get(message.author) else continue
+    if message.cause is :action(id) { expect actions[id].tick >= joined }
+
+    // A storm has an event every 40 ticks.
+    if message.cause is :event(id) { expect 40 * id >= joined }
+  }
+}

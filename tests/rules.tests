@@ -229,9 +229,11 @@ test "a flare-up that's over never grows, or ends another way" (seed: u64, steps
 }
 
 test "a flare-up that's over stays so at every tick, whatever the moderator does" (seed: u64) {
+  has_latecomers = each(false, true)
   var session = Session.mixed(seed, 15), rng = random.new(seed), over = List<(List<Int>, Ending)>()
   for _ in 0..150 {
     session.storm()
+    if has_latecomers and rng.chance(0.2) { session.catch_up(1, loudmouth) }
     session.meddle(edit rng)
     later = session.chat.flare_ups()
       .filter(found => found.ending is not :still_going)
