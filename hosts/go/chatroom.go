@@ -83,6 +83,16 @@ func New(seed uint64, title string, templates []Template) (*Chat, error) {
 
 // Join adds a viewer, at any time.
 func (c *Chat) Join(name string, who Temperament) (ViewerID, error) {
+	return c.admit(name, who, false)
+}
+
+// CatchUp adds a viewer as Join does. In the next tick, they read those of the latest 20 messages
+// that were posted in the 30 ticks before they joined.
+func (c *Chat) CatchUp(name string, who Temperament) (ViewerID, error) {
+	return c.admit(name, who, true)
+}
+
+func (c *Chat) admit(name string, who Temperament, catchesUp bool) (ViewerID, error) {
 	var t texts
 	defer t.free()
 	cName := t.str(name)
@@ -100,6 +110,9 @@ func (c *Chat) Join(name string, who Temperament) (ViewerID, error) {
 	}
 	var result C.chatroom_IntOrProblem
 	if err := c.call(func() status {
+		if catchesUp {
+			return C.chatroom_try_Chat_catch_up(c.heap, c.state, cName, &temperament, &result)
+		}
 		return C.chatroom_try_Chat_join(c.heap, c.state, cName, &temperament, &result)
 	}); err != nil {
 		return None, err
@@ -176,7 +189,8 @@ func (c *Chat) Delete(message MessageID) error {
 }
 
 // Apply takes an action now, whatever its Tick. To replay a session, give a new chat the same seed,
-// templates, viewers and events, and apply each of the old one's Actions after its Tick.
+// templates, viewers and events, and apply each of the old one's Actions after its Tick. Add each
+// viewer by the same call as before, Join or CatchUp.
 func (c *Chat) Apply(action Action) error {
 	switch action.Kind {
 	case SlowMode:

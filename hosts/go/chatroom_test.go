@@ -184,6 +184,25 @@ func TestACatchphraseCatchesOn(t *testing.T) {
 	}
 }
 
+func TestOnlyThoseWhoCatchUpReplyToTheBacklog(t *testing.T) {
+	chat := rowdyChat(t, 1)
+	firstNew := MessageID(len(run(chat, 20)))
+	calls := map[ViewerID]string{}
+	for range 20 {
+		calls[must(chat.Join("viewer", Temperament{Temper: 1}))] = "Join"
+		calls[must(chat.CatchUp("viewer", Temperament{Temper: 1}))] = "CatchUp"
+	}
+	replies := map[string]int{}
+	for _, m := range run(chat, 20) {
+		if m.Cause.Kind == Reply && m.Cause.Message < firstNew {
+			replies[calls[m.Author]]++
+		}
+	}
+	if replies["CatchUp"] == 0 || replies["Join"] > 0 {
+		t.Fatalf("the replies are %v", replies)
+	}
+}
+
 func TestABoredViewerLeaves(t *testing.T) {
 	chat := must(New(1, "paint drying", plainTemplates()))
 	defer chat.Close()
@@ -229,6 +248,8 @@ func TestRefusedCallsChangeNothing(t *testing.T) {
 	for i, refusal := range []struct{ got, want error }{
 		{errorOf(chat.Join("\xff", Temperament{})), ErrBadText},
 		{errorOf(chat.Join("ann", Temperament{Mimicry: math.NaN()})), ErrBadTemperament},
+		{errorOf(chat.CatchUp("\xff", Temperament{})), ErrBadText},
+		{errorOf(chat.CatchUp("ann", Temperament{Temper: 2})), ErrBadTemperament},
 		{errorOf(chat.Announce(Event{Topic: "\xff"})), ErrBadText},
 		{errorOf(chat.Announce(Event{Kind: 99})), ErrBadEvent},
 		{errorOf(chat.Announce(Event{Strength: 2})), ErrBadEvent},

@@ -39,10 +39,12 @@ func play(t *testing.T, seed uint64, moderate func(chat *Chat, tick int, message
 	return s
 }
 
-// erratic has a moderator act at random on recent messages.
-func erratic(t *testing.T, seed uint64) session {
+func erratic(t *testing.T, seed uint64) session { return play(t, seed, erraticModerator(seed)) }
+
+// erraticModerator acts at random on recent messages.
+func erraticModerator(seed uint64) func(*Chat, int, []Message) {
 	random := rand.New(rand.NewPCG(seed, 0))
-	return play(t, seed, func(chat *Chat, _ int, messages []Message) {
+	return func(chat *Chat, _ int, messages []Message) {
 		if len(messages) < 5 {
 			return
 		}
@@ -61,7 +63,7 @@ func erratic(t *testing.T, seed uint64) session {
 		case roll == 13:
 			check(chat.TimeOut(message.Author, 200))
 		}
-	})
+	}
 }
 
 func TestTheModeratorIsObeyed(t *testing.T) {
@@ -106,6 +108,36 @@ func TestTheLogReplaysASession(t *testing.T) {
 		if len(kinds) != 4 {
 			t.Fatalf("seed %d: the only kinds of action are %v", seed, kinds)
 		}
+		if !reflect.DeepEqual(replay, original) {
+			t.Fatalf("seed %d: the replay differs", seed)
+		}
+	}
+}
+
+func TestASessionWithBothKindsOfJoinReplays(t *testing.T) {
+	arrive := func(chat *Chat, tick int) {
+		who := Temperament{1, 1, 1, 0.5, 0.9, 0.1, 1}
+		if tick%10 == 0 {
+			must(chat.CatchUp("latecomer", who))
+		}
+		if tick%35 == 0 {
+			must(chat.Join("newcomer", who))
+		}
+	}
+	for seed := range uint64(10) {
+		moderate := erraticModerator(seed)
+		original := play(t, seed, func(chat *Chat, tick int, messages []Message) {
+			arrive(chat, tick)
+			moderate(chat, tick, messages)
+		})
+		replay := play(t, seed, func(chat *Chat, tick int, _ []Message) {
+			for _, action := range original.actions {
+				if action.Tick == tick {
+					check(chat.Apply(action))
+				}
+			}
+			arrive(chat, tick) // The log doesn't say that they came before the actions.
+		})
 		if !reflect.DeepEqual(replay, original) {
 			t.Fatalf("seed %d: the replay differs", seed)
 		}
