@@ -12,9 +12,10 @@ mkdir -p ../../tmp
 go build -o ../../tmp/practice ./cmd/practice
 cd ../../tmp
 for run in first second; do
-  printf 'wait 130\nslow 10\ndelete 900\ntimeout badger3 60\nwarn dove4\n' | ./practice -viewers 10000 > "$run.txt"
+  printf 'wait 130\nslow 10\ndelete 900\ntimeout badger3 60\nwarn dove4\njoin\n' | ./practice -viewers 10000 > "$run.txt"
 done
 cmp first.txt second.txt
 grep -q '^\*\* the deletion of #900' first.txt
 grep -q '^Squabble, sparked by the easy mode switch' first.txt
 grep -q '^At 2:10, a warning for dove4 was undeserved' first.txt
+grep -q '^-- otter10000 joined' first.txt

@@ -16,7 +16,7 @@ import (
 	"chatroom"
 )
 
-const help = "commands: wait SECONDS (or just Enter), delete NUMBER, warn NAME, timeout NAME SECONDS, slow SECONDS"
+const help = "commands: wait SECONDS (or just Enter), delete NUMBER, warn NAME, timeout NAME SECONDS, slow SECONDS, join"
 
 type practice struct {
 	chat   *chatroom.Chat
@@ -76,6 +76,8 @@ func (p *practice) obey(words []string) error {
 	number, err := strconv.Atoi(strings.TrimPrefix(words[len(words)-1], "#"))
 	var action chatroom.Action
 	switch {
+	case words[0] == "join" && len(words) == 1:
+		return p.join()
 	case words[0] == "warn" && len(words) == 2:
 		action = chatroom.Action{Kind: chatroom.Warning, Viewer: p.viewerNamed(words[1])}
 	case err != nil: // Every other command ends with a number.
@@ -95,6 +97,17 @@ func (p *practice) obey(words []string) error {
 		return err
 	}
 	fmt.Fprintln(p.out, "**", p.describe(action))
+	return nil
+}
+
+// join adds the next member of the cast, who catches up on the chat.
+func (p *practice) join() error {
+	name, temperament := viewer(len(p.names))
+	if _, err := p.chat.CatchUp(name, temperament); err != nil {
+		return err
+	}
+	p.names = append(p.names, name)
+	fmt.Fprintf(p.out, "-- %s joined\n", name)
 	return nil
 }
 

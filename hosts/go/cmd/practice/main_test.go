@@ -37,3 +37,26 @@ func TestWarnTakesAName(t *testing.T) {
 		t.Fatal(got)
 	}
 }
+
+func TestJoinAddsTheNextOfTheCast(t *testing.T) {
+	got := transcript(t, 1, "wait 20\nwarn otter48\njoin\nwarn otter48\njoin 2\njoin\n")
+	want := "!! there's no such viewer\n-- otter48 joined\n** a warning for otter48\n!! " + help + "\n-- heron49 joined\n"
+	if !strings.Contains(got, want) {
+		t.Fatal(got)
+	}
+}
+
+func TestWhoeverJoinsCatchesUp(t *testing.T) {
+	// Only otter0 is there at first, and is silent once the others come.
+	commands := "wait 22\ntimeout otter0 999\n" + strings.Repeat("join\n", 29)
+	for seed := range uint64(100) {
+		var out strings.Builder
+		if err := run(seed, 1, 30, strings.NewReader(commands), &out); err != nil {
+			t.Fatal(err)
+		}
+		if strings.Contains(out.String(), "@otter0 ") {
+			return
+		}
+	}
+	t.Fatal("nobody ever replied to otter0")
+}
