@@ -88,6 +88,23 @@ pub type Chat {
       @room.has_shown(id, seen.message) and @room.messages.get(seen.message)?.author == seen.author
     }
   }
+  // Nobody reads a message twice, or out of order.
+  claim every viewer in @viewers {
+    every later, seen in viewer.has_read {
+      every earlier, other in viewer.has_read {
+        if earlier < later { other.message < seen.message }
+      }
+    }
+  }
+  // Nor one from before the 30 ticks before they joined.
+  claim every id, viewer in @viewers {
+    every seen in viewer.has_read {
+      @room.messages.get(seen.message) is some(message) and message.tick > @room.joined_at(id) - 30
+    }
+  }
+  claim every pub method {
+    every id in 0..old @viewers.size { @room.joined_at(id) == (old @room).joined_at(id) }
+  }
   // The credit for hiding a message goes to the deletion of that message.
   claim every setback in @timely_deletions {
     setback.ending is :moderated(action)
@@ -159,6 +176,10 @@ export fn Chat.join(edit self, name: Str, temperament: Temperament) -> ViewerId 
     uses nothing {
   claim succeeds == temperament.is_valid()
   claim if succeeds { result == old @viewers.size and @room.is_present(result) }
+  claim if succeeds {
+    @room.joined_at(result) == @room.now and @room.actions == old @room.actions
+  }
+
   claim if fails { identical(self, old self) }
 
   @admit(name, temperament, :ordinary)
@@ -170,6 +191,10 @@ export fn Chat.catch_up(edit self, name: Str, temperament: Temperament) -> Viewe
     uses nothing {
   claim succeeds == temperament.is_valid()
   claim if succeeds { result == old @viewers.size and @room.is_present(result) }
+  claim if succeeds {
+    @room.joined_at(result) == @room.now and @room.actions == old @room.actions
+  }
+
   claim if fails { identical(self, old self) }
 
   @admit(name, temperament, :catching_up)
@@ -435,7 +460,12 @@ fn Chat.let_read(edit self, id: ViewerId, crowd: Crowd) {
 
   if not @viewers[id].looks_at_chat(@room.now) { return }
 
-  for sighting in @room.glance(id) {
+  sightings = @room.glance(id)
+  for at, sighting in sightings {
+    invariant every seen in @viewers[id].has_read {
+      every later in at..sightings.size { seen.message < sightings[later].message }
+    }
+
     message = @room.messages[sighting.message]
     @viewers[id].read(message, sighting, @answer_to(message.id, id), crowd)
   }

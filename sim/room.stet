@@ -101,6 +101,20 @@ pub type Room {
   }
   claim every (_, sighting) in @shown { sighting.tick <= @now }
   claim every method except [glance] { @shown == old @shown }
+  // Nobody is shown a message from before the 30 ticks before they joined, and what they've been
+  // shown is never unread again.
+  claim every (viewer, sighting) in @shown {
+    viewer < @seats.size
+      and sighting.message < @seats[viewer].first_unread <= @messages.size
+      and @messages[sighting.message].tick > @seats[viewer].joined_at - 30
+  }
+  claim every seat in @seats {
+    seat.joined_at <= @now
+      and seat.first_unread <= @messages.size
+      and every id, message in @messages {
+        if id >= seat.first_unread { message.tick > seat.joined_at - 30 }
+      }
+  }
   // A viewer who has left never posts again.
   claim every message in @messages {
     message.author < @seats.size
@@ -174,6 +188,10 @@ pub fn Room.joined_at(self, viewer: ViewerId) -> Tick { @seats[viewer].joined_at
 
 // A newcomer doesn't see what was posted before they came, unless they catch up on it.
 pub fn Room.admit(edit self, arrival: Arrival = :ordinary) -> ViewerId {
+  claim every id, message in @messages {
+    (id >= @seats[result].first_unread) == (arrival is :catching_up and message.tick > @now - 30)
+  }
+
   first_unread = match arrival {
     :ordinary => @messages.size
     :catching_up => @messages.partition_point(message => message.tick <= @now - backlog_lifetime)
@@ -306,6 +324,19 @@ pub fn Room.glance(edit self, viewer: ViewerId) -> List<Sighting> {
   claim every sighting in result { @can_provoke(viewer, :reply(sighting)) }
   claim every sighting in result {
     sighting.tick == @now and not (old self).is_deleted(sighting.message)
+  }
+
+  // Nobody is shown a message twice, or out of order.
+  claim every sighting in result {
+    every (reader, earlier) in old @shown {
+      if reader == viewer { earlier.message < sighting.message }
+    }
+  }
+
+  claim every later, sighting in result {
+    every earlier, other in result {
+      if earlier < later { other.message < sighting.message }
+    }
   }
 
   claim @shown == old @shown + result.map(sighting => (viewer, sighting))
