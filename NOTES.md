@@ -61,8 +61,8 @@ Catching up
 - The *backlog* is those of the latest 20 messages that were posted in the last 30 ticks, and aren't
   deleted. A viewer who catches up reads it in the next tick, after they take in that tick's news.
 - They're numbered and refused as in an ordinary join. It's in neither the log nor the report card.
-- An action from before the last tick that ran before they joined never moves them. They read a
-  message that it answered as if nothing had.
+- Like any newcomer, they hear only of the events and actions since the last tick. If an older action
+  answered a message, they read it as if nothing had.
 
 Judging the moderator
 - A deletion is deserved if the message was a jab or a retort, and a warning or a timeout if its target

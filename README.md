@@ -17,8 +17,9 @@ You need Stet, Go 1.23 or later, and a C compiler for cgo.
     go run ./cmd/practice
 
 Press Enter to let three seconds pass, or type `wait 10`, `delete 2`, `warn badger11`,
-`timeout badger11 60` or `slow 10`. Ctrl-D plays the rest unmoderated. When the stream ends, it prints
-the flare-ups and your report card. `-seed`, `-viewers` and `-seconds` change the session.
+`timeout badger11 60` or `slow 10`. `join` adds the next member of the cast, who catches up on what
+you've left standing. Ctrl-D plays the rest unmoderated. When the stream ends, it prints the flare-ups
+and your report card. `-seed`, `-viewers` and `-seconds` change the session.
 
 ## Call it from Go
 After that build, hosts/go is the Go module `chatroom`. Add it to your own module with:
@@ -32,11 +33,12 @@ that folder describes each type.
 |-|-|
 | `New(seed, title, templates)` | Opens an empty chat. `Close` frees it |
 | `Join(name, temperament)` | Adds a viewer, at any time |
+| `CatchUp(name, temperament)` | Adds one who first reads those of the latest 20 messages that are from the last 30 ticks |
 | `Announce(event)` | Has something happen on the stream, perhaps with a catchphrase |
 | `Tick()` | Runs about a second, and returns its messages, its departures and the mood |
 | `SetSlowMode(gap)`, `Warn(viewer)`, `TimeOut(viewer, ticks)`, `Delete(message)` | Moderate, from the next tick on |
-| `Actions()`, `Apply(action)` | Return the moderator's log, and take an action from it in a replay |
-| `FlareUps()` | Returns the trees, at any time |
+| `Actions()`, `Apply(action)` | Return the moderator's log, and take an action from it in a replay. Joins aren't logged, so add each viewer by the same call as before |
+| `FlareUps()` | Returns the trees, at any time. One is still going for as long as anyone could catch up on it |
 | `ReportCard()` | Returns a verdict on each action before the last tick, and what became of each jab and retort |
 
 A tick took about 7 ms for 10,000 viewers, and 70 ms for 100,000. An hour with 10,000 took 85 MB.
@@ -51,6 +53,11 @@ Posting
   warning never blocks a post, though it may talk someone out of a heated one. That they go on to post
   is only tested.
 - A tick reports everyone who leaves in it, and a viewer who has left never posts again.
+
+Catching up
+- No viewer reads a message twice or out of order, or one from before the last 30 ticks before they
+  joined. That a latecomer does read the backlog, and in the next tick, is only tested.
+- Neither kind of join adds to the moderator's log.
 
 Deletions, warnings and timeouts
 - Nobody is shown a message after it's deleted, and a viewer reads only what they were shown. Reading
@@ -92,7 +99,8 @@ The report card
 - It lists the actions that were given before the last tick, each with what it answered and how many
   messages it directly provoked. That those are all complaints is only tested.
 - An action's verdict is the one that viewers are told, whether they hear the news or later read a
-  message that it answers, and it never changes.
+  message that it answers, and it never changes. A reader isn't told of an action if a tick ran
+  between it and their joining.
 - It lists every jab and retort in order, as handled, missed or open by the rule in NOTES.md, with the
   right action and delay. One that's handled or missed stays so.
 
@@ -106,6 +114,8 @@ The compiler also checks that the library uses no clock, files or outside random
 ## What's only tested
 - That a replay gives exactly the same chat and card, and that a session with no warning and no
   excessive timeout gives the chat that it did before there were those.
+- That a session in which nobody catches up gives the messages, departures and card that it did before
+  anyone could.
 - That a deleted message reaches nobody by some side route. The proofs cover reading it and hearing of
   its deletion. It still takes up a line of the window and a template, and counts toward verdicts.
 - That viewers post at all, and which messages the window shows them.
