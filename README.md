@@ -45,7 +45,8 @@ A tick took about 7 ms for 10,000 viewers, and 70 ms for 100,000. An hour with 1
 Every viewer judges every action, so timing out all 10,000 at once makes the next tick take 4 s.
 
 ## What's proved
-These hold for every seed, audience and order of calls to the Stet library.
+These hold for every seed, audience and order of calls to the Stet library. NOTES.md explains terms
+such as *strike* and *handled*.
 
 Posting
 - A viewer never posts during a timeout, or sooner than slow mode allows.
@@ -55,11 +56,16 @@ Posting
 - A tick reports everyone who leaves in it, and a viewer who has left never posts again.
 
 Catching up
-- No viewer reads a message twice or out of order, or one from before the last 30 ticks before they
-  joined. That a latecomer does read the backlog, and in the next tick, is only tested.
+- No viewer reads a message twice or out of order, or one that was already 30 ticks old when they
+  joined. The rest is only tested: that one who catches up reads the backlog in the next tick, that
+  it's 20 messages at most, and that an ordinary join shows none of it.
+- Reading a message tells a latecomer of no warning or timeout from before they came, unless it was
+  since the last tick. That no old event or action reaches them in another way is only tested.
 - Neither kind of join adds to the moderator's log.
 
 Deletions, warnings and timeouts
+
+Viewers hear *news* of an action in the tick after it. That they do, and just once, is only tested.
 - Nobody is shown a message after it's deleted, and a viewer reads only what they were shown. Reading
   is the only way to start a reply or, apart from the stream itself, to learn a catchphrase.
 - News of a deletion changes nothing in a viewer who neither wrote the message nor was shown it. A
@@ -68,10 +74,10 @@ Deletions, warnings and timeouts
   read. Which of those viewers mind, and how much, is only tested.
 - News of a timeout that adds nothing to its target's silence changes nothing in anyone.
 - A deletion is judged to be deserved just if the message was a jab or a retort, and a warning or any
-  other timeout just if its target posted one in the last 120 ticks. That the news of each one is
-  delivered at all is only tested.
+  other timeout just if its target posted one in the last 120 ticks.
 - A deserved timeout that adds to the silence is judged excessive just if it's for over 120 ticks and
-  its target has no strike, or over 600 and they have one.
+  its target has no strike, or over 600 and they have one. That strikes are counted from the start of the
+  session is only tested.
 - A warning, or a timeout that adds to the silence, *answers* just those of its target's jabs and
   retorts in the last 120 ticks that no earlier one answered. No message is ever answered twice.
 - News of a deserved warning or timeout that isn't excessive changes nothing in a bystander who
@@ -81,7 +87,7 @@ Deletions, warnings and timeouts
 - An excessive timeout makes no bystander drop a reply.
 - Once a warning or a timeout has moved a bystander's feelings, it never does again, whether they hear
   of it or read a message that it answers. That it does move them, which way and when, is only tested.
-  So is how its target takes it otherwise, and that they hear of it just once.
+  So is the rest of how its target takes it.
 
 Flare-ups
 - A flare-up that's returned has every message that followed from its spark and no other. Each is
@@ -96,11 +102,13 @@ Flare-ups
   Whether it hid the message from anyone is only tested.
 
 The report card
-- It lists the actions that were given before the last tick, each with what it answered and how many
-  messages it directly provoked. That those are all complaints is only tested.
+
+These are proved of the code that draws up the card. That it's handed every action from before the last
+tick is only tested.
+- It lists the actions in order, each with what it answered and how many messages it directly provoked.
+  That those are all complaints is only tested.
 - An action's verdict is the one that viewers are told, whether they hear the news or later read a
-  message that it answers, and it never changes. A reader isn't told of an action if a tick ran
-  between it and their joining.
+  message that it answers, and it never changes.
 - It lists every jab and retort in order, as handled, missed or open by the rule in NOTES.md, with the
   right action and delay. One that's handled or missed stays so.
 
