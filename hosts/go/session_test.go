@@ -39,10 +39,10 @@ func play(t *testing.T, seed uint64, moderate func(chat *Chat, tick int, message
 	return s
 }
 
-func erratic(t *testing.T, seed uint64) session { return play(t, seed, erraticModerator(seed)) }
+func erratic(t *testing.T, seed uint64) session { return play(t, seed, erraticModerator(seed, true)) }
 
 // erraticModerator acts at random on recent messages.
-func erraticModerator(seed uint64) func(*Chat, int, []Message) {
+func erraticModerator(seed uint64, usesSlowMode bool) func(*Chat, int, []Message) {
 	random := rand.New(rand.NewPCG(seed, 0))
 	return func(chat *Chat, _ int, messages []Message) {
 		if len(messages) < 5 {
@@ -51,7 +51,9 @@ func erraticModerator(seed uint64) func(*Chat, int, []Message) {
 		message := messages[len(messages)-1-random.IntN(5)]
 		switch roll := random.IntN(60); {
 		case roll == 0:
-			check(chat.SetSlowMode(random.IntN(15)))
+			if usesSlowMode {
+				check(chat.SetSlowMode(random.IntN(15)))
+			}
 		case roll < 4:
 			check(chat.TimeOut(message.Author, 1+random.IntN(30)))
 		case roll < 10:
@@ -114,18 +116,20 @@ func TestTheLogReplaysASession(t *testing.T) {
 	}
 }
 
-func TestASessionWithBothKindsOfJoinReplays(t *testing.T) {
-	arrive := func(chat *Chat, tick int) {
-		who := Temperament{1, 1, 1, 0.5, 0.9, 0.1, 1}
-		if tick%10 == 0 {
-			must(chat.CatchUp("latecomer", who))
-		}
-		if tick%35 == 0 {
-			must(chat.Join("newcomer", who))
-		}
+// arrive adds a viewer now and then, by both kinds of join.
+func arrive(chat *Chat, tick int) {
+	who := Temperament{1, 1, 1, 0.5, 0.9, 0.1, 1}
+	if tick%10 == 0 {
+		must(chat.CatchUp("latecomer", who))
 	}
+	if tick%35 == 0 {
+		must(chat.Join("newcomer", who))
+	}
+}
+
+func TestASessionWithBothKindsOfJoinReplays(t *testing.T) {
 	for seed := range uint64(10) {
-		moderate := erraticModerator(seed)
+		moderate := erraticModerator(seed, true)
 		original := play(t, seed, func(chat *Chat, tick int, messages []Message) {
 			arrive(chat, tick)
 			moderate(chat, tick, messages)
@@ -144,8 +148,7 @@ func TestASessionWithBothKindsOfJoinReplays(t *testing.T) {
 	}
 }
 
-// The digest is from before the library had warnings or excessive timeouts, except that a flare-up
-// with a message in the backlog is now still going.
+// These sessions have no warning, no excessive timeout and no slow mode.
 func TestSessionsWithoutEscalationStayTheSame(t *testing.T) {
 	digest := fnv.New64a()
 	for seed := range uint64(20) {
@@ -153,8 +156,6 @@ func TestSessionsWithoutEscalationStayTheSame(t *testing.T) {
 			switch {
 			case tick == 1: // Nobody has posted yet, so this is undeserved, and not excessive.
 				check(chat.TimeOut(0, math.MaxInt))
-			case tick%100 == 0:
-				check(chat.SetSlowMode(tick % 200 / 10))
 			case tick%17 == 0:
 				check(chat.TimeOut(messages[len(messages)-1].Author, 1+tick%120))
 			case tick%11 == 0:
@@ -165,19 +166,34 @@ func TestSessionsWithoutEscalationStayTheSame(t *testing.T) {
 		})
 		check(json.NewEncoder(digest).Encode([]any{s.messages, s.departures, s.actions, s.flareUps}))
 	}
-	if got := digest.Sum64(); got != 0xbdcfbe617d97607f {
+	if got := digest.Sum64(); got != 0x506fff98a7e0e8e5 {
 		t.Fatalf("the digest is %#x", got)
 	}
 }
 
-// The digest is from before a viewer could catch up.
+// The digest is from before a viewer could catch up. These sessions have no slow mode.
 func TestSessionsWithoutCatchingUpStayTheSame(t *testing.T) {
 	digest := fnv.New64a()
 	for seed := range uint64(20) {
-		s := erratic(t, seed)
+		s := play(t, seed, erraticModerator(seed, false))
 		check(json.NewEncoder(digest).Encode([]any{s.messages, s.departures, s.card}))
 	}
-	if got := digest.Sum64(); got != 0x27e9e41a79e5cc22 {
+	if got := digest.Sum64(); got != 0x378cc90c818973e {
+		t.Fatalf("the digest is %#x", got)
+	}
+}
+
+func TestSessionsWithoutSlowModeStayTheSame(t *testing.T) {
+	digest := fnv.New64a()
+	for seed := range uint64(20) {
+		moderate := erraticModerator(seed, false)
+		s := play(t, seed, func(chat *Chat, tick int, messages []Message) {
+			arrive(chat, tick)
+			moderate(chat, tick, messages)
+		})
+		check(json.NewEncoder(digest).Encode([]any{s.messages, s.departures, s.card}))
+	}
+	if got := digest.Sum64(); got != 0xb61844e81f198b2f {
 		t.Fatalf("the digest is %#x", got)
 	}
 }
