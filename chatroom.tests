@@ -832,3 +832,59 @@ test "a latecomer reads just the backlog at first, and after that only what's ne
     }
   }
 }
+
+// Returns a chat in which Ann is easily stirred, and Bob and two others are lurkers.
+fn ann_and_lurkers(seed: Int) -> Chat {
+  var session = Session.new(u64(seed))
+  session.join(1, Temperament { ..lurker, temper: 0.5, excitability: 1.0 })
+  session.join(3, lurker)
+  session.chat
+}
+
+// Runs through a tick by which Ann and Bob have just seen two jabs.
+fn Chat.have_trouble_by(edit self, tick: Tick) {
+  _ = @run_through(tick - 7)
+  for author in [2, 3] {
+    @room.post(author, Intent { tone: :jab, cause: :whim, topic: none }, "turnips")
+  }
+
+  _ = @run_through(tick)
+}
+
+// Sets slow mode and runs a tick. Returns each viewer's mood, and what it would have been without
+// that setting.
+fn Chat.try_slow_mode(edit self, gap: Int) -> List<(Mood, Mood)> {
+  var unset = copy self
+  @set_slow_mode(gap)
+  _ = @tick()
+  _ = unset.tick()
+  @viewers.map(viewer => (viewer.mood, unset.viewers[viewer.id].mood))
+}
+
+test "slow mode calms Ann again only once it has been off for 120 ticks" {
+  (ticks_off, calms_again) = each((119, false), (120, true))
+  var chat = ann_and_lurkers(each(0..5))
+  chat.have_trouble_by(20)
+  (calmed, uncalmed) = chat.try_slow_mode(10)[ann]
+  expect calmed.anger < uncalmed.anger and calmed.excitement < uncalmed.excitement
+
+  _ = chat.run_through(30)
+  chat.set_slow_mode(each(0, 1))
+  chat.have_trouble_by(30 + ticks_off)
+  (mood, otherwise) = chat.try_slow_mode(10)[ann]
+  if calms_again {
+    expect mood.anger < otherwise.anger and mood.excitement < otherwise.excitement
+  } else {
+    expect mood.anger == otherwise.anger and mood.excitement == otherwise.excitement
+  }
+}
+
+test "ending a slow mode that never bothered Bob doesn't make up for an undeserved timeout" {
+  var chat = ann_and_lurkers(each(0..5))
+  chat.time_out(bob, 1000)
+  chat.have_trouble_by(20)
+  chat.set_slow_mode(10)
+  _ = chat.run_through(30)
+  (mood, otherwise) = chat.try_slow_mode(0)[bob]
+  expect mood.frustration == otherwise.frustration > 0.3
+}

@@ -1,0 +1,103 @@
+package main
+
+// Fiddling with slow mode mustn't pay.
+
+import (
+	"fmt"
+	"slices"
+	"strings"
+	"sync"
+	"testing"
+
+	"chatroom"
+)
+
+// liveChat returns the chat lines, departures and mood lines of a transcript.
+func liveChat(transcript string) []string {
+	live, _, _ := strings.Cut(transcript, "\n\n")
+	return slices.DeleteFunc(strings.Split(live, "\n"), func(line string) bool { return strings.HasPrefix(line, "** ") })
+}
+
+func TestSlowModeThatIsNeverInForceMovesNobody(t *testing.T) {
+	countdown := ""
+	for gap := 20; gap >= 0; gap-- {
+		countdown += fmt.Sprintln("slow", gap)
+	}
+	untouched := liveChat(transcript(t, 1, ""))
+	for settings, commands := range map[int]string{20: strings.Repeat("slow 10\nslow 0\n", 10), 21: countdown} {
+		got := transcript(t, 1, "wait 179\n"+commands)
+		if !slices.Equal(liveChat(got), untouched) || !strings.Contains(got, "anger 0.17, boredom 0.24, frustration 0.26\n") {
+			t.Errorf("%d settings changed the chat", settings)
+		}
+		if !strings.Contains(got, fmt.Sprintf(" 0 outlasted, %d unjudged\n", settings)) {
+			t.Errorf("the card doesn't list %d settings", settings)
+		}
+	}
+}
+
+func TestOnlyTheLastSlowModeBeforeATickCounts(t *testing.T) {
+	twice, once := transcript(t, 1, "wait 179\nslow 20\nslow 10\n"), transcript(t, 1, "wait 179\nslow 10\n")
+	if !slices.Equal(liveChat(twice), liveChat(once)) {
+		t.Fatal("the first setting changed the chat")
+	}
+}
+
+// A toll is a total over seeds 1 to 200.
+type toll struct{ hostile, frustrated int }
+
+// tollOf plays the stream for 300 viewers. It sets each of the gaps in turn, at every third tick from
+// 130, and turns slow mode off after tick 160.
+func tollOf(gaps []int) (total toll) {
+	for seed := range uint64(200) {
+		chat := must(chatroom.New(seed+1, title, templates()))
+		for n := range 300 {
+			must(chat.Join(viewer(n)))
+		}
+		for now := range streamLength {
+			for i, gap := range gaps {
+				if now == 130+3*i {
+					check(chat.SetSlowMode(gap))
+				}
+			}
+			if now == 160 && gaps != nil {
+				check(chat.SetSlowMode(0))
+			}
+			if event, isDue := events[now]; isDue {
+				must(chat.Announce(event))
+			}
+			update := must(chat.Tick())
+			total.hostile += len(offenders(update.Messages))
+			for _, departure := range update.Departures {
+				if departure.Reason == chatroom.Frustrated {
+					total.frustrated++
+				}
+			}
+		}
+		chat.Close()
+	}
+	return total
+}
+
+func TestFiddlingWithSlowModeIsNotRewarded(t *testing.T) {
+	// Each is slow to play, so they all start now.
+	start := func(gaps ...int) func() toll {
+		result := sync.OnceValue(func() toll { return tollOf(gaps) })
+		go result()
+		return result
+	}
+	nothing, at2, at11 := start(), start(2), start(11)
+	for name, c := range map[string]struct{ fiddling, leaving func() toll }{
+		"switching":     {start(2, 0, 2, 0, 2, 0, 2, 0, 2, 0), at2},
+		"stepping up":   {start(2, 3, 4, 5, 6, 7, 8, 9, 10, 11), at11},
+		"stepping down": {start(11, 10, 9, 8, 7, 6, 5, 4, 3, 2), at11},
+	} {
+		fiddling, leaving := c.fiddling(), c.leaving()
+		t.Logf("%s: %+v, against %+v for leaving it", name, fiddling, leaving)
+		if 10*fiddling.hostile < 9*leaving.hostile || 10*fiddling.frustrated < 9*leaving.frustrated {
+			t.Errorf("%s pays", name)
+		}
+	}
+	if at11().hostile >= nothing().hostile || at11().frustrated >= nothing().frustrated {
+		t.Errorf("leaving it at 11 gives %+v, and doing nothing %+v", at11(), nothing())
+	}
+}
