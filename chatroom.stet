@@ -441,6 +441,9 @@ fn Chat.let_judge(edit self, id: ViewerId, action: ActionId, crowd: Crowd) {
   // A timeout that adds nothing to its target's silence has no effect on anyone.
   claim if (old @room).is_outlasted(action) { identical(self, old self) }
 
+  // Nor does a slow mode that's been replaced.
+  claim if (old @room).is_replaced(action) { identical(self, old self) }
+
   // What the viewer hears is the ruling that the report card shows.
   claim before Viewer.take_ruling(action: about, ruling: news) { (old @rulings).get(about) == news }
 

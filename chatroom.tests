@@ -888,3 +888,37 @@ test "ending a slow mode that never bothered Bob doesn't make up for an undeserv
   (mood, otherwise) = chat.try_slow_mode(0)[bob]
   expect mood.frustration == otherwise.frustration > 0.3
 }
+
+test "however it's set, slow mode calms each viewer just once until it's been off for 120 ticks" (
+  seed: u64,
+) {
+  var session = Session.mixed(seed, 15), rng = random.new(seed), gap = 0, ticks_off = 0
+  var calmed = Set<ViewerId>(), subdued = Set<ViewerId>()
+  for _ in 0..12 {
+    if ticks_off >= 120 {
+      calmed = Set()
+      subdued = Set()
+    }
+
+    before = copy session.chat
+    next = [0, 0, 1, 2, 3, 10, 31][rng.below(7)]
+    for id, (mood, otherwise) in session.chat.try_slow_mode(next) {
+      if mood.anger < otherwise.anger {
+        expect not calmed.has(id)
+        calmed.add(id)
+      }
+
+      if next > max(gap, 1) and before.room.is_present(id) and not subdued.has(id) {
+        expect mood.excitement < otherwise.excitement or before.viewers[id].mood.excitement < 1e-9
+        subdued.add(id)
+      } else {
+        expect mood.excitement == otherwise.excitement
+      }
+    }
+
+    gap = next
+    ticks = [1, 1, 3, 3, 20, 60, 119, 120][rng.below(if gap > 1 { 6 } else { 8 })]
+    for _ in 1..ticks { session.storm() }
+    ticks_off = if gap > 1 { 0 } else { ticks_off + ticks }
+  }
+}

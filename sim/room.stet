@@ -257,6 +257,12 @@ pub spec fn Room.is_outlasted(self, id: Int) -> Bool {
     }
 }
 
+// Says that this is a setting of slow mode, and that there's a later one.
+pub spec fn Room.is_replaced(self, id: Int) -> Bool {
+  @actions.get(id)?.measure is some(:slow_mode(_))
+    and any other_id, other in @actions { other_id > id and other.measure is :slow_mode(_) }
+}
+
 // Returns the one of a viewer's timeouts that decides when they may post again.
 pub fn Room.timeout_of(self, viewer: ViewerId) -> ActionId? { @seats[viewer].mute?.action }
 

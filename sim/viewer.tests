@@ -369,6 +369,53 @@ test "a faster chat is a relief" {
   expect viewer.reaction_to(:no_change) == :unmoved
 }
 
+// All that can move a viewer's frustration.
+type Experience =
+  | idle
+  | question
+  | jab
+  | jab_at_me
+  | own_timeout
+  | held_by_timeout
+  | saw_penalty(Verdict)
+  | held_by_slow_mode
+  | slowed
+  | eased
+
+fn Viewer.go_through(edit self, experience: Experience, step: Size) {
+  now = 10 * (step + 1)
+  match experience {
+    :idle => @idle(none, now, crowd)
+    :question => @have_posted(:question, now)
+    :jab => @see(message(step, ann, :jab, now))
+    :jab_at_me => @see(Message { ..message(step, ann, :jab, now), addressee: me })
+    :own_timeout => @take_ruling(step, timeout(me, false), now, crowd)
+    :held_by_timeout => @hold_back(step, now)
+    :saw_penalty(verdict) => @react_once(step, verdict, now, crowd)
+    :held_by_slow_mode => @hold_back(step, now)
+    :slowed => @take_ruling(step, :slowed(10), now, crowd)
+    :eased => @take_ruling(step, :sped_up, now, crowd)
+  }
+}
+
+test "easing slow mode leaves a viewer no less frustrated than if there had never been one" (
+  experiences: List<Experience>,
+) {
+  var viewer = stirred(), spared = stirred()
+  for step, experience in experiences {
+    viewer.go_through(experience, step)
+    if experience is not :held_by_slow_mode | :slowed | :eased {
+      spared.go_through(experience, step)
+    }
+
+    var eased = copy viewer
+    for _ in 0..300 { eased.go_through(:eased, step) }
+
+    // Easing it often enough relieves all that it caused, and no more.
+    expect (eased.mood.frustration - spared.mood.frustration).abs() < 1e-9
+  }
+}
+
 test "a message that's held back for 8 ticks is dropped, and the wait frustrates its author" {
   var viewer = stirred()
   viewer.consider(:chatter, :event(2), 2, 200)

@@ -305,6 +305,28 @@ fn restate(edit session: Session, actions: [Action], edit rng: random.Rng) {
   }
 }
 
+test "a slow mode that's replaced before the next tick moves nobody" (seed: u64) {
+  var plain = Session.mixed(seed, 15), fussy = copy plain
+  var rng = random.stream(seed, 1), whim = random.stream(seed, 2)
+  for _ in 0..120 {
+    plain.storm()
+    fussy.storm()
+
+    // The extra settings come before the other actions, after them, or both.
+    var same_rng = copy rng
+    plain.meddle(edit same_rng)
+    while whim.chance(0.3) { fussy.chat.set_slow_mode(whim.below(40)) }
+    fussy.meddle(edit rng)
+    while whim.chance(0.3) { fussy.chat.set_slow_mode(whim.below(40)) }
+    fussy.chat.set_slow_mode(slow_mode_at(plain.chat.actions(), plain.now + 1))
+  }
+
+  expect fussy.transcript() == plain.transcript() and fussy.departures == plain.departures
+  (one, other) = (fussy.chat.tick(), plain.chat.tick())
+  expect (one.excitement, one.anger, one.frustration)
+    == (other.excitement, other.anger, other.frustration)
+}
+
 test "events of no strength change nothing in the chat" (seed: u64, kind: EventKind) {
   var plain = Session.mixed(seed, 15), padded = copy plain, rng = random.new(seed)
   for tick in 0..150 {
