@@ -28,8 +28,9 @@
     message's being handled or missed, never change once given.
 14. A viewer who catches up reads no message twice, and none from before the last 30 ticks before
     they joined.
-15. A session in which nobody catches up gives exactly the messages, departures and report card that
-    it gave before anyone could.
+15. A session with no slow mode gives exactly the messages, departures and report card that it gave
+    before slow mode's rules changed. If nobody catches up, they're what it gave before anyone could.
+16. A slow mode that's replaced before the next tick moves nobody.
 
 ## Other rules
 Time and moderating
@@ -83,6 +84,10 @@ Judging the moderator
   target takes it as any other, except that it neither calms nor restrains them. Nobody else takes
   any notice of it. That's so even if the earlier timeout has ended.
 - A viewer may complain of their own timeout when it ends, unless it was for over 300 ticks.
+
+Slow mode
+- Viewers notice only the setting that's in force when a tick begins, compared with the previous
+  tick's. They take it in after that tick's other news. Every setting is logged, and unjudged.
 - Slower slow mode is welcome to a viewer who saw two jabs or retorts in the last 30 ticks, if its gap
   is at most 30. Others resent it.
 

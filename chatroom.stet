@@ -376,7 +376,7 @@ export fn Chat.tick(edit self) -> Update uses nothing {
 }
 
 // Says that the rulings from `first` on are about their actions as things now stand. An older one
-// may be for a timeout that has since been outlasted.
+// may be for a timeout that has since been outlasted, or a slow mode that's been replaced.
 spec fn Chat.has_news_from(self, first: ActionId) -> Bool {
   every action in first..@rulings.size { is_about(@rulings[action], @room, action) }
 }
@@ -429,7 +429,15 @@ fn Chat.let_watch(edit self, id: ViewerId, first_new_action: ActionId, crowd: Cr
     @viewers[id].watch(event, @events[event], @room.now, crowd)
   }
 
-  for action in first_new_action..@rulings.size { @let_judge(id, action, crowd) }
+  // Slow mode comes last, so that it doesn't matter where among the other actions it was set.
+  setting = @room.slow_mode_setting()
+  for action in first_new_action..@rulings.size {
+    if setting != action { @let_judge(id, action, crowd) }
+  }
+
+  if setting is some(action) and first_new_action <= action < @rulings.size {
+    @let_judge(id, action, crowd)
+  }
 }
 
 fn Chat.let_judge(edit self, id: ViewerId, action: ActionId, crowd: Crowd) {

@@ -263,6 +263,9 @@ pub spec fn Room.is_replaced(self, id: Int) -> Bool {
     and any other_id, other in @actions { other_id > id and other.measure is :slow_mode(_) }
 }
 
+// Returns the action that last set slow mode.
+pub fn Room.slow_mode_setting(self) -> ActionId? { @slow_mode?.action }
+
 // Returns the one of a viewer's timeouts that decides when they may post again.
 pub fn Room.timeout_of(self, viewer: ViewerId) -> ActionId? { @seats[viewer].mute?.action }
 

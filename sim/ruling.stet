@@ -49,7 +49,7 @@ pub fn Ruling.answers(self) -> [MessageId] {
 pub const offense_lifetime = 120
 
 // Says that a penalty stands for just this action. Slow mode is no penalty, and nor is a timeout
-// that another outlasts.
+// that another outlasts. A slow mode that's been replaced is no change at all.
 pub spec fn is_about(ruling: Ruling, room: Room, id: Int) -> Bool {
   0 <= id < room.actions.size and match room.actions[id].measure {
     :deletion(deleted) => ruling is :penalty(penalty)
@@ -61,6 +61,7 @@ pub spec fn is_about(ruling: Ruling, room: Room, id: Int) -> Bool {
       and penalty.target == timeout.viewer
     :warning(target) =>
       ruling is :penalty(penalty) and penalty.sanction is :warning and penalty.target == target
+    :slow_mode(_) if room.is_replaced(id) => ruling is :no_change
     :slow_mode(_) => ruling is :slowed(_) | :sped_up | :no_change
   }
 }
@@ -142,7 +143,8 @@ pub fn of(
       :penalty(penalize(room, viewer, :timeout(ticks), action.tick, earlier, answered_by))
     :warning(viewer) =>
       :penalty(penalize(room, viewer, :warning, action.tick, earlier, answered_by))
-    :slow_mode(gap) => pace_change(gap_before(room, id), gap)
+    :slow_mode(_) if room.slow_mode_setting() != id => :no_change
+    :slow_mode(gap) => pace_change(gap_during(room, action.tick), gap)
   }
 }
 
@@ -205,9 +207,10 @@ fn strikes_as_of(offense: Message, room: Room, rulings: [Ruling]) -> Int {
   strikes
 }
 
-fn gap_before(room: Room, id: ActionId) -> Int {
-  for action in reverse room.actions[..id] {
-    if action.measure is :slow_mode(gap) { return gap }
+// Returns the gap that was in force in a tick.
+fn gap_during(room: Room, tick: Tick) -> Int {
+  for action in reverse room.actions {
+    if action.tick < tick and action.measure is :slow_mode(gap) { return gap }
   }
 
   0

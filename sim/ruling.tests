@@ -86,7 +86,7 @@ test "a warning is deserved just when a timeout would be, and answers the same m
   expect warned.rule() == :penalty(Penalty { ..timeout, sanction: :warning })
 }
 
-test "slow mode is judged against the one before it" {
+test "slow mode is judged against the one in the tick before" {
   (gaps, expected) = each(
     (List.filled(1, 1), Ruling.no_change),
     ([2], :slowed(2)),
@@ -99,7 +99,9 @@ test "slow mode is judged against the one before it" {
   )
   var room = room_after(:jab)
   for gap in gaps {
+    room.advance()
     room.time_out(0, 50)
+    if each(false, true) { room.set_slow_mode(15) }  // This is never in force.
     room.set_slow_mode(gap)
   }
 
