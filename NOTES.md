@@ -89,7 +89,9 @@ Slow mode
 - Viewers notice only the setting that's in force when a tick begins, compared with the previous
   tick's. They take it in after that tick's other news. Every setting is logged, and unjudged.
 - Slower slow mode is welcome to a viewer who saw two jabs or retorts in the last 30 ticks, if its gap
-  is at most 30. Others resent it.
+  is at most 30. Others resent it, each time.
+- Slower slow mode lowers a viewer's excitement, and their anger if they welcome it. It does each once
+  at most, until it has been off for 120 ticks running. A gap of 1 counts as off.
 
 Warnings
 - One that answers something calms and restrains its target, less than any timeout, and they may drop

@@ -31,13 +31,14 @@ pub data Penalty {
 // The warning or timeout that answered a message.
 pub data Answer { action: ActionId, verdict: Verdict }
 
-pub type Ruling = penalty(Penalty) | outlasted | slowed(Int) | sped_up | no_change
+// A change of slow mode has its new gap.
+pub type Ruling = penalty(Penalty) | outlasted | slowed(Int) | sped_up(Int) | no_change
 
 pub fn Ruling.verdict(self) -> Verdict {
   match self {
     :penalty(penalty) => penalty.verdict
     :outlasted => :outlasted
-    :slowed(_) | :sped_up | :no_change => :unjudged
+    :slowed(_) | :sped_up(_) | :no_change => :unjudged
   }
 }
 
@@ -62,7 +63,7 @@ pub spec fn is_about(ruling: Ruling, room: Room, id: Int) -> Bool {
     :warning(target) =>
       ruling is :penalty(penalty) and penalty.sanction is :warning and penalty.target == target
     :slow_mode(_) if room.is_replaced(id) => ruling is :no_change
-    :slow_mode(_) => ruling is :slowed(_) | :sped_up | :no_change
+    :slow_mode(_) => ruling is :slowed(_) | :sped_up(_) | :no_change
   }
 }
 
@@ -223,6 +224,6 @@ fn pace_change(before: Int, after: Int) -> Ruling {
   } else if after > before {
     :slowed(after)
   } else {
-    :sped_up
+    :sped_up(after)
   }
 }

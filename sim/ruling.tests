@@ -92,8 +92,8 @@ test "slow mode is judged against the one in the tick before" {
     ([2], :slowed(2)),
     ([10, 10], :no_change),
     ([10, 11], :slowed(11)),
-    ([10, 9], :sped_up),
-    ([10, 1], :sped_up),
+    ([10, 9], :sped_up(9)),
+    ([10, 1], :sped_up(1)),
     ([1, 0], :no_change),
     ([20, 5, 10], :slowed(10)),
   )

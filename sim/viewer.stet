@@ -51,6 +51,7 @@ pub type Viewer {
   asked_at: Tick? = none,
   // The penalties against others that have moved them, by action.
   moved_by: BitSet = BitSet.new(),
+  spell: Spell = Spell {},
   // Every message that `read` was ever given.
   pub readonly has_read: ProofOnly<List<Recollection>> = proof_only([]),
 }

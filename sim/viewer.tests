@@ -363,9 +363,18 @@ test "slow mode is welcome after trouble, even if a flood of cheers has buried t
   expect viewer.reaction_to(:slowed(10)) == :calmed
 }
 
+test "a viewer who resented slow mode is still calmed by the first one that they welcome" {
+  var viewer = stirred().after(:slowed(5))
+  for id in 0..2 { viewer.see(message(id, ann, :jab)) }
+  calmed = viewer.after(:slowed(10))
+  expect calmed.mood.anger < viewer.mood.anger and calmed.mood.excitement == viewer.mood.excitement
+  expect calmed.after(:slowed(30)).mood == calmed.mood
+  expect calmed.reaction_to(:slowed(31)) == :upset
+}
+
 test "a faster chat is a relief" {
   viewer = stirred()
-  expect viewer.after(:sped_up).mood.frustration < viewer.mood.frustration
+  expect viewer.after(:sped_up(0)).mood.frustration < viewer.mood.frustration
   expect viewer.reaction_to(:no_change) == :unmoved
 }
 
@@ -394,7 +403,7 @@ fn Viewer.go_through(edit self, experience: Experience, step: Size) {
     :saw_penalty(verdict) => @react_once(step, verdict, now, crowd)
     :held_by_slow_mode => @hold_back(step, now)
     :slowed => @take_ruling(step, :slowed(10), now, crowd)
-    :eased => @take_ruling(step, :sped_up, now, crowd)
+    :eased => @take_ruling(step, :sped_up(0), now, crowd)
   }
 }
 

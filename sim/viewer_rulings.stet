@@ -10,6 +10,17 @@ const grudge_lifetime = 300
 // Slow mode is welcome for this many ticks after trouble, if its gap is no longer than that.
 const trouble_lifetime = 30
 
+// A spell of slow mode lasts until it has been off for this many ticks running.
+const spell_break = 120
+
+// What the latest spell of slow mode has done for a viewer. It does each of these once at most.
+data Spell {
+  has_lowered_anger: Bool = false,
+  has_lowered_excitement: Bool = false,
+  // The first tick without slow mode, if it's off.
+  off_since: Tick? = none,
+}
+
 // Says that the viewer is the target, or has read the deleted message, or for a warning or a
 // timeout, has read something by its target.
 pub spec fn Viewer.is_party_to(self, penalty: Penalty) -> Bool {
@@ -77,7 +88,7 @@ pub fn Viewer.take_ruling(edit self, action: ActionId, ruling: Ruling, now: Tick
     :penalty(penalty) if penalty.target == @id => @suffer(action, penalty, now)
     :penalty(penalty) => if @is_witness(penalty) { @witness(action, penalty, now, crowd) }
     :slowed(gap) => @slow_down(action, gap, now, crowd)
-    :sped_up => lower(edit @mood.frustration, 0.1)
+    :sped_up(gap) => @speed_up(gap, now)
     :outlasted | :no_change => {}
   }
 }
@@ -188,13 +199,22 @@ fn Viewer.is_hitting_back_at(self, other: ViewerId) -> Bool {
 }
 
 fn Viewer.slow_down(edit self, action: ActionId, gap: Int, now: Tick, crowd: Crowd) {
-  lower(edit @mood.excitement, 0.3)
+  if @spell.off_since.take() is some(since) and now - since >= spell_break { @spell = Spell {} }
+  if not replace(edit @spell.has_lowered_excitement, true) { lower(edit @mood.excitement, 0.3) }
 
   saw_trouble_twice = @trouble.0 is some(tick) and now - tick <= trouble_lifetime
-  if saw_trouble_twice and gap <= trouble_lifetime { return lower(edit @mood.anger, 0.25) }
+  if saw_trouble_twice and gap <= trouble_lifetime {
+    if not replace(edit @spell.has_lowered_anger, true) { lower(edit @mood.anger, 0.25) }
+    return
+  }
 
   raise(edit @mood.frustration, 0.15 * @temperament.chattiness)
   @maybe_complain(action, 0.1 * crowd.share, now)
+}
+
+fn Viewer.speed_up(edit self, gap: Int, now: Tick) {
+  if gap <= 1 { @spell.off_since = now }
+  lower(edit @mood.frustration, 0.1)
 }
 
 fn Viewer.maybe_complain(edit self, action: ActionId, chance: F64, from: Tick) {
