@@ -92,6 +92,8 @@ Slow mode
   is at most 30. Others resent it, each time.
 - Slower slow mode lowers a viewer's excitement, and their anger if they welcome it. It does each once
   at most, until it has been off for 120 ticks running. A gap of 1 counts as off.
+- Easing or ending it relieves a tenth of the frustration that it has caused that viewer, by their
+  resenting it or being held back by it. That leaves out what has faded or been relieved in any way.
 
 Warnings
 - One that answers something calms and restrains its target, less than any timeout, and they may drop

@@ -503,7 +503,10 @@ fn Chat.let_speak(edit self, id: ViewerId) {
   }
 
   intent = @viewers[id].ready_intent(@room.now) else return
-  if @room.obstacle(id) is some(action) { return @viewers[id].hold_back(action, @room.now) }
+  if @room.obstacle(id) is some(action) {
+    is_slow_mode = @room.actions[action].measure is :slow_mode(_)
+    return @viewers[id].hold_back(action, is_slow_mode, @room.now)
+  }
 
   text = @word(intent)
   @room.post(id, intent, text)

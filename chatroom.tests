@@ -889,6 +889,18 @@ test "ending a slow mode that never bothered Bob doesn't make up for an undeserv
   expect mood.frustration == otherwise.frustration > 0.3
 }
 
+test "ending slow mode relieves a viewer whom it held back, but not one whom a timeout did" {
+  is_timed_out = each(false, true)
+  var session = Session.new(1)
+  session.chat.set_slow_mode(1000)
+  _ = session.run(1)
+  session.join(1, talker)  // She comes too late to resent it.
+  if is_timed_out { session.chat.time_out(ann, 1000) }
+  while session.chat.viewers[ann].setbacks.is_empty() { _ = session.run(1) }
+  (mood, otherwise) = session.chat.try_slow_mode(0)[ann]
+  expect otherwise.frustration > 0.1 and (mood.frustration < otherwise.frustration) != is_timed_out
+}
+
 test "however it's set, slow mode calms each viewer just once until it's been off for 120 ticks" (
   seed: u64,
 ) {

@@ -372,8 +372,9 @@ test "a viewer who resented slow mode is still calmed by the first one that they
   expect calmed.reaction_to(:slowed(31)) == :upset
 }
 
-test "a faster chat is a relief" {
-  viewer = stirred()
+test "a faster chat is a relief to a viewer who resented slow mode, and to no other" {
+  expect stirred().reaction_to(:sped_up(0)) == :unmoved
+  viewer = stirred().after(:slowed(10))
   expect viewer.after(:sped_up(0)).mood.frustration < viewer.mood.frustration
   expect viewer.reaction_to(:no_change) == :unmoved
 }
@@ -399,9 +400,9 @@ fn Viewer.go_through(edit self, experience: Experience, step: Size) {
     :jab => @see(message(step, ann, :jab, now))
     :jab_at_me => @see(Message { ..message(step, ann, :jab, now), addressee: me })
     :own_timeout => @take_ruling(step, timeout(me, false), now, crowd)
-    :held_by_timeout => @hold_back(step, now)
+    :held_by_timeout => @hold_back(step, is_slow_mode: false, now: now)
     :saw_penalty(verdict) => @react_once(step, verdict, now, crowd)
-    :held_by_slow_mode => @hold_back(step, now)
+    :held_by_slow_mode => @hold_back(step, is_slow_mode: true, now: now)
     :slowed => @take_ruling(step, :slowed(10), now, crowd)
     :eased => @take_ruling(step, :sped_up(0), now, crowd)
   }
@@ -426,17 +427,18 @@ test "easing slow mode leaves a viewer no less frustrated than if there had neve
 }
 
 test "a message that's held back for 8 ticks is dropped, and the wait frustrates its author" {
+  is_slow_mode = each(false, true)
   var viewer = stirred()
   viewer.consider(:chatter, :event(2), 2, 200)
   ready_at = viewer.urge?.ready_at else panic("they have something to say")
   expect viewer.ready_intent(ready_at - 1) is none
   for tick in ready_at..ready_at + 8 {
     frustration = viewer.mood.frustration
-    viewer.hold_back(7, tick)
+    viewer.hold_back(7, is_slow_mode, tick)
     expect viewer.mood.frustration > frustration and viewer.ready_intent(tick + 1) is not none
   }
 
-  viewer.hold_back(7, ready_at + 8)
+  viewer.hold_back(7, is_slow_mode, ready_at + 8)
   expect viewer.urge is none
   expect viewer.setbacks
     == [Setback { tick: ready_at + 8, cause: :event(2), is_heated: false, ending: :moderated(7) }]
