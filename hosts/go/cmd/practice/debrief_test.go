@@ -1,0 +1,44 @@
+package main
+
+import (
+	"strings"
+	"testing"
+)
+
+// flareUpsIn returns the lines of each flare-up in a transcript's debrief.
+func flareUpsIn(transcript string) []string {
+	paragraphs := strings.Split(transcript, "\n\n")
+	return paragraphs[1 : len(paragraphs)-1]
+}
+
+// flareUpWith returns the first flare-up that has this text.
+func flareUpWith(t *testing.T, text, transcript string) string {
+	for _, flareUp := range flareUpsIn(transcript) {
+		if strings.Contains(flareUp, text) {
+			return flareUp
+		}
+	}
+	t.Fatalf("no flare-up has %q", text)
+	return ""
+}
+
+const stillGoing = "\nIt's still going."
+
+func TestTheBacklogKeepsNothingGoingInTheDebrief(t *testing.T) {
+	all, unfinished := 0, 0
+	for seed := range uint64(200) {
+		got := transcript(t, seed+1, "")
+		all += len(flareUpsIn(got))
+		unfinished += strings.Count(got, stillGoing)
+	}
+	if all != 1781 || unfinished != 47 {
+		t.Fatalf("%d of %d flare-ups are still going", unfinished, all)
+	}
+}
+
+func TestASavedComplaintKeepsNothingGoingInTheDebrief(t *testing.T) {
+	got := flareUpWith(t, "Squabble, sparked by a 200s timeout for badger3", transcript(t, 2, "wait 130\ntimeout badger3 200\n"))
+	if strings.HasSuffix(got, stillGoing) {
+		t.Fatal(got)
+	}
+}
