@@ -46,6 +46,8 @@ Time and moderating
 - The order of a join, an event and an action between the same two ticks makes no difference. So a
   newcomer reacts to all that happened since the last tick. To open in slow mode without its being
   resented, set it and run a tick before anyone joins.
+- An app can end the stream. Ticks, joins, events, actions and ending it again are refused from then
+  on. Ending isn't logged and doesn't change the card, which never lists an action after the last tick.
 
 Reading
 - A message is first seen in the tick after it's posted, so one that's deleted at once is seen by nobody.

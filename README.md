@@ -38,6 +38,7 @@ that folder describes each type.
 | `Tick()` | Runs about a second, and returns its messages, its departures and the mood |
 | `SetSlowMode(gap)`, `Warn(viewer)`, `TimeOut(viewer, ticks)`, `Delete(message)` | Moderate, from the next tick on |
 | `Actions()`, `Apply(action)` | Return the moderator's log, and take an action from it in a replay. Joins aren't logged, so add each viewer by the same call as before |
+| `End()` | Ends the stream. From then on only the log, the flare-ups and the card can be asked for, and the rest returns `ErrEnded` |
 | `FlareUps()` | Returns the trees, at any time. One is still going for as long as anyone could catch up on it |
 | `ReportCard()` | Returns a verdict on each action before the last tick, and what became of each jab and retort |
 

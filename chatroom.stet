@@ -26,6 +26,7 @@ pub type Problem =
   | unknown_viewer
   | unknown_message
   | already_deleted
+  | stream_ended
 
 pub data Departure { viewer: ViewerId, reason: LeavingReason }
 
@@ -66,7 +67,13 @@ pub type Chat {
   timely_deletions: List<Setback> = [],
   // The warning or timeout that answered each jab or retort, if one has.
   answered_by: Map<MessageId, ActionId> = Map(),
+  has_ended: Bool = false,
 }
+  // Nothing happens once the stream has ended.
+  claim every pub method {
+    if old @has_ended { identical(self, old self) }
+  }
+  claim every pub method except [end] { @has_ended == old @has_ended }
   claim @viewers.size == @room.viewer_count()
   // Each action is ruled on at the very next tick.
   claim @rulings.size <= @room.actions.size
@@ -174,7 +181,7 @@ export fn Chat.new(seed: u64, title: Str, templates: [Template]) -> Chat fails T
 // Adds a viewer, at any time. Ids count up from 0.
 export fn Chat.join(edit self, name: Str, temperament: Temperament) -> ViewerId fails Problem
     uses nothing {
-  claim succeeds == temperament.is_valid()
+  claim succeeds == (not @has_ended and temperament.is_valid())
   claim if succeeds { result == old @viewers.size and @room.is_present(result) }
   claim if succeeds {
     @room.joined_at(result) == @room.now and @room.actions == old @room.actions
@@ -189,7 +196,7 @@ export fn Chat.join(edit self, name: Str, temperament: Temperament) -> ViewerId 
 // were posted in the 30 ticks before they joined.
 export fn Chat.catch_up(edit self, name: Str, temperament: Temperament) -> ViewerId fails Problem
     uses nothing {
-  claim succeeds == temperament.is_valid()
+  claim succeeds == (not @has_ended and temperament.is_valid())
   claim if succeeds { result == old @viewers.size and @room.is_present(result) }
   claim if succeeds {
     @room.joined_at(result) == @room.now and @room.actions == old @room.actions
@@ -201,6 +208,7 @@ export fn Chat.catch_up(edit self, name: Str, temperament: Temperament) -> Viewe
 }
 
 fn Chat.admit(edit self, name: Str, temperament: Temperament, arrival: Arrival) -> ViewerId {
+  if @has_ended { fail Problem.stream_ended }
   if not temperament.is_valid() { fail Problem.bad_temperament }
 
   id = @room.admit(arrival)
@@ -210,10 +218,11 @@ fn Chat.admit(edit self, name: Str, temperament: Temperament, arrival: Arrival) 
 
 // Has something happen on the stream, which viewers take in at the next tick. Ids count up from 0.
 export fn Chat.announce(edit self, event: Event) -> EventId fails Problem uses nothing {
-  claim succeeds == (0.0 <= event.strength <= 1.0)
+  claim succeeds == (not @has_ended and 0.0 <= event.strength <= 1.0)
   claim if succeeds { result == old @events.size }
   claim if fails { identical(self, old self) }
 
+  if @has_ended { fail :stream_ended }
   if not is_fraction(event.strength) { fail :bad_strength }
 
   id = @events.size
@@ -224,34 +233,37 @@ export fn Chat.announce(edit self, event: Event) -> EventId fails Problem uses n
 
 // From the next tick on, each viewer's posts are at least `gap` ticks apart. 0 turns that off.
 export fn Chat.set_slow_mode(edit self, gap: Int) fails Problem uses nothing {
-  claim fails == (gap < 0)
+  claim fails == (@has_ended or gap < 0)
   claim if fails { identical(self, old self) }
   claim if succeeds {
     @room.gap() == gap and has_logged(old @room, @room, :slow_mode(gap))
   }
 
+  if @has_ended { fail :stream_ended }
   if gap < 0 { fail :bad_duration }
   @room.set_slow_mode(gap)
 }
 
 // Warns a viewer, which silences nobody and hides nothing.
 export fn Chat.warn(edit self, viewer: Int) fails Problem uses nothing {
-  claim succeeds == (0 <= viewer < @viewers.size)
+  claim succeeds == (not @has_ended and 0 <= viewer < @viewers.size)
   claim if fails { identical(self, old self) }
   claim if succeeds { has_logged(old @room, @room, :warning(viewer)) }
 
+  if @has_ended { fail :stream_ended }
   if not 0 <= viewer < @viewers.size { fail :unknown_viewer }
   @room.warn(viewer)
 }
 
 // Silences a viewer for the next `ticks` ticks.
 export fn Chat.time_out(edit self, viewer: Int, ticks: Int) fails Problem uses nothing {
-  claim succeeds == (0 <= viewer < @viewers.size and ticks >= 1)
+  claim succeeds == (not @has_ended and 0 <= viewer < @viewers.size and ticks >= 1)
   claim if fails { identical(self, old self) }
   claim if succeeds {
     has_logged(old @room, @room, :timeout(Timeout { viewer, ticks }))
   }
 
+  if @has_ended { fail :stream_ended }
   if not 0 <= viewer < @viewers.size { fail :unknown_viewer }
   if ticks < 1 { fail :bad_duration }
   @room.time_out(viewer, ticks)
@@ -259,10 +271,14 @@ export fn Chat.time_out(edit self, viewer: Int, ticks: Int) fails Problem uses n
 
 // Hides a message from everyone who hasn't seen it yet.
 export fn Chat.delete(edit self, message: Int) fails Problem uses nothing {
-  claim succeeds == (0 <= message < @room.messages.size and not (old @room).is_deleted(message))
+  claim succeeds
+    == (not @has_ended
+      and 0 <= message < @room.messages.size
+      and not (old @room).is_deleted(message))
   claim if fails { identical(self, old self) }
   claim if succeeds { has_logged(old @room, @room, :deletion(message)) }
 
+  if @has_ended { fail :stream_ended }
   if not 0 <= message < @room.messages.size { fail :unknown_message }
   if @room.is_deleted(message) { fail :already_deleted }
 
@@ -276,6 +292,17 @@ export fn Chat.delete(edit self, message: Int) fails Problem uses nothing {
   }
 
   @room.delete(message)
+}
+
+// Ends the stream. From then on the chat can only be read.
+export fn Chat.end(edit self) fails Problem uses nothing {
+  claim fails == old @has_ended
+
+  // It isn't logged, and changes nothing that the report card is drawn from.
+  claim identical(self, Chat { ..old self, has_ended: true })
+
+  if @has_ended { fail :stream_ended }
+  @has_ended = true
 }
 
 // Returns all that the moderator has done, by id.
@@ -317,28 +344,39 @@ export fn Chat.flare_ups(self) -> List<FlareUp> uses nothing {
 }
 
 // Runs the chat for one tick, which is about a second.
-export fn Chat.tick(edit self) -> Update uses nothing {
+export fn Chat.tick(edit self) -> Update fails Problem uses nothing {
+  claim fails == @has_ended
+
   // The caller gets just what went into the record.
-  claim result.tick == @room.now == old @room.now + 1
-  claim @room.messages == old @room.messages + result.messages
-  claim every message in result.messages { message.tick == result.tick }
+  claim if succeeds { result.tick == @room.now == old @room.now + 1 }
+  claim if succeeds { @room.messages == old @room.messages + result.messages }
+  claim if succeeds {
+    every message in result.messages { message.tick == result.tick }
+  }
 
   // Each action so far gets its verdict.
-  claim @rulings.size == @room.actions.size
+  claim if succeeds { @rulings.size == @room.actions.size }
 
   // A viewer never posts sooner than slow mode allows.
   claim @room.keeps_gap_from(old @room.messages.size)
 
   // A viewer who has left never posts again.
-  claim every departure in result.departures { not @room.is_present(departure.viewer) }
-  claim every message in result.messages { (old @room).is_present(message.author) }
+  claim if succeeds {
+    every departure in result.departures { not @room.is_present(departure.viewer) }
+  }
+
+  claim if succeeds {
+    every message in result.messages { (old @room).is_present(message.author) }
+  }
 
   // Nobody leaves without the caller being told.
   claim every id in 0..@viewers.size {
     if (old @room).is_present(id) and not @room.is_present(id) {
-      any departure in result.departures { departure.viewer == id }
+      succeeds and any departure in result.departures { departure.viewer == id }
     }
   }
+
+  if @has_ended { fail :stream_ended }
 
   first = @room.messages.size
   first_new_action = @rulings.size

@@ -368,6 +368,31 @@ test "a viewer is accepted just if each of their traits is from 0 to 1" {
   }
 }
 
+test "once the stream has ended, every call that would change it is refused" (
+  seed: u64,
+  steps: List<Step>,
+  last: Step,
+) {
+  var session = play(seed, steps.first_items(6))
+  take_step(edit session, last)  // The card doesn't list this yet.
+  edit chat = session.chat
+  (actions, card) = (chat.actions(), chat.report_card())
+  chat.end()
+  flare_ups = chat.flare_ups()
+
+  expect chat.tick() fails :stream_ended
+  expect chat.join("new", lurker) fails :stream_ended
+  expect chat.catch_up("late", lurker) fails :stream_ended
+  expect chat.announce(Event { kind: :blunder, topic: "", strength: 1.0 }) fails :stream_ended
+  expect chat.set_slow_mode(5) fails :stream_ended
+  expect chat.warn(0) fails :stream_ended
+  expect chat.time_out(0, 5) fails :stream_ended
+  expect chat.delete(0) fails :stream_ended
+  expect chat.end() fails :stream_ended
+
+  expect chat.actions() == actions and chat.report_card() == card and chat.flare_ups() == flare_ups
+}
+
 test "a call that's refused changes nothing" {
   var session = play(1, [])
   session.chat.delete(0)

@@ -30,6 +30,7 @@ var (
 	ErrUnknownMessage = errors.New("there's no such message")
 	ErrAlreadyDeleted = errors.New("the message is already deleted")
 	ErrBadAction      = errors.New("there's no such kind of action")
+	ErrEnded          = errors.New("the stream has ended")
 	ErrClosed         = errors.New("the chat is closed")
 )
 
@@ -150,40 +151,47 @@ func (c *Chat) Announce(event Event) (EventID, error) {
 
 // Tick runs the chat for one tick, which is about a second.
 func (c *Chat) Tick() (update Update, err error) {
-	var result C.chatroom_Update
+	var result C.chatroom_UpdateOrProblem
 	err = c.call(func() status {
 		return C.chatroom_try_Chat_tick(c.heap, c.state, &result)
 	}, func() status {
-		update = toUpdate(&result)
-		return C.chatroom_try_drop_Update(c.heap, &result)
+		if result.kind != C.chatroom_UpdateOrProblem_ok {
+			return C.chatroom_RETURNED
+		}
+		returned := as[C.chatroom_Update](&result.anon0)
+		update = toUpdate(returned)
+		return C.chatroom_try_drop_Update(c.heap, returned)
 	})
+	if err == nil && result.kind != C.chatroom_UpdateOrProblem_ok {
+		err = problems[*as[C.chatroom_Problem](&result.anon0)]
+	}
 	return update, err
 }
 
 // SetSlowMode keeps each viewer's posts at least gap ticks apart. 0 turns that off.
 func (c *Chat) SetSlowMode(gap int) error {
-	return c.moderate(func(result *C.chatroom_NothingOrProblem) status {
+	return c.change(func(result *C.chatroom_NothingOrProblem) status {
 		return C.chatroom_try_Chat_set_slow_mode(c.heap, c.state, C.int64_t(gap), result)
 	})
 }
 
 // Warn warns a viewer, which silences nobody and hides nothing.
 func (c *Chat) Warn(viewer ViewerID) error {
-	return c.moderate(func(result *C.chatroom_NothingOrProblem) status {
+	return c.change(func(result *C.chatroom_NothingOrProblem) status {
 		return C.chatroom_try_Chat_warn(c.heap, c.state, C.int64_t(viewer), result)
 	})
 }
 
 // TimeOut silences a viewer for the next so many ticks.
 func (c *Chat) TimeOut(viewer ViewerID, ticks int) error {
-	return c.moderate(func(result *C.chatroom_NothingOrProblem) status {
+	return c.change(func(result *C.chatroom_NothingOrProblem) status {
 		return C.chatroom_try_Chat_time_out(c.heap, c.state, C.int64_t(viewer), C.int64_t(ticks), result)
 	})
 }
 
 // Delete hides a message from everyone who hasn't seen it yet.
 func (c *Chat) Delete(message MessageID) error {
-	return c.moderate(func(result *C.chatroom_NothingOrProblem) status {
+	return c.change(func(result *C.chatroom_NothingOrProblem) status {
 		return C.chatroom_try_Chat_delete(c.heap, c.state, C.int64_t(message), result)
 	})
 }
@@ -203,6 +211,15 @@ func (c *Chat) Apply(action Action) error {
 		return c.Warn(action.Viewer)
 	}
 	return ErrBadAction
+}
+
+// End ends the stream. From then on ticks, joins, events, actions and End itself are refused with
+// ErrEnded, but FlareUps, Actions and ReportCard still work. It isn't logged, and doesn't change the
+// report card.
+func (c *Chat) End() error {
+	return c.change(func(result *C.chatroom_NothingOrProblem) status {
+		return C.chatroom_try_Chat_end(c.heap, c.state, result)
+	})
 }
 
 // Actions returns all that the moderator has done, by ActionID.
@@ -234,7 +251,8 @@ func (c *Chat) free() {
 	c.heap, c.state = nil, nil
 }
 
-func (c *Chat) moderate(act func(*C.chatroom_NothingOrProblem) status) error {
+// change makes a call that returns nothing, and may be refused.
+func (c *Chat) change(act func(*C.chatroom_NothingOrProblem) status) error {
 	var result C.chatroom_NothingOrProblem
 	if err := c.call(func() status { return act(&result) }); err != nil {
 		return err

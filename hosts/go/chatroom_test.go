@@ -4,9 +4,11 @@ import (
 	"errors"
 	"fmt"
 	"math"
+	"reflect"
 	"slices"
 	"strings"
 	"sync"
+	"sync/atomic"
 	"testing"
 )
 
@@ -303,6 +305,61 @@ func TestGoroutinesShareAChat(t *testing.T) {
 	group.Wait()
 	if must(chat.Tick()).Tick != 401 || len(must(chat.Actions())) != 800 {
 		t.Fatal("a call was lost")
+	}
+}
+
+func TestAnEndedChatCanOnlyBeRead(t *testing.T) {
+	chat := rowdyChat(t, 1)
+	check(chat.Warn(0))
+	run(chat, 20)
+	check(chat.Warn(1))
+	actions, card := must(chat.Actions()), must(chat.ReportCard())
+	check(chat.End())
+	for i, err := range []error{
+		errorOf(chat.Tick()),
+		errorOf(chat.Join("ann", Temperament{})),
+		errorOf(chat.CatchUp("ann", Temperament{})),
+		errorOf(chat.Announce(Event{Strength: 1})),
+		chat.SetSlowMode(5),
+		chat.Warn(0),
+		chat.TimeOut(0, 5),
+		chat.Delete(0),
+		chat.Apply(actions[0]),
+		chat.End(),
+	} {
+		if err != ErrEnded {
+			t.Errorf("call %d gave %v", i, err)
+		}
+	}
+	if !slices.Equal(must(chat.Actions()), actions) || !reflect.DeepEqual(must(chat.ReportCard()), card) {
+		t.Error("the log or the card changed")
+	}
+	if len(must(chat.FlareUps())) == 0 {
+		t.Error("there are no flare-ups")
+	}
+}
+
+func TestOneGoroutineEndsAChatThatOthersAreUsing(t *testing.T) {
+	chat := rowdyChat(t, 1)
+	var group sync.WaitGroup
+	var warnings, ends atomic.Int64
+	for viewer := range ViewerID(8) {
+		group.Add(1)
+		go func() {
+			defer group.Done()
+			for range 50 {
+				if errorOf(chat.Tick()) == nil && chat.Warn(viewer) == nil {
+					warnings.Add(1)
+				}
+			}
+			if chat.End() == nil {
+				ends.Add(1)
+			}
+		}()
+	}
+	group.Wait()
+	if logged := len(must(chat.Actions())); ends.Load() != 1 || int64(logged) != warnings.Load() {
+		t.Fatalf("it ended %d times, and logged %d of %d warnings", ends.Load(), logged, warnings.Load())
 	}
 }
 

@@ -122,6 +122,7 @@ var problems = map[C.chatroom_Problem]error{
 	C.chatroom_Problem_unknown_viewer:  ErrUnknownViewer,
 	C.chatroom_Problem_unknown_message: ErrUnknownMessage,
 	C.chatroom_Problem_already_deleted: ErrAlreadyDeleted,
+	C.chatroom_Problem_stream_ended:    ErrEnded,
 }
 
 func toID[ID ~int](result *C.chatroom_IntOrProblem) (ID, error) {

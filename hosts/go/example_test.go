@@ -43,6 +43,7 @@ func Example() {
 		}
 	}
 
+	check(chat.End())
 	flareUps, err := chat.FlareUps()
 	check(err)
 	for _, flareUp := range flareUps {

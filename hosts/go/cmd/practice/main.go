@@ -66,6 +66,9 @@ func run(seed uint64, viewers, length int, in io.Reader, out io.Writer) error {
 	if err := errors.Join(commands.Err(), p.wait(length)); err != nil {
 		return err
 	}
+	if err := chat.End(); err != nil {
+		return err
+	}
 	return p.debrief()
 }
 
