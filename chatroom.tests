@@ -150,6 +150,104 @@ test "a flare-up is still going just while someone is typing in it or may yet re
   }
 }
 
+// Returns each message that anyone would be shown if they looked in the next tick.
+fn unread_in(room: Room) -> Set<MessageId> {
+  var next = copy room, unread = Set<MessageId>()
+  next.advance()
+  for id in 0..next.viewer_count() {
+    if next.is_present(id) {
+      unread.extend(next.glance(id).map(sighting => sighting.message))
+    }
+  }
+
+  unread
+}
+
+// Returns the cause of what a viewer is typing, unless that's a timeout that they're sitting out.
+fn typing_now(room: Room, viewer: Viewer) -> Cause? {
+  cause = (try viewer.urge).intent.cause
+  if cause is :action(id) and outlasts(room.actions[id], viewer.id, room.now) { return none }
+  cause
+}
+
+test "when the stream ends, a flare-up is still going just if someone was busy with it" (
+  seed: u64,
+) {
+  var session = Session.mixed(seed, 15), rng = random.new(seed)
+  for _ in 0..120 {
+    session.storm()
+    session.meddle(edit rng)
+    if rng.chance(0.05) { session.catch_up(1, talker) }
+
+    var chat = copy session.chat
+    before = chat.flare_ups()
+    chat.end()
+    after = chat.flare_ups()
+    expect after.map(found => found.posts) == before.map(found => found.posts)
+
+    unread = unread_in(chat.room)
+    typing = chat.viewers.filter_map(viewer => typing_now(chat.room, viewer))
+    for at, found in after {
+      may_draw_complaints = found.spark is :action(id)
+        and chat.rulings[id].verdict() is :excessive
+        and chat.rulings[id].answers().any(message => chat.room.has_readers_to_come(message))
+      is_busy = may_draw_complaints
+        or typing.any(cause => is_in(found, cause))
+        or found.posts.any(post => unread.has(post.message.id))
+      expect (found.ending is :still_going) == is_busy
+      expect before[at].ending is :still_going or found.ending == before[at].ending
+    }
+  }
+}
+
+// Returns a chat of lurkers, in which a squabble's last word was in tick 11.
+fn quiet_squabble() -> Chat {
+  var session = Session.new(1)
+  session.join(3, lurker)
+  var chat = session.chat
+  chat.have_ann_post(:jab, 10)
+  chat.room.advance()
+  sighting = chat.room.glance(bob)[0]
+  chat.room.post(bob, Intent { tone: :retort, cause: :reply(sighting), topic: none }, "parsnips")
+  chat
+}
+
+test "ending the stream ends a squabble that's only in the backlog, unless someone has caught up" {
+  (has_latecomer, ending) = each((false, Ending.fizzled), (true, Ending.still_going))
+  var chat = quiet_squabble()
+  _ = chat.run_through(31)
+  if has_latecomer { _ = chat.catch_up("Di", lurker) }
+  [found] = chat.flare_ups() else panic("there's one squabble")
+  expect found.ending is :still_going and found.posts.all(post => post.fate.readers == 2)
+  chat.end()
+  expect chat.flare_ups() == [FlareUp { ..found, ending }]
+}
+
+test "a squabble in which someone was typing a retort when the stream ended is still going" {
+  var session = Session.new(1), cases = 0
+  session.join(4, Temperament { ..lurker, temper: 1.0 })
+  for tick in 0..400 {
+    if tick % 40 == 0 { session.announce(:controversy) }
+    _ = session.run(1)
+    var chat = copy session.chat
+    chat.end()
+    for found in chat.flare_ups() {
+      is_typed_in = chat.viewers.any(viewer => {
+        viewer.urge is some(urge)
+          and urge.intent.tone is :retort
+          and is_in(found, urge.intent.cause)
+      })
+
+      if is_typed_in and found.posts.all(post => post.fate.readers == 3) {
+        expect found.ending is :still_going
+        cases += 1
+      }
+    }
+  }
+
+  expect cases > 0
+}
+
 test "for 45 ticks after an event, it's what unprompted messages are about" {
   var session = Session.new(1)
   for event in 0..2 {
