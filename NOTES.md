@@ -152,6 +152,9 @@ Flare-ups
 - A flare-up is still going while anyone is typing in it or has yet to read it, or any of it is in the
   backlog. One that an excessive timeout sparked is also still going while anyone has yet to read a
   message that the timeout answers.
+- Once the stream has ended, neither the backlog nor a complaint that's saved for the end of a running
+  timeout keeps a flare-up going. A timeout whose last tick has run isn't running. A viewer who caught
+  up since the last tick has yet to read their backlog, so that still counts.
 - Its ending is the last thing that stopped a reply, or hid a message from someone, since its last
   word. If nothing did, it fizzled. In a squabble only heated messages count for this.
 - Hiding a message counts only if it's from someone who was there when it was posted. So it makes no

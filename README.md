@@ -39,7 +39,7 @@ that folder describes each type.
 | `SetSlowMode(gap)`, `Warn(viewer)`, `TimeOut(viewer, ticks)`, `Delete(message)` | Moderate, from the next tick on |
 | `Actions()`, `Apply(action)` | Return the moderator's log, and take an action from it in a replay. Joins aren't logged, so add each viewer by the same call as before |
 | `End()` | Ends the stream. From then on only the log, the flare-ups and the card can be asked for, and the rest returns `ErrEnded` |
-| `FlareUps()` | Returns the trees, at any time. One is still going for as long as anyone could catch up on it |
+| `FlareUps()` | Returns the trees, at any time. Until the stream is ended, one is still going for as long as anyone could catch up on it |
 | `ReportCard()` | Returns a verdict on each action before the last tick, and what became of each jab and retort |
 
 A tick took about 7 ms for 10,000 viewers, and 70 ms for 100,000. An hour with 10,000 took 85 MB.

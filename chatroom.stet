@@ -331,7 +331,13 @@ export fn Chat.flare_ups(self) -> List<FlareUp> uses nothing {
 
   // Viewers take their turns by id, and a deletion comes after the tick that it's dated with.
   setbacks = @viewers.flat_map(viewer => viewer.setbacks) + @timely_deletions
-  var pending = @viewers.filter_map(viewer => viewer.urge?.intent.cause)
+  var pending = @viewers.filter_map(viewer => {
+    cause = (try viewer.urge).intent.cause
+
+    // A complaint that's saved for the end of a timeout wasn't yet being typed.
+    is_saved = cause is :action(action) and @room.is_serving(viewer.id, action)
+    if is_saved and @has_ended { none } else { some(cause) }
+  })
 
   // Whoever reads a message that an excessive timeout answered may yet complain of that.
   for message, action in @answered_by {
@@ -340,7 +346,7 @@ export fn Chat.flare_ups(self) -> List<FlareUp> uses nothing {
     }
   }
 
-  flare_ups.find(@room, setbacks, pending)
+  flare_ups.find(@room, setbacks, pending, @has_ended)
 }
 
 // Runs the chat for one tick, which is about a second.

@@ -248,6 +248,25 @@ test "a squabble in which someone was typing a retort when the stream ended is s
   expect cases > 0
 }
 
+test "when the stream ends, a saved complaint counts as typing only if its timeout has run out" {
+  (last_tick, is_going) = each((49, false), (50, true))
+  var session = Session.new(1)
+  session.join(1, Temperament { ..lurker, temper: 1.0 })
+  session.join(2, lurker)
+  edit chat = session.chat
+  chat.time_out(ann, 50)
+  _ = chat.run_through(5)
+  for author in [1, 2] {
+    chat.room.post(author, Intent { tone: :complaint, cause: :action(0), topic: none }, "mods!")
+  }
+
+  _ = chat.run_through(last_tick)
+  expect chat.viewers[ann].urge?.intent.cause == :action(0)
+  expect chat.flare_ups()[0].ending is :still_going
+  chat.end()
+  expect (chat.flare_ups()[0].ending is :still_going) == is_going
+}
+
 test "for 45 ticks after an event, it's what unprompted messages are about" {
   var session = Session.new(1)
   for event in 0..2 {

@@ -269,6 +269,14 @@ pub fn Room.slow_mode_setting(self) -> ActionId? { @slow_mode?.action }
 // Returns the one of a viewer's timeouts that decides when they may post again.
 pub fn Room.timeout_of(self, viewer: ViewerId) -> ActionId? { @seats[viewer].mute?.action }
 
+// Says whether an action is a timeout for this viewer that has ticks left to run.
+pub fn Room.is_serving(self, viewer: ViewerId, id: ActionId) -> Bool {
+  action = @actions[id]
+  action.measure is :timeout(timeout)
+    and timeout.viewer == viewer
+    and @now - action.tick < timeout.ticks
+}
+
 pub spec fn Room.has_shown(self, viewer: ViewerId, message: MessageId) -> Bool {
   any (reader, sighting) in @shown { reader == viewer and sighting.message == message }
 }
@@ -397,6 +405,11 @@ pub fn Room.is_in_backlog(self, id: MessageId) -> Bool {
   id >= @messages.size - window_size
     and @messages[id].tick > @now - backlog_lifetime
     and not @is_deleted(id)
+}
+
+// Says whether a viewer who has just caught up will be shown this message.
+pub fn Room.has_latecomer_for(self, id: MessageId) -> Bool {
+  @is_in_backlog(id) and @seats.any(seat => seat.joined_at == @now and seat.first_unread <= id)
 }
 
 pub fn Room.is_deleted(self, message: MessageId) -> Bool {
