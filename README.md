@@ -26,6 +26,8 @@ After that build, hosts/go is the Go module `chatroom`. Add it to your own modul
 
     go mod edit -require chatroom@v0.0.0 -replace chatroom=PATH/TO/hosts/go
 
+You can then run `go mod vendor`, and again whenever you rebuild the library.
+
 [example_test.go](hosts/go/example_test.go) is a whole session to start from, and `go doc -all` in
 that folder describes each type.
 

@@ -6,7 +6,7 @@ package chatroom
 import "C"
 
 import (
-	_ "embed"
+	"embed"
 	"errors"
 	"fmt"
 	"runtime"
@@ -14,10 +14,11 @@ import (
 	"unsafe"
 )
 
-// Go's build cache ignores LDFLAGS, so this is what makes it notice a rebuilt library.
+// Go doesn't follow #include or LDFLAGS into lib/. This is what makes its build cache notice a
+// rebuilt library, and `go mod vendor` copy the folder.
 //
-//go:embed lib/libchatroom.a
-var _ string
+//go:embed lib
+var _ embed.FS
 
 // A call that's refused with one of these changes nothing.
 var (
