@@ -42,3 +42,10 @@ func TestASavedComplaintKeepsNothingGoingInTheDebrief(t *testing.T) {
 		t.Fatal(got)
 	}
 }
+
+func TestADeletionThatHidNothingGetsNoCredit(t *testing.T) {
+	got := flareUpWith(t, " #107 ", transcript(t, 138, "wait 70\ndelete 107\n"))
+	if !strings.HasPrefix(got, "Buzz") || !strings.HasSuffix(got, "\nIt fizzled out.") {
+		t.Fatal(got)
+	}
+}
