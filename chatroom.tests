@@ -8,17 +8,59 @@ import ./sim/ruling { Verdict }
 import ./sim/tone { Tone }
 import ./tests/session { Session }
 
-// Every setback, in the order that they were seen to appear.
-type Diary { setbacks: List<Setback> = [], by_viewer: Map<Int, Int> = Map(), deletions: Size = 0 }
+// What has stopped a reply or hidden a message, as seen from outside at each tick.
+type Diary {
+  // Each reply that was stopped, in the order that they were seen to appear.
+  setbacks: List<Setback> = [],
+  by_viewer: Map<Int, Int> = Map(),
+  last_looks: Map<Int, Int> = Map(),
+  // The deleted messages that someone would otherwise have been shown.
+  hidden: Set<MessageId> = Set(),
+}
 
+// Notes the replies that were stopped in the last tick.
 fn Diary.catch_up(edit self, chat: Chat) {
   for id, viewer in chat.viewers {
     @setbacks.extend(viewer.setbacks[@by_viewer.get(id) else 0..])
     @by_viewer[id] = viewer.setbacks.size
   }
+}
 
-  @setbacks.extend(chat.timely_deletions[@deletions..])
-  @deletions = chat.timely_deletions.size
+// Notes what NOTES.md says that deletions will hide from those who look in the next tick.
+fn Diary.foresee(edit self, chat: Chat) {
+  room = chat.room
+  for id, viewer in chat.viewers {
+    var looker = copy viewer
+    if not room.is_present(id) or not looker.looks_at_chat(room.now + 1) { continue }
+
+    since = @last_looks.get(id) else room.joined_at(id) + 1
+    @last_looks[id] = room.now + 1
+    for message in reverse room.messages {
+      if message.tick < since { break }
+
+      is_in_view = message.id >= room.messages.size - 20 or message.addressee == id
+      if is_in_view and message.author != id and room.is_deleted(message.id) {
+        @hidden.add(message.id)
+      }
+    }
+  }
+}
+
+// Returns every setback in order of time. A deletion comes after the tick that it's dated with.
+fn Diary.entries(self, room: Room) -> List<Setback> {
+  var entries = copy @setbacks
+  for id, action in room.actions {
+    if action.measure is :deletion(message) and @hidden.has(message) {
+      entries.push(Setback {
+        tick: action.tick,
+        cause: :reply(Sighting { message, tick: action.tick }),
+        is_heated: room.messages[message].tone is :jab | :retort | :complaint,
+        ending: :moderated(id),
+      })
+    }
+  }
+
+  entries.sorted_by(setback => setback.tick)
 }
 
 // Says whether a message with this cause would be part of the flare-up.
@@ -31,9 +73,9 @@ fn is_in(found: FlareUp, cause: Cause) -> Bool {
 }
 
 // Returns the ending that NOTES.md gives a flare-up that's over.
-fn plain_ending(found: FlareUp, diary: Diary, actions: [Action]) -> Ending {
+fn plain_ending(found: FlareUp, setbacks: [Setback], actions: [Action]) -> Ending {
   var ending = Ending.fizzled
-  for setback in diary.setbacks {
+  for setback in setbacks {
     if setback.ending is :moderated(id) and actions[id].measure is :warning(_) | :timeout(_) {
       if found.posts.all(post => post.message.tick > actions[id].tick) { continue }
     }
@@ -57,12 +99,56 @@ test "a flare-up's ending is the last thing that stopped it" (seed: u64) {
     session.storm()
     diary.catch_up(session.chat)
     session.meddle(edit rng)
-    diary.catch_up(session.chat)
+    diary.foresee(session.chat)
   }
 
-  for found in session.chat.flare_ups() {
+  session.storm()
+  diary.catch_up(session.chat)
+  diary.expect_endings(session.chat)
+}
+
+fn Diary.expect_endings(self, chat: Chat) {
+  setbacks = @entries(chat.room)
+  for found in chat.flare_ups() {
     if found.ending is not :still_going {
-      expect found.ending == plain_ending(found, diary, session.chat.actions())
+      expect found.ending == plain_ending(found, setbacks, chat.room.actions)
+    }
+  }
+}
+
+// In a storm, someone nearly always looks before a message scrolls away.
+test "in a flood with few readers, a deletion ends a buzz just if it hid some of it" (seed: u64) {
+  var chat = ann_alone(Int(seed % 1_000_000)), rng = random.new(seed), diary = Diary {}
+  var over = List<(Cause, Ending)>()
+  for _ in 0..100 {
+    if chat.room.present_count() < 3 or rng.chance(0.03) {
+      _ = if rng.chance(0.5) { chat.join("new", lurker) } else { chat.catch_up("late", lurker) }
+    }
+
+    diary.foresee(chat)
+    _ = chat.tick()
+    diary.catch_up(chat)
+    diary.expect_endings(chat)
+
+    // No ending is given before it's known.
+    endings = chat.flare_ups().map(found => (found.spark, found.ending))
+    expect over.all(known => endings.has(known))
+    over = endings.filter(((_, ending)) => ending is not :still_going)
+
+    if rng.chance(0.5) {
+      event = chat.announce(Event { kind: :highlight, topic: "", strength: 0.0 })
+      for _ in 0..rng.between(8, 14) {
+        chat.room.post(ann, Intent { tone: :cheer, cause: :event(event), topic: none }, "hooray")
+      }
+    }
+
+    if rng.chance(0.5) and rng.choice(chat.room.messages.last_items(25))?.id is some(message) {
+      chat.delete(message) catch :already_deleted {}
+    }
+
+    leaver = rng.below(chat.viewers.size)
+    if rng.chance(0.2) and leaver != ann and chat.room.is_present(leaver) {
+      if chat.viewers[leaver].urge is none { chat.room.leave(leaver) }
     }
   }
 }
