@@ -157,8 +157,10 @@ Flare-ups
   up since the last tick has yet to read their backlog, so that still counts.
 - Its ending is the last thing that stopped a reply, or hid a message from someone, since its last
   word. If nothing did, it fizzled. In a squabble only heated messages count for this.
-- Hiding a message counts only if it's from someone who was there when it was posted. So it makes no
-  difference whether a deletion comes just before a viewer catches up or just after.
+- A deletion hides a message only from someone who was there when it was posted, and whose next look
+  would have shown it. So it makes no difference whether it comes just before a viewer catches up or
+  just after. It counts from when it was made, and the flare-up is still going until it's known whether
+  it hid anything, which is for good if the stream ends first.
 - A reply doesn't count if a warning or a timeout from before the flare-up's first message stopped it.
   Slow mode can end a flare-up that began after it was set.
 - A timeout that lengthens an older one is what stops its target's replies from then on. So it can

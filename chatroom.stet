@@ -63,8 +63,6 @@ pub type Chat {
   first_new_event: EventId = 0,
   // By action. Those since the last tick have none yet, as a timeout may still be outlasted.
   rulings: List<Ruling> = [],
-  // The deletions that hid a message from someone.
-  timely_deletions: List<Setback> = [],
   // The warning or timeout that answered each jab or retort, if one has.
   answered_by: Map<MessageId, ActionId> = Map(),
   has_ended: Bool = false,
@@ -111,15 +109,6 @@ pub type Chat {
   }
   claim every pub method {
     every id in 0..old @viewers.size { @room.joined_at(id) == (old @room).joined_at(id) }
-  }
-  // The credit for hiding a message goes to the deletion of that message.
-  claim every setback in @timely_deletions {
-    setback.ending is :moderated(action)
-      and setback.cause is :reply(hidden)
-      and @room.actions.get(action)
-        == Action { tick: setback.tick, measure: :deletion(hidden.message) }
-      and setback.is_heated
-        == (@room.messages.get(hidden.message)?.tone is some(:jab | :retort | :complaint))
   }
   // A message is answered only by a warning or a timeout that it deserved, and never by a second
   // one.
@@ -281,16 +270,6 @@ export fn Chat.delete(edit self, message: Int) fails Problem uses nothing {
   if @has_ended { fail :stream_ended }
   if not 0 <= message < @room.messages.size { fail :unknown_message }
   if @room.is_deleted(message) { fail :already_deleted }
-
-  if @room.has_readers_to_come(message) {
-    @timely_deletions.push(Setback {
-      tick: @room.now,
-      cause: :reply(Sighting { message, tick: @room.now }),
-      is_heated: @room.messages[message].tone.is_heated,
-      ending: :moderated(@room.actions.size),
-    })
-  }
-
   @room.delete(message)
 }
 
@@ -330,7 +309,7 @@ export fn Chat.flare_ups(self) -> List<FlareUp> uses nothing {
   }
 
   // Viewers take their turns by id, and a deletion comes after the tick that it's dated with.
-  setbacks = @viewers.flat_map(viewer => viewer.setbacks) + @timely_deletions
+  setbacks = @viewers.flat_map(viewer => viewer.setbacks) + @timely_deletions()
   var pending = @viewers.filter_map(viewer => {
     cause = (try viewer.urge).intent.cause
 
@@ -347,6 +326,34 @@ export fn Chat.flare_ups(self) -> List<FlareUp> uses nothing {
   }
 
   flare_ups.find(@room, setbacks, pending, @has_ended)
+}
+
+// Returns the deletions that hid a message from someone, in order.
+fn Chat.timely_deletions(self) -> List<Setback> {
+  // The credit for hiding a message goes to the deletion of that message.
+  claim every setback in result {
+    setback.ending is :moderated(action)
+      and setback.cause is :reply(hidden)
+      and @room.actions.get(action)
+        == Action { tick: setback.tick, measure: :deletion(hidden.message) }
+      and @room.fates.get(hidden.message)?.was_hidden == true
+      and setback.is_heated
+        == (@room.messages.get(hidden.message)?.tone is some(:jab | :retort | :complaint))
+  }
+
+  var setbacks = List<Setback>()
+  for id, action in @room.actions {
+    if action.measure is :deletion(message) and @room.fates[message].was_hidden {
+      setbacks.push(Setback {
+        tick: action.tick,
+        cause: :reply(Sighting { message, tick: action.tick }),
+        is_heated: @room.messages[message].tone.is_heated,
+        ending: :moderated(id),
+      })
+    }
+  }
+
+  setbacks
 }
 
 // Runs the chat for one tick, which is about a second.

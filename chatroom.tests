@@ -116,6 +116,22 @@ fn Diary.expect_endings(self, chat: Chat) {
   }
 }
 
+test "deleting a buzz's last word at once ends it, unless that scrolls away before Bob looks" {
+  (later_messages, ending) = each((19, Ending.moderated(0)), (20, Ending.fizzled))
+  var chat = ann_alone(each(0..10))
+  _ = chat.join("Bob", lurker)
+  event = chat.announce(Event { kind: :highlight, topic: "", strength: 0.0 })
+  for tick in 1..=8 {
+    _ = chat.run_through(10 * tick)
+    chat.room.post(ann, Intent { tone: :cheer, cause: :event(event), topic: none }, "hooray")
+  }
+
+  chat.delete(7)
+  for _ in 0..later_messages { chat.have_ann_post(:chatter, 80) }
+  _ = chat.run_through(120)
+  expect chat.flare_ups()[0].ending == ending
+}
+
 // In a storm, someone nearly always looks before a message scrolls away.
 test "in a flood with few readers, a deletion ends a buzz just if it hid some of it" (seed: u64) {
   var chat = ann_alone(Int(seed % 1_000_000)), rng = random.new(seed), diary = Diary {}
@@ -231,7 +247,9 @@ test "a flare-up is still going just while someone is typing in it or may yet re
         chat.viewers.any(viewer => viewer.urge is some(urge) and is_in(found, urge.intent.cause))
       is_unread = found.posts.any(post => chat.room.has_readers_to_come(post.message.id))
       is_in_backlog = found.posts.any(post => backlog.has(post.message))
-      expect (found.ending is :still_going) == (is_typed_in or is_unread or is_in_backlog)
+      is_in_doubt = found.posts.any(post => chat.room.may_yet_be_hidden(post.message.id))
+      expect (found.ending is :still_going)
+        == (is_typed_in or is_unread or is_in_backlog or is_in_doubt)
     }
   }
 }
@@ -280,6 +298,7 @@ test "when the stream ends, a flare-up is still going just if someone was busy w
       is_busy = may_draw_complaints
         or typing.any(cause => is_in(found, cause))
         or found.posts.any(post => unread.has(post.message.id))
+        or found.posts.any(post => chat.room.may_yet_be_hidden(post.message.id))
       expect (found.ending is :still_going) == is_busy
       expect before[at].ending is :still_going or found.ending == before[at].ending
     }

@@ -5,7 +5,7 @@ import ./room { ActionId, Cause, MessageId, Tick, ViewerId }
 
 pub type Ending =
   // Someone is typing in it, could still catch up on it, or has yet to read it or what its
-  // excessive timeout answered.
+  // excessive timeout answered. Or it isn't yet known whether a deletion hid any of it.
   | still_going
   // Nobody had anything to add.
   | fizzled

@@ -114,7 +114,9 @@ pub fn find(room: Room, setbacks: [Setback], pending: [Cause], has_ended: Bool) 
       room.is_in_backlog(id)
     }
 
-    if may_be_caught_up_on or room.has_readers_to_come(id) { live.add(place.thread) }
+    if may_be_caught_up_on or room.has_readers_to_come(id) or room.may_yet_be_hidden(id) {
+      live.add(place.thread)
+    }
   }
 
   var setbacks_by_thread = List.filled(threads.posts.size, List<Setback>())

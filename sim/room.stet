@@ -35,7 +35,12 @@ pub data Message {
 }
 
 // What has become of a message since it was posted.
-pub data Fate { readers: Size = 0, deletion: ActionId? = none }
+pub data Fate {
+  readers: Size = 0,
+  deletion: ActionId? = none,
+  // Someone who was there when it was posted would have been shown it, but for its deletion.
+  was_hidden: Bool = false,
+}
 
 pub data Timeout { viewer: ViewerId, ticks: Int }
 pub type Measure = slow_mode(Int) | timeout(Timeout) | deletion(MessageId) | warning(ViewerId)
@@ -364,8 +369,12 @@ pub fn Room.glance(edit self, viewer: ViewerId) -> List<Sighting> {
   for id in start..end {
     message = @messages[id]
     is_noticed = id >= end - window_size or message.addressee == viewer
-    if is_noticed and message.author != viewer and not @is_deleted(id) {
+    if not is_noticed or message.author == viewer { continue }
+
+    if not @is_deleted(id) {
       sightings.push(Sighting { message: id, tick: @now })
+    } else if @was_there_for(viewer, message) {
+      @fates[id].was_hidden = true
     }
   }
 
@@ -376,11 +385,18 @@ pub fn Room.glance(edit self, viewer: ViewerId) -> List<Sighting> {
 }
 
 // Says whether anyone who was here when this message was posted would be shown it if they glanced
-// at the next tick. Counting those who are catching up would make a deletion's credit depend on
-// whether it came just before they joined or just after.
+// at the next tick.
 pub fn Room.has_readers_to_come(self, id: MessageId) -> Bool {
-  if @is_deleted(id) { return false }
+  not @is_deleted(id) and @is_within_reach(id)
+}
 
+// Says whether a message's deletion has hidden it from nobody so far, but still could.
+pub fn Room.may_yet_be_hidden(self, id: MessageId) -> Bool {
+  @is_deleted(id) and not @fates[id].was_hidden and @is_within_reach(id)
+}
+
+// Says whether a message would have readers to come if it weren't deleted.
+fn Room.is_within_reach(self, id: MessageId) -> Bool {
   message = @messages[id]
   if id < @messages.size - window_size {
     return message.addressee is some(viewer) and @has_yet_to_read(viewer, message)
@@ -397,7 +413,13 @@ fn Room.has_yet_to_read(self, viewer: ViewerId, message: Message) -> Bool {
   @is_present(viewer)
     and viewer != message.author
     and @seats[viewer].first_unread <= message.id
-    and @joined_at(viewer) < message.tick
+    and @was_there_for(viewer, message)
+}
+
+// This leaves out those who catch up. Counting them would make a deletion's credit depend on
+// whether it came just before they joined or just after.
+fn Room.was_there_for(self, viewer: ViewerId, message: Message) -> Bool {
+  @joined_at(viewer) < message.tick
 }
 
 // Says whether a viewer who caught up now would be shown this message.

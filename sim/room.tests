@@ -92,7 +92,7 @@ test "a deleted message is shown to nobody else, but who saw it may still reply"
   expect room.seen_by(2).is_empty()
   room.say(1, :reply(sighting))
   expect room.messages[1].addressee == 0
-  expect room.fates[0] == Fate { readers: 1, deletion: 0 }
+  expect room.fates[0] == Fate { readers: 1, deletion: 0, was_hidden: true }
 }
 
 test "a newcomer sees nothing from before they came" {
@@ -136,7 +136,9 @@ fn Room.make(edit self, move: Move) {
   }
 }
 
-test "a message has readers to come just if the next glances would show it" (moves: Moves) {
+test "a message has readers to come, or may yet be hidden, just if the next glances bear that out" (
+  moves: Moves,
+) {
   var room = room_of(3)
   for move in moves {
     room.make(move)
@@ -146,6 +148,9 @@ test "a message has readers to come just if the next glances would show it" (mov
       if next.is_present(viewer) { shown.extend(next.seen_by(viewer)) }
     }
 
-    for id in 0..room.messages.size { expect room.has_readers_to_come(id) == shown.has(id) }
+    for id, fate in room.fates {
+      expect room.has_readers_to_come(id) == shown.has(id)
+      expect room.may_yet_be_hidden(id) == (next.fates[id].was_hidden and not fate.was_hidden)
+    }
   }
 }

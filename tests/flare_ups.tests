@@ -115,6 +115,8 @@ test "of two deletions between the same ticks, the later one gets the credit" {
   session.chat.delete(first)
   expect ending_of_brawl(session) is :still_going
   session.chat.delete(1 - first)
+  expect ending_of_brawl(session) is :still_going  // Nobody has looked yet.
+  _ = session.run(7)
   expect ending_of_brawl(session) == :moderated(2)
 }
 
