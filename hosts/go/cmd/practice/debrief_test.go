@@ -49,3 +49,11 @@ func TestADeletionThatHidNothingGetsNoCredit(t *testing.T) {
 		t.Fatal(got)
 	}
 }
+
+func TestACalmingMessageFromElsewhereIsQuoted(t *testing.T) {
+	got := flareUpWith(t, "calmed by #367", transcript(t, 187, ""))
+	want := "\nIt was calmed by #367, which was said elsewhere:\n4:14 #367 lynx14: @badger3 let it go, friend"
+	if !strings.HasPrefix(got, "Squabble") || !strings.HasSuffix(got, want) {
+		t.Fatal(got)
+	}
+}
