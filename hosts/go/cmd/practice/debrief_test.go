@@ -1,6 +1,7 @@
 package main
 
 import (
+	"regexp"
 	"strings"
 	"testing"
 )
@@ -55,5 +56,34 @@ func TestACalmingMessageFromElsewhereIsQuoted(t *testing.T) {
 	want := "\nIt was calmed by #367, which was said elsewhere:\n4:14 #367 lynx14: @badger3 let it go, friend"
 	if !strings.HasPrefix(got, "Squabble") || !strings.HasSuffix(got, want) {
 		t.Fatal(got)
+	}
+}
+
+func TestEachCalmingMessageIsShownOnceWithItsFlareUp(t *testing.T) {
+	credit := regexp.MustCompile(`\nIt was calmed by (#\d+)`)
+	inTree, elsewhere := 0, 0
+	for seed := range uint64(500) {
+		got := transcript(t, seed+1, "")
+		for _, flareUp := range flareUpsIn(got) {
+			match := credit.FindStringSubmatch(flareUp)
+			if match == nil {
+				continue
+			}
+			tree, ending, _ := strings.Cut(flareUp, match[0])
+			said := regexp.MustCompile(`(?m)^\d+:\d\d ` + match[1] + ` .*`).FindString(got)
+			want := "."
+			if strings.Contains(tree, said) {
+				inTree++
+			} else {
+				want = ", which was said elsewhere:\n" + said
+				elsewhere++
+			}
+			if ending != want {
+				t.Errorf("seed %d: %s is followed by %q", seed+1, match[1], ending)
+			}
+		}
+	}
+	if inTree == 0 || elsewhere == 0 {
+		t.Fatalf("%d were in the tree, and %d elsewhere", inTree, elsewhere)
 	}
 }
