@@ -167,5 +167,6 @@ Flare-ups
   be an ending, even if it answers nothing.
 - A viewer who leaves while a timeout is still holding back their reply has walked out on it, however
   old the timeout is.
+- The message that calmed a flare-up may be outside it. The practice app's debrief then quotes it.
 - What stopped a reply in the same tick as the last word counts. Within a tick, viewers go in order
   of id, and the moderator's deletions come after them all.

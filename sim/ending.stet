@@ -9,7 +9,7 @@ pub type Ending =
   | still_going
   // Nobody had anything to add.
   | fizzled
-  // This message talked someone out of a reply.
+  // This message talked someone out of a reply. It needn't be in the flare-up.
   | calmed(MessageId)
   // This action blocked a reply, made someone drop one, or hid a message from someone.
   | moderated(ActionId)

@@ -39,10 +39,14 @@ const (
 )
 
 // An Ending is the last thing that kept a flare-up from going on. Only its kind's field is set.
-// It's never a warning or a timeout from before the flare-up's first message. It's StillGoing for
-// as long as a newcomer could catch up on any of the flare-up, which is up to 30 ticks, or a
-// complaint in it is saved for the end of a timeout. After End, neither of those keeps it going.
-// It's also StillGoing until it's known whether a deletion hid any of it from someone.
+// It's never a warning or a timeout from before the flare-up's first message.
+//
+// The message that Calmed a flare-up may have been said elsewhere: in another flare-up, or in none.
+// To show it, keep the messages that Tick returns.
+//
+// It's StillGoing for as long as a newcomer could catch up on any of the flare-up, which is up to
+// 30 ticks, or a complaint in it is saved for the end of a timeout. After End, neither of those keeps
+// it going. It's also StillGoing until it's known whether a deletion hid any of it from someone.
 type Ending struct {
 	Kind    EndingKind
 	Message MessageID // Calmed: it talked someone out of a reply

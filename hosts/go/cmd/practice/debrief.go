@@ -2,6 +2,7 @@ package main
 
 import (
 	"fmt"
+	"slices"
 
 	"chatroom"
 )
@@ -27,7 +28,7 @@ func (p *practice) debrief() error {
 		}
 		fmt.Fprintf(p.out, "\n%s, %s\n", kind, p.spark(flareUp.Spark, actions))
 		p.printPosts(flareUp.Posts, "")
-		fmt.Fprintln(p.out, p.ending(flareUp.Ending, actions))
+		fmt.Fprintln(p.out, p.ending(flareUp, actions))
 	}
 	p.printCard(card)
 	return nil
@@ -58,18 +59,30 @@ func (p *practice) spark(cause chatroom.Cause, actions []chatroom.Action) string
 	return "out of the blue"
 }
 
-func (p *practice) ending(ending chatroom.Ending, actions []chatroom.Action) string {
+func (p *practice) ending(flareUp chatroom.FlareUp, actions []chatroom.Action) string {
+	ending := flareUp.Ending
 	switch ending.Kind {
 	case chatroom.Fizzled:
 		return "It fizzled out."
 	case chatroom.Calmed:
-		return fmt.Sprintf("It was calmed by #%d.", ending.Message)
+		if isAmong(flareUp.Posts, ending.Message) {
+			return fmt.Sprintf("It was calmed by #%d.", ending.Message)
+		}
+		quote := p.line(p.messages[ending.Message])
+		return fmt.Sprintf("It was calmed by #%d, which was said elsewhere:\n%s", ending.Message, quote)
 	case chatroom.Moderated:
 		return "It was ended by " + p.describe(actions[ending.Action]) + "."
 	case chatroom.WalkedOut:
 		return "It ended when " + p.names[ending.Viewer] + " walked out."
 	}
 	return "It's still going."
+}
+
+// isAmong says whether a message is one of these posts, or is anywhere below one.
+func isAmong(posts []*chatroom.Post, id chatroom.MessageID) bool {
+	return slices.ContainsFunc(posts, func(post *chatroom.Post) bool {
+		return post.ID == id || isAmong(post.Replies, id)
+	})
 }
 
 func (p *practice) describe(action chatroom.Action) string {

@@ -19,12 +19,13 @@ import (
 const help = "commands: wait SECONDS (or just Enter), delete NUMBER, warn NAME, timeout NAME SECONDS, slow SECONDS, join"
 
 type practice struct {
-	chat   *chatroom.Chat
-	out    io.Writer
-	names  []string // by ViewerID
-	topics []string // by EventID
-	now    int
-	length int
+	chat     *chatroom.Chat
+	out      io.Writer
+	names    []string           // by ViewerID
+	topics   []string           // by EventID
+	messages []chatroom.Message // by MessageID
+	now      int
+	length   int
 }
 
 func main() {
@@ -133,6 +134,7 @@ func (p *practice) wait(ticks int) error {
 			return err
 		}
 		p.now = update.Tick
+		p.messages = append(p.messages, update.Messages...)
 		p.show(update)
 	}
 	return nil
