@@ -426,10 +426,11 @@ export fn Chat.tick(edit self) -> Update fails Problem uses nothing {
   }
 }
 
-// Says that the rulings from `first` on are about their actions as things now stand. An older one
-// may be for a timeout that has since been outlasted, or a slow mode that's been replaced.
+// Says that each action has a ruling, and that those from `first` on are about their actions as
+// things now stand. An older one may be for an action that has since been outlasted or replaced.
 spec fn Chat.has_news_from(self, first: ActionId) -> Bool {
-  every action in first..@rulings.size { is_about(@rulings[action], @room, action) }
+  @rulings.size == @room.actions.size
+    and every action in first..@rulings.size { is_about(@rulings[action], @room, action) }
 }
 
 fn Chat.rule_on_next(edit self) {
@@ -486,9 +487,7 @@ fn Chat.let_watch(edit self, id: ViewerId, first_new_action: ActionId, crowd: Cr
     if setting != action { @let_judge(id, action, crowd) }
   }
 
-  if setting is some(action) and first_new_action <= action < @rulings.size {
-    @let_judge(id, action, crowd)
-  }
+  if setting is some(action) and action >= first_new_action { @let_judge(id, action, crowd) }
 }
 
 fn Chat.let_judge(edit self, id: ViewerId, action: ActionId, crowd: Crowd) {
