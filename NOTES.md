@@ -1,12 +1,11 @@
 # Notes
 
 ## Open questions
-- May a flare-up be reported as over later than it used to be? A viewer who catches up may reply to
-  an old message, and rule 6 says that a flare-up that's over never grows. To keep both, it's now still
-  going while anyone could catch up on it, which is up to 30 ticks, even if nobody ever does. The other
-  way is to forbid a latecomer's reply to a flare-up that's over.
-- Does a latecomer who reads a jab learn of the warning or timeout that answered it before they came?
-  It's taken that they don't, since an ordinary newcomer would never hear of that action.
+- When the stream ends, does a viewer who has just caught up keep a flare-up going? It's taken that
+  they do, since they have yet to read it, though what they would read is the backlog.
+- Should the debrief also quote a deleted message that's outside the flare-up that its deletion ended?
+  That happens when seeing it deleted makes someone drop a retort to its author. It's taken that only a
+  calming message is quoted.
 
 ## Rules that must always hold
 1. A viewer never posts during a timeout.
@@ -17,7 +16,8 @@
    same too.
 5. A viewer who has left never posts again.
 6. A flare-up's tree tells the truth: it has all that followed from its spark, each message is under
-   the one that provoked it, and a flare-up that's reported as over never grows.
+   the one that provoked it, and a flare-up that's reported as over never grows. Nor does its ending
+   change.
 7. A call that's refused changes nothing.
 8. One jab or retort calms a viewer through one warning or timeout at most, and only once.
 9. No warning or timeout moves a bystander who has read nothing by its target.

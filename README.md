@@ -9,6 +9,11 @@ what they got wrong or missed. NOTES.md has the rules that it judges by.
 The audience is meant to be believable up to 300 viewers. A larger one runs, and keeps the rules, but
 more of its messages scroll past unseen, so they draw fewer replies and more viewers leave bored.
 
+It has two more limits, which could teach a trainee the wrong lesson:
+- Deleting jabs before anyone sees them draws more jabs than deleting them a little later, though
+  fewer viewers leave.
+- Banning hotheads before they speak quiets the chat, and only the report card objects.
+
 ## Try it
 You need Stet, Go 1.23 or later, and a C compiler for cgo.
 
@@ -56,6 +61,8 @@ Posting
 - The room holds a viewer back only for a timeout or a slow mode that applies to them just then, so a
   warning never blocks a post, though it may talk someone out of a heated one. That they go on to post
   is only tested.
+- News of a slow mode that's replaced before the next tick changes nothing in anyone. That it has no
+  bearing on how they take the one that replaced it is only tested.
 - A tick reports everyone who leaves in it, and a viewer who has left never posts again.
 
 Catching up
@@ -116,26 +123,31 @@ tick is only tested.
   right action and delay. One that's handled or missed stays so.
 
 Calls
-- Every valid slow mode, warning, timeout and deletion is accepted and logged, and every valid event
-  is accepted. A viewer or an event that's accepted gets the next id.
+- Until the stream is ended, every valid slow mode, warning, timeout and deletion is accepted and
+  logged, and every tick and every valid viewer or event is accepted. A viewer or an event that's
+  accepted gets the next id.
+- Ending the stream changes neither the log nor the report card. After that, ticks, joins, events,
+  actions and a second ending are all refused, and nothing changes.
 - A call that the library refuses changes nothing.
 
 The compiler also checks that the library uses no clock, files or outside randomness.
 
 ## What's only tested
-- That a replay gives exactly the same chat and card, and that a session with no warning and no
-  excessive timeout gives the chat that it did before there were those.
-- That a session in which nobody catches up gives the messages, departures and card that it did before
-  anyone could.
+- That a replay gives exactly the same chat and card.
+- That a session with no slow mode gives the messages, departures and card that it did before slow
+  mode's rules changed, and if nobody catches up, that it did before anyone could.
 - That a deleted message reaches nobody by some side route. The proofs cover reading it and hearing of
   its deletion. It still takes up a line of the window and a template, and counts toward verdicts.
 - That viewers post at all, and which messages the window shows them.
-- When slow mode is welcome, when a flare-up is still going, and that one that's over never changes.
+- When slow mode is welcome, that it calms a viewer only once until it has been off for 120 ticks, and
+  that easing it relieves only the frustration that it caused.
+- When a flare-up is still going, both before the stream ends and after, and that one that's over
+  never changes.
 - How the audience behaves, such as that fair moderating quells squabbles and unfair moderating draws
   complaints. Its odds were tuned by reading transcripts, and not fitted to real chats.
-- That timing out promptly isn't punished, that repeating a timeout isn't rewarded, that warnings help
-  but less than timeouts, and that escalating beats banning on sight. The Go tests measure those on
-  the practice app's cast and stream.
+- That timing out promptly isn't punished, that neither repeating a timeout nor fiddling with slow mode
+  is rewarded, that warnings help but less than timeouts, and that escalating beats banning on sight.
+  The Go tests measure those on the practice app's cast and stream.
 - The other rules in NOTES.md, the templates, and all of the Go code.
 
 Indexes and arithmetic are checked at run time. If a check fails, the call returns `ErrStopped` and
@@ -152,4 +164,4 @@ that chat is closed, but your process carries on.
 | sim/report_card.stet | The report card |
 | tests/ | Tests of whole sessions, as an app sees them. A .tests file beside a module looks inside it |
 | proofs/ | Proofs that took a long search, which `stet prove` saves |
-| hosts/go/ | The Go package, its tests and the practice app. test/hosts.sh builds and tests them |
+| hosts/go/ | The Go package, its tests and the practice app. test/hosts.sh builds and tests them, and test/vendoring.sh vendors them |
