@@ -124,10 +124,10 @@ tick is only tested.
 
 Calls
 - Until the stream is ended, every valid slow mode, warning, timeout and deletion is accepted and
-  logged, and every tick and every valid viewer or event is accepted. A viewer or an event that's
-  accepted gets the next id.
-- Ending the stream changes neither the log nor the report card. After that, ticks, joins, events,
-  actions and a second ending are all refused, and nothing changes.
+  logged, and every tick and every valid event is accepted. A viewer or an event that's accepted gets
+  the next id.
+- Ending the stream isn't logged, and changes nothing that the report card is drawn from. After that,
+  ticks, joins, events, actions and a second ending are all refused, and nothing changes.
 - A call that the library refuses changes nothing.
 
 The compiler also checks that the library uses no clock, files or outside randomness.

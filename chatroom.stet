@@ -164,6 +164,8 @@ spec fn has_logged(before: Room, after: Room, measure: Measure) -> Bool {
 // Opens an empty chat. Its title is what viewers talk about when nothing has happened.
 export fn Chat.new(seed: u64, title: Str, templates: [Template]) -> Chat fails TemplateProblem
     uses nothing {
+  claim if succeeds { not result.has_ended }
+
   Chat { seed, title, phrasebook: Phrasebook.new(templates, random.stream(seed, 0)) }
 }
 
@@ -426,11 +428,10 @@ export fn Chat.tick(edit self) -> Update fails Problem uses nothing {
   }
 }
 
-// Says that each action has a ruling, and that those from `first` on are about their actions as
-// things now stand. An older one may be for an action that has since been outlasted or replaced.
+// Says that the rulings from `first` on are about their actions as things now stand. An older one
+// may be for a timeout that has since been outlasted, or a slow mode that's been replaced.
 spec fn Chat.has_news_from(self, first: ActionId) -> Bool {
-  @rulings.size == @room.actions.size
-    and every action in first..@rulings.size { is_about(@rulings[action], @room, action) }
+  every action in first..@rulings.size { is_about(@rulings[action], @room, action) }
 }
 
 fn Chat.rule_on_next(edit self) {
@@ -458,6 +459,7 @@ fn Chat.rule_on_next(edit self) {
 
 fn Chat.take_turn(edit self, id: ViewerId, first_new_action: ActionId, crowd: Crowd) {
   require @room.is_present(id)
+  proved require @rulings.size == @room.actions.size
   proved require @has_news_from(first_new_action)
 
   // It adds at most one message, which is this viewer's and which slow mode allows.
@@ -475,6 +477,7 @@ fn Chat.take_turn(edit self, id: ViewerId, first_new_action: ActionId, crowd: Cr
 }
 
 fn Chat.let_watch(edit self, id: ViewerId, first_new_action: ActionId, crowd: Crowd) {
+  proved require @rulings.size == @room.actions.size
   proved require @has_news_from(first_new_action)
 
   for event in @first_new_event..@events.size {
