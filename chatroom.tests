@@ -235,7 +235,23 @@ fn plain_backlog(room: Room) -> List<Message> {
   })
 }
 
+// Says whether an excessive timeout sparked a flare-up, and someone has yet to read what it
+// answers.
+fn may_draw_complaints(found: FlareUp, chat: Chat) -> Bool {
+  found.spark is :action(id)
+    and chat.rulings[id].verdict() is :excessive
+    and chat.rulings[id].answers().any(message => chat.room.has_readers_to_come(message))
+}
+
 test "a flare-up is still going just while someone is typing in it or may yet read it" (seed: u64) {
+  expect_still_going_by_the_rules(seed)
+}
+
+test "a flare-up that's all deleted is still going while its excessive timeout may draw more" {
+  expect_still_going_by_the_rules(808253564968499347)  // That's so after tick 94.
+}
+
+fn expect_still_going_by_the_rules(seed: u64) {
   var session = Session.mixed(seed, 15), rng = random.new(seed)
   for _ in 0..120 {
     session.storm()
@@ -249,7 +265,11 @@ test "a flare-up is still going just while someone is typing in it or may yet re
       is_in_backlog = found.posts.any(post => backlog.has(post.message))
       is_in_doubt = found.posts.any(post => chat.room.may_yet_be_hidden(post.message.id))
       expect (found.ending is :still_going)
-        == (is_typed_in or is_unread or is_in_backlog or is_in_doubt)
+        == (is_typed_in
+          or is_unread
+          or is_in_backlog
+          or is_in_doubt
+          or may_draw_complaints(found, chat))
     }
   }
 }
@@ -292,10 +312,7 @@ test "when the stream ends, a flare-up is still going just if someone was busy w
     unread = unread_in(chat.room)
     typing = chat.viewers.filter_map(viewer => typing_now(chat.room, viewer))
     for at, found in after {
-      may_draw_complaints = found.spark is :action(id)
-        and chat.rulings[id].verdict() is :excessive
-        and chat.rulings[id].answers().any(message => chat.room.has_readers_to_come(message))
-      is_busy = may_draw_complaints
+      is_busy = may_draw_complaints(found, chat)
         or typing.any(cause => is_in(found, cause))
         or found.posts.any(post => unread.has(post.message.id))
         or found.posts.any(post => chat.room.may_yet_be_hidden(post.message.id))
