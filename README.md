@@ -134,8 +134,6 @@ The compiler also checks that the library uses no clock, files or outside random
 
 ## What's only tested
 - That a replay gives exactly the same chat and card.
-- That a session with no slow mode gives the messages, departures and card that it did before slow
-  mode's rules changed, and if nobody catches up, that it did before anyone could.
 - That a deleted message reaches nobody by some side route. The proofs cover reading it and hearing of
   its deletion. It still takes up a line of the window and a template, and counts toward verdicts.
 - That viewers post at all, and which messages the window shows them.
