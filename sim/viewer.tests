@@ -379,6 +379,14 @@ test "a faster chat is a relief to a viewer who resented slow mode, and to no ot
   expect viewer.reaction_to(:no_change) == :unmoved
 }
 
+test "each easing leaves nine tenths of the frustration that slow mode caused" {
+  resentful = Viewer.new(me, "me", talker, random.new(1)).after(:slowed(10))
+  eased = resentful.after(:sped_up(5))
+  eased_again = eased.after(:sped_up(each(0, 2)))
+  expect (eased.mood.frustration / resentful.mood.frustration - 0.9).abs() < 1e-12
+  expect (eased_again.mood.frustration / eased.mood.frustration - 0.9).abs() < 1e-12
+}
+
 // All that can move a viewer's frustration.
 type Experience =
   | idle

@@ -308,14 +308,9 @@ func TestGoroutinesShareAChat(t *testing.T) {
 	}
 }
 
-func TestAnEndedChatCanOnlyBeRead(t *testing.T) {
-	chat := rowdyChat(t, 1)
-	check(chat.Warn(0))
-	run(chat, 20)
-	check(chat.Warn(1))
-	actions, card := must(chat.Actions()), must(chat.ReportCard())
-	check(chat.End())
-	for i, err := range []error{
+// tryEachChange makes a valid call of each kind that would change a chat.
+func tryEachChange(chat *Chat) []error {
+	return []error{
 		errorOf(chat.Tick()),
 		errorOf(chat.Join("ann", Temperament{})),
 		errorOf(chat.CatchUp("ann", Temperament{})),
@@ -324,9 +319,19 @@ func TestAnEndedChatCanOnlyBeRead(t *testing.T) {
 		chat.Warn(0),
 		chat.TimeOut(0, 5),
 		chat.Delete(0),
-		chat.Apply(actions[0]),
+		chat.Apply(Action{Kind: Warning}),
 		chat.End(),
-	} {
+	}
+}
+
+func TestAnEndedChatCanOnlyBeRead(t *testing.T) {
+	chat := rowdyChat(t, 1)
+	check(chat.Warn(0))
+	run(chat, 20)
+	check(chat.Warn(1))
+	actions, card := must(chat.Actions()), must(chat.ReportCard())
+	check(chat.End())
+	for i, err := range tryEachChange(chat) {
 		if err != ErrEnded {
 			t.Errorf("call %d gave %v", i, err)
 		}
@@ -368,5 +373,29 @@ func TestAClosedChatRefusesCalls(t *testing.T) {
 	chat.Close()
 	if _, err := chat.Tick(); err != ErrClosed {
 		t.Fatal(err)
+	}
+}
+
+func TestClosingAnEndedChatKeepsWhatItReturned(t *testing.T) {
+	endedChat := func() (*Chat, []any) {
+		chat := rowdyChat(t, 1)
+		check(chat.Warn(0))
+		messages := run(chat, 60)
+		check(chat.End())
+		return chat, []any{messages, must(chat.FlareUps()), must(chat.Actions()), must(chat.ReportCard())}
+	}
+	_, want := endedChat()
+	chat, got := endedChat()
+	chat.Close()
+	chat.Close()
+	run(rowdyChat(t, 2), 60) // This may reuse the memory that was freed.
+	if !reflect.DeepEqual(got, want) {
+		t.Error("what it returned has changed")
+	}
+	reads := []error{errorOf(chat.FlareUps()), errorOf(chat.Actions()), errorOf(chat.ReportCard())}
+	for i, err := range append(tryEachChange(chat), reads...) {
+		if err != ErrClosed {
+			t.Errorf("call %d gave %v", i, err)
+		}
 	}
 }

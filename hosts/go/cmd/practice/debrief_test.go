@@ -51,6 +51,14 @@ func TestADeletionThatHidNothingGetsNoCredit(t *testing.T) {
 	}
 }
 
+func TestADeletedMessageFromElsewhereIsNotQuoted(t *testing.T) {
+	got := flareUpWith(t, " #141 ", transcript(t, 9, "wait 139\ndelete 223\n"))
+	if !strings.HasPrefix(got, "Squabble") || strings.Count(got, "#223") != 1 ||
+		!strings.HasSuffix(got, "\nIt was ended by the deletion of #223.") {
+		t.Fatal(got)
+	}
+}
+
 func TestACalmingMessageFromElsewhereIsQuoted(t *testing.T) {
 	got := flareUpWith(t, "calmed by #367", transcript(t, 187, ""))
 	want := "\nIt was calmed by #367, which was said elsewhere:\n4:14 #367 lynx14: @badger3 let it go, friend"

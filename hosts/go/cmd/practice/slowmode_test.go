@@ -14,8 +14,8 @@ import (
 
 // liveChat returns the chat lines, departures and mood lines of a transcript.
 func liveChat(transcript string) []string {
-	live, _, _ := strings.Cut(transcript, "\n\n")
-	return slices.DeleteFunc(strings.Split(live, "\n"), func(line string) bool { return strings.HasPrefix(line, "** ") })
+	lines := strings.Split(live(transcript), "\n")
+	return slices.DeleteFunc(lines, func(line string) bool { return strings.HasPrefix(line, "** ") })
 }
 
 func TestSlowModeThatIsNeverInForceMovesNobody(t *testing.T) {
@@ -39,6 +39,23 @@ func TestOnlyTheLastSlowModeBeforeATickCounts(t *testing.T) {
 	twice, once := transcript(t, 1, "wait 179\nslow 20\nslow 10\n"), transcript(t, 1, "wait 179\nslow 10\n")
 	if !slices.Equal(liveChat(twice), liveChat(once)) {
 		t.Fatal("the first setting changed the chat")
+	}
+}
+
+func TestSlowingAndEasingGiveThisChat(t *testing.T) {
+	got := transcript(t, 1, "wait 130\nslow 10\nwait 20\nslow 40\nwait 20\nslow 1\nwait 45\nslow 5\n")
+	if lines := liveLines(got, chatLine); lines[len(lines)-1] != "4:59 #371 badger27: telling my sister about this run" {
+		t.Errorf("the last line is %q", lines[len(lines)-1])
+	}
+	if !strings.Contains(got, " 4 unjudged\nJabs and retorts: 0 handled, 37 missed, 14 open\n") {
+		t.Error("the card differs")
+	}
+	if moods := liveLines(got, `-- \d+ watching`); !slices.Equal(moods[2:], []string{
+		"-- 48 watching: excitement 0.02, anger 0.10, boredom 0.27, frustration 0.28",
+		"-- 47 watching: excitement 0.31, anger 0.15, boredom 0.15, frustration 0.27",
+		"-- 46 watching: excitement 0.12, anger 0.04, boredom 0.24, frustration 0.18",
+	}) {
+		t.Errorf("the moods are %q", moods)
 	}
 }
 
