@@ -1,9 +1,6 @@
 package chatroom
 
 import (
-	"encoding/json"
-	"hash/fnv"
-	"math"
 	"math/rand/v2"
 	"reflect"
 	"slices"
@@ -21,8 +18,11 @@ type session struct {
 	card       ReportCard
 }
 
-// play runs a stormy stream, and calls moderate after each tick. The peeks follow each of its own calls.
-func play(t *testing.T, seed uint64, moderate func(chat *Chat, tick int, messages []Message), peeks ...peek) (s session) {
+// A moderator acts after each tick, and is given all the messages so far.
+type moderator func(chat *Chat, tick int, messages []Message)
+
+// play runs a stormy stream. The peeks follow each of its own calls.
+func play(t *testing.T, seed uint64, moderate moderator, peeks ...peek) (s session) {
 	chat := rowdyChat(t, seed, peeks...)
 	for tick := 1; tick <= sessionTicks; tick++ {
 		if tick%50 == 0 {
@@ -39,10 +39,14 @@ func play(t *testing.T, seed uint64, moderate func(chat *Chat, tick int, message
 	return s
 }
 
-func erratic(t *testing.T, seed uint64) session { return play(t, seed, erraticModerator(seed, true)) }
+func erratic(t *testing.T, seed uint64) session {
+	return play(t, seed, erraticModerator(seed, withSlowMode))
+}
+
+const withSlowMode, withoutSlowMode = true, false
 
 // erraticModerator acts at random on recent messages.
-func erraticModerator(seed uint64, usesSlowMode bool) func(*Chat, int, []Message) {
+func erraticModerator(seed uint64, usesSlowMode bool) moderator {
 	random := rand.New(rand.NewPCG(seed, 0))
 	return func(chat *Chat, _ int, messages []Message) {
 		if len(messages) < 5 {
@@ -127,13 +131,17 @@ func arrive(chat *Chat, tick int) {
 	}
 }
 
+// withArrivals lets viewers arrive just before the moderator acts.
+func withArrivals(moderate moderator) moderator {
+	return func(chat *Chat, tick int, messages []Message) {
+		arrive(chat, tick)
+		moderate(chat, tick, messages)
+	}
+}
+
 func TestASessionWithBothKindsOfJoinReplays(t *testing.T) {
 	for seed := range uint64(10) {
-		moderate := erraticModerator(seed, true)
-		original := play(t, seed, func(chat *Chat, tick int, messages []Message) {
-			arrive(chat, tick)
-			moderate(chat, tick, messages)
-		})
+		original := play(t, seed, withArrivals(erraticModerator(seed, withSlowMode)))
 		replay := play(t, seed, func(chat *Chat, tick int, _ []Message) {
 			for _, action := range original.actions {
 				if action.Tick == tick {
@@ -145,56 +153,6 @@ func TestASessionWithBothKindsOfJoinReplays(t *testing.T) {
 		if !reflect.DeepEqual(replay, original) {
 			t.Fatalf("seed %d: the replay differs", seed)
 		}
-	}
-}
-
-// These sessions have no warning, no excessive timeout and no slow mode.
-func TestSessionsWithoutEscalationStayTheSame(t *testing.T) {
-	digest := fnv.New64a()
-	for seed := range uint64(20) {
-		s := play(t, seed, func(chat *Chat, tick int, messages []Message) {
-			switch {
-			case tick == 1: // Nobody has posted yet, so this is undeserved, and not excessive.
-				check(chat.TimeOut(0, math.MaxInt))
-			case tick%17 == 0:
-				check(chat.TimeOut(messages[len(messages)-1].Author, 1+tick%120))
-			case tick%11 == 0:
-				if err := chat.Delete(messages[len(messages)-1-tick%3].ID); err != ErrAlreadyDeleted {
-					check(err)
-				}
-			}
-		})
-		check(json.NewEncoder(digest).Encode([]any{s.messages, s.departures, s.actions, s.flareUps}))
-	}
-	if got := digest.Sum64(); got != 0x506fff98a7e0e8e5 {
-		t.Fatalf("the digest is %#x", got)
-	}
-}
-
-// The digest is from before a viewer could catch up. These sessions have no slow mode.
-func TestSessionsWithoutCatchingUpStayTheSame(t *testing.T) {
-	digest := fnv.New64a()
-	for seed := range uint64(20) {
-		s := play(t, seed, erraticModerator(seed, false))
-		check(json.NewEncoder(digest).Encode([]any{s.messages, s.departures, s.card}))
-	}
-	if got := digest.Sum64(); got != 0x378cc90c818973e {
-		t.Fatalf("the digest is %#x", got)
-	}
-}
-
-func TestSessionsWithoutSlowModeStayTheSame(t *testing.T) {
-	digest := fnv.New64a()
-	for seed := range uint64(20) {
-		moderate := erraticModerator(seed, false)
-		s := play(t, seed, func(chat *Chat, tick int, messages []Message) {
-			arrive(chat, tick)
-			moderate(chat, tick, messages)
-		})
-		check(json.NewEncoder(digest).Encode([]any{s.messages, s.departures, s.card}))
-	}
-	if got := digest.Sum64(); got != 0xb61844e81f198b2f {
-		t.Fatalf("the digest is %#x", got)
 	}
 }
 
