@@ -1,7 +1,7 @@
 // Checks endings and penalties against what went on inside the chat, which an app can't see.
 
 import ./sim/ending { Ending }
-import ./sim/fixtures { lurker, talker }
+import ./sim/fixtures { hothead, lurker, talker }
 import ./sim/report_card { Handling, Mark, Offense, Outcome }
 import ./sim/room { Cause }
 import ./sim/ruling { Verdict }
@@ -347,7 +347,7 @@ test "ending the stream ends a squabble that's only in the backlog, unless someo
 
 test "a squabble in which someone was typing a retort when the stream ended is still going" {
   var session = Session.new(1), cases = 0
-  session.join(4, Temperament { ..lurker, temper: 1.0 })
+  session.join(4, hothead)
   for tick in 0..400 {
     if tick % 40 == 0 { session.announce(:controversy) }
     _ = session.run(1)
@@ -373,7 +373,7 @@ test "a squabble in which someone was typing a retort when the stream ended is s
 test "when the stream ends, a saved complaint counts as typing only if its timeout has run out" {
   (last_tick, is_going) = each((49, false), (50, true))
   var session = Session.new(1)
-  session.join(1, Temperament { ..lurker, temper: 1.0 })
+  session.join(1, hothead)
   session.join(2, lurker)
   edit chat = session.chat
   chat.time_out(ann, 50)
@@ -782,7 +782,7 @@ test "the complaints about a ban never grow once they're over, though each is de
     var session = Session.new(u64(seed))
     session.join(2, lurker)
     _ = session.run(9)
-    session.join(28, Temperament { ..lurker, temper: 1.0 })
+    session.join(28, hothead)
     var scene = Scene { chat: session.chat }
     scene.jab_in(10)
     edit chat = scene.chat

@@ -27,6 +27,7 @@ pub const lurker = Temperament {
 }
 
 pub const talker = Temperament { ..lurker, chattiness: 1.0 }
+pub const hothead = Temperament { ..lurker, temper: 1.0 }
 
 // Returns a viewer whose traits are all drawn evenly.
 pub fn anyone(edit rng: random.Rng) -> Temperament {

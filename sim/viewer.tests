@@ -1,6 +1,6 @@
 // One viewer, who's told things directly.
 
-import ./fixtures { lurker, talker }
+import ./fixtures { hothead, lurker, talker }
 import ./ruling { Verdict }
 
 const me = 0
@@ -217,7 +217,7 @@ test "a viewer takes a timeout just before they read the jab as they would one j
 test "a timeout that has calmed a viewer can still stop their retort to another jab it answers" {
   var dropped = 0
   for seed in 0..20 {
-    var viewer = stirred(Temperament { ..lurker, temper: 1.0 }, seed)
+    var viewer = stirred(hothead, seed)
     viewer.react_once(7, :fair, 200, crowd)
     viewer.see(Message { ..message(5, ann, :jab), addressee: me }, 7)
     dropped += viewer.setbacks.count(setback => setback.ending == :moderated(7))
@@ -236,7 +236,7 @@ test "reading an answered jab stops no mild reply, and no reply to another messa
 }
 
 test "a fair warning chastens its target less than any timeout, and they never complain" {
-  viewer = stirred(Temperament { ..lurker, temper: 1.0 }, each(0..20))
+  viewer = stirred(hothead, each(0..20))
   (warned, silenced) = (viewer.after(warning(me, :fair)), viewer.after(timeout(me, true, 1)))
   expect viewer.mood.restraint < warned.mood.restraint < silenced.mood.restraint
   expect viewer.mood.anger > warned.mood.anger > silenced.mood.anger
@@ -260,7 +260,7 @@ test "only a fair warning can make its target drop a message, and only a heated 
 }
 
 test "an undeserved warning frustrates its target less than any timeout, and they may complain" {
-  viewer = stirred(Temperament { ..lurker, temper: 1.0 })
+  viewer = stirred(hothead)
   (warned, silenced) = (viewer.after(warning(me, :undeserved)), viewer.after(timeout(me, false, 1)))
   expect viewer.mood.frustration < warned.mood.frustration < silenced.mood.frustration
   expect warned.mood.restraint == viewer.mood.restraint
@@ -288,7 +288,7 @@ test "its target takes an excessive timeout just as an undeserved one" {
 }
 
 test "an excessive timeout makes no bystander drop a reply, whenever they learn of it" {
-  var viewer = stirred(Temperament { ..lurker, temper: 1.0 }, each(0..50))
+  var viewer = stirred(hothead, each(0..50))
   viewer.see(message(3, ann, :jab))
   viewer.urge = none
   viewer.consider(
@@ -538,7 +538,7 @@ test "a viewer who's driven off by a jab has walked out on that squabble" {
 }
 
 test "a wronged viewer complains after a timeout of up to 300 ticks, and lets a longer one go" {
-  viewer = stirred(Temperament { ..lurker, temper: 1.0 })
+  viewer = stirred(hothead)
   expect viewer.after(timeout(me, false, 300)).urge is some(urge) and 510 < urge.ready_at <= 514
   expect viewer.after(timeout(me, false, 301)).urge is none
 }

@@ -1,10 +1,8 @@
 import random
-import /sim/fixtures { anyone, lurker, talker }
+import /sim/fixtures { anyone, hothead, lurker, talker }
 import /sim/flare_ups { FlareUp }
 import /sim/temperament { Temperament }
 import ./session { Session }
-
-const hothead = Temperament { ..lurker, temper: 1.0 }
 
 test "catching up before the first tick gives the same chat as an ordinary join" (seed: u64) {
   var ordinary = Session.new(seed), caught_up = Session.new(seed), rng = random.new(seed)

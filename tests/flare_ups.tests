@@ -1,9 +1,7 @@
 import /sim/ending { Ending }
-import /sim/fixtures { lurker, talker }
+import /sim/fixtures { hothead, lurker, talker }
 import /sim/temperament { Temperament }
 import ./session { Session }
-
-const hothead = Temperament { ..lurker, temper: 1.0 }
 
 test "small talk is no flare-up" {
   var session = Session.new(1)

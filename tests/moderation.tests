@@ -1,6 +1,6 @@
 // How an audience responds to good and bad moderating.
 
-import /sim/fixtures { lurker, talker }
+import /sim/fixtures { hothead, lurker, talker }
 import /sim/room { Message }
 import /sim/temperament { Temperament }
 import ./session { Session }
@@ -71,7 +71,7 @@ test "needless slow mode is resented, once" {
 
 test "a wronged viewer complains when their timeout ends" {
   var session = Session.new(1)
-  session.join(10, Temperament { ..lurker, temper: 1.0 })
+  session.join(10, hothead)
   for viewer in 0..10 { session.chat.time_out(viewer, 50) }
   expect session.run(50).is_empty()
 
@@ -84,7 +84,7 @@ test "a wronged viewer complains when their timeout ends" {
 
 test "a short timeout within a longer one doesn't hush the complaint about that" {
   var session = Session.new(1)
-  session.join(10, Temperament { ..lurker, temper: 1.0 })
+  session.join(10, hothead)
   for ticks in [50, 1] {
     for viewer in 0..10 { session.chat.time_out(viewer, ticks) }
     expect session.run(25).is_empty()
@@ -105,7 +105,7 @@ test "giving the same timeout twenty times calms the chat no more than giving it
 
 test "a viewer in a timeout still reads the chat" {
   var session = Session.new(1)
-  session.join(10, Temperament { ..lurker, temper: 1.0 })
+  session.join(10, hothead)
   session.join(1, lurker)
   session.chat.time_out(10, 1000)
   session.announce(:controversy)
