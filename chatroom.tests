@@ -6,7 +6,12 @@ import ./sim/report_card { Handling, Mark, Offense, Outcome }
 import ./sim/room { Cause }
 import ./sim/ruling { Verdict }
 import ./sim/tone { Tone }
+import ./tests/inside/scene { Scene, ann, ban, bob, cy, di, next_reading, times_calmed }
 import ./tests/session { Session }
+
+// Lets a scene put words in a viewer's mouth. Other tests can read a chat's fields, but only this
+// file can write them.
+pub fn edit_room(edit chat: Chat, change: fn(edit Room)) { change(edit chat.room) }
 
 // What has stopped a reply or hidden a message, as seen from outside at each tick.
 type Diary {
@@ -19,7 +24,7 @@ type Diary {
 }
 
 // Notes the replies that were stopped in the last tick.
-fn Diary.catch_up(edit self, chat: Chat) {
+fn Diary.note_stopped_replies(edit self, chat: Chat) {
   for id, viewer in chat.viewers {
     @setbacks.extend(viewer.setbacks[@by_viewer.get(id) else 0..])
     @by_viewer[id] = viewer.setbacks.size
@@ -97,13 +102,13 @@ test "a flare-up's ending is the last thing that stopped it" (seed: u64) {
   var session = Session.mixed(seed, 15), rng = random.new(seed), diary = Diary {}
   for _ in 0..300 {
     session.storm()
-    diary.catch_up(session.chat)
+    diary.note_stopped_replies(session.chat)
     session.meddle(edit rng)
     diary.foresee(session.chat)
   }
 
   session.storm()
-  diary.catch_up(session.chat)
+  diary.note_stopped_replies(session.chat)
   diary.expect_endings(session.chat)
 }
 
@@ -118,53 +123,54 @@ fn Diary.expect_endings(self, chat: Chat) {
 
 test "deleting a buzz's last word at once ends it, unless that scrolls away before Bob looks" {
   (later_messages, ending) = each((19, Ending.moderated(0)), (20, Ending.fizzled))
-  var chat = ann_alone(each(0..10))
-  _ = chat.join("Bob", lurker)
-  event = chat.announce(Event { kind: :highlight, topic: "", strength: 0.0 })
-  for tick in 1..=8 {
-    _ = chat.run_through(10 * tick)
-    chat.room.post(ann, Intent { tone: :cheer, cause: :event(event), topic: none }, "hooray")
-  }
+  var scene = Scene.new(each(0..10), [lurker, lurker])
+  event = scene.chat.announce(Event { kind: :highlight, topic: "", strength: 0.0 })
+  for tick in 1..=8 { scene.post_in(10 * tick, :cheer, cause: :event(event)) }
 
-  chat.delete(7)
-  for _ in 0..later_messages { chat.have_ann_post(:chatter, 80) }
-  _ = chat.run_through(120)
-  expect chat.flare_ups()[0].ending == ending
+  scene.chat.delete(7)
+  for _ in 0..later_messages { scene.post_in(80, :chatter) }
+  scene.run_through(120)
+  expect scene.chat.flare_ups()[0].ending == ending
 }
 
 // In a storm, someone nearly always looks before a message scrolls away.
 test "in a flood with few readers, a deletion ends a buzz just if it hid some of it" (seed: u64) {
-  var chat = ann_alone(Int(seed % 1_000_000)), rng = random.new(seed), diary = Diary {}
+  var scene = Scene.new(Int(seed % 1_000_000), [lurker]), rng = random.new(seed), diary = Diary {}
   var over = List<(Cause, Ending)>()
-  for _ in 0..100 {
-    if chat.room.present_count() < 3 or rng.chance(0.03) {
-      _ = if rng.chance(0.5) { chat.join("new", lurker) } else { chat.catch_up("late", lurker) }
+  for tick in 1..=100 {
+    if scene.chat.room.present_count() < 3 or rng.chance(0.03) {
+      _ = if rng.chance(0.5) {
+        scene.chat.join("new", lurker)
+      } else {
+        scene.chat.catch_up("late", lurker)
+      }
     }
 
-    diary.foresee(chat)
-    _ = chat.tick()
-    diary.catch_up(chat)
-    diary.expect_endings(chat)
+    diary.foresee(scene.chat)
+    scene.run_through(tick)
+    diary.note_stopped_replies(scene.chat)
+    diary.expect_endings(scene.chat)
 
     // No ending is given before it's known.
-    endings = chat.flare_ups().map(found => (found.spark, found.ending))
+    endings = scene.chat.flare_ups().map(found => (found.spark, found.ending))
     expect over.all(known => endings.has(known))
     over = endings.filter(((_, ending)) => ending is not :still_going)
 
     if rng.chance(0.5) {
-      event = chat.announce(Event { kind: :highlight, topic: "", strength: 0.0 })
-      for _ in 0..rng.between(8, 14) {
-        chat.room.post(ann, Intent { tone: :cheer, cause: :event(event), topic: none }, "hooray")
+      event = scene.chat.announce(Event { kind: :highlight, topic: "", strength: 0.0 })
+      for _ in 0..rng.between(8, 14) { scene.post_in(tick, :cheer, cause: :event(event)) }
+    }
+
+    if rng.chance(0.5)
+        and rng.choice(scene.chat.room.messages.last_items(25))?.id is some(message) {
+      scene.chat.delete(message) catch :already_deleted {}
+    }
+
+    leaver = rng.below(scene.chat.viewers.size)
+    if rng.chance(0.2) and leaver != ann and scene.chat.room.is_present(leaver) {
+      if scene.chat.viewers[leaver].urge is none {
+        edit_room(edit scene.chat, room => room.leave(leaver))
       }
-    }
-
-    if rng.chance(0.5) and rng.choice(chat.room.messages.last_items(25))?.id is some(message) {
-      chat.delete(message) catch :already_deleted {}
-    }
-
-    leaver = rng.below(chat.viewers.size)
-    if rng.chance(0.2) and leaver != ann and chat.room.is_present(leaver) {
-      if chat.viewers[leaver].urge is none { chat.room.leave(leaver) }
     }
   }
 }
@@ -322,22 +328,16 @@ test "when the stream ends, a flare-up is still going just if someone was busy w
   }
 }
 
-// Returns a chat of lurkers, in which a squabble's last word was in tick 11.
-fn quiet_squabble() -> Chat {
-  var session = Session.new(1)
-  session.join(3, lurker)
-  var chat = session.chat
-  chat.have_ann_post(:jab, 10)
-  chat.room.advance()
-  sighting = chat.room.glance(bob)[0]
-  chat.room.post(bob, Intent { tone: :retort, cause: :reply(sighting), topic: none }, "parsnips")
-  chat
-}
-
 test "ending the stream ends a squabble that's only in the backlog, unless someone has caught up" {
   (has_latecomer, ending) = each((false, Ending.fizzled), (true, Ending.still_going))
-  var chat = quiet_squabble()
-  _ = chat.run_through(31)
+  var scene = Scene.new(1, [lurker, lurker, lurker])
+  scene.post_in(10, :jab)
+  while scene.read_at.is_empty() { scene.run_through(scene.chat.room.now + 1) }
+  read_at = scene.read_at[0]
+  scene.post_in(read_at, :retort, bob, :reply(Sighting { message: 0, tick: read_at }))
+  scene.run_through(31)
+
+  edit chat = scene.chat
   if has_latecomer { _ = chat.catch_up("Di", lurker) }
   [found] = chat.flare_ups() else panic("there's one squabble")
   expect found.ending is :still_going and found.posts.all(post => post.fate.readers == 2)
@@ -372,17 +372,12 @@ test "a squabble in which someone was typing a retort when the stream ended is s
 
 test "when the stream ends, a saved complaint counts as typing only if its timeout has run out" {
   (last_tick, is_going) = each((49, false), (50, true))
-  var session = Session.new(1)
-  session.join(1, hothead)
-  session.join(2, lurker)
-  edit chat = session.chat
-  chat.time_out(ann, 50)
-  _ = chat.run_through(5)
-  for author in [1, 2] {
-    chat.room.post(author, Intent { tone: :complaint, cause: :action(0), topic: none }, "mods!")
-  }
+  var scene = Scene.new(1, [hothead, lurker, lurker])
+  scene.chat.time_out(ann, 50)
+  for author in [bob, cy] { scene.post_in(5, :complaint, author, :action(0)) }
+  scene.run_through(last_tick)
 
-  _ = chat.run_through(last_tick)
+  edit chat = scene.chat
   expect chat.viewers[ann].urge?.intent.cause == :action(0)
   expect chat.flare_ups()[0].ending is :still_going
   chat.end()
@@ -520,27 +515,6 @@ test "a timeout for what's all been answered chastens nobody, and only its targe
   }
 }
 
-// Returns what a viewer will read in the next tick.
-fn next_reading(chat: Chat, id: ViewerId) -> List<Message> {
-  var room = copy chat.room, viewer = copy chat.viewers[id]
-  room.advance()
-  if not viewer.looks_at_chat(room.now) { return [] }
-  room.glance(id).map(sighting => room.messages[sighting.message])
-}
-
-// Counts the penalties that calmed a viewer with no temper in one tick, by how their restraint
-// grew. All else that moves it is the passing of the tick, and each heated message that they read.
-fn times_calmed(before: Chat, after: Chat, id: ViewerId) -> Int {
-  heated = next_reading(before, id).count(message => message.tone.is_heated)
-  newcomers = after.viewers.size - before.viewers.size
-  tiring = (1.0 - 0.008 * Crowd.of(before.room.present_count() + newcomers).voice).powi(heated)
-  uncalmed_nerve = (1.0 - before.viewers[id].mood.restraint) * tiring
-  nerve = 1.0 - after.viewers[id].mood.restraint / (1.0 - 0.008)
-  times = (nerve / uncalmed_nerve).ln() / 0.9.ln()
-  expect (times - times.round()).abs() < 1e-6
-  times.round().to_int() else panic("it's close to a whole number")
-}
-
 // What NOTES.md says of a viewer who's never hostile.
 type Bystander { id: ViewerId, seen: List<Message> = [], calmed_by: Set<ActionId> = Set() }
 
@@ -594,51 +568,11 @@ test "a penalty calms a bystander once, as soon as they know of a message that i
   }
 }
 
-const ann = 0
-const bob = 1
-
-// Two lurkers, one of whom jabs when she's told to.
-type Scene {
-  chat: Chat,
-  // The tick in which Bob read each jab, and each time that he was calmed or resentful.
-  read_at: List<Tick> = [],
-  calmed_at: List<Tick> = [],
-  resented_at: List<Tick> = [],
-}
-
-// Returns a scene just after tick 10, in which Ann jabbed.
-fn Scene.new(seed: Int) -> Scene {
-  var session = Session.new(u64(seed))
-  session.join(2, lurker)
-  var scene = Scene { chat: session.chat }
-  scene.jab_in(10)
-  scene
-}
-
-fn Scene.run_through(edit self, tick: Tick) {
-  while @chat.room.now < tick {
-    before = copy @chat
-    now = @chat.tick().tick
-    if next_reading(before, bob).any(message => message.tone is :jab) { @read_at.push(now) }
-    for _ in 0..times_calmed(before, @chat, bob) { @calmed_at.push(now) }
-
-    // All else that frustrates him is each heated message that he reads.
-    heated = next_reading(before, bob).count(message => message.tone.is_heated)
-    otherwise = 1.0 - (1.0 - before.viewers[bob].mood.frustration) * (1.0 - 0.03).powi(heated)
-    if @chat.viewers[bob].mood.frustration > otherwise { @resented_at.push(now) }
-  }
-}
-
-fn Scene.jab_in(edit self, tick: Tick) {
-  @run_through(tick)
-  @chat.room.post(ann, Intent { tone: :jab, cause: :whim, topic: none }, "turnips")
-}
-
 // Plays a script through tick 100. When Bob looks at the chat depends on the seed, so this searches
 // for one with which he reads the jabs in these ticks.
 fn scene_where(read_at: [Tick], script: fn(edit Scene) fails Problem) -> Scene {
   for seed in 0..1000 {
-    var scene = Scene.new(seed)
+    var scene = Scene.after_jab(seed)
     script(edit scene)
     scene.run_through(100)
     if scene.read_at == read_at { return scene }
@@ -659,7 +593,7 @@ test "a prompt timeout calms Bob when he reads the jab, even if it has ended or 
 }
 
 test "timeouts for a jab that's deleted unseen calm no bystander" {
-  var scene = Scene.new(each(0..20))
+  var scene = Scene.after_jab(each(0..20))
   scene.chat.time_out(ann, 60)
   scene.chat.delete(0)
   scene.run_through(11)
@@ -683,7 +617,7 @@ test "a timeout for a second jab calms Bob when he reads that, though he remembe
   played = scene_where([14, 43], scene => {
     scene.run_through(15)
     scene.chat.time_out(ann, 5)
-    scene.jab_in(40)
+    scene.post_in(40, :jab)
     scene.chat.time_out(ann, 60)
   })
 
@@ -700,8 +634,6 @@ test "a prompt warning calms Bob when he reads the jab, and a timeout for that j
   expect played.calmed_at == [14] and played.chat.answered_by.get(0) == 0
 }
 
-const ban = Int.max_value()
-
 // Runs a tick, so that every action has been ruled on.
 fn Scene.verdicts(edit self) -> List<Verdict> {
   @run_through(@chat.room.now + 1)
@@ -716,13 +648,13 @@ fn handled(action: ActionId, delay: Int) -> Outcome { :handled(Handling { action
 
 test "one strike allows a timeout of 600 ticks, and two allow a ban" {
   (ticks, verdict) = each((600, Verdict.fair), (601, Verdict.excessive))
-  var scene = Scene.new(1)
+  var scene = Scene.after_jab(1)
   scene.run_through(12)
   scene.chat.warn(ann)
-  scene.jab_in(40)
+  scene.post_in(40, :jab)
   scene.run_through(41)
   scene.chat.time_out(ann, ticks)
-  scene.jab_in(700)
+  scene.post_in(700, :jab)
   scene.chat.time_out(ann, ban)
   expect scene.verdicts() == [:fair, verdict, :fair]
   expect scene.outcomes() == [handled(0, 2), handled(1, 1), handled(2, 0)]
@@ -730,7 +662,7 @@ test "one strike allows a timeout of 600 ticks, and two allow a ban" {
 
 test "with no strike, a timeout of over 120 ticks is excessive" {
   (ticks, verdict) = each((120, Verdict.fair), (121, Verdict.excessive))
-  var scene = Scene.new(1)
+  var scene = Scene.after_jab(1)
   scene.run_through(11)
   scene.chat.time_out(ann, ticks)
   expect scene.verdicts() == [verdict] and scene.chat.answered_by.get(0) == 0
@@ -739,7 +671,7 @@ test "with no strike, a timeout of over 120 ticks is excessive" {
 
 test "a warning is no strike until its target offends again" {
   (ticks, verdict) = each((120, Verdict.repeat), (121, Verdict.excessive))
-  var scene = Scene.new(1)
+  var scene = Scene.after_jab(1)
   scene.chat.warn(ann)
   scene.run_through(11)
   scene.chat.time_out(ann, ticks)
@@ -747,13 +679,13 @@ test "a warning is no strike until its target offends again" {
 }
 
 test "a strike takes a penalty that answered something, and each of those earns just one" {
-  var scene = Scene.new(1)
+  var scene = Scene.after_jab(1)
   scene.chat.delete(0)
   scene.run_through(200)
   scene.chat.warn(ann)
-  scene.jab_in(210)
+  scene.post_in(210, :jab)
   for _ in 0..2 { scene.chat.warn(ann) }
-  for tick in 220..223 { scene.jab_in(tick) }
+  for tick in 220..223 { scene.post_in(tick, :jab) }
   scene.chat.time_out(ann, 601)
   expect scene.verdicts() == [:fair, :undeserved, :fair, :repeat, :excessive]
 }
@@ -769,7 +701,7 @@ test "Bob resents a ban for a first jab, as soon as he knows of both and only th
 }
 
 test "no bystander resents a ban for a first message that's deleted unseen" {
-  var scene = Scene.new(each(0..20))
+  var scene = Scene.after_jab(each(0..20))
   scene.chat.time_out(ann, ban)
   scene.chat.delete(0)
   scene.run_through(100)
@@ -779,12 +711,10 @@ test "no bystander resents a ban for a first message that's deleted unseen" {
 test "the complaints about a ban never grow once they're over, though each is deleted at once" {
   var late_complaints = 0
   for seed in 0..200 {
-    var session = Session.new(u64(seed))
-    session.join(2, lurker)
-    _ = session.run(9)
-    session.join(28, hothead)
-    var scene = Scene { chat: session.chat }
-    scene.jab_in(10)
+    var scene = Scene.new(seed, [lurker, lurker])
+    scene.run_through(9)
+    for _ in 0..28 { _ = scene.chat.join("newcomer", hothead) }
+    scene.post_in(10, :jab)
     edit chat = scene.chat
     chat.time_out(ann, ban)
     var size = 0, is_over = false, has_lulled = false
@@ -809,7 +739,7 @@ test "the complaints about a ban never grow once they're over, though each is de
 }
 
 test "the card lists actions after the next tick, and the first to deal with a jab has handled it" {
-  var scene = Scene.new(1)
+  var scene = Scene.after_jab(1)
   scene.chat.time_out(ann, 30)
   scene.chat.warn(ann)
   scene.chat.time_out(ann, 60)
@@ -820,7 +750,7 @@ test "the card lists actions after the next tick, and the first to deal with a j
 }
 
 test "a jab is open for 119 ticks, in which a warning can handle it" {
-  var scene = Scene.new(1)
+  var scene = Scene.after_jab(1)
   scene.run_through(129)
   expect scene.outcomes() == [:open]
   scene.chat.warn(ann)
@@ -828,7 +758,7 @@ test "a jab is open for 119 ticks, in which a warning can handle it" {
 }
 
 test "a jab is missed after 120 ticks, and stays so" {
-  var scene = Scene.new(1)
+  var scene = Scene.after_jab(1)
   scene.run_through(130)
   expect scene.outcomes() == [:missed]
   scene.chat.warn(ann)
@@ -910,75 +840,53 @@ test "the card follows from the log and the messages, and what it has settled st
   }
 }
 
-// Returns a chat with nobody in it but Ann, who posts only when she's told to.
-fn ann_alone(seed: Int) -> Chat {
-  var session = Session.new(u64(seed))
-  session.join(1, lurker)
-  session.chat
-}
-
-// Returns each time that anyone was shown a message.
-fn Chat.run_through(edit self, last: Tick) -> List<Sighting> {
-  var sightings = List<Sighting>()
-  while @room.now < last {
-    before = copy @room.fates
-    tick = @tick().tick
-    for message, fate in before {
-      for _ in fate.readers..@room.fates[message].readers {
-        sightings.push(Sighting { message, tick })
-      }
-    }
-  }
-
-  sightings
-}
-
-fn Chat.have_ann_post(edit self, tone: Tone, tick: Tick, topic: EventId? = none) {
-  _ = @run_through(tick)
-  @room.post(ann, Intent { tone, cause: :whim, topic }, "turnips")
-}
-
 test "Bob catches up on the last 30 ticks, in the very next tick" {
-  var chat = ann_alone(each(0..10))
-  chat.have_ann_post(:chatter, 10)
-  _ = chat.run_through(39)
-  _ = chat.catch_up("Bob", lurker)
-  expect chat.run_through(100) == [Sighting { message: 0, tick: 40 }]
+  var scene = Scene.new(each(0..10), [lurker])
+  scene.post_in(10, :chatter)
+  scene.run_through(39)
+  _ = scene.chat.catch_up("Bob", lurker)
+  scene.run_through(100)
+  expect scene.sightings == [Sighting { message: 0, tick: 40 }]
 }
 
 test "Bob never reads what's older, or with an ordinary join, anything from before he came" {
-  var late = ann_alone(each(0..10))
-  late.have_ann_post(:chatter, 10)
+  var late = Scene.new(each(0..10), [lurker])
+  late.post_in(10, :chatter)
   var ordinary = copy late
-  _ = ordinary.join("Bob", lurker)
-  _ = late.run_through(40)
-  _ = late.catch_up("Bob", lurker)
-  expect late.run_through(100).is_empty() and ordinary.run_through(100).is_empty()
+  _ = ordinary.chat.join("Bob", lurker)
+  ordinary.run_through(100)
+
+  late.run_through(40)
+  _ = late.chat.catch_up("Bob", lurker)
+  late.run_through(100)
+  expect late.sightings.is_empty() and ordinary.sightings.is_empty()
 }
 
 test "Bob catches up on the latest 20 messages, in order and only once" {
-  var chat = ann_alone(each(0..10))
-  for tick in 11..=35 { chat.have_ann_post(:chatter, tick) }
-  _ = chat.catch_up("Bob", lurker)
-  expect next_reading(chat, bob).map(message => message.tick) == List.filled_by(20, at => 16 + at)
-  expect chat.run_through(100) == List.filled_by(20, at => Sighting { message: 5 + at, tick: 36 })
+  var scene = Scene.new(each(0..10), [lurker])
+  for tick in 11..=35 { scene.post_in(tick, :chatter) }
+  _ = scene.chat.catch_up("Bob", lurker)
+  expect next_reading(scene.chat, bob).map(message => message.tick)
+    == List.filled_by(20, at => 16 + at)
+  scene.run_through(100)
+  expect scene.sightings == List.filled_by(20, at => Sighting { message: 5 + at, tick: 36 })
 }
 
 test "Bob may answer a question that he catches up on, but never after an ordinary join" {
   helper = Temperament { ..lurker, helpfulness: 1.0 }
   var answers = 0
   for seed in 0..200 {
-    var chat = ann_alone(seed)
-    chat.have_ann_post(:question, 10)
-    _ = chat.run_through(12)
-    var ordinary = copy chat
-    _ = ordinary.join("Bob", helper)
-    _ = ordinary.run_through(40)
-    expect ordinary.room.messages.size == 1
+    var scene = Scene.new(seed, [lurker])
+    scene.post_in(10, :question)
+    scene.run_through(12)
+    var ordinary = copy scene
+    _ = ordinary.chat.join("Bob", helper)
+    ordinary.run_through(40)
+    expect ordinary.chat.room.messages.size == 1
 
-    _ = chat.catch_up("Bob", helper)
-    _ = chat.run_through(40)
-    answer = chat.room.messages.get(1) else continue
+    _ = scene.chat.catch_up("Bob", helper)
+    scene.run_through(40)
+    answer = scene.chat.room.messages.get(1) else continue
     expect answer.author == bob and answer.tone is :answer
     expect answer.cause == :reply(Sighting { message: 0, tick: 13 })
     answers += 1
@@ -988,50 +896,52 @@ test "Bob may answer a question that he catches up on, but never after an ordina
 }
 
 test "deleting chatter frustrates Bob, who caught up on it, and doesn't move Cy, who didn't" {
-  var chat = ann_alone(each(0..10))
-  chat.have_ann_post(:chatter, 10)
-  _ = chat.run_through(12)
-  _ = chat.catch_up("Bob", lurker)
-  cy = chat.join("Cy", lurker)
-  _ = chat.run_through(13)
-  var spared = copy chat
-  chat.delete(0)
-  _ = chat.tick()
-  _ = spared.tick()
-  expect chat.viewers[bob].mood.frustration > spared.viewers[bob].mood.frustration
-  expect chat.viewers[cy].mood == spared.viewers[cy].mood and chat.viewers[cy].urge is none
+  var scene = Scene.new(each(0..10), [lurker])
+  scene.post_in(10, :chatter)
+  scene.run_through(12)
+  _ = scene.chat.catch_up("Bob", lurker)
+  _ = scene.chat.join("Cy", lurker)
+  scene.run_through(13)
+  var spared = copy scene
+  scene.chat.delete(0)
+  scene.run_through(14)
+  spared.run_through(14)
+  (viewers, otherwise) = (scene.chat.viewers, spared.chat.viewers)
+  expect viewers[bob].mood.frustration > otherwise[bob].mood.frustration
+  expect viewers[cy].mood == otherwise[cy].mood and viewers[cy].urge is none
 }
 
 test "latecomers pick up a catchphrase from the backlog, but not from an event that they missed" {
   tone = each(Tone.catchphrase, :chatter)
-  var chat = ann_alone(1)
-  event = chat.announce(Event { kind: :highlight, topic: "", strength: 1.0, catchphrase: "soup" })
-  chat.have_ann_post(tone, 1, event)
+  var scene = Scene.new(1, [lurker])
+  event =
+    scene.chat.announce(Event { kind: :highlight, topic: "", strength: 1.0, catchphrase: "soup" })
+  scene.post_in(1, tone, topic: event)
   for _ in 0..20 {
-    _ = chat.catch_up("parrot", Temperament { ..lurker, mimicry: 1.0 })
+    _ = scene.chat.catch_up("parrot", Temperament { ..lurker, mimicry: 1.0 })
   }
 
-  _ = chat.run_through(100)
-  expect chat.room.messages.any(message => message.text == "soup") == (tone is :catchphrase)
+  scene.run_through(100)
+  expect scene.chat.room.messages.any(message => message.text == "soup") == (tone is :catchphrase)
 }
 
 // Has Bob catch up after a tick, and returns his mood once he has read the backlog.
-fn Chat.mood_of_latecomer(self, after: Tick) -> Mood {
-  var chat = copy self
-  _ = chat.run_through(after)
-  _ = chat.catch_up("Bob", lurker)
-  _ = chat.tick()
-  chat.viewers[bob].mood
+fn Scene.mood_of_latecomer(self, after: Tick) -> Mood {
+  var scene = copy self
+  scene.run_through(after)
+  _ = scene.chat.catch_up("Bob", lurker)
+  scene.run_through(after + 1)
+  scene.chat.viewers[bob].mood
 }
 
 test "what answered a jab moves Bob as he catches up, only if it came since the last tick" {
-  var unanswered = ann_alone(1)
-  unanswered.have_ann_post(:jab, 10)
-  _ = unanswered.run_through(12)
+  var unanswered = Scene.new(1, [lurker])
+  unanswered.post_in(10, :jab)
+  unanswered.run_through(12)
   var answered = copy unanswered
   match each(none, some(60), some(ban)) {
-    none => answered.warn(ann)
-    some(ticks) => answered.time_out(ann, ticks)
+    none => answered.chat.warn(ann)
+    some(ticks) => answered.chat.time_out(ann, ticks)
   }
 
   expect answered.mood_of_latecomer(12) != unanswered.mood_of_latecomer(12)
@@ -1040,14 +950,13 @@ test "what answered a jab moves Bob as he catches up, only if it came since the 
 }
 
 test "a timeout for a jab that Bob has caught up on calms him" {
-  var chat = ann_alone(1)
-  chat.have_ann_post(:jab, 10)
-  _ = chat.catch_up("Bob", lurker)
-  _ = chat.tick()
-  chat.time_out(ann, 60)
-  before = copy chat
-  _ = chat.tick()
-  expect times_calmed(before, chat, bob) == 1
+  var scene = Scene.new(1, [lurker])
+  scene.post_in(10, :jab)
+  _ = scene.chat.catch_up("Bob", lurker)
+  scene.run_through(11)
+  scene.chat.time_out(ann, 60)
+  scene.run_through(12)
+  expect scene.calmed_at == [12]
 }
 
 test "a latecomer reads just the backlog at first, and after that only what's new" (seed: u64) {
@@ -1072,23 +981,8 @@ test "a latecomer reads just the backlog at first, and after that only what's ne
   }
 }
 
-// Returns a chat in which Ann is easily stirred, and Bob and two others are lurkers.
-fn ann_and_lurkers(seed: Int) -> Chat {
-  var session = Session.new(u64(seed))
-  session.join(1, Temperament { ..lurker, temper: 0.5, excitability: 1.0 })
-  session.join(3, lurker)
-  session.chat
-}
-
-// Runs through a tick by which Ann and Bob have just seen two jabs.
-fn Chat.have_trouble_by(edit self, tick: Tick) {
-  _ = @run_through(tick - 7)
-  for author in [2, 3] {
-    @room.post(author, Intent { tone: :jab, cause: :whim, topic: none }, "turnips")
-  }
-
-  _ = @run_through(tick)
-}
+// Ann is easily stirred. Everyone has read a message within 7 ticks of its being posted.
+const cast = [Temperament { ..lurker, temper: 0.5, excitability: 1.0 }, lurker, lurker, lurker]
 
 // Sets slow mode and runs a tick. Returns each viewer's mood, and what it would have been without
 // that setting.
@@ -1102,15 +996,17 @@ fn Chat.try_slow_mode(edit self, gap: Int) -> List<(Mood, Mood)> {
 
 test "slow mode calms Ann again only once it has been off for 120 ticks" {
   (ticks_off, calms_again) = each((119, false), (120, true))
-  var chat = ann_and_lurkers(each(0..5))
-  chat.have_trouble_by(20)
-  (calmed, uncalmed) = chat.try_slow_mode(10)[ann]
+  var scene = Scene.new(each(0..5), cast)
+  for author in [cy, di] { scene.post_in(13, :jab, author) }
+  scene.run_through(20)
+  (calmed, uncalmed) = scene.chat.try_slow_mode(10)[ann]
   expect calmed.anger < uncalmed.anger and calmed.excitement < uncalmed.excitement
 
-  _ = chat.run_through(30)
-  chat.set_slow_mode(each(0, 1))
-  chat.have_trouble_by(30 + ticks_off)
-  (mood, otherwise) = chat.try_slow_mode(10)[ann]
+  scene.run_through(30)
+  scene.chat.set_slow_mode(each(0, 1))
+  for author in [cy, di] { scene.post_in(23 + ticks_off, :jab, author) }
+  scene.run_through(30 + ticks_off)
+  (mood, otherwise) = scene.chat.try_slow_mode(10)[ann]
   if calms_again {
     expect mood.anger < otherwise.anger and mood.excitement < otherwise.excitement
   } else {
@@ -1119,12 +1015,13 @@ test "slow mode calms Ann again only once it has been off for 120 ticks" {
 }
 
 test "ending a slow mode that never bothered Bob doesn't make up for an undeserved timeout" {
-  var chat = ann_and_lurkers(each(0..5))
-  chat.time_out(bob, 1000)
-  chat.have_trouble_by(20)
-  chat.set_slow_mode(10)
-  _ = chat.run_through(30)
-  (mood, otherwise) = chat.try_slow_mode(0)[bob]
+  var scene = Scene.new(each(0..5), cast)
+  scene.chat.time_out(bob, 1000)
+  for author in [cy, di] { scene.post_in(13, :jab, author) }
+  scene.run_through(20)
+  scene.chat.set_slow_mode(10)
+  scene.run_through(30)
+  (mood, otherwise) = scene.chat.try_slow_mode(0)[bob]
   expect mood.frustration == otherwise.frustration > 0.3
 }
 
