@@ -2,10 +2,12 @@
 
 import ./sim/ending { Ending }
 import ./sim/fixtures { hothead, lurker, talker }
-import ./sim/report_card { Handling, Mark, Offense, Outcome }
 import ./sim/room { Cause }
 import ./sim/ruling { Verdict }
 import ./sim/tone { Tone }
+import ./tests/inside/models {
+  handled, is_excessive, is_in, outlasts, plain_answer, plain_backlog, plain_card, plain_ending,
+}
 import ./tests/inside/scene { Scene, ann, ban, bob, cy, di, next_reading, times_calmed }
 import ./tests/session { Session }
 
@@ -66,36 +68,6 @@ fn Diary.entries(self, room: Room) -> List<Setback> {
   }
 
   entries.sorted_by(setback => setback.tick)
-}
-
-// Says whether a message with this cause would be part of the flare-up.
-fn is_in(found: FlareUp, cause: Cause) -> Bool {
-  match cause {
-    :whim => false
-    :event(_) | :action(_) => cause == found.spark
-    :reply(sighting) => found.posts.any(post => post.message.id == sighting.message)
-  }
-}
-
-// Returns the ending that NOTES.md gives a flare-up that's over.
-fn plain_ending(found: FlareUp, setbacks: [Setback], actions: [Action]) -> Ending {
-  var ending = Ending.fizzled
-  for setback in setbacks {
-    if setback.ending is :moderated(id) and actions[id].measure is :warning(_) | :timeout(_) {
-      if found.posts.all(post => post.message.tick > actions[id].tick) { continue }
-    }
-
-    went_on = found.posts.any(post => {
-      counts = found.kind is :buzz or post.message.tone is :jab | :retort | :complaint
-      counts and post.message.tick > setback.tick
-    })
-
-    if is_in(found, setback.cause) and not went_on and (found.kind is :buzz or setback.is_heated) {
-      ending = setback.ending
-    }
-  }
-
-  ending
 }
 
 test "a flare-up's ending is the last thing that stopped it" (seed: u64) {
@@ -231,14 +203,6 @@ test "a viewer who gives up on a message names what stopped them" (seed: u64) {
 
     session.meddle(edit rng)
   }
-}
-
-// Returns the backlog as NOTES.md defines it, from just the log and the messages.
-fn plain_backlog(room: Room) -> List<Message> {
-  room.messages.last_items(20).filter(message => {
-    room.now - message.tick < 30
-      and not room.actions.any(action => action.measure == :deletion(message.id))
-  })
 }
 
 // Says whether an excessive timeout sparked a flare-up, and someone has yet to read what it
@@ -420,64 +384,6 @@ fn is_mean(mean: F64, feelings: [F64]) -> Bool {
     and (mean * F64(feelings.size) - feelings.sum()).abs() < 1e-9
 }
 
-// Returns the warning or timeout that NOTES.md says answers a message.
-fn plain_answer(actions: [Action], message: Message) -> ActionId? {
-  if message.tone is not :jab | :retort { return none }
-
-  for id, action in actions {
-    if is_for(action, message) and not was_outlasted(actions, id) { return id }
-  }
-
-  none
-}
-
-// Says whether an action is a warning or a timeout for a message's author, within 120 ticks of it.
-fn is_for(action: Action, message: Message) -> Bool {
-  0 <= action.tick - message.tick < 120
-    and (action.measure == :warning(message.author)
-      or end_of_timeout(action, message.author) is not none)
-}
-
-// Says whether an action is a timeout that was outlasted when the next tick began.
-fn was_outlasted(actions: [Action], id: ActionId) -> Bool {
-  action = actions[id]
-  :timeout(timeout) = action.measure else return false
-  end = action.tick + timeout.ticks
-  actions[..id].any(earlier => outlasts(earlier, timeout.viewer, end - 1))
-    or actions[id..].any(
-      later => later.tick == action.tick and outlasts(later, timeout.viewer, end)
-    )
-}
-
-fn end_of_timeout(action: Action, target: ViewerId) -> Int? {
-  :timeout(timeout) = action.measure else return none
-  if timeout.viewer == target { action.tick + timeout.ticks } else { none }
-}
-
-fn outlasts(action: Action, target: ViewerId, tick: Int) -> Bool {
-  end_of_timeout(action, target) is some(end) and end > tick
-}
-
-// Says whether NOTES.md finds an action too long, given that it's deserved and not outlasted.
-fn is_excessive(room: Room, id: ActionId) -> Bool {
-  action = room.actions[id]
-  :timeout(timeout) = action.measure else return false
-  offenses = room.messages.filter(message => {
-    message.author == timeout.viewer
-      and message.tone is :jab | :retort
-      and message.tick <= action.tick
-  })
-
-  var strikes = Set<MessageId>()
-  for answer in offenses.filter_map(offense => plain_answer(room.actions, offense)) {
-    if offenses.first_where(offense => offense.tick > room.actions[answer].tick) is some(next) {
-      strikes.add(next.id)
-    }
-  }
-
-  timeout.ticks > 120 and strikes.size == 0 or timeout.ticks > 600 and strikes.size == 1
-}
-
 test "a timeout for what's all been answered chastens nobody, and only its target notices" (
   seed: u64,
 ) {
@@ -644,8 +550,6 @@ fn Scene.outcomes(self) -> List<Outcome> {
   @chat.report_card().offenses.map(offense => offense.outcome)
 }
 
-fn handled(action: ActionId, delay: Int) -> Outcome { :handled(Handling { action, delay }) }
-
 test "one strike allows a timeout of 600 ticks, and two allow a ban" {
   (ticks, verdict) = each((600, Verdict.fair), (601, Verdict.excessive))
   var scene = Scene.after_jab(1)
@@ -764,52 +668,6 @@ test "a jab is missed after 120 ticks, and stays so" {
   scene.chat.warn(ann)
   scene.chat.delete(0)
   expect scene.verdicts() == [:undeserved, :fair] and scene.outcomes() == [:missed]
-}
-
-// Returns the card that NOTES.md describes, from just the log and the messages.
-fn plain_card(room: Room) -> ReportCard {
-  hostile = room.messages.filter(message => message.tone is :jab | :retort)
-  answered = hostile.map(message => (message.id, plain_answer(room.actions, message)))
-  marks = List.filled_by(room.actions.count(action => action.tick < room.now), id => {
-    answers = answered.filter(((_, answer)) => answer == id).map(((message, _)) => message)
-    Mark {
-      action: room.actions[id],
-      verdict: plain_verdict(room, id, hostile, answers),
-      answers,
-      complaints: room.messages.count(
-        message => message.tone is :complaint and message.cause == :action(id)
-      ),
-    }
-  })
-
-  offenses =
-    hostile.map(message => Offense { message, outcome: plain_outcome(message, marks, room.now) })
-  ReportCard { marks, offenses }
-}
-
-fn plain_verdict(room: Room, id: ActionId, hostile: [Message], answers: [MessageId]) -> Verdict {
-  action = room.actions[id]
-  if action.measure is :slow_mode(_) { return :unjudged }
-  if action.measure is :deletion(deleted) {
-    return if hostile.any(message => message.id == deleted) { :fair } else { :undeserved }
-  }
-
-  if was_outlasted(room.actions, id) { return :outlasted }
-  if not hostile.any(message => is_for(action, message)) { return :undeserved }
-  if is_excessive(room, id) { return :excessive }
-  if answers.is_empty() { :repeat } else { :fair }
-}
-
-fn plain_outcome(message: Message, marks: [Mark], now: Tick) -> Outcome {
-  for id, mark in marks {
-    delay = mark.action.tick - message.tick
-    if delay < 120
-        and (mark.action.measure == :deletion(message.id) or mark.answers.has(message.id)) {
-      return handled(id, delay)
-    }
-  }
-
-  if now >= message.tick + 120 { :missed } else { :open }
 }
 
 test "the card follows from the log and the messages, and what it has settled stays so" (
