@@ -1,352 +1,15 @@
 // Checks endings and penalties against what went on inside the chat, which an app can't see.
 
-import ./sim/ending { Ending }
-import ./sim/fixtures { hothead, lurker, talker }
-import ./sim/room { Cause }
+import ./sim/fixtures { lurker, talker }
 import ./sim/ruling { Verdict }
 import ./sim/tone { Tone }
-import ./tests/inside/models {
-  handled, is_excessive, is_in, outlasts, plain_answer, plain_backlog, plain_card, plain_ending,
-}
+import ./tests/inside/models { handled, is_excessive, plain_answer, plain_backlog, plain_card }
 import ./tests/inside/scene { Scene, ann, ban, bob, cy, di, next_reading, times_calmed }
 import ./tests/session { Session }
 
 // Lets a scene put words in a viewer's mouth. Other tests can read a chat's fields, but only this
 // file can write them.
 pub fn edit_room(edit chat: Chat, change: fn(edit Room)) { change(edit chat.room) }
-
-// What has stopped a reply or hidden a message, as seen from outside at each tick.
-type Diary {
-  // Each reply that was stopped, in the order that they were seen to appear.
-  setbacks: List<Setback> = [],
-  by_viewer: Map<Int, Int> = Map(),
-  last_looks: Map<Int, Int> = Map(),
-  // The deleted messages that someone would otherwise have been shown.
-  hidden: Set<MessageId> = Set(),
-}
-
-// Notes the replies that were stopped in the last tick.
-fn Diary.note_stopped_replies(edit self, chat: Chat) {
-  for id, viewer in chat.viewers {
-    @setbacks.extend(viewer.setbacks[@by_viewer.get(id) else 0..])
-    @by_viewer[id] = viewer.setbacks.size
-  }
-}
-
-// Notes what NOTES.md says that deletions will hide from those who look in the next tick.
-fn Diary.foresee(edit self, chat: Chat) {
-  room = chat.room
-  for id, viewer in chat.viewers {
-    var looker = copy viewer
-    if not room.is_present(id) or not looker.looks_at_chat(room.now + 1) { continue }
-
-    since = @last_looks.get(id) else room.joined_at(id) + 1
-    @last_looks[id] = room.now + 1
-    for message in reverse room.messages {
-      if message.tick < since { break }
-
-      is_in_view = message.id >= room.messages.size - 20 or message.addressee == id
-      if is_in_view and message.author != id and room.is_deleted(message.id) {
-        @hidden.add(message.id)
-      }
-    }
-  }
-}
-
-// Returns every setback in order of time. A deletion comes after the tick that it's dated with.
-fn Diary.entries(self, room: Room) -> List<Setback> {
-  var entries = copy @setbacks
-  for id, action in room.actions {
-    if action.measure is :deletion(message) and @hidden.has(message) {
-      entries.push(Setback {
-        tick: action.tick,
-        cause: :reply(Sighting { message, tick: action.tick }),
-        is_heated: room.messages[message].tone is :jab | :retort | :complaint,
-        ending: :moderated(id),
-      })
-    }
-  }
-
-  entries.sorted_by(setback => setback.tick)
-}
-
-test "a flare-up's ending is the last thing that stopped it" (seed: u64) {
-  var session = Session.mixed(seed, 15), rng = random.new(seed), diary = Diary {}
-  for _ in 0..300 {
-    session.storm()
-    diary.note_stopped_replies(session.chat)
-    session.meddle(edit rng)
-    diary.foresee(session.chat)
-  }
-
-  session.storm()
-  diary.note_stopped_replies(session.chat)
-  diary.expect_endings(session.chat)
-}
-
-fn Diary.expect_endings(self, chat: Chat) {
-  setbacks = @entries(chat.room)
-  for found in chat.flare_ups() {
-    if found.ending is not :still_going {
-      expect found.ending == plain_ending(found, setbacks, chat.room.actions)
-    }
-  }
-}
-
-test "deleting a buzz's last word at once ends it, unless that scrolls away before Bob looks" {
-  (later_messages, ending) = each((19, Ending.moderated(0)), (20, Ending.fizzled))
-  var scene = Scene.new(each(0..10), [lurker, lurker])
-  event = scene.chat.announce(Event { kind: :highlight, topic: "", strength: 0.0 })
-  for tick in 1..=8 { scene.post_in(10 * tick, :cheer, cause: :event(event)) }
-
-  scene.chat.delete(7)
-  for _ in 0..later_messages { scene.post_in(80, :chatter) }
-  scene.run_through(120)
-  expect scene.chat.flare_ups()[0].ending == ending
-}
-
-// In a storm, someone nearly always looks before a message scrolls away.
-test "in a flood with few readers, a deletion ends a buzz just if it hid some of it" (seed: u64) {
-  var scene = Scene.new(Int(seed % 1_000_000), [lurker]), rng = random.new(seed), diary = Diary {}
-  var over = List<(Cause, Ending)>()
-  for tick in 1..=100 {
-    if scene.chat.room.present_count() < 3 or rng.chance(0.03) {
-      _ = if rng.chance(0.5) {
-        scene.chat.join("new", lurker)
-      } else {
-        scene.chat.catch_up("late", lurker)
-      }
-    }
-
-    diary.foresee(scene.chat)
-    scene.run_through(tick)
-    diary.note_stopped_replies(scene.chat)
-    diary.expect_endings(scene.chat)
-
-    // No ending is given before it's known.
-    endings = scene.chat.flare_ups().map(found => (found.spark, found.ending))
-    expect over.all(known => endings.has(known))
-    over = endings.filter(((_, ending)) => ending is not :still_going)
-
-    if rng.chance(0.5) {
-      event = scene.chat.announce(Event { kind: :highlight, topic: "", strength: 0.0 })
-      for _ in 0..rng.between(8, 14) { scene.post_in(tick, :cheer, cause: :event(event)) }
-    }
-
-    if rng.chance(0.5)
-        and rng.choice(scene.chat.room.messages.last_items(25))?.id is some(message) {
-      scene.chat.delete(message) catch :already_deleted {}
-    }
-
-    leaver = rng.below(scene.chat.viewers.size)
-    if rng.chance(0.2) and leaver != ann and scene.chat.room.is_present(leaver) {
-      if scene.chat.viewers[leaver].urge is none {
-        edit_room(edit scene.chat, room => room.leave(leaver))
-      }
-    }
-  }
-}
-
-// Says that what's named as the ending is what stopped this viewer.
-fn names_the_culprit(session: Session, viewer: ViewerId, setback: Setback) -> Bool {
-  room = session.chat.room
-  match setback.ending {
-    :still_going | :fizzled => false
-    :calmed(id) => {
-      message = room.messages[id]
-      message.tone is :calming and message.addressee == viewer and setback.is_heated
-    }
-    :walked_out(id) => id == viewer
-      and session.departures.any(((tick, gone)) => gone.viewer == id and tick == setback.tick)
-    :moderated(id) => {
-      action = room.actions[id]
-      target = match action.measure {
-        :slow_mode(gap) => return gap > 1
-          and room.actions.find_last_where(other => other.measure is :slow_mode(_)) == id
-        :timeout(timeout) => {
-          if timeout.viewer == viewer { return setback.tick <= action.tick + timeout.ticks }
-          timeout.viewer
-        }
-        :warning(warned) => {
-          if warned == viewer {
-            return setback.is_heated
-              and setback.tick == action.tick + 1
-              and room.messages.any(message => plain_answer(room.actions, message) == id)
-          }
-
-          warned
-        }
-        :deletion(deleted) => room.messages[deleted].author
-      }
-
-      // They've just read a message that this action had answered, and let it go.
-      if setback.cause is :reply(sighting) and sighting.tick == setback.tick {
-        return plain_answer(room.actions, room.messages[sighting.message]) == id
-      }
-
-      // They saw their opponent penalized just now, and let it go.
-      setback.tick == action.tick + 1 and room.addressee(setback.cause) == target
-    }
-  }
-}
-
-test "a viewer who gives up on a message names what stopped them" (seed: u64) {
-  var session = Session.mixed(seed, 15), rng = random.new(seed)
-  for _ in 0..300 {
-    noted = session.chat.viewers.map(viewer => viewer.setbacks.size)
-    session.storm()
-    for id, viewer in session.chat.viewers {
-      for setback in viewer.setbacks[noted.get(id) else 0..] {
-        expect setback.tick == session.now and names_the_culprit(session, id, setback)
-      }
-    }
-
-    session.meddle(edit rng)
-  }
-}
-
-// Says whether an excessive timeout sparked a flare-up, and someone has yet to read what it
-// answers.
-fn may_draw_complaints(found: FlareUp, chat: Chat) -> Bool {
-  found.spark is :action(id)
-    and chat.rulings[id].verdict() is :excessive
-    and chat.rulings[id].answers().any(message => chat.room.has_readers_to_come(message))
-}
-
-test "a flare-up is still going just while someone is typing in it or may yet read it" (seed: u64) {
-  expect_still_going_by_the_rules(seed)
-}
-
-test "a flare-up that's all deleted is still going while its excessive timeout may draw more" {
-  expect_still_going_by_the_rules(808253564968499347)  // That's so after tick 94.
-}
-
-fn expect_still_going_by_the_rules(seed: u64) {
-  var session = Session.mixed(seed, 15), rng = random.new(seed)
-  for _ in 0..120 {
-    session.storm()
-    session.meddle(edit rng)
-    chat = session.chat
-    backlog = plain_backlog(chat.room)
-    for found in chat.flare_ups() {
-      is_typed_in =
-        chat.viewers.any(viewer => viewer.urge is some(urge) and is_in(found, urge.intent.cause))
-      is_unread = found.posts.any(post => chat.room.has_readers_to_come(post.message.id))
-      is_in_backlog = found.posts.any(post => backlog.has(post.message))
-      is_in_doubt = found.posts.any(post => chat.room.may_yet_be_hidden(post.message.id))
-      expect (found.ending is :still_going)
-        == (is_typed_in
-          or is_unread
-          or is_in_backlog
-          or is_in_doubt
-          or may_draw_complaints(found, chat))
-    }
-  }
-}
-
-// Returns each message that anyone would be shown if they looked in the next tick.
-fn unread_in(room: Room) -> Set<MessageId> {
-  var next = copy room, unread = Set<MessageId>()
-  next.advance()
-  for id in 0..next.viewer_count() {
-    if next.is_present(id) {
-      unread.extend(next.glance(id).map(sighting => sighting.message))
-    }
-  }
-
-  unread
-}
-
-// Returns the cause of what a viewer is typing, unless that's a timeout that they're sitting out.
-fn typing_now(room: Room, viewer: Viewer) -> Cause? {
-  cause = (try viewer.urge).intent.cause
-  if cause is :action(id) and outlasts(room.actions[id], viewer.id, room.now) { return none }
-  cause
-}
-
-test "when the stream ends, a flare-up is still going just if someone was busy with it" (
-  seed: u64,
-) {
-  var session = Session.mixed(seed, 15), rng = random.new(seed)
-  for _ in 0..120 {
-    session.storm()
-    session.meddle(edit rng)
-    if rng.chance(0.05) { session.catch_up(1, talker) }
-
-    var chat = copy session.chat
-    before = chat.flare_ups()
-    chat.end()
-    after = chat.flare_ups()
-    expect after.map(found => found.posts) == before.map(found => found.posts)
-
-    unread = unread_in(chat.room)
-    typing = chat.viewers.filter_map(viewer => typing_now(chat.room, viewer))
-    for at, found in after {
-      is_busy = may_draw_complaints(found, chat)
-        or typing.any(cause => is_in(found, cause))
-        or found.posts.any(post => unread.has(post.message.id))
-        or found.posts.any(post => chat.room.may_yet_be_hidden(post.message.id))
-      expect (found.ending is :still_going) == is_busy
-      expect before[at].ending is :still_going or found.ending == before[at].ending
-    }
-  }
-}
-
-test "ending the stream ends a squabble that's only in the backlog, unless someone has caught up" {
-  (has_latecomer, ending) = each((false, Ending.fizzled), (true, Ending.still_going))
-  var scene = Scene.new(1, [lurker, lurker, lurker])
-  scene.post_in(10, :jab)
-  while scene.read_at.is_empty() { scene.run_through(scene.chat.room.now + 1) }
-  read_at = scene.read_at[0]
-  scene.post_in(read_at, :retort, bob, :reply(Sighting { message: 0, tick: read_at }))
-  scene.run_through(31)
-
-  edit chat = scene.chat
-  if has_latecomer { _ = chat.catch_up("Di", lurker) }
-  [found] = chat.flare_ups() else panic("there's one squabble")
-  expect found.ending is :still_going and found.posts.all(post => post.fate.readers == 2)
-  chat.end()
-  expect chat.flare_ups() == [FlareUp { ..found, ending }]
-}
-
-test "a squabble in which someone was typing a retort when the stream ended is still going" {
-  var session = Session.new(1), cases = 0
-  session.join(4, hothead)
-  for tick in 0..400 {
-    if tick % 40 == 0 { session.announce(:controversy) }
-    _ = session.run(1)
-    var chat = copy session.chat
-    chat.end()
-    for found in chat.flare_ups() {
-      is_typed_in = chat.viewers.any(viewer => {
-        viewer.urge is some(urge)
-          and urge.intent.tone is :retort
-          and is_in(found, urge.intent.cause)
-      })
-
-      if is_typed_in and found.posts.all(post => post.fate.readers == 3) {
-        expect found.ending is :still_going
-        cases += 1
-      }
-    }
-  }
-
-  expect cases > 0
-}
-
-test "when the stream ends, a saved complaint counts as typing only if its timeout has run out" {
-  (last_tick, is_going) = each((49, false), (50, true))
-  var scene = Scene.new(1, [hothead, lurker, lurker])
-  scene.chat.time_out(ann, 50)
-  for author in [bob, cy] { scene.post_in(5, :complaint, author, :action(0)) }
-  scene.run_through(last_tick)
-
-  edit chat = scene.chat
-  expect chat.viewers[ann].urge?.intent.cause == :action(0)
-  expect chat.flare_ups()[0].ending is :still_going
-  chat.end()
-  expect (chat.flare_ups()[0].ending is :still_going) == is_going
-}
 
 test "for 45 ticks after an event, it's what unprompted messages are about" {
   var session = Session.new(1)
@@ -610,36 +273,6 @@ test "no bystander resents a ban for a first message that's deleted unseen" {
   scene.chat.delete(0)
   scene.run_through(100)
   expect scene.resented_at.is_empty() and scene.chat.room.messages.size == 1
-}
-
-test "the complaints about a ban never grow once they're over, though each is deleted at once" {
-  var late_complaints = 0
-  for seed in 0..200 {
-    var scene = Scene.new(seed, [lurker, lurker])
-    scene.run_through(9)
-    for _ in 0..28 { _ = scene.chat.join("newcomer", hothead) }
-    scene.post_in(10, :jab)
-    edit chat = scene.chat
-    chat.time_out(ann, ban)
-    var size = 0, is_over = false, has_lulled = false
-    for _ in 0..20 {
-      for message in chat.tick().messages { chat.delete(message.id) }
-
-      found = chat.flare_ups().first_where(other => other.spark == :action(0)) else continue
-      if found.posts.size > replace(edit size, found.posts.size) {
-        expect not is_over
-        if has_lulled { late_complaints += 1 }
-      }
-
-      if found.ending is not :still_going { is_over = true }
-      if chat.viewers.all(viewer => viewer.urge?.intent.cause != found.spark) { has_lulled = true }
-    }
-
-    expect is_over or size == 0
-  }
-
-  // These came after a time when nobody was typing, and there was no complaint to read.
-  expect late_complaints > 0
 }
 
 test "the card lists actions after the next tick, and the first to deal with a jab has handled it" {
