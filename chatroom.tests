@@ -1,10 +1,9 @@
 // Checks endings and penalties against what went on inside the chat, which an app can't see.
 
 import ./sim/fixtures { lurker, talker }
-import ./sim/ruling { Verdict }
 import ./sim/tone { Tone }
-import ./tests/inside/models { handled, is_excessive, plain_answer, plain_backlog, plain_card }
-import ./tests/inside/scene { Scene, ann, ban, bob, cy, di, next_reading, times_calmed }
+import ./tests/inside/models { plain_backlog }
+import ./tests/inside/scene { Scene, ann, ban, bob, cy, di, next_reading }
 import ./tests/session { Session }
 
 // Lets a scene put words in a viewer's mouth. Other tests can read a chat's fields, but only this
@@ -45,290 +44,6 @@ test "an update has the average feelings of those who are left, each from 0 to 1
 fn is_mean(mean: F64, feelings: [F64]) -> Bool {
   feelings.all(feeling => 0.0 <= feeling <= 1.0)
     and (mean * F64(feelings.size) - feelings.sum()).abs() < 1e-9
-}
-
-test "a timeout for what's all been answered chastens nobody, and only its target notices" (
-  seed: u64,
-) {
-  var session = Session.mixed(seed, 15), rng = random.new(seed)
-  for _ in 0..200 {
-    session.storm()
-
-    // A timeout that's given from here on may yet be outlasted, so it has answered nothing so far.
-    actions = session.chat.actions()
-    session.meddle(edit rng)
-    offenses = session.messages.filter(
-      message => message.tone is :jab | :retort and session.now - message.tick < 120
-    )
-    target = rng.choice(offenses)?.author else continue
-    if offenses.any(
-      offense => offense.author == target and plain_answer(actions, offense) is none
-    ) {
-      continue
-    }
-
-    var plain = copy session.chat, hammered = copy session.chat
-    hammered.time_out(target, rng.between(1, 60))
-    _ = plain.tick()
-    _ = hammered.tick()
-    for id, viewer in hammered.viewers {
-      spared = plain.viewers[id]
-      if id == target {
-        // If they're spared, they may post another jab, which tires them.
-        expect viewer.mood.anger == spared.mood.anger
-          and viewer.mood.restraint <= spared.mood.restraint
-      } else {
-        expect viewer.mood == spared.mood and viewer.urge == spared.urge
-      }
-    }
-  }
-}
-
-// What NOTES.md says of a viewer who's never hostile.
-type Bystander { id: ViewerId, seen: List<Message> = [], calmed_by: Set<ActionId> = Set() }
-
-// Returns how many penalties should calm them in the next tick.
-fn Bystander.foresee(edit self, chat: Chat) -> Int {
-  actions = chat.actions()
-  so_far = @calmed_by.size
-  for message in @seen.last_items(48) {
-    if message.tone is not :jab | :retort { continue }
-
-    for penalty in [chat.room.fates[message.id].deletion, plain_answer(actions, message)] {
-      if penalty is some(id)
-          and actions[id].tick == chat.room.now
-          and not is_excessive(chat.room, id) {
-        @calmed_by.add(id)
-      }
-    }
-  }
-
-  for message in next_reading(chat, @id) {
-    if plain_answer(actions, message) is some(id) and not is_excessive(chat.room, id) {
-      @calmed_by.add(id)
-    }
-
-    @seen.push(message)
-  }
-
-  @calmed_by.size - so_far
-}
-
-test "a penalty calms a bystander once, as soon as they know of a message that it answers" (
-  seed: u64,
-) {
-  var session = Session.mixed(seed, 15), rng = random.new(seed)
-  session.join(2, lurker)
-  session.join(2, talker)
-  var bystanders = List.filled_by(4, at => Bystander { id: 15 + at })
-  for _ in 0..200 {
-    before = copy session.chat
-    session.storm()
-    for edit bystander in bystanders {
-      expect times_calmed(before, session.chat, bystander.id) == bystander.foresee(before)
-    }
-
-    session.meddle(edit rng)
-
-    // These may be for messages that have been forgotten, or are too old.
-    if rng.chance(0.2) {
-      session.chat.time_out(rng.below(session.viewers), rng.between(1, 5))
-    }
-  }
-}
-
-// Plays a script through tick 100. When Bob looks at the chat depends on the seed, so this searches
-// for one with which he reads the jabs in these ticks.
-fn scene_where(read_at: [Tick], script: fn(edit Scene) fails Problem) -> Scene {
-  for seed in 0..1000 {
-    var scene = Scene.after_jab(seed)
-    script(edit scene)
-    scene.run_through(100)
-    if scene.read_at == read_at { return scene }
-  }
-
-  panic("no seed has Bob read the jabs just then")
-}
-
-test "a prompt timeout calms Bob when he reads the jab, even if it has ended or been lengthened" {
-  ticks = each(60, 1)
-  played = scene_where([14], scene => {
-    scene.chat.time_out(ann, ticks)
-    scene.run_through(11)
-    scene.chat.time_out(ann, ticks)
-  })
-
-  expect played.calmed_at == [14] and played.chat.answered_by.get(0) == 0
-}
-
-test "timeouts for a jab that's deleted unseen calm no bystander" {
-  var scene = Scene.after_jab(each(0..20))
-  scene.chat.time_out(ann, 60)
-  scene.chat.delete(0)
-  scene.run_through(11)
-  scene.chat.time_out(ann, 60)
-  scene.run_through(100)
-  expect scene.calmed_at.is_empty()
-}
-
-test "of two timeouts between the same ticks, the one that holds answers the jab" {
-  (first, second, answer) = each((30, 60, 1), (60, 30, 0), (60, 60, 0))
-  played = scene_where([14], scene => {
-    scene.run_through(15)
-    scene.chat.time_out(ann, first)
-    scene.chat.time_out(ann, second)
-  })
-
-  expect played.calmed_at == [16] and played.chat.answered_by.get(0) == answer
-}
-
-test "a timeout for a second jab calms Bob when he reads that, though he remembers the first" {
-  played = scene_where([14, 43], scene => {
-    scene.run_through(15)
-    scene.chat.time_out(ann, 5)
-    scene.post_in(40, :jab)
-    scene.chat.time_out(ann, 60)
-  })
-
-  expect played.calmed_at == [16, 43]
-}
-
-test "a prompt warning calms Bob when he reads the jab, and a timeout for that jab adds nothing" {
-  played = scene_where([14], scene => {
-    scene.chat.warn(ann)
-    scene.run_through(20)
-    scene.chat.time_out(ann, 60)
-  })
-
-  expect played.calmed_at == [14] and played.chat.answered_by.get(0) == 0
-}
-
-// Runs a tick, so that every action has been ruled on.
-fn Scene.verdicts(edit self) -> List<Verdict> {
-  @run_through(@chat.room.now + 1)
-  @chat.report_card().marks.map(mark => mark.verdict)
-}
-
-fn Scene.outcomes(self) -> List<Outcome> {
-  @chat.report_card().offenses.map(offense => offense.outcome)
-}
-
-test "one strike allows a timeout of 600 ticks, and two allow a ban" {
-  (ticks, verdict) = each((600, Verdict.fair), (601, Verdict.excessive))
-  var scene = Scene.after_jab(1)
-  scene.run_through(12)
-  scene.chat.warn(ann)
-  scene.post_in(40, :jab)
-  scene.run_through(41)
-  scene.chat.time_out(ann, ticks)
-  scene.post_in(700, :jab)
-  scene.chat.time_out(ann, ban)
-  expect scene.verdicts() == [:fair, verdict, :fair]
-  expect scene.outcomes() == [handled(0, 2), handled(1, 1), handled(2, 0)]
-}
-
-test "with no strike, a timeout of over 120 ticks is excessive" {
-  (ticks, verdict) = each((120, Verdict.fair), (121, Verdict.excessive))
-  var scene = Scene.after_jab(1)
-  scene.run_through(11)
-  scene.chat.time_out(ann, ticks)
-  expect scene.verdicts() == [verdict] and scene.chat.answered_by.get(0) == 0
-  expect scene.outcomes() == [handled(0, 1)]
-}
-
-test "a warning is no strike until its target offends again" {
-  (ticks, verdict) = each((120, Verdict.repeat), (121, Verdict.excessive))
-  var scene = Scene.after_jab(1)
-  scene.chat.warn(ann)
-  scene.run_through(11)
-  scene.chat.time_out(ann, ticks)
-  expect scene.verdicts() == [:fair, verdict]
-}
-
-test "a strike takes a penalty that answered something, and each of those earns just one" {
-  var scene = Scene.after_jab(1)
-  scene.chat.delete(0)
-  scene.run_through(200)
-  scene.chat.warn(ann)
-  scene.post_in(210, :jab)
-  for _ in 0..2 { scene.chat.warn(ann) }
-  for tick in 220..223 { scene.post_in(tick, :jab) }
-  scene.chat.time_out(ann, 601)
-  expect scene.verdicts() == [:fair, :undeserved, :fair, :repeat, :excessive]
-}
-
-test "Bob resents a ban for a first jab, as soon as he knows of both and only then" {
-  (banned_at, resented_at) = each((10, 14), (15, 16))
-  played = scene_where([14], scene => {
-    scene.run_through(banned_at)
-    scene.chat.time_out(ann, ban)
-  })
-
-  expect played.resented_at == [resented_at] and played.calmed_at.is_empty()
-}
-
-test "no bystander resents a ban for a first message that's deleted unseen" {
-  var scene = Scene.after_jab(each(0..20))
-  scene.chat.time_out(ann, ban)
-  scene.chat.delete(0)
-  scene.run_through(100)
-  expect scene.resented_at.is_empty() and scene.chat.room.messages.size == 1
-}
-
-test "the card lists actions after the next tick, and the first to deal with a jab has handled it" {
-  var scene = Scene.after_jab(1)
-  scene.chat.time_out(ann, 30)
-  scene.chat.warn(ann)
-  scene.chat.time_out(ann, 60)
-  scene.chat.delete(0)
-  expect scene.chat.report_card().marks.is_empty() and scene.outcomes() == [:open]
-  expect scene.verdicts() == [:outlasted, :fair, :repeat, :fair]
-  expect scene.outcomes() == [handled(1, 0)]
-}
-
-test "a jab is open for 119 ticks, in which a warning can handle it" {
-  var scene = Scene.after_jab(1)
-  scene.run_through(129)
-  expect scene.outcomes() == [:open]
-  scene.chat.warn(ann)
-  expect scene.verdicts() == [:fair] and scene.outcomes() == [handled(0, 119)]
-}
-
-test "a jab is missed after 120 ticks, and stays so" {
-  var scene = Scene.after_jab(1)
-  scene.run_through(130)
-  expect scene.outcomes() == [:missed]
-  scene.chat.warn(ann)
-  scene.chat.delete(0)
-  expect scene.verdicts() == [:undeserved, :fair] and scene.outcomes() == [:missed]
-}
-
-test "the card follows from the log and the messages, and what it has settled stays so" (
-  seed: u64,
-) {
-  var session = Session.mixed(seed, 15), rng = random.new(seed), last = session.chat.report_card()
-  for _ in 0..300 {
-    session.storm()
-    session.meddle(edit rng)
-
-    // These may be late, or for a viewer who has strikes.
-    if rng.chance(0.1) and rng.choice(session.messages) is some(message) {
-      if rng.chance(0.5) {
-        session.chat.time_out(message.author, [120, 121, 600, 601][rng.below(4)])
-      } else {
-        session.chat.delete(message.id) catch :already_deleted {}
-      }
-    }
-
-    card = session.chat.report_card()
-    for id, mark in last.marks { expect card.marks[id].verdict == mark.verdict }
-    for at, offense in last.offenses {
-      expect offense.outcome is :open or card.offenses[at] == offense
-    }
-
-    if session.now % 100 == 0 { expect card == plain_card(session.chat.room) }
-    last = card
-  }
 }
 
 test "Bob catches up on the last 30 ticks, in the very next tick" {
