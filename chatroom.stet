@@ -4,15 +4,15 @@
 // replay exact.
 
 import random
-import ./sim/ending { Setback }
+import ./sim/ending
 import ./sim/event { Event }
 import ./sim/flare_ups { FlareUp, is_tree, is_whole }
 import ./sim/odds { Crowd }
 import ./sim/phrasebook { Blanks, Phrasebook, Template, TemplateProblem }
 import ./sim/report_card { Outcome, ReportCard, has_outcome }
 import ./sim/room {
-  Action, ActionId, Arrival, EventId, Intent, Measure, Message, MessageId, Room, Sighting, Tick,
-  Timeout, ViewerId,
+  Action, ActionId, Arrival, EventId, Intent, Measure, Message, MessageId, Room, Tick, Timeout,
+  ViewerId,
 }
 import ./sim/ruling { Answer, Ruling, deserves, is_about }
 import ./sim/temperament { Mood, Temperament, is_fraction }
@@ -311,7 +311,7 @@ export fn Chat.flare_ups(self) -> List<FlareUp> uses nothing {
   }
 
   // Viewers take their turns by id, and a deletion comes after the tick that it's dated with.
-  setbacks = @viewers.flat_map(viewer => viewer.setbacks) + @timely_deletions()
+  setbacks = @viewers.flat_map(viewer => viewer.setbacks) + ending.deletions_that_hid(@room)
   var pending = @viewers.filter_map(viewer => {
     cause = (try viewer.urge).intent.cause
 
@@ -328,34 +328,6 @@ export fn Chat.flare_ups(self) -> List<FlareUp> uses nothing {
   }
 
   flare_ups.find(@room, setbacks, pending, @has_ended)
-}
-
-// Returns the deletions that hid a message from someone, in order.
-fn Chat.timely_deletions(self) -> List<Setback> {
-  // The credit for hiding a message goes to the deletion of that message.
-  claim every setback in result {
-    setback.ending is :moderated(action)
-      and setback.cause is :reply(hidden)
-      and @room.actions.get(action)
-        == Action { tick: setback.tick, measure: :deletion(hidden.message) }
-      and @room.fates.get(hidden.message)?.was_hidden == true
-      and setback.is_heated
-        == (@room.messages.get(hidden.message)?.tone is some(:jab | :retort | :complaint))
-  }
-
-  var setbacks = List<Setback>()
-  for id, action in @room.actions {
-    if action.measure is :deletion(message) and @room.fates[message].was_hidden {
-      setbacks.push(Setback {
-        tick: action.tick,
-        cause: :reply(Sighting { message, tick: action.tick }),
-        is_heated: @room.messages[message].tone.is_heated,
-        ending: :moderated(id),
-      })
-    }
-  }
-
-  setbacks
 }
 
 // Runs the chat for one tick, which is about a second.

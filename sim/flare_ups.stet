@@ -1,6 +1,6 @@
 // Looks back over the chat for the times when it flared up.
 
-import ./ending { Ending, Setback }
+import ./ending { Ending, Link, Setback }
 import ./room { Action, Cause, Fate, Message, Room }
 
 // At least a quarter of a squabble is heated. A buzz is mostly cheers, questions or catchphrases.
@@ -121,7 +121,7 @@ pub fn find(room: Room, setbacks: [Setback], pending: [Cause], has_ended: Bool) 
 
   var setbacks_by_thread = List.filled(threads.posts.size, List<Setback>())
   for setback in setbacks {
-    if threads.thread_of(setback.cause) is some(thread) { setbacks_by_thread[thread].push(setback) }
+    if threads.follow(setback.link) is some(thread) { setbacks_by_thread[thread].push(setback) }
   }
 
   var flare_ups = List<FlareUp>()
@@ -213,6 +213,13 @@ fn Threads.thread_of(self, cause: Cause) -> Size? {
     :whim => none
     :event(_) | :action(_) => try @by_spark.get(cause)
     :reply(sighting) => @places[sighting.message].thread
+  }
+}
+
+fn Threads.follow(self, link: Link) -> Size? {
+  match link {
+    :message(id) => @places[id].thread
+    :cause(cause) => @thread_of(cause)
   }
 }
 

@@ -21,7 +21,8 @@ fn thread_with(tones: [Tone]) -> List<Post> {
 
 // Returns a setback to a heated reply.
 fn heated(tick: Size, ending: Ending) -> Setback {
-  Setback { tick, cause: :reply(Sighting { message: 0, tick: 11 }), is_heated: true, ending }
+  cause = Cause.reply(Sighting { message: 0, tick: 11 })
+  Setback { tick, link: :cause(cause), is_heated: true, ending }
 }
 
 fn mild(tick: Size, ending: Ending) -> Setback {

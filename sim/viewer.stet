@@ -125,7 +125,7 @@ pub fn Viewer.decide_to_leave(edit self, now: Tick) -> LeavingReason? {
     @give_up(:walked_out(@id), now)
     @setbacks.push(Setback {
       tick: now,
-      cause: :reply(sting),
+      link: :cause(:reply(sting)),
       is_heated: true,
       ending: :walked_out(@id),
     })
@@ -308,7 +308,7 @@ fn Viewer.give_up(edit self, ending: Ending, now: Tick) {
   intent = (@urge else return).intent
   @setbacks.push(Setback {
     tick: now,
-    cause: intent.cause,
+    link: :cause(intent.cause),
     is_heated: intent.tone.is_heated,
     ending,
   })

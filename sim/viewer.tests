@@ -160,7 +160,7 @@ test "a timeout makes its target drop what they were typing, and a deletion does
   silenced = viewer.after(timeout(me, true, Int.max_value()))
   expect silenced.urge is none
   expect silenced.setbacks
-    == [Setback { tick: 210, cause: :event(2), is_heated: true, ending: :moderated(7) }]
+    == [Setback { tick: 210, link: :cause(:event(2)), is_heated: true, ending: :moderated(7) }]
 }
 
 test "a deserved penalty can make a witness drop a retort, but only one to its target" {
@@ -173,7 +173,8 @@ test "a deserved penalty can make a witness drop a retort, but only one to its t
     viewer.see(message(5, bo, :jab))
     viewer.consider(tone, cause, none, 209)
     for setback in viewer.after(timeout(ann, true)).setbacks {
-      expect setback == Setback { tick: 210, cause, is_heated: true, ending: :moderated(7) }
+      expect setback
+        == Setback { tick: 210, link: :cause(cause), is_heated: true, ending: :moderated(7) }
       dropped += 1
     }
   }
@@ -251,7 +252,7 @@ test "only a fair warning can make its target drop a message, and only a heated 
     viewer.consider(tone, :event(2), 2, 209)
     for setback in viewer.after(warning(me, verdict)).setbacks {
       expect setback
-        == Setback { tick: 210, cause: :event(2), is_heated: true, ending: :moderated(7) }
+        == Setback { tick: 210, link: :cause(:event(2)), is_heated: true, ending: :moderated(7) }
       dropped += 1
     }
   }
@@ -448,8 +449,14 @@ test "a message that's held back for 8 ticks is dropped, and the wait frustrates
 
   viewer.hold_back(7, is_slow_mode, ready_at + 8)
   expect viewer.urge is none
-  expect viewer.setbacks
-    == [Setback { tick: ready_at + 8, cause: :event(2), is_heated: false, ending: :moderated(7) }]
+  expect viewer.setbacks == [
+    Setback {
+      tick: ready_at + 8,
+      link: :cause(:event(2)),
+      is_heated: false,
+      ending: :moderated(7),
+    },
+  ]
 }
 
 test "a viewer looks at the chat every 1 to 7 ticks, and a chatty one more often" {
@@ -525,7 +532,7 @@ test "a viewer who leaves while typing has walked out on that reply" {
   viewer.consider(:cheer, :event(2), 2, 200)
   expect viewer.walk_out() == :bored and viewer.urge is none
   expect viewer.setbacks
-    == [Setback { tick: 201, cause: :event(2), is_heated: false, ending: :walked_out(me) }]
+    == [Setback { tick: 201, link: :cause(:event(2)), is_heated: false, ending: :walked_out(me) }]
 }
 
 test "a viewer who's driven off by a jab has walked out on that squabble" {
@@ -534,7 +541,8 @@ test "a viewer who's driven off by a jab has walked out on that squabble" {
   viewer.see(Message { ..message(4, ann, :jab), addressee: me })
   cause = Cause.reply(Sighting { message: 4, tick: 201 })
   expect viewer.walk_out() == :frustrated
-  expect viewer.setbacks == [Setback { tick: 201, cause, is_heated: true, ending: :walked_out(me) }]
+  expect viewer.setbacks
+    == [Setback { tick: 201, link: :cause(cause), is_heated: true, ending: :walked_out(me) }]
 }
 
 test "a wronged viewer complains after a timeout of up to 300 ticks, and lets a longer one go" {

@@ -5,7 +5,7 @@ import /chatroom { Chat, edit_room }
 import /sim/ending { Ending, Setback }
 import /sim/event { Event }
 import /sim/fixtures { lurker }
-import /sim/room { Cause, MessageId, Room, Sighting, ViewerId }
+import /sim/room { Cause, MessageId, Room, ViewerId }
 import /tests/session { Session }
 import ./models { plain_answer, plain_ending }
 import ./scene { Scene, ann }
@@ -55,7 +55,7 @@ fn Diary.entries(self, room: Room) -> List<Setback> {
     if action.measure is :deletion(message) and @hidden.has(message) {
       entries.push(Setback {
         tick: action.tick,
-        cause: :reply(Sighting { message, tick: action.tick }),
+        link: :message(message),
         is_heated: room.messages[message].tone is :jab | :retort | :complaint,
         ending: :moderated(id),
       })
@@ -77,6 +77,7 @@ fn Diary.expect_endings(self, chat: Chat) {
 // Says that what's named as the ending is what stopped this viewer.
 fn names_the_culprit(session: Session, viewer: ViewerId, setback: Setback) -> Bool {
   room = session.chat.room
+  :cause(cause) = setback.link else return false
   match setback.ending {
     :still_going | :fizzled => false
     :calmed(id) => {
@@ -107,12 +108,12 @@ fn names_the_culprit(session: Session, viewer: ViewerId, setback: Setback) -> Bo
       }
 
       // They've just read a message that this action had answered, and let it go.
-      if setback.cause is :reply(sighting) and sighting.tick == setback.tick {
+      if cause is :reply(sighting) and sighting.tick == setback.tick {
         return plain_answer(room.actions, room.messages[sighting.message]) == id
       }
 
       // They saw their opponent penalized just now, and let it go.
-      setback.tick == action.tick + 1 and room.addressee(setback.cause) == target
+      setback.tick == action.tick + 1 and room.addressee(cause) == target
     }
   }
 }

@@ -29,7 +29,12 @@ pub fn plain_ending(found: FlareUp, setbacks: [Setback], actions: [Action]) -> E
       counts and post.message.tick > setback.tick
     })
 
-    if is_in(found, setback.cause) and not went_on and (found.kind is :buzz or setback.is_heated) {
+    is_linked = match setback.link {
+      :message(id) => found.posts.any(post => post.message.id == id)
+      :cause(cause) => is_in(found, cause)
+    }
+
+    if is_linked and not went_on and (found.kind is :buzz or setback.is_heated) {
       ending = setback.ending
     }
   }
