@@ -15,6 +15,7 @@ import ./sim/room {
   ViewerId,
 }
 import ./sim/ruling { Answer, Ruling, deserves, is_about }
+import ./sim/still_going
 import ./sim/temperament { Mood, Temperament, is_fraction }
 import ./sim/viewer { LeavingReason, Viewer }
 
@@ -312,22 +313,8 @@ export fn Chat.flare_ups(self) -> List<FlareUp> uses nothing {
 
   // Viewers take their turns by id, and a deletion comes after the tick that it's dated with.
   setbacks = @viewers.flat_map(viewer => viewer.setbacks) + ending.deletions_that_hid(@room)
-  var pending = @viewers.filter_map(viewer => {
-    cause = (try viewer.urge).intent.cause
-
-    // A complaint that's saved for the end of a timeout wasn't yet being typed.
-    is_saved = cause is :action(action) and @room.is_serving(viewer.id, action)
-    if is_saved and @has_ended { none } else { some(cause) }
-  })
-
-  // Whoever reads a message that an excessive timeout answered may yet complain of that.
-  for message, action in @answered_by {
-    if @rulings[action].verdict() is :excessive and @room.has_readers_to_come(message) {
-      pending.push(:action(action))
-    }
-  }
-
-  flare_ups.find(@room, setbacks, pending, @has_ended)
+  going = still_going.links(@room, @viewers, @rulings, @has_ended)
+  flare_ups.find(@room, setbacks, going)
 }
 
 // Runs the chat for one tick, which is about a second.

@@ -4,8 +4,7 @@
 import ./room { Action, ActionId, Cause, MessageId, Room, Tick, ViewerId }
 
 pub type Ending =
-  // Someone is typing in it, could still catch up on it, or has yet to read it or what its
-  // excessive timeout answered. Or it isn't yet known whether a deletion hid any of it.
+  // It may yet grow, or end another way. still_going.stet has the reasons.
   | still_going
   // Nobody had anything to add.
   | fizzled

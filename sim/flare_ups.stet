@@ -80,9 +80,8 @@ spec fn follows_from(posts: [Post], message: Message) -> Bool {
 }
 
 // Returns the flare-ups in the order that they began. The setbacks of any one tick have to be in
-// the order that they happened. `pending` has the cause of each message that a viewer has yet to
-// send, and each action that may still draw a complaint.
-pub fn find(room: Room, setbacks: [Setback], pending: [Cause], has_ended: Bool) -> List<FlareUp> {
+// the order that they happened. `going` has a link to each thread that's still going.
+pub fn find(room: Room, setbacks: [Setback], going: [Link]) -> List<FlareUp> {
   claim every found in result {
     is_tree(found.posts) and found.spark == found.posts[0].message.cause
   }
@@ -105,20 +104,7 @@ pub fn find(room: Room, setbacks: [Setback], pending: [Cause], has_ended: Bool) 
     threads.add(message, room.fates[id])
   }
 
-  var live = Set.of(pending.filter_map(cause => threads.thread_of(cause)))
-  for id, place in threads.places {
-    // Until the stream ends, someone may yet catch up on the backlog, and reply.
-    may_be_caught_up_on = if has_ended {
-      room.has_latecomer_for(id)
-    } else {
-      room.is_in_backlog(id)
-    }
-
-    if may_be_caught_up_on or room.has_readers_to_come(id) or room.may_yet_be_hidden(id) {
-      live.add(place.thread)
-    }
-  }
-
+  live = Set.of(going.filter_map(link => threads.follow(link)))
   var setbacks_by_thread = List.filled(threads.posts.size, List<Setback>())
   for setback in setbacks {
     if threads.follow(setback.link) is some(thread) { setbacks_by_thread[thread].push(setback) }

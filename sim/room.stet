@@ -274,14 +274,6 @@ pub fn Room.slow_mode_setting(self) -> ActionId? { @slow_mode?.action }
 // Returns the one of a viewer's timeouts that decides when they may post again.
 pub fn Room.timeout_of(self, viewer: ViewerId) -> ActionId? { @seats[viewer].mute?.action }
 
-// Says whether an action is a timeout for this viewer that has ticks left to run.
-pub fn Room.is_serving(self, viewer: ViewerId, id: ActionId) -> Bool {
-  action = @actions[id]
-  action.measure is :timeout(timeout)
-    and timeout.viewer == viewer
-    and @now - action.tick < timeout.ticks
-}
-
 pub spec fn Room.has_shown(self, viewer: ViewerId, message: MessageId) -> Bool {
   any (reader, sighting) in @shown { reader == viewer and sighting.message == message }
 }
@@ -384,19 +376,9 @@ pub fn Room.glance(edit self, viewer: ViewerId) -> List<Sighting> {
   sightings
 }
 
-// Says whether anyone who was here when this message was posted would be shown it if they glanced
-// at the next tick.
-pub fn Room.has_readers_to_come(self, id: MessageId) -> Bool {
-  not @is_deleted(id) and @is_within_reach(id)
-}
-
-// Says whether a message's deletion has hidden it from nobody so far, but still could.
-pub fn Room.may_yet_be_hidden(self, id: MessageId) -> Bool {
-  @is_deleted(id) and not @fates[id].was_hidden and @is_within_reach(id)
-}
-
-// Says whether a message would have readers to come if it weren't deleted.
-fn Room.is_within_reach(self, id: MessageId) -> Bool {
+// Says whether anyone who was here when this message was posted would come to it if they glanced at
+// the next tick. They'd be shown it, or else its deletion would hide it from them.
+pub fn Room.awaits_glance(self, id: MessageId) -> Bool {
   message = @messages[id]
   if id < @messages.size - window_size {
     return message.addressee is some(viewer) and @has_yet_to_read(viewer, message)
@@ -429,9 +411,9 @@ pub fn Room.is_in_backlog(self, id: MessageId) -> Bool {
     and not @is_deleted(id)
 }
 
-// Says whether a viewer who has just caught up will be shown this message.
-pub fn Room.has_latecomer_for(self, id: MessageId) -> Bool {
-  @is_in_backlog(id) and @seats.any(seat => seat.joined_at == @now and seat.first_unread <= id)
+// Says whether a viewer has caught up since the last tick, and so has the backlog to read.
+pub fn Room.has_latecomer(self) -> Bool {
+  @seats.any(seat => seat.joined_at == @now and seat.first_unread < @messages.size)
 }
 
 pub fn Room.is_deleted(self, message: MessageId) -> Bool {

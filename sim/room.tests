@@ -136,9 +136,7 @@ fn Room.make(edit self, move: Move) {
   }
 }
 
-test "a message has readers to come, or may yet be hidden, just if the next glances bear that out" (
-  moves: Moves,
-) {
+test "a message awaits a glance just if the next glances show it, or miss it" (moves: Moves) {
   var room = room_of(3)
   for move in moves {
     room.make(move)
@@ -149,8 +147,9 @@ test "a message has readers to come, or may yet be hidden, just if the next glan
     }
 
     for id, fate in room.fates {
-      expect room.has_readers_to_come(id) == shown.has(id)
-      expect room.may_yet_be_hidden(id) == (next.fates[id].was_hidden and not fate.was_hidden)
+      expect shown.has(id) == (room.awaits_glance(id) and fate.deletion is none)
+      expect next.fates[id].was_hidden
+        == (fate.was_hidden or room.awaits_glance(id) and fate.deletion is not none)
     }
   }
 }

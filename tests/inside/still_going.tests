@@ -4,19 +4,30 @@ import random
 import /chatroom { Chat }
 import /sim/ending { Ending }
 import /sim/fixtures { hothead, lurker, talker }
-import /sim/flare_ups { FlareUp }
+import /sim/flare_ups { FlareUp, Post }
 import /sim/room { Cause, MessageId, Room, Sighting }
 import /sim/viewer { Viewer }
 import /tests/session { Session }
 import ./models { is_in, outlasts, plain_backlog }
 import ./scene { Scene, ann, ban, bob, cy }
 
+// sim/room.tests checks `awaits_glance` against the glances that follow.
+fn has_readers_to_come(room: Room, id: MessageId) -> Bool {
+  room.awaits_glance(id) and room.fates[id].deletion is none
+}
+
+fn is_in_doubt(room: Room, post: Post) -> Bool {
+  room.awaits_glance(post.message.id)
+    and post.fate.deletion is not none
+    and not post.fate.was_hidden
+}
+
 // Says whether an excessive timeout sparked a flare-up, and someone has yet to read what it
 // answers.
 fn may_draw_complaints(found: FlareUp, chat: Chat) -> Bool {
   found.spark is :action(id)
     and chat.rulings[id].verdict() is :excessive
-    and chat.rulings[id].answers().any(message => chat.room.has_readers_to_come(message))
+    and chat.rulings[id].answers().any(message => has_readers_to_come(chat.room, message))
 }
 
 // Returns each message that anyone would be shown if they looked in the next tick.
@@ -49,14 +60,14 @@ fn expect_still_going_by_the_rules(seed: u64) {
     for found in chat.flare_ups() {
       is_typed_in =
         chat.viewers.any(viewer => viewer.urge is some(urge) and is_in(found, urge.intent.cause))
-      is_unread = found.posts.any(post => chat.room.has_readers_to_come(post.message.id))
+      is_unread = found.posts.any(post => has_readers_to_come(chat.room, post.message.id))
       is_in_backlog = found.posts.any(post => backlog.has(post.message))
-      is_in_doubt = found.posts.any(post => chat.room.may_yet_be_hidden(post.message.id))
+      may_be_hidden = found.posts.any(post => is_in_doubt(chat.room, post))
       expect (found.ending is :still_going)
         == (is_typed_in
           or is_unread
           or is_in_backlog
-          or is_in_doubt
+          or may_be_hidden
           or may_draw_complaints(found, chat))
     }
   }
@@ -91,7 +102,7 @@ test "when the stream ends, a flare-up is still going just if someone was busy w
       is_busy = may_draw_complaints(found, chat)
         or typing.any(cause => is_in(found, cause))
         or found.posts.any(post => unread.has(post.message.id))
-        or found.posts.any(post => chat.room.may_yet_be_hidden(post.message.id))
+        or found.posts.any(post => is_in_doubt(chat.room, post))
       expect (found.ending is :still_going) == is_busy
       expect before[at].ending is :still_going or found.ending == before[at].ending
     }
