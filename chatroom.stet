@@ -383,7 +383,7 @@ export fn Chat.tick(edit self) -> Update fails Problem uses nothing {
     excitement: @average(mood => mood.excitement),
     anger: @average(mood => mood.anger),
     boredom: @average(mood => mood.boredom),
-    frustration: @average(mood => mood.frustration),
+    frustration: @average(mood => mood.frustration.level),
   }
 }
 

@@ -35,7 +35,7 @@ test "an update has the average feelings of those who are left, each from 0 to 1
   expect is_mean(update.excitement, moods.map(mood => mood.excitement))
   expect is_mean(update.anger, moods.map(mood => mood.anger))
   expect is_mean(update.boredom, moods.map(mood => mood.boredom))
-  expect is_mean(update.frustration, moods.map(mood => mood.frustration))
+  expect is_mean(update.frustration, moods.map(mood => mood.frustration.level))
 }
 
 fn is_mean(mean: F64, feelings: [F64]) -> Bool {

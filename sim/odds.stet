@@ -74,7 +74,7 @@ pub fn inclination(tone: Tone, who: Temperament, mood: Mood) -> F64 {
     :thanks => 1.0 - who.temper
     :jab => nerve * (0.5 * who.temper + 2.0 * mood.anger + 0.3 * mood.excitement)
     :retort => nerve * (0.4 + 1.2 * mood.anger)
-    :complaint => (0.3 + who.temper) * (0.5 + 1.5 * mood.frustration)
+    :complaint => (0.3 + who.temper) * (0.5 + 1.5 * mood.frustration.level)
   }
 }
 

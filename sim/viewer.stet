@@ -52,9 +52,6 @@ pub type Viewer {
   // The penalties against others that have moved them, by action.
   moved_by: BitSet = BitSet.new(),
   spell: Spell = Spell {},
-  // How much less frustrated they'd be if it weren't for slow mode. To keep this true, frustration
-  // changes only by `frustrate`, `soothe`, `chafe` and `speed_up`.
-  chafing: F64 = 0.0,
   // Every message that `read` was ever given.
   pub readonly has_read: ProofOnly<List<Recollection>> = proof_only([]),
 }
@@ -98,13 +95,13 @@ pub fn Viewer.new(
 pub fn Viewer.idle(edit self, topic: EventId?, now: Tick, crowd: Crowd) {
   lower(edit @mood.excitement, 0.06)
   lower(edit @mood.anger, 0.025)
-  @soothe(0.01)
+  @mood.frustration.lower(0.01)
   lower(edit @mood.restraint, 0.008)
   raise(edit @mood.boredom, 0.007)
   if edit @fad is some(fad) { raise(edit fad.weariness, 0.004) }
 
   if @asked_at is some(asked_at) and now - asked_at >= answer_wait {
-    @frustrate(0.15)
+    @mood.frustration.raise(0.15)
     @asked_at = none
   }
 
@@ -121,7 +118,7 @@ pub fn Viewer.decide_to_leave(edit self, now: Tick) -> LeavingReason? {
   // Being picked on can be the last straw, and then the squabble has lost its next reply.
   if @sting is some(sting)
       and sting.tick == now
-      and @rng.chance(0.6 * @mood.frustration * (1.0 - @temperament.patience)) {
+      and @rng.chance(0.6 * @mood.frustration.level * (1.0 - @temperament.patience)) {
     @give_up(:walked_out(@id), now)
     @setbacks.push(Setback {
       tick: now,
@@ -134,10 +131,12 @@ pub fn Viewer.decide_to_leave(edit self, now: Tick) -> LeavingReason? {
   }
 
   tolerance = 0.3 + 0.7 * @temperament.patience
-  if not @rng.chance(0.03 * (max(@mood.boredom, @mood.frustration) - tolerance)) { return none }
+  if not @rng.chance(0.03 * (max(@mood.boredom, @mood.frustration.level) - tolerance)) {
+    return none
+  }
 
   @give_up(:walked_out(@id), now)
-  if @mood.boredom > @mood.frustration { :bored } else { :frustrated }
+  if @mood.boredom > @mood.frustration.level { :bored } else { :frustrated }
 }
 
 pub fn Viewer.watch(edit self, id: EventId, event: Event, now: Tick, crowd: Crowd) {
@@ -209,7 +208,7 @@ fn Viewer.feel_as_addressee(edit self, message: Message, now: Tick) {
   if tone.is_hostile {
     @sting = Sighting { message: message.id, tick: now }
     raise(edit @mood.anger, 0.1 + 0.3 * @temperament.temper)
-    @frustrate(0.15 * (1.0 - @temperament.temper))
+    @mood.frustration.raise(0.15 * (1.0 - @temperament.temper))
   }
 
   if tone is :answer { @asked_at = none }
@@ -227,7 +226,7 @@ fn Viewer.feel_as_bystander(edit self, tone: Tone, weight: F64) {
     :cheer | :catchphrase => raise(edit @mood.excitement, 0.07 * weight * @temperament.excitability)
     :jab | :retort | :complaint => {
       raise(edit @mood.anger, 0.06 * weight * @temperament.temper)
-      @frustrate(0.03 * weight * (1.0 - @temperament.temper))
+      @mood.frustration.raise(0.03 * weight * (1.0 - @temperament.temper))
 
       // This builds slowly and lasts, so even a brawl that nobody moderates burns out.
       raise(edit @mood.restraint, 0.008 * weight)
@@ -236,26 +235,6 @@ fn Viewer.feel_as_bystander(edit self, tone: Tone, weight: F64) {
     :calming | :thanks => lower(edit @mood.anger, 0.08 * weight)
     :chatter | :question | :answer => {}
   }
-}
-
-// Raises frustration for any reason but slow mode. That would have raised a lesser frustration by
-// more, so slow mode's part shrinks.
-fn Viewer.frustrate(edit self, fraction: F64) {
-  raise(edit @mood.frustration, fraction)
-  lower(edit @chafing, fraction)
-}
-
-// Raises frustration because of slow mode.
-fn Viewer.chafe(edit self, fraction: F64) {
-  before = @mood.frustration
-  raise(edit @mood.frustration, fraction)
-  @chafing += @mood.frustration - before
-}
-
-// Lowers frustration, whatever caused it.
-fn Viewer.soothe(edit self, fraction: F64) {
-  lower(edit @mood.frustration, fraction)
-  lower(edit @chafing, fraction)
 }
 
 fn Viewer.meet_phrase(edit self, event: EventId, appeal: F64, crowd: Crowd) {
@@ -300,7 +279,12 @@ pub fn Viewer.have_posted(edit self, tone: Tone, now: Tick) {
 
 // Tells the viewer that this action of the moderator's stops them from sending their message.
 pub fn Viewer.hold_back(edit self, action: ActionId, is_slow_mode: Bool, now: Tick) {
-  if is_slow_mode { @chafe(0.02) } else { @frustrate(0.02) }
+  if is_slow_mode {
+    @mood.frustration.raise_for_slow_mode(0.02)
+  } else {
+    @mood.frustration.raise(0.02)
+  }
+
   if @urge is some(urge) and urge.stale_at <= now { @give_up(:moderated(action), now) }
 }
 

@@ -11,7 +11,8 @@ const crowd = Crowd.of(10)
 // Returns a viewer whose feelings have room to move either way.
 fn stirred(temperament: Temperament = talker, seed: Int = 1) -> Viewer {
   var viewer = Viewer.new(me, "me", temperament, random.new(u64(seed)))
-  viewer.mood = Mood { excitement: 0.5, anger: 0.5, boredom: 0.5, frustration: 0.5, restraint: 0.5 }
+  viewer.mood = Mood { excitement: 0.5, anger: 0.5, boredom: 0.5, restraint: 0.5 }
+  viewer.mood.frustration.raise(0.5)
   viewer
 }
 
@@ -66,11 +67,11 @@ type Reaction = unmoved | calmed | upset | mixed
 fn Viewer.reaction_to(self, ruling: Ruling) -> Reaction {
   later = @after(ruling)
   if later.mood == @mood and later.urge == @urge { return :unmoved }
-  if later.mood.anger < @mood.anger and later.mood.frustration <= @mood.frustration {
+  if later.mood.anger < @mood.anger and later.mood.frustration.level <= @mood.frustration.level {
     return :calmed
   }
 
-  if later.mood.anger >= @mood.anger and later.mood.frustration > @mood.frustration {
+  if later.mood.anger >= @mood.anger and later.mood.frustration.level > @mood.frustration.level {
     return :upset
   }
 
@@ -125,7 +126,8 @@ test "a deserved penalty restrains its target, and an undeserved one frustrates 
     each((deletion(4, me, true), deletion(4, me, false)), (timeout(me, true), timeout(me, false)))
   (chastened, wronged) = (viewer.after(fair).mood, viewer.after(unfair).mood)
   expect chastened.restraint > viewer.mood.restraint and chastened.anger < viewer.mood.anger
-  expect wronged.restraint == viewer.mood.restraint and wronged.frustration > chastened.frustration
+  expect wronged.restraint == viewer.mood.restraint
+    and wronged.frustration.level > chastened.frustration.level
 }
 
 test "its target takes a timeout that answers nothing as any other, but isn't chastened" {
@@ -241,7 +243,7 @@ test "a fair warning chastens its target less than any timeout, and they never c
   (warned, silenced) = (viewer.after(warning(me, :fair)), viewer.after(timeout(me, true, 1)))
   expect viewer.mood.restraint < warned.mood.restraint < silenced.mood.restraint
   expect viewer.mood.anger > warned.mood.anger > silenced.mood.anger
-  expect warned.mood.frustration == viewer.mood.frustration and warned.urge is none
+  expect warned.mood.frustration.level == viewer.mood.frustration.level and warned.urge is none
 }
 
 test "only a fair warning can make its target drop a message, and only a heated one" {
@@ -263,7 +265,9 @@ test "only a fair warning can make its target drop a message, and only a heated 
 test "an undeserved warning frustrates its target less than any timeout, and they may complain" {
   viewer = stirred(hothead)
   (warned, silenced) = (viewer.after(warning(me, :undeserved)), viewer.after(timeout(me, false, 1)))
-  expect viewer.mood.frustration < warned.mood.frustration < silenced.mood.frustration
+  expect viewer.mood.frustration.level
+    < warned.mood.frustration.level
+    < silenced.mood.frustration.level
   expect warned.mood.restraint == viewer.mood.restraint
   expect warned.urge?.intent == Intent { tone: :complaint, cause: :action(7), topic: none }
 }
@@ -376,7 +380,7 @@ test "a viewer who resented slow mode is still calmed by the first one that they
 test "a faster chat is a relief to a viewer who resented slow mode, and to no other" {
   expect stirred().reaction_to(:sped_up(0)) == :unmoved
   viewer = stirred().after(:slowed(10))
-  expect viewer.after(:sped_up(0)).mood.frustration < viewer.mood.frustration
+  expect viewer.after(:sped_up(0)).mood.frustration.level < viewer.mood.frustration.level
   expect viewer.reaction_to(:no_change) == :unmoved
 }
 
@@ -384,8 +388,8 @@ test "each easing leaves nine tenths of the frustration that slow mode caused" {
   resentful = Viewer.new(me, "me", talker, random.new(1)).after(:slowed(10))
   eased = resentful.after(:sped_up(5))
   eased_again = eased.after(:sped_up(each(0, 2)))
-  expect (eased.mood.frustration / resentful.mood.frustration - 0.9).abs() < 1e-12
-  expect (eased_again.mood.frustration / eased.mood.frustration - 0.9).abs() < 1e-12
+  expect (eased.mood.frustration.level / resentful.mood.frustration.level - 0.9).abs() < 1e-12
+  expect (eased_again.mood.frustration.level / eased.mood.frustration.level - 0.9).abs() < 1e-12
 }
 
 // All that can move a viewer's frustration.
@@ -431,7 +435,7 @@ test "easing slow mode leaves a viewer no less frustrated than if there had neve
     for _ in 0..300 { eased.go_through(:eased, step) }
 
     // Easing it often enough relieves all that it caused, and no more.
-    expect (eased.mood.frustration - spared.mood.frustration).abs() < 1e-9
+    expect (eased.mood.frustration.level - spared.mood.frustration.level).abs() < 1e-9
   }
 }
 
@@ -442,9 +446,9 @@ test "a message that's held back for 8 ticks is dropped, and the wait frustrates
   ready_at = viewer.urge?.ready_at else panic("they have something to say")
   expect viewer.ready_intent(ready_at - 1) is none
   for tick in ready_at..ready_at + 8 {
-    frustration = viewer.mood.frustration
+    frustration = viewer.mood.frustration.level
     viewer.hold_back(7, is_slow_mode, tick)
-    expect viewer.mood.frustration > frustration and viewer.ready_intent(tick + 1) is not none
+    expect viewer.mood.frustration.level > frustration and viewer.ready_intent(tick + 1) is not none
   }
 
   viewer.hold_back(7, is_slow_mode, ready_at + 8)
@@ -479,9 +483,9 @@ test "a question frustrates its author once, after 20 ticks with no answer to th
   }
 
   for tick in 201..300 {
-    frustration = viewer.mood.frustration
+    frustration = viewer.mood.frustration.level
     viewer.idle(none, tick, crowd)
-    if viewer.mood.frustration > frustration { frustrated_at.push(tick) }
+    if viewer.mood.frustration.level > frustration { frustrated_at.push(tick) }
   }
 
   expect frustrated_at == if answered == me { [] } else { [220] }
@@ -490,7 +494,8 @@ test "a question frustrates its author once, after 20 ticks with no answer to th
 test "a viewer whose patience is 1 never leaves, however miserable and picked on" {
   patience = each(1.0, 0.95)
   var viewer = stirred(Temperament { ..lurker, patience }), has_left = false
-  viewer.mood = Mood { boredom: 1.0, frustration: 1.0 }
+  viewer.mood = Mood { boredom: 1.0 }
+  viewer.mood.frustration.raise(1.0)
   for tick in 0..10_000 {
     viewer.see(Message { ..message(tick, ann, :jab, tick), addressee: me })
     if viewer.decide_to_leave(tick + 1) is not none { has_left = true }

@@ -118,7 +118,7 @@ fn Viewer.suffer(edit self, action: ActionId, penalty: Penalty, now: Tick) {
     raise(edit @mood.anger, 0.5 * severity * @temperament.temper)
   }
 
-  @frustrate(severity * if feels_wronged { 0.7 } else { 0.25 })
+  @mood.frustration.raise(severity * if feels_wronged { 0.7 } else { 0.25 })
 
   silence = if penalty.sanction is :timeout(ticks) { ticks } else { 0 }
   if silence <= grudge_lifetime {
@@ -165,7 +165,7 @@ fn Viewer.react_once(edit self, action: ActionId, verdict: Verdict, now: Tick, c
   match verdict {
     :fair => {
       lower(edit @mood.anger, 0.25)
-      @soothe(0.2)
+      @mood.frustration.lower(0.2)
       raise(edit @mood.restraint, 0.1)
     }
     :undeserved => {
@@ -184,7 +184,7 @@ fn Viewer.react_once(edit self, action: ActionId, verdict: Verdict, now: Tick, c
 }
 
 fn Viewer.resent(edit self, strength: F64) {
-  @frustrate(strength)
+  @mood.frustration.raise(strength)
   raise(edit @mood.anger, strength * @temperament.temper)
 }
 
@@ -208,16 +208,14 @@ fn Viewer.slow_down(edit self, action: ActionId, gap: Int, now: Tick, crowd: Cro
     return
   }
 
-  @chafe(0.15 * @temperament.chattiness)
+  @mood.frustration.raise_for_slow_mode(0.15 * @temperament.chattiness)
   @maybe_complain(action, 0.1 * crowd.share, now)
 }
 
 fn Viewer.speed_up(edit self, gap: Int, now: Tick) {
   if gap <= 1 { @spell.off_since = now }
 
-  relief = 0.1 * @chafing
-  @mood.frustration -= relief
-  @chafing -= relief
+  @mood.frustration.lower_for_slow_mode(0.1)
 }
 
 fn Viewer.maybe_complain(edit self, action: ActionId, chance: F64, from: Tick) {

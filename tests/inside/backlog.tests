@@ -86,7 +86,7 @@ test "deleting chatter frustrates Bob, who caught up on it, and doesn't move Cy,
   scene.run_through(14)
   spared.run_through(14)
   (viewers, otherwise) = (scene.chat.viewers, spared.chat.viewers)
-  expect viewers[bob].mood.frustration > otherwise[bob].mood.frustration
+  expect viewers[bob].mood.frustration.level > otherwise[bob].mood.frustration.level
   expect viewers[cy].mood == otherwise[cy].mood and viewers[cy].urge is none
 }
 
@@ -116,7 +116,7 @@ test "what answered a jab moves Bob as he catches up, only if it came since the 
 
   expect answered.mood_of_latecomer(12) != unanswered.mood_of_latecomer(12)
   expect answered.mood_of_latecomer(13) == unanswered.mood_of_latecomer(13)
-  expect answered.mood_of_latecomer(13).frustration > 0.0  // The jab itself still moves him.
+  expect answered.mood_of_latecomer(13).frustration.level > 0.0  // The jab itself still moves him.
 }
 
 test "a timeout for a jab that Bob has caught up on calms him" {

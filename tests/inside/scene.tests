@@ -75,8 +75,8 @@ fn Scene.watch_bob(edit self, before: Chat) {
 
   // All else that frustrates him is each heated message that he reads.
   heated = reading.count(message => message.tone.is_heated)
-  otherwise = 1.0 - (1.0 - before.viewers[bob].mood.frustration) * (1.0 - 0.03).powi(heated)
-  if @chat.viewers[bob].mood.frustration > otherwise { @resented_at.push(now) }
+  otherwise = 1.0 - (1.0 - before.viewers[bob].mood.frustration.level) * (1.0 - 0.03).powi(heated)
+  if @chat.viewers[bob].mood.frustration.level > otherwise { @resented_at.push(now) }
 }
 
 // Returns what a viewer will read in the next tick.

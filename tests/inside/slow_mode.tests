@@ -49,7 +49,7 @@ test "ending a slow mode that never bothered Bob doesn't make up for an undeserv
   scene.chat.set_slow_mode(10)
   scene.run_through(30)
   (mood, otherwise) = scene.chat.try_slow_mode(0)[bob]
-  expect mood.frustration == otherwise.frustration > 0.3
+  expect mood.frustration.level == otherwise.frustration.level > 0.3
 }
 
 test "ending slow mode relieves a viewer whom it held back, but not one whom a timeout did" {
@@ -61,7 +61,8 @@ test "ending slow mode relieves a viewer whom it held back, but not one whom a t
   if is_timed_out { session.chat.time_out(ann, 1000) }
   while session.chat.viewers[ann].setbacks.is_empty() { _ = session.run(1) }
   (mood, otherwise) = session.chat.try_slow_mode(0)[ann]
-  expect otherwise.frustration > 0.1 and (mood.frustration < otherwise.frustration) != is_timed_out
+  expect otherwise.frustration.level > 0.1
+    and (mood.frustration.level < otherwise.frustration.level) != is_timed_out
 }
 
 test "however it's set, slow mode calms each viewer just once until it's been off for 120 ticks" (
