@@ -1,6 +1,7 @@
 // A moderator's action, as the audience would understand it.
 
 import ./room { Action, ActionId, Message, MessageId, Room, Tick, Timeout, ViewerId }
+import ./slow_mode
 
 // An action gets the first of these that fits.
 pub type Verdict =
@@ -217,9 +218,8 @@ fn gap_during(room: Room, tick: Tick) -> Int {
   0
 }
 
-// Nobody posts twice in a tick, so a gap of 1 is no slower than none.
 fn pace_change(before: Int, after: Int) -> Ruling {
-  if max(before, 1) == max(after, 1) {
+  if after == before or slow_mode.is_off(before) and slow_mode.is_off(after) {
     :no_change
   } else if after > before {
     :slowed(after)

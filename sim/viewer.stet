@@ -9,6 +9,7 @@ import ./event { Event }
 import ./odds { Crowd }
 import ./room { ActionId, Cause, EventId, Intent, Message, MessageId, Sighting, Tick, ViewerId }
 import ./ruling { Answer, Penalty, Ruling, Sanction, Verdict }
+import ./slow_mode { Attitude }
 import ./temperament { Mood, Temperament, lower, raise }
 import ./tone { Tone }
 
@@ -42,16 +43,13 @@ pub type Viewer {
   fad: Fad? = none,
   // The latest messages that they saw, oldest first.
   memory: Deque<Recollection> = Deque(),
-  // When they saw the last hostile message but one, and the last. A busy chat would push those out
-  // of their memory while slow mode is still welcome.
-  trouble: (Tick?, Tick?) = (none, none),
   // The latest hostile message that was aimed at them.
   sting: Sighting? = none,
   // When they asked a question that nobody has answered yet.
   asked_at: Tick? = none,
   // The penalties against others that have moved them, by action.
   moved_by: BitSet = BitSet.new(),
-  spell: Spell = Spell {},
+  slow_mode: Attitude = Attitude.new(),
   // Every message that `read` was ever given.
   pub readonly has_read: ProofOnly<List<Recollection>> = proof_only([]),
 }
@@ -181,7 +179,7 @@ pub fn Viewer.read(edit self, message: Message, sighting: Sighting, answer: Answ
   @memory.push_back(Recollection.of(message))
   @has_read = proof_only(@has_read + [Recollection.of(message)])
 
-  if message.tone.is_hostile { @trouble = (@trouble.1, sighting.tick) }
+  if message.tone.is_hostile { @slow_mode.see_trouble(sighting.tick) }
 
   is_for_me = message.addressee == @id
   if is_for_me { @feel_as_addressee(message, sighting.tick) }

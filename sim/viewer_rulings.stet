@@ -1,25 +1,11 @@
 // How a viewer takes what the moderator does. A fair action calms those who saw the offense and
 // chastens the offender. An unfair one frustrates those who saw that there was none, and an
-// excessive one frustrates all who know its target.
+// excessive one frustrates all who know its target. Slow mode is in slow_mode.stet.
 
 part of viewer
 
 // A viewer with a timeout longer than this has let it go by the time they can complain.
 const grudge_lifetime = 300
-
-// Slow mode is welcome for this many ticks after trouble, if its gap is no longer than that.
-const trouble_lifetime = 30
-
-// A spell of slow mode lasts until it has been off for this many ticks running.
-const spell_break = 120
-
-// What the latest spell of slow mode has done for a viewer. It does each of these once at most.
-data Spell {
-  has_lowered_anger: Bool = false,
-  has_lowered_excitement: Bool = false,
-  // The first tick without slow mode, if it's off.
-  off_since: Tick? = none,
-}
 
 // Says that the viewer is the target, or has read the deleted message, or for a warning or a
 // timeout, has read something by its target.
@@ -87,8 +73,10 @@ pub fn Viewer.take_ruling(edit self, action: ActionId, ruling: Ruling, now: Tick
   match ruling {
     :penalty(penalty) if penalty.target == @id => @suffer(action, penalty, now)
     :penalty(penalty) => if @is_witness(penalty) { @witness(action, penalty, now, crowd) }
-    :slowed(gap) => @slow_down(action, gap, now, crowd)
-    :sped_up(gap) => @speed_up(gap, now)
+    :slowed(gap) => if @slow_mode.slow_down(edit @mood, @temperament, gap, now) is :resented {
+      @maybe_complain(action, 0.1 * crowd.share, now)
+    }
+    :sped_up(gap) => @slow_mode.speed_up(edit @mood, gap, now)
     :outlasted | :no_change => {}
   }
 }
@@ -196,26 +184,6 @@ fn Viewer.is_hitting_back_at(self, other: ViewerId) -> Bool {
   sighting = @replying_to() else return false
   @is_typing_in_anger()
     and @memory.any(seen => seen.message == sighting.message and seen.author == other)
-}
-
-fn Viewer.slow_down(edit self, action: ActionId, gap: Int, now: Tick, crowd: Crowd) {
-  if @spell.off_since.take() is some(since) and now - since >= spell_break { @spell = Spell {} }
-  if not replace(edit @spell.has_lowered_excitement, true) { lower(edit @mood.excitement, 0.3) }
-
-  saw_trouble_twice = @trouble.0 is some(tick) and now - tick <= trouble_lifetime
-  if saw_trouble_twice and gap <= trouble_lifetime {
-    if not replace(edit @spell.has_lowered_anger, true) { lower(edit @mood.anger, 0.25) }
-    return
-  }
-
-  @mood.frustration.raise_for_slow_mode(0.15 * @temperament.chattiness)
-  @maybe_complain(action, 0.1 * crowd.share, now)
-}
-
-fn Viewer.speed_up(edit self, gap: Int, now: Tick) {
-  if gap <= 1 { @spell.off_since = now }
-
-  @mood.frustration.lower_for_slow_mode(0.1)
 }
 
 fn Viewer.maybe_complain(edit self, action: ActionId, chance: F64, from: Tick) {
