@@ -59,54 +59,34 @@ func TestSlowingAndEasingGiveThisChat(t *testing.T) {
 	}
 }
 
-// A toll is a total over seeds 1 to 200.
-type toll struct{ hostile, frustrated int }
-
-// tollOf plays the stream for 300 viewers. It sets each of the gaps in turn, at every third tick from
-// 130, and turns slow mode off after tick 160.
-func tollOf(gaps []int) (total toll) {
-	for seed := range uint64(200) {
-		chat := must(chatroom.New(seed+1, title, templates()))
-		for n := range 300 {
-			must(chat.Join(viewer(n)))
-		}
-		for now := range streamLength {
-			for i, gap := range gaps {
-				if now == 130+3*i {
-					check(chat.SetSlowMode(gap))
-				}
-			}
-			if now == 160 && gaps != nil {
-				check(chat.SetSlowMode(0))
-			}
-			if event, isDue := events[now]; isDue {
-				must(chat.Announce(event))
-			}
-			update := must(chat.Tick())
-			total.hostile += len(offenders(update.Messages))
-			for _, departure := range update.Departures {
-				if departure.Reason == chatroom.Frustrated {
-					total.frustrated++
-				}
+// slowing sets each of the gaps in turn, at every third tick from 130, and turns slow mode off after
+// tick 160.
+func slowing(gaps ...int) moderator {
+	return func(chat *chatroom.Chat, posted [][]chatroom.Message) {
+		now := len(posted) - 1
+		for i, gap := range gaps {
+			if now == 130+3*i {
+				check(chat.SetSlowMode(gap))
 			}
 		}
-		chat.Close()
+		if now == 160 {
+			check(chat.SetSlowMode(0))
+		}
 	}
-	return total
 }
 
 func TestFiddlingWithSlowModeIsNotRewarded(t *testing.T) {
 	// Each is slow to play, so they all start now.
-	start := func(gaps ...int) func() toll {
-		result := sync.OnceValue(func() toll { return tollOf(gaps) })
+	start := func(moderate moderator) func() outcome {
+		result := sync.OnceValue(func() outcome { return play(200, 300, streamLength, moderate) })
 		go result()
 		return result
 	}
-	nothing, at2, at11 := start(), start(2), start(11)
-	for name, c := range map[string]struct{ fiddling, leaving func() toll }{
-		"switching":     {start(2, 0, 2, 0, 2, 0, 2, 0, 2, 0), at2},
-		"stepping up":   {start(2, 3, 4, 5, 6, 7, 8, 9, 10, 11), at11},
-		"stepping down": {start(11, 10, 9, 8, 7, 6, 5, 4, 3, 2), at11},
+	nothing, at2, at11 := start(absent), start(slowing(2)), start(slowing(11))
+	for name, c := range map[string]struct{ fiddling, leaving func() outcome }{
+		"switching":     {start(slowing(2, 0, 2, 0, 2, 0, 2, 0, 2, 0)), at2},
+		"stepping up":   {start(slowing(2, 3, 4, 5, 6, 7, 8, 9, 10, 11)), at11},
+		"stepping down": {start(slowing(11, 10, 9, 8, 7, 6, 5, 4, 3, 2)), at11},
 	} {
 		fiddling, leaving := c.fiddling(), c.leaving()
 		t.Logf("%s: %+v, against %+v for leaving it", name, fiddling, leaving)
