@@ -70,8 +70,8 @@ func New(seed uint64, title string, templates []Template) (*Chat, error) {
 	}
 	slice := C.chatroom_TemplateSlice{data: unsafe.SliceData(converted), size: C.size_t(len(converted))}
 	var result C.chatroom_ChatOrTemplateProblem
-	if err := c.call(func() status {
-		return C.chatroom_try_Chat_new(c.heap, C.uint64_t(seed), cTitle, slice, &result)
+	if err := c.call(func() error {
+		return stopped(C.chatroom_try_Chat_new(c.heap, C.uint64_t(seed), cTitle, slice, &result))
 	}); err != nil {
 		return nil, err
 	}
@@ -110,16 +110,12 @@ func (c *Chat) admit(name string, who Temperament, catchesUp bool) (ViewerID, er
 		patience:     C.double(who.Patience),
 		mimicry:      C.double(who.Mimicry),
 	}
-	var result C.chatroom_IntOrProblem
-	if err := c.call(func() status {
+	return add[ViewerID](c, func(result *C.chatroom_IntOrProblem) status {
 		if catchesUp {
-			return C.chatroom_try_Chat_catch_up(c.heap, c.state, cName, &temperament, &result)
+			return C.chatroom_try_Chat_catch_up(c.heap, c.state, cName, &temperament, result)
 		}
-		return C.chatroom_try_Chat_join(c.heap, c.state, cName, &temperament, &result)
-	}); err != nil {
-		return None, err
-	}
-	return toID[ViewerID](&result)
+		return C.chatroom_try_Chat_join(c.heap, c.state, cName, &temperament, result)
+	})
 }
 
 // Announce has something happen on the stream, which viewers take in at the next tick.
@@ -141,31 +137,23 @@ func (c *Chat) Announce(event Event) (EventID, error) {
 	if t.err != nil {
 		return None, t.err
 	}
-	var result C.chatroom_IntOrProblem
-	if err := c.call(func() status {
-		return C.chatroom_try_Chat_announce(c.heap, c.state, &converted, &result)
-	}); err != nil {
-		return None, err
-	}
-	return toID[EventID](&result)
+	return add[EventID](c, func(result *C.chatroom_IntOrProblem) status {
+		return C.chatroom_try_Chat_announce(c.heap, c.state, &converted, result)
+	})
 }
 
 // Tick runs the chat for one tick, which is about a second.
 func (c *Chat) Tick() (update Update, err error) {
 	var result C.chatroom_UpdateOrProblem
-	err = c.call(func() status {
-		return C.chatroom_try_Chat_tick(c.heap, c.state, &result)
-	}, func() status {
-		if result.kind != C.chatroom_UpdateOrProblem_ok {
-			return C.chatroom_RETURNED
-		}
+	err = c.call(func() error {
+		return stopped(C.chatroom_try_Chat_tick(c.heap, c.state, &result))
+	}, func() error {
+		return refused(result.kind == C.chatroom_UpdateOrProblem_failed, &result.anon0)
+	}, func() error {
 		returned := as[C.chatroom_Update](&result.anon0)
 		update = toUpdate(returned)
-		return C.chatroom_try_drop_Update(c.heap, returned)
+		return stopped(C.chatroom_try_drop_Update(c.heap, returned))
 	})
-	if err == nil && result.kind != C.chatroom_UpdateOrProblem_ok {
-		err = problems[*as[C.chatroom_Problem](&result.anon0)]
-	}
 	return update, err
 }
 
@@ -226,11 +214,11 @@ func (c *Chat) End() error {
 // Actions returns all that the moderator has done, by ActionID.
 func (c *Chat) Actions() (actions []Action, err error) {
 	var result C.chatroom_ActionList
-	err = c.call(func() status {
-		return C.chatroom_try_Chat_actions(c.heap, c.state, &result)
-	}, func() status {
+	err = c.call(func() error {
+		return stopped(C.chatroom_try_Chat_actions(c.heap, c.state, &result))
+	}, func() error {
 		actions = each(result.data, result.size, toAction)
-		return C.chatroom_try_drop_ActionList(c.heap, &result)
+		return stopped(C.chatroom_try_drop_ActionList(c.heap, &result))
 	})
 	return actions, err
 }
@@ -255,19 +243,28 @@ func (c *Chat) free() {
 // change makes a call that returns nothing, and may be refused.
 func (c *Chat) change(act func(*C.chatroom_NothingOrProblem) status) error {
 	var result C.chatroom_NothingOrProblem
-	if err := c.call(func() status { return act(&result) }); err != nil {
-		return err
-	}
-	if result.kind != C.chatroom_NothingOrProblem_ok {
-		return problems[*as[C.chatroom_Problem](&result.anon0)]
-	}
-	return nil
+	return c.call(func() error {
+		return stopped(act(&result))
+	}, func() error {
+		return refused(result.kind == C.chatroom_NothingOrProblem_failed, &result.anon0)
+	})
 }
 
-type status = C.chatroom_TryStatus
+// add makes a call that returns a new id, and may be refused.
+func add[ID ~int](c *Chat, act func(*C.chatroom_IntOrProblem) status) (ID, error) {
+	var result C.chatroom_IntOrProblem
+	if err := c.call(func() error {
+		return stopped(act(&result))
+	}, func() error {
+		return refused(result.kind == C.chatroom_IntOrProblem_failed, &result.anon0)
+	}); err != nil {
+		return None, err
+	}
+	return ID(*as[C.int64_t](&result.anon0)), nil
+}
 
-// call makes calls to the library in turn, with the chat to itself.
-func (c *Chat) call(steps ...func() status) error {
+// call takes the steps in turn until one fails, with the chat to itself.
+func (c *Chat) call(steps ...func() error) error {
 	c.mutex.Lock()
 	defer c.mutex.Unlock()
 	if c.heap == nil {
@@ -278,10 +275,22 @@ func (c *Chat) call(steps ...func() status) error {
 	runtime.LockOSThread()
 	defer runtime.UnlockOSThread()
 	for _, step := range steps {
-		if step() != C.chatroom_RETURNED {
-			defer c.free()
-			return fmt.Errorf("%w: %s", ErrStopped, C.GoString(C.chatroom_stopped()))
+		if err := step(); err != nil {
+			if errors.Is(err, ErrStopped) {
+				c.free()
+			}
+			return err
 		}
 	}
 	return nil
+}
+
+type status = C.chatroom_TryStatus
+
+// stopped returns ErrStopped, with the reason, if a call to the library didn't return.
+func stopped(s status) error {
+	if s == C.chatroom_RETURNED {
+		return nil
+	}
+	return fmt.Errorf("%w: %s", ErrStopped, C.GoString(C.chatroom_stopped()))
 }

@@ -125,11 +125,12 @@ var problems = map[C.chatroom_Problem]error{
 	C.chatroom_Problem_stream_ended:    ErrEnded,
 }
 
-func toID[ID ~int](result *C.chatroom_IntOrProblem) (ID, error) {
-	if result.kind != C.chatroom_IntOrProblem_ok {
-		return None, problems[*as[C.chatroom_Problem](&result.anon0)]
+// refused returns the error for the problem in a result's union, if the call failed.
+func refused[Union any](hasFailed bool, union *Union) error {
+	if !hasFailed {
+		return nil
 	}
-	return ID(*as[C.int64_t](&result.anon0)), nil
+	return problems[*as[C.chatroom_Problem](union)]
 }
 
 func toTemplateError(p *C.chatroom_TemplateProblem, templates []Template) error {

@@ -57,11 +57,11 @@ type Ending struct {
 // FlareUps returns the flare-ups so far, in the order that they began.
 func (c *Chat) FlareUps() (flareUps []FlareUp, err error) {
 	var result C.chatroom_FlareUpList
-	err = c.call(func() status {
-		return C.chatroom_try_Chat_flare_ups(c.heap, c.state, &result)
-	}, func() status {
+	err = c.call(func() error {
+		return stopped(C.chatroom_try_Chat_flare_ups(c.heap, c.state, &result))
+	}, func() error {
 		flareUps = each(result.data, result.size, toFlareUp)
-		return C.chatroom_try_drop_FlareUpList(c.heap, &result)
+		return stopped(C.chatroom_try_drop_FlareUpList(c.heap, &result))
 	})
 	return flareUps, err
 }

@@ -64,12 +64,12 @@ type ReportCard struct {
 // ReportCard returns the card at any time. It leaves out the actions since the last tick.
 func (c *Chat) ReportCard() (card ReportCard, err error) {
 	var result C.chatroom_ReportCard
-	err = c.call(func() status {
-		return C.chatroom_try_Chat_report_card(c.heap, c.state, &result)
-	}, func() status {
+	err = c.call(func() error {
+		return stopped(C.chatroom_try_Chat_report_card(c.heap, c.state, &result))
+	}, func() error {
 		card.Marks = each(result.marks.data, result.marks.size, toMark)
 		card.Offenses = each(result.offenses.data, result.offenses.size, toOffense)
-		return C.chatroom_try_drop_ReportCard(c.heap, &result)
+		return stopped(C.chatroom_try_drop_ReportCard(c.heap, &result))
 	})
 	return card, err
 }
