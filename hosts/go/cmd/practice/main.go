@@ -77,26 +77,39 @@ func (p *practice) obey(words []string) error {
 	if len(words) == 0 {
 		return p.wait(3)
 	}
-	number, err := strconv.Atoi(strings.TrimPrefix(words[len(words)-1], "#"))
-	var action chatroom.Action
-	switch {
-	case words[0] == "join" && len(words) == 1:
+	switch command, args := words[0], words[1:]; {
+	case command == "wait" && len(args) == 1:
+		return withNumber(args[0], p.wait)
+	case command == "delete" && len(args) == 1:
+		return withNumber(args[0], func(id int) error {
+			return p.moderate(chatroom.Action{Kind: chatroom.Deletion, Message: chatroom.MessageID(id)})
+		})
+	case command == "warn" && len(args) == 1:
+		return p.moderate(chatroom.Action{Kind: chatroom.Warning, Viewer: p.viewerNamed(args[0])})
+	case command == "timeout" && len(args) == 2:
+		return withNumber(args[1], func(ticks int) error {
+			return p.moderate(chatroom.Action{Kind: chatroom.Timeout, Viewer: p.viewerNamed(args[0]), Ticks: ticks})
+		})
+	case command == "slow" && len(args) == 1:
+		return withNumber(args[0], func(gap int) error {
+			return p.moderate(chatroom.Action{Kind: chatroom.SlowMode, Ticks: gap})
+		})
+	case command == "join" && len(args) == 0:
 		return p.join()
-	case words[0] == "warn" && len(words) == 2:
-		action = chatroom.Action{Kind: chatroom.Warning, Viewer: p.viewerNamed(words[1])}
-	case err != nil: // Every other command ends with a number.
-		return errors.New(help)
-	case words[0] == "wait" && len(words) == 2:
-		return p.wait(number)
-	case words[0] == "delete" && len(words) == 2:
-		action = chatroom.Action{Kind: chatroom.Deletion, Message: chatroom.MessageID(number)}
-	case words[0] == "slow" && len(words) == 2:
-		action = chatroom.Action{Kind: chatroom.SlowMode, Ticks: number}
-	case words[0] == "timeout" && len(words) == 3:
-		action = chatroom.Action{Kind: chatroom.Timeout, Viewer: p.viewerNamed(words[1]), Ticks: number}
-	default:
+	}
+	return errors.New(help)
+}
+
+// withNumber carries out a command if its argument is a whole number, which may begin with #.
+func withNumber(arg string, command func(int) error) error {
+	number, err := strconv.Atoi(strings.TrimPrefix(arg, "#"))
+	if err != nil {
 		return errors.New(help)
 	}
+	return command(number)
+}
+
+func (p *practice) moderate(action chatroom.Action) error {
 	if err := p.chat.Apply(action); err != nil {
 		return err
 	}
