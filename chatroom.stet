@@ -1,5 +1,10 @@
 // A simulated livestream audience, for a trainee moderator to practice on.
 //
+// This file has the library's calls, and the steps of a tick. An app opens a `Chat`, adds viewers
+// and stream events, and runs it tick by tick, with the moderator's actions in between. It can ask
+// for the flare-ups and the report card at any time. In a tick, each new action is ruled on, and
+// then each viewer in turn takes in the news, reads, may post, and may leave.
+//
 // Every export `uses nothing`: no clock, no outside randomness and no files. That's what makes a
 // replay exact.
 
@@ -68,25 +73,36 @@ pub type Chat {
   answered_by: Map<MessageId, ActionId> = Map(),
   has_ended: Bool = false,
 }
+  // --- The record ---
+  // The room's claims are about its record, so nothing may be dropped from that or rewritten.
+  claim every pub method except [tick] {
+    @room.now == old @room.now and @room.messages == old @room.messages
+  }
+  claim every pub method {
+    @room.actions.size >= old @room.actions.size
+      and @room.actions[..old @room.actions.size] == old @room.actions
+  }
+  claim every pub method except [set_slow_mode] { @room.gap() == (old @room).gap() }
   // Nothing happens once the stream has ended.
   claim every pub method {
     if old @has_ended { identical(self, old self) }
   }
   claim every pub method except [end] { @has_ended == old @has_ended }
+
+  // --- The audience ---
+  // Each viewer has a seat, and keeps the tick at which they joined.
   claim @viewers.size == @room.viewer_count()
-  // Each action is ruled on at the very next tick.
-  claim @rulings.size <= @room.actions.size
-  claim every id, action in @room.actions {
-    if id >= @rulings.size { action.tick == @room.now }
+  claim every pub method {
+    every id in 0..old @viewers.size { @room.joined_at(id) == (old @room).joined_at(id) }
   }
-  // Nobody so much as starts a reply to a message that they weren't shown.
-  claim every id, viewer in @viewers {
-    if viewer.replying_to() is some(sighting) { @room.can_provoke(id, :reply(sighting)) }
+  // Nobody comes back.
+  claim every pub method {
+    every id in 0..old @viewers.size {
+      if @room.is_present(id) { (old @room).is_present(id) }
+    }
   }
-  // Nor a complaint about a penalty for something that they weren't shown.
-  claim every id, viewer in @viewers {
-    if viewer.objecting_to() is some(action) { @room.concerns(id, action) }
-  }
+
+  // --- Reading ---
   // A message can change a viewer's mood, or teach them a catchphrase, only if they read it. They
   // read only what they were shown.
   claim every id, viewer in @viewers {
@@ -108,9 +124,24 @@ pub type Chat {
       @room.messages.get(seen.message) is some(message) and message.tick > @room.joined_at(id) - 30
     }
   }
-  claim every pub method {
-    every id in 0..old @viewers.size { @room.joined_at(id) == (old @room).joined_at(id) }
+  // Nobody so much as starts a reply to a message that they weren't shown.
+  claim every id, viewer in @viewers {
+    if viewer.replying_to() is some(sighting) { @room.can_provoke(id, :reply(sighting)) }
   }
+  // Nor a complaint about a penalty for something that they weren't shown.
+  claim every id, viewer in @viewers {
+    if viewer.objecting_to() is some(action) { @room.concerns(id, action) }
+  }
+
+  // --- Rulings ---
+  // Each action is ruled on at the very next tick.
+  claim @rulings.size <= @room.actions.size
+  claim every id, action in @room.actions {
+    if id >= @rulings.size { action.tick == @room.now }
+  }
+  // Nothing else rules on one, or answers a message.
+  claim every pub method except [tick] { @answered_by == old @answered_by }
+  claim every pub method except [tick] { @rulings == old @rulings }
   // A message is answered only by a warning or a timeout that it deserved, and never by a second
   // one.
   claim every message, action in @answered_by {
@@ -122,8 +153,6 @@ pub type Chat {
   claim every pub method {
     every message, action in old @answered_by { @answered_by.get(message) == action }
   }
-  claim every pub method except [tick] { @answered_by == old @answered_by }
-  claim every pub method except [tick] { @rulings == old @rulings }
   // A ruling is final.
   claim every pub method {
     @rulings.size >= old @rulings.size and @rulings[..old @rulings.size] == old @rulings
@@ -136,21 +165,6 @@ pub type Chat {
           has_outcome(@room, @rulings, message, outcome)
         }
       }
-    }
-  }
-  // The room's claims are about its record, so nothing may be dropped from that or rewritten.
-  claim every pub method except [tick] {
-    @room.now == old @room.now and @room.messages == old @room.messages
-  }
-  claim every pub method {
-    @room.actions.size >= old @room.actions.size
-      and @room.actions[..old @room.actions.size] == old @room.actions
-  }
-  claim every pub method except [set_slow_mode] { @room.gap() == (old @room).gap() }
-  // Nobody comes back.
-  claim every pub method {
-    every id in 0..old @viewers.size {
-      if @room.is_present(id) { (old @room).is_present(id) }
     }
   }
 
