@@ -133,14 +133,15 @@ These are the rules that the library keeps. README.md introduces the terms, and 
 - A flare-up is *still going* while any of these holds:
   - Someone is typing in it. A complaint that's saved for the end of a timeout counts too, but once the
     stream has ended, only if that timeout's last tick has run.
-  - Someone has yet to read any of it, or it isn't yet known whether a deletion hid any of it. If the
-    stream ends first, that's for good.
   - Any of it is in the backlog. Once the stream has ended, that counts only if a viewer caught up since
     the last tick, as they have yet to read it.
+  - Someone has yet to read any of it.
+  - It isn't yet known whether a deletion hid any of it, which is for good if the stream ends first.
   - An excessive timeout sparked it, and someone has yet to read a message that the timeout answers.
 - Otherwise its ending is the last thing that stopped a reply, or hid a message, since its last word.
-  If nothing did, it fizzled. In a squabble only heated messages count for this, and a warning or a
-  timeout that rule 10 rules out is passed over. Slow mode can end a flare-up that began after it was set.
+  If nothing did, it fizzled. In a squabble only heated messages count for this. A reply that an older
+  warning or timeout stopped doesn't count (rule 10), but slow mode can end a flare-up that began after
+  it was set.
 - What stopped a reply in the same tick as the last word counts. Within a tick, viewers go in order
   of id, and the moderator's deletions come after them all. A deletion counts from when it was made.
 - A timeout that lengthens an older one is what stops its target's replies from then on. So it can

@@ -16,10 +16,12 @@ fn Room.wait(edit self, ticks: Int) {
   for _ in 0..ticks { @advance() }
 }
 
-// Rules on the latest action as the chat does, in the next tick, but as if nobody had a strike.
+// Rules on the latest action and then advances, as a chat's tick does, but as if nobody had a
+// strike.
 fn Room.rule(edit self, answered_by: Map<MessageId, ActionId> = Map()) -> Ruling {
+  ruling = of(self, @actions.size - 1, [], answered_by)
   @advance()
-  of(self, @actions.size - 1, [], answered_by)
+  ruling
 }
 
 fn Room.deserves_timeout(edit self, viewer: ViewerId) -> Bool {

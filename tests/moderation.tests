@@ -55,7 +55,7 @@ test "slow mode takes the edge off squabbles" {
   expect 4 * outcome_of(:slowing).hostile < 3 * outcome_of(:absent).hostile
 }
 
-test "needless slow mode is resented, once" {
+test "needless slow mode is resented, but a gap of 1 isn't, and nor is restating the gap" {
   var session = Session.new(1)
   session.join(30, talker)
   _ = session.run(30)

@@ -42,11 +42,14 @@ const (
 // It's never a warning or a timeout from before the flare-up's first message.
 //
 // The message that Calmed a flare-up may have been said elsewhere: in another flare-up, or in none.
-// To show it, keep the messages that Tick returns.
+// A deletion that ended one may also be of a message from elsewhere, if seeing that deleted made
+// someone drop a retort to its author. To show either, keep the messages that Tick returns.
 //
-// It's StillGoing for as long as a newcomer could catch up on any of the flare-up, which is up to
-// 30 ticks, or a complaint in it is saved for the end of a timeout. After End, neither of those keeps
-// it going. It's also StillGoing until it's known whether a deletion hid any of it from someone.
+// It's StillGoing while someone is typing in the flare-up or has yet to read it, or may yet complain
+// of the excessive timeout that sparked it, and until it's known whether a deletion hid any of it.
+// Before End, it's also StillGoing while a newcomer could catch up on any of it, which is up to 30
+// ticks, or a complaint in it is saved for the end of a timeout. After End, catching up counts only
+// for a viewer who has done so since the last tick.
 type Ending struct {
 	Kind    EndingKind
 	Message MessageID // Calmed: it talked someone out of a reply
