@@ -120,6 +120,7 @@ test "ending the stream ends a squabble that's only in the backlog, unless someo
 
   edit chat = scene.chat
   if has_latecomer { _ = chat.catch_up("Di", lurker) }
+  if each(false, true) { _ = chat.join("Ed", lurker) }  // He'll never read the backlog.
   [found] = chat.flare_ups() else panic("there's one squabble")
   expect found.ending is :still_going and found.posts.all(post => post.fate.readers == 2)
   chat.end()
